@@ -1,0 +1,69 @@
+import vectors { vec3 }
+
+fn one_face(corners: [(F64, F64, F64)]) -> Mesh {
+  Mesh {
+    vertices: corners.map(((x, y, z)) => vec3(x, y, z)),
+    faces: [List.filled_by(corners.size, i => i)],
+  }
+}
+
+fn triangle(size: F64) -> Mesh {
+  one_face([(0.0, 0.0, 0.0), (size, 0.0, 0.0), (0.0, size, 0.0)])
+}
+
+test "a tilted face is laid flat in its true shape" {
+  mesh = one_face([(1.0, 1.0, 1.0), (1.0, 4.0, 5.0), (-1.0, 4.0, 5.0), (-1.0, 1.0, 1.0)])
+  face = Surface.of(mesh).faces[0]
+  for i, corner in [vec2(0.0, 0.0), vec2(5.0, 0.0), vec2(5.0, 2.0), vec2(0.0, 2.0)] {
+    expect (face.outline[i] - corner).length() < 1e-12
+  }
+
+  expect (face.normal - vec3(0.0, -0.8, 0.6)).length() < 1e-12
+}
+
+test "any unit of length will do" {
+  size = each(1e-49, 1e-6, 1.0, 1e50)
+  expect (Surface.of(triangle(size)).faces[0].outline[2].y / size).is_near(1.0, 1e-12)
+}
+
+test "a coordinate has to be a number in range" {
+  expect Surface.of(triangle(each(F64.nan(), F64.infinity(), -1e51))) fails :bad_vertex(1)
+}
+
+test "a face has to use the mesh's vertices" {
+  expect Surface.of(Mesh { ..triangle(1.0), faces: [[0, 1, each(-1, 3)]] }) fails :unknown_vertex(0)
+}
+
+test "a face needs three different vertices" {
+  faces: List<List<Int>> = [[], [0, 1], [0, 1, 1], [0, 1, 2, 0, 1, 2]]
+  mesh = Mesh { ..triangle(1.0), faces: [[0, 1, 2], faces[each(0..4)]] }
+  expect Surface.of(mesh) fails :degenerate_face(1)
+}
+
+test "a face needs an area, and sides with a length" {
+  expect Surface.of(triangle(each(0.0, 1e-200))) fails :degenerate_face(0)
+  line = one_face([(0.0, 0.0, 0.0), (0.1, 0.2, 0.3), (0.3, 0.6, 0.9)])
+  expect Surface.of(line) fails :degenerate_face(0)
+  doubled = one_face([(0.0, 0.0, 0.0), (1.0, 0.0, 0.0), (1.0, 0.0, 0.0), (0.0, 1.0, 0.0)])
+  expect Surface.of(doubled) fails :degenerate_face(0)
+}
+
+fn warped_square(lift: F64) -> Mesh {
+  one_face([(0.0, 0.0, 0.0), (1.0, 0.0, 0.0), (1.0, 1.0, lift), (0.0, 1.0, 0.0)])
+}
+
+test "a face has to be flat, up to the rounding in a file" {
+  expect Surface.of(warped_square(1e-5)).faces.size == 1
+  expect Surface.of(warped_square(each(0.01, -3.0))) fails :not_flat(0)
+}
+
+fn dented_triangle(dent: F64) -> Mesh {
+  one_face([(0.0, 0.0, 0.0), (1.0, dent, 0.0), (2.0, 0.0, 0.0), (1.0, 1.0, 0.0)])
+}
+
+test "a face has to be convex, though a corner may be straight" {
+  expect Surface.of(dented_triangle(each(0.0, 1e-6))).faces.size == 1
+  expect Surface.of(dented_triangle(0.01)) fails :not_convex(0)
+  star = List.filled_by(5, i => ((F64(i) * 0.4 * tau).cos(), (F64(i) * 0.4 * tau).sin(), 0.0))
+  expect Surface.of(one_face(star)) fails :not_convex(0)
+}
