@@ -1,6 +1,6 @@
 // Checks a mesh, and works out what unfolding needs to know about it.
 
-import math { tau }
+import math { pi, tau }
 import vectors { Vec2, Vec3, vec2 }
 
 // A face lists positions in `vertices`, counterclockwise as seen from its front.
@@ -12,6 +12,9 @@ pub type MeshError =
   | degenerate_face(Int)
   | not_flat(Int)
   | not_convex(Int)
+  | crowded_edge(Int, Int)
+  | opposite_windings(Int, Int)
+  | unknown_cut(Int, Int)
 
 MeshError is Shown {
   fn text(self) -> Text {
@@ -21,6 +24,10 @@ MeshError is Shown {
       :degenerate_face(face) => "face {face} has no area, or has two corners in one place"
       :not_flat(face) => "face {face} isn't flat, so split it into triangles"
       :not_convex(face) => "face {face} isn't convex, so split it into triangles"
+      :crowded_edge(a, b) => "more than two faces meet at the edge from vertex {a} to vertex {b}"
+      :opposite_windings(first, second) =>
+        "faces {first} and {second} face opposite ways, so reverse one or cut the edge between them"
+      :unknown_cut(a, b) => "can't cut from vertex {a} to vertex {b}, since no face has that edge"
     }
   }
 }
@@ -37,12 +44,30 @@ const thinnest_face = 1e-9
 const largest_stretch = 1e-6
 const largest_dent = 1e-3
 
+// A bend of fewer radians than this is put down to rounding.
+const angle_noise = 1e-5
+
 // `outline` is the face's true shape as seen from its front, with a corner for each of `vertices`.
-pub data Face { vertices: List<Int>, normal: Vec3<F64>, outline: List<Vec2<F64>> }
+// `directions` has a unit vector along each side.
+pub data Face {
+  vertices: List<Int>,
+  normal: Vec3<F64>,
+  directions: List<Vec3<F64>>,
+  outline: List<Vec2<F64>>,
+}
 
-pub data Surface { faces: List<Face> }
+// The side of a face that runs from this corner to the next.
+pub data Side { face: Size, corner: Size }
 
-pub fn Surface.of(mesh: Mesh) -> Surface fails MeshError {
+// `ends` are the edge's vertices, in the order that its first side runs. An edge on the surface's
+// border has no second side.
+pub data Edge { ends: (Int, Int), length: F64, must_cut: Bool, first: Side, second: Side? }
+
+// `edge_at[face][corner]` is the position of that side's edge in `edges`.
+pub data Surface { faces: List<Face>, edges: List<Edge>, edge_at: List<List<Size>> }
+
+// Each of `cuts` names an edge by its two vertices, in either order.
+pub fn Surface.of(mesh: Mesh, cuts: [(Int, Int)] = []) -> Surface fails MeshError {
   if mesh.vertices.find_where(vertex => not is_in_range(vertex)) is some(index) {
     fail :bad_vertex(index)
   }
@@ -50,7 +75,69 @@ pub fn Surface.of(mesh: Mesh) -> Surface fails MeshError {
   var faces = List<Face>()
   for index in 0..mesh.faces.size { faces.push(read_face(mesh, index)) }
 
-  Surface { faces }
+  (edges, edge_at) = find_edges(mesh, cuts)
+  surface = Surface { faces, edges, edge_at }
+  for edge in surface.edges {
+    // Hinging such faces would mirror one, and nothing says which of them has the right front.
+    if edge.second is some(second)
+        and surface.is_twisted(edge.first, second)
+        and not edge.must_cut {
+      fail :opposite_windings(edge.first.face, second.face)
+    }
+  }
+
+  surface
+}
+
+// Returns the two vertices of a side, in the order that it runs.
+pub fn Surface.ends(self, side: Side) -> (Int, Int) {
+  vertices = @faces[side.face].vertices
+  (vertices[side.corner], vertices[(side.corner + 1) % vertices.size])
+}
+
+// The two sides of an edge normally run opposite ways. They don't where a Möbius strip closes.
+pub fn Surface.is_twisted(self, side: Side, mate: Side) -> Bool { @ends(side) == @ends(mate) }
+
+// Returns how far the surface bends from one side of an edge to the other, in radians, as seen from
+// the front of `side`. That's positive for a ridge and negative for a valley.
+pub fn Surface.bend(self, side: Side, mate: Side) -> F64 {
+  face = @faces[side.face]
+  beyond = @faces[mate.face].normal * if @is_twisted(side, mate) { -1.0 } else { 1.0 }
+  angle = face.normal.cross(beyond).dot(face.directions[side.corner]).atan2(face.normal.dot(beyond))
+
+  // Noise picks the sign for faces that lie against each other, and only a ridge shows both fronts.
+  if angle.abs() > pi - angle_noise { pi } else if angle.abs() < angle_noise { 0.0 } else { angle }
+}
+
+fn find_edges(mesh: Mesh, cuts: [(Int, Int)]) -> (List<Edge>, List<List<Size>>) fails MeshError {
+  to_cut = Set.of(cuts)
+  var edges = List<Edge>(), edge_at = List<List<Size>>(), known = Map<(Int, Int), Size>()
+  for face, vertices in mesh.faces {
+    var positions = List<Size>()
+    for corner, a in vertices {
+      b = vertices[(corner + 1) % vertices.size]
+      side = Side { face, corner }
+      position = known.get_or_insert((min(a, b), max(a, b)), edges.size)
+      positions.push(position)
+      if position == edges.size {
+        length = (mesh.vertices[b] - mesh.vertices[a]).length()
+        must_cut = to_cut.has((a, b)) or to_cut.has((b, a))
+        edges.push(Edge { ends: (a, b), length, must_cut, first: side, second: none })
+      } else {
+        // A seam joins exactly two edges, so a third face would be left with nothing to join.
+        if edges[position].second is not none { fail :crowded_edge(min(a, b), max(a, b)) }
+        edges[position].second = side
+      }
+    }
+
+    edge_at.push(positions)
+  }
+
+  for (a, b) in cuts {
+    if not known.has((min(a, b), max(a, b))) { fail :unknown_cut(a, b) }
+  }
+
+  (edges, edge_at)
 }
 
 fn is_in_range(vertex: Vec3<F64>) -> Bool {
@@ -64,12 +151,12 @@ fn read_face(mesh: Mesh, index: Size) -> Face fails MeshError {
 
   // Measuring from the first corner keeps a face that's far from the origin precise.
   corners = vertices.map(vertex => mesh.vertices[vertex] - mesh.vertices[vertices[0]])
-  var lengths = List<F64>(), perimeter = 0.0, twice_area = Vec3<F64>.zero()
+  sides = List.filled_by(corners.size, i => corners[(i + 1) % corners.size] - corners[i])
+  lengths = sides.map(side => side.length())
+  var perimeter = 0.0, twice_area = Vec3<F64>.zero()
   for i, corner in corners {
-    next = corners[(i + 1) % corners.size]
-    lengths.push((next - corner).length())
     perimeter += lengths[i]
-    twice_area += corner.cross(next)
+    twice_area += corner.cross(sides[i])
   }
 
   least = thinnest_face * perimeter
@@ -84,26 +171,28 @@ fn read_face(mesh: Mesh, index: Size) -> Face fails MeshError {
   across = up.cross(normal)
   outline = corners.map(corner => vec2(corner.dot(across), corner.dot(up)))
   for i, length in lengths {
-    if (side(outline, i).length() - length).abs() > largest_stretch * length {
+    if (along(outline, i).length() - length).abs() > largest_stretch * length {
       fail :not_flat(index)
     }
   }
 
   if not is_convex(outline) { fail :not_convex(index) }
-  Face { vertices, normal, outline }
+  Face { vertices, normal, directions: sides.map(side => unit(side)), outline }
 }
 
 // A vector with no length stays so. It then gives an outline that fails the test for flatness.
 fn unit(vector: Vec3<F64>) -> Vec3<F64> { vector.normalize_or_zero() }
 
-fn side(outline: [Vec2<F64>], i: Size) -> Vec2<F64> { outline[(i + 1) % outline.size] - outline[i] }
+fn along(outline: [Vec2<F64>], i: Size) -> Vec2<F64> {
+  outline[(i + 1) % outline.size] - outline[i]
+}
 
 // Walking around a convex polygon takes one full turn. A dent or a star takes more.
 fn is_convex(outline: [Vec2<F64>]) -> Bool {
   var turning = 0.0
   for i in 0..outline.size {
-    before = side(outline, i)
-    after = side(outline, (i + 1) % outline.size)
+    before = along(outline, i)
+    after = along(outline, (i + 1) % outline.size)
     turning += before.cross(after).atan2(before.dot(after)).abs()
   }
 

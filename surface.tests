@@ -67,3 +67,61 @@ test "a face has to be convex, though a corner may be straight" {
   star = List.filled_by(5, i => ((F64(i) * 0.4 * tau).cos(), (F64(i) * 0.4 * tau).sin(), 0.0))
   expect Surface.of(one_face(star)) fails :not_convex(0)
 }
+
+// Two triangles that share the edge from vertex 0 to vertex 1, along the x axis. The first lies in
+// the plane z = 0 and faces up, and the second has its tip at (0, y, z).
+fn wings(y: F64, z: F64) -> Mesh {
+  Mesh {
+    vertices: [vec3(0.0, 0.0, 0.0), vec3(2.0, 0.0, 0.0), vec3(0.0, 1.0, 0.0), vec3(0.0, y, z)],
+    faces: [[0, 1, 2], [1, 0, 3]],
+  }
+}
+
+const first_wing = Side { face: 0, corner: 0 }
+const second_wing = Side { face: 1, corner: 0 }
+
+test "faces that share two vertices share an edge" {
+  surface = Surface.of(wings(-1.0, 0.0))
+  expect surface.edge_at == [[0, 1, 2], [0, 3, 4]]
+  expect surface.edges[0]
+    == Edge { ends: (0, 1), length: 2.0, must_cut: false, first: first_wing, second: second_wing }
+  expect surface.edges[1..].all(edge => edge.second is none)
+}
+
+test "a cut names an edge in either order, and may be repeated" {
+  surface = Surface.of(wings(-1.0, 0.0), [each((0, 1), (1, 0)), (3, 0), (3, 0)])
+  expect surface.edges.map(edge => edge.must_cut) == [true, false, false, true, false]
+}
+
+test "a cut has to be an edge" {
+  expect Surface.of(wings(-1.0, 0.0), [(2, each(3, 2, -1, 99))]) fails :unknown_cut(2, _)
+}
+
+test "no more than two faces may share an edge" {
+  var mesh = wings(-1.0, 0.0)
+  mesh.vertices.push(vec3(0.0, 0.0, 1.0))
+  mesh.faces.push([0, 1, 4])
+  expect Surface.of(mesh) fails :crowded_edge(0, 1)
+}
+
+test "a ridge is positive and a valley is negative, from either face" {
+  (y, z, degrees) = each(
+    (-1.0, -1.0, 45.0),
+    (0.0, 1.0, -90.0),
+    (1.0, -1.0, 135.0),
+    (-1.0, 1e-9, 0.0),
+    (1.0, 1e-9, 180.0),
+  )
+
+  surface = Surface.of(wings(y, z))
+  expect surface.bend(first_wing, second_wing).to_degrees().is_near(degrees, 1e-12)
+  expect surface.bend(second_wing, first_wing).to_degrees().is_near(degrees, 1e-12)
+}
+
+test "faces that face opposite ways need a cut, and each sees the bend from its own front" {
+  mesh = Mesh { ..wings(-1.0, -1.0), faces: [[0, 1, 2], [0, 1, 3]] }
+  expect Surface.of(mesh) fails :opposite_windings(0, 1)
+  surface = Surface.of(mesh, [(0, 1)])
+  expect surface.bend(first_wing, second_wing).to_degrees().is_near(45.0, 1e-12)
+  expect surface.bend(second_wing, first_wing).to_degrees().is_near(-45.0, 1e-12)
+}
