@@ -1,0 +1,33 @@
+// Slow, plain geometry for the tests to judge by. It calls none of the package's code.
+
+import vectors { Vec2 }
+
+// The area is positive if the corners run counterclockwise.
+pub fn area(polygon: [Vec2<F64>]) -> F64 {
+  var twice = 0.0
+  for i in 2..polygon.size {
+    twice += (polygon[i - 1] - polygon[0]).cross(polygon[i] - polygon[0])
+  }
+
+  twice / 2.0
+}
+
+// Trims one convex polygon by each side of the other, and measures what's left.
+pub fn shared_area(first: [Vec2<F64>], second: [Vec2<F64>]) -> F64 {
+  var left = copy first
+  for i, start in second {
+    side = second[(i + 1) % second.size] - start
+    var trimmed = List<Vec2<F64>>()
+    for j, point in left {
+      next = left[(j + 1) % left.size]
+      here = side.cross(point - start)
+      there = side.cross(next - start)
+      if here >= 0.0 { trimmed.push(point) }
+      if (here >= 0.0) != (there >= 0.0) { trimmed.push(point.mix(next, here / (here - there))) }
+    }
+
+    left = trimmed
+  }
+
+  area(left)
+}

@@ -1,0 +1,119 @@
+// Geometry in the plane. A polygon is a list of corners, counterclockwise.
+
+import vectors { Vec2, vec2 }
+
+pub type Point = Vec2<F64>
+
+// Shapes that share an edge cross a little once their corners are rounded. They count as touching
+// if they cross by no more than this share of the smaller one's size.
+pub const touch_tolerance = 1e-6
+
+// Returns the two ends of the side that starts at this corner.
+pub fn side_ends(polygon: [Point], corner: Size) -> (Point, Point) {
+  (polygon[corner], polygon[(corner + 1) % polygon.size])
+}
+
+// A rotation, given by its cosine and sine, and then a shift. It can't stretch or mirror a shape.
+pub type Motion { turn: Point, shift: Point }
+
+pub fn Motion.still() -> Motion { Motion { turn: vec2(1.0, 0.0), shift: Point.zero() } }
+
+// Returns the motion that lays the line `from` along the line `to`, with their middles together.
+pub fn Motion.between(from: (Point, Point), to: (Point, Point)) -> Motion {
+  before = from.1 - from.0
+  after = to.1 - to.0
+  turn = vec2(before.dot(after), before.cross(after)).normalize() else panic("a side has a length")
+  Motion { turn, shift: to.0.mix(to.1, 0.5) - from.0.mix(from.1, 0.5).rotate(turn) }
+}
+
+pub fn Motion.then(self, next: Motion) -> Motion {
+  // Without this, rounding would slowly change the scale along a chain of faces.
+  turn = @turn.rotate(next.turn).normalize() else panic("a turn is a unit vector")
+  Motion { turn, shift: next.move(@shift) }
+}
+
+pub fn Motion.move(self, point: Point) -> Point { point.rotate(@turn) + @shift }
+
+pub fn Motion.move_all(self, points: [Point]) -> List<Point> { points.map(point => @move(point)) }
+
+// A rectangle whose sides are parallel to the axes.
+pub data Bounds { low: Point, high: Point }
+
+pub fn Bounds.of(points: [Point]) -> Bounds {
+  require not points.is_empty()
+
+  var low = points[0], high = points[0]
+  for point in points {
+    low = low.min(point)
+    high = high.max(point)
+  }
+
+  Bounds { low, high }
+}
+
+pub fn Bounds.extent(self) -> Point { @high - @low }
+
+pub fn Bounds.meets(self, other: Bounds) -> Bool {
+  @low.x <= other.high.x
+    and other.low.x <= @high.x
+    and @low.y <= other.high.y
+    and other.low.y <= @high.y
+}
+
+// Returns the smallest convex polygon that holds all of the points (Andrew's monotone chain).
+pub fn hull(points: [Point]) -> List<Point> {
+  var ordered = points.sorted_by(point => (point.x, point.y))
+  ordered.dedup()
+  if ordered.size < 3 { return ordered }
+
+  var corners = half_hull(ordered)
+  ordered.reverse()
+  corners.append(half_hull(ordered))
+  corners
+}
+
+// Keeps the points where the path turns left, except the last, which starts the other half.
+fn half_hull(path: [Point]) -> List<Point> {
+  var kept = List<Point>()
+  for point in path {
+    while kept is [.., before, last] and (last - before).cross(point - last) <= 0.0 {
+      decreases kept.size
+
+      _ = kept.pop()
+    }
+
+    kept.push(point)
+  }
+
+  _ = kept.pop()
+  kept
+}
+
+// The space that a face or a tab takes up. It's the hull of the corners, so that a slight dent in a
+// face can't hide an overlap.
+pub type Footprint { corners: List<Point>, pub readonly bounds: Bounds }
+
+pub fn Footprint.of(corners: [Point]) -> Footprint {
+  Footprint { corners: hull(corners), bounds: Bounds.of(corners) }
+}
+
+// Two convex polygons are apart exactly when one of them has a side with all of the other beyond
+// it.
+pub fn Footprint.overlaps(self, other: Footprint) -> Bool {
+  if not @bounds.meets(other.bounds) { return false }
+
+  size = min(@bounds.extent().max_abs_component(), other.bounds.extent().max_abs_component())
+  slack = touch_tolerance * size
+  not (@shuts_out(other, slack) or other.shuts_out(self, slack))
+}
+
+fn Footprint.shuts_out(self, other: Footprint, slack: F64) -> Bool {
+  for corner in 0..@corners.size {
+    (start, end) = side_ends(@corners, corner)
+    side = end - start
+    limit = slack * side.length()
+    if other.corners.all(point => side.cross(point - start) <= limit) { return true }
+  }
+
+  false
+}

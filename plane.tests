@@ -1,0 +1,44 @@
+import ./measure
+
+fn polygon(corners: [(F64, F64)]) -> List<Point> { corners.map(((x, y)) => vec2(x, y)) }
+
+fn rectangle(x: F64, y: F64, width: F64, height: F64) -> Footprint {
+  Footprint.of(polygon([(x, y), (x + width, y), (x + width, y + height), (x, y + height)]))
+}
+
+test "a motion lays one line along another, without mirroring" {
+  motion = Motion.between((vec2(1.0, 1.0), vec2(3.0, 1.0)), (vec2(5.0, 0.0), vec2(5.0, 2.0)))
+  moved = motion.move_all(polygon([(1.0, 1.0), (3.0, 1.0), (1.0, 2.0)]))
+  expect moved == polygon([(5.0, 0.0), (5.0, 2.0), (4.0, 0.0)])
+  expect motion.then(motion).move(vec2(1.0, 2.0)) == motion.move(moved[2])
+  expect Motion.still().then(motion).move(vec2(1.0, 2.0)) == moved[2]
+}
+
+test "a hull leaves out inner, straight and repeated points" {
+  points =
+    polygon([(1.0, 1.0), (2.0, 2.0), (0.0, 0.0), (1.0, 0.0), (2.0, 0.0), (0.0, 2.0), (0.0, 0.0)])
+  expect hull(points) == polygon([(0.0, 0.0), (2.0, 0.0), (2.0, 2.0), (0.0, 2.0)])
+}
+
+test "shapes that only touch don't overlap, even if rounding makes them cross" {
+  square = rectangle(0.0, 0.0, 1.0, 1.0)
+  expect not square.overlaps(rectangle(each(1.0, 1.0 - 1e-9), each(0.0, 0.5, 1.0), 1.0, 1.0))
+  expect square.overlaps(rectangle(1.0 - 1e-5, 0.0, 1.0, 1.0))
+}
+
+test "shapes overlap if they're the same, if one holds the other, or if they form a cross" {
+  bar = rectangle(0.0, 0.0, 3.0, 1.0)
+  other = each(bar, rectangle(1e-8, 1e-8, 1e-9, 1e-9), rectangle(1.0, -1.0, 1.0, 3.0))
+  expect bar.overlaps(other) and other.overlaps(bar)
+}
+
+// A small grid makes shared corners and sides common.
+type Coordinate = Int where 0 <= it <= 5
+type GridPoints = [(Coordinate, Coordinate); 4]
+
+test "shapes overlap exactly when they share some area" (first: GridPoints, second: GridPoints) {
+  a = hull(first.map(((x, y)) => vec2(F64(x), F64(y))))
+  b = hull(second.map(((x, y)) => vec2(F64(x), F64(y))))
+  if a.size < 3 or b.size < 3 { return }
+  expect Footprint.of(a).overlaps(Footprint.of(b)) == (measure.shared_area(a, b) > 1e-9)
+}
