@@ -1,0 +1,116 @@
+// Decides whether a growing piece still fits on the sheet, however it has to be turned.
+//
+// A piece fits at some angle exactly when no two of its points are then too far apart, either
+// across the sheet or up it. So each pair of points rules out some angles, and the piece fits while
+// any are left.
+
+import math { pi }
+import vectors { vec2 }
+import ./plane { Bounds, Motion, Point }
+
+// The sheet is measured in the mesh's own unit of length.
+pub data Sheet { width: F64, height: F64 }
+
+// A piece that's exactly as large as the sheet has to fit, though rounding may add this share.
+const fit_tolerance = 1e-10
+
+// Only this many of a piece's sides are tried as its bottom, since a round piece has thousands.
+const sides_to_try = 32
+
+// A range of angles in radians, within 0 to pi. Half a turn more makes no difference to the fit.
+data Arc { from: F64, to: F64 }
+
+// `points` has the piece's hull as it last stood, which had `hull_size` corners, and all that were
+// added since. `angles` are those that the piece can be turned by.
+pub type Fit { sheet: Sheet, points: List<Point>, hull_size: Size, angles: List<Arc> }
+  where not angles.is_empty()
+
+pub fn Fit.new(sheet: Sheet) -> Fit {
+  Fit { sheet, points: [], hull_size: 0, angles: [Arc { from: 0.0, to: pi }] }
+}
+
+// Adds a shape to the piece. Returns false, and changes nothing, if the piece would no longer fit.
+pub fn Fit.try_add(edit self, corners: [Point]) -> Bool {
+  var angles = @angles
+  for i, corner in corners {
+    for other in @points { rule_out(edit angles, corner - other, @sheet) }
+    for other in corners[..i] { rule_out(edit angles, corner - other, @sheet) }
+    if angles.is_empty() { return false }
+  }
+
+  @angles = angles
+  @points.extend(corners)
+  if @points.size > 2 * @hull_size {
+    @points = plane.hull(@points)
+    @hull_size = @points.size
+  }
+
+  true
+}
+
+// Removes the angles at which two points that are `span` apart can't both be on the sheet.
+fn rule_out(edit angles: List<Arc>, span: Point, sheet: Sheet) {
+  shorter = min(sheet.width, sheet.height)
+  if span.length_squared() <= shorter * shorter { return }
+
+  length = span.length()
+  heading = span.y.atan2(span.x)
+  for (axis, size) in [(0.0, sheet.width), (pi / 2.0, sheet.height)] {
+    room = size * (1.0 + fit_tolerance)
+    if length <= room { continue }
+
+    worst = (axis - heading).floor_mod(pi)
+    spread = (room / length).acos()
+    for middle in [worst - pi, worst, worst + pi] {
+      remove(edit angles, Arc { from: middle - spread, to: middle + spread })
+    }
+  }
+}
+
+fn remove(edit angles: List<Arc>, gap: Arc) {
+  if not angles.any(arc => arc.from < gap.to and gap.from < arc.to) { return }
+
+  var left = List<Arc>()
+  for arc in angles {
+    if arc.from <= gap.from { left.push(Arc { ..arc, to: min(arc.to, gap.from) }) }
+    if gap.to <= arc.to { left.push(Arc { ..arc, from: max(arc.from, gap.to) }) }
+  }
+
+  angles = left
+}
+
+// Where a finished piece lies on the sheet. It reaches from the origin to `size`.
+pub type Frame { motion: Motion, pub readonly size: Point }
+
+// Returns where a point of the piece lies on the sheet. One that rounding has put just outside the
+// frame goes on its edge, so that callers can compare with the sheet's size exactly.
+pub fn Frame.place(self, point: Point) -> Point { @motion.move(point).max(Point.zero()).min(@size) }
+
+// Turns the piece to take up little of the sheet, with a long side along an edge if that fits.
+pub fn Fit.frame(self) -> Frame {
+  corners = plane.hull(@points)
+  var sides = List.filled_by(corners.size, i => corners[(i + 1) % corners.size] - corners[i])
+  sides.sort_by(side => -side.length_squared())
+
+  var turns = List<Point>()
+  for side in sides.first_items(sides_to_try) {
+    level = vec2(side.x, -side.y).normalize() else panic("a hull's corners are apart")
+    turns.extend([level, level.perpendicular()])
+  }
+
+  for arc in @angles {
+    middle = (arc.from + arc.to) / 2.0
+    turns.push(vec2(middle.cos(), middle.sin()))
+  }
+
+  frames = turns.filter_map(turn => frame_at(corners, turn, @sheet))
+  frames.min_by(frame => frame.size.x * frame.size.y) else panic("an angle that's left fits")
+}
+
+fn frame_at(corners: [Point], turn: Point, sheet: Sheet) -> Frame? {
+  bounds = Bounds.of(corners.map(corner => corner.rotate(turn)))
+  size = bounds.extent().min(vec2(sheet.width, sheet.height))
+  excess = (bounds.extent() - size).max_abs_component()
+  if excess > 2.0 * fit_tolerance * size.max_abs_component() { return none }
+  Frame { motion: Motion { turn, shift: -bounds.low }, size }
+}
