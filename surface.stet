@@ -1,7 +1,8 @@
 // Checks a mesh, and works out what unfolding needs to know about it.
 
 import math { pi, tau }
-import vectors { Vec2, Vec3, vec2 }
+import vectors { Vec3, vec2 }
+import ./plane { Point }
 
 // A face lists positions in `vertices`, counterclockwise as seen from its front.
 pub data Mesh { vertices: List<Vec3<F64>>, faces: List<List<Int>> }
@@ -53,7 +54,7 @@ pub data Face {
   vertices: List<Int>,
   normal: Vec3<F64>,
   directions: List<Vec3<F64>>,
-  outline: List<Vec2<F64>>,
+  outline: List<Point>,
 }
 
 // The side of a face that runs from this corner to the next.
@@ -93,6 +94,11 @@ pub fn Surface.of(mesh: Mesh, cuts: [(Int, Int)] = []) -> Surface fails MeshErro
 pub fn Surface.ends(self, side: Side) -> (Int, Int) {
   vertices = @faces[side.face].vertices
   (vertices[side.corner], vertices[(side.corner + 1) % vertices.size])
+}
+
+// Returns the two ends of a side in its face's outline.
+pub fn Surface.flat_ends(self, side: Side) -> (Point, Point) {
+  plane.side_ends(@faces[side.face].outline, side.corner)
 }
 
 // The two sides of an edge normally run opposite ways. They don't where a Möbius strip closes.
@@ -183,12 +189,10 @@ fn read_face(mesh: Mesh, index: Size) -> Face fails MeshError {
 // A vector with no length stays so. It then gives an outline that fails the test for flatness.
 fn unit(vector: Vec3<F64>) -> Vec3<F64> { vector.normalize_or_zero() }
 
-fn along(outline: [Vec2<F64>], i: Size) -> Vec2<F64> {
-  outline[(i + 1) % outline.size] - outline[i]
-}
+fn along(outline: [Point], i: Size) -> Point { outline[(i + 1) % outline.size] - outline[i] }
 
 // Walking around a convex polygon takes one full turn. A dent or a star takes more.
-fn is_convex(outline: [Vec2<F64>]) -> Bool {
+fn is_convex(outline: [Point]) -> Bool {
   var turning = 0.0
   for i in 0..outline.size {
     before = along(outline, i)

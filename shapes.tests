@@ -1,0 +1,81 @@
+// Meshes for the tests. All of their faces face outward or up.
+
+import math { tau }
+import vectors { Vec3, vec3 }
+import ./unfold { Mesh }
+
+// Vertex i is at the far end of x, y and z where i has bit 0, 1 and 2 set.
+pub fn box(x: F64, y: F64, z: F64) -> Mesh {
+  Mesh {
+    vertices: List.filled_by(8, i => vec3(F64(i % 2) * x, F64(i / 2 % 2) * y, F64(i / 4) * z)),
+    faces: [[0, 2, 3, 1], [4, 5, 7, 6], [0, 1, 5, 4], [2, 6, 7, 3], [0, 4, 6, 2], [1, 3, 7, 5]],
+  }
+}
+
+fn on_circle(step: Int, steps: Int, radius: F64, z: F64) -> Vec3<F64> {
+  angle = tau * F64(step) / F64(steps)
+  vec3(radius * angle.cos(), radius * angle.sin(), z)
+}
+
+pub fn prism(sides: Size, radius: F64, height: F64) -> Mesh {
+  var faces: List<List<Int>> = [
+    List.filled_by(sides, i => sides - 1 - i),
+    List.filled_by(sides, i => sides + i),
+  ]
+
+  for i in 0..sides {
+    faces.push([i, (i + 1) % sides, sides + (i + 1) % sides, sides + i])
+  }
+
+  Mesh {
+    vertices: List.filled_by(2 * sides, i => on_circle(i, sides, radius, F64(i / sides) * height)),
+    faces,
+  }
+}
+
+// The ring is 80 across, and its tube is 24 across.
+pub fn torus(around: Size, across: Size) -> Mesh {
+  var mesh = Mesh { vertices: [], faces: [] }
+  for i in 0..around {
+    for j in 0..across {
+      tube = on_circle(j, across, 12.0, 0.0)
+      mesh.vertices.push(on_circle(i, around, 28.0 + tube.x, tube.y))
+      (here, next, up) = (i * across, (i + 1) % around * across, (j + 1) % across)
+      mesh.faces.push([here + j, next + j, next + up, here + up])
+    }
+  }
+
+  mesh
+}
+
+// Triangles over a square grid, whose points are 10 apart and have these heights.
+pub fn terrain(points: Size, height_at: fn(Int, Int) -> F64) -> Mesh {
+  var mesh = Mesh { vertices: [], faces: [] }
+  for y in 0..points {
+    for x in 0..points {
+      mesh.vertices.push(vec3(F64(x) * 10.0, F64(y) * 10.0, height_at(x, y)))
+      if x == 0 or y == 0 { continue }
+      last = y * points + x
+      mesh.faces.push([last - points - 1, last - points, last])
+      mesh.faces.push([last - points - 1, last, last - 1])
+    }
+  }
+
+  mesh
+}
+
+// Triangles around a vertex where their angles add up to more than a full turn.
+pub fn saddle() -> Mesh {
+  rim = List.filled_by(8, i => on_circle(i, 8, 10.0, if i % 2 == 0 { 3.0 } else { -3.0 }))
+  Mesh { vertices: rim + [vec3(0.0, 0.0, 0.0)], faces: List.filled_by(8, i => [8, i, (i + 1) % 8]) }
+}
+
+// Turns a mesh by an awkward angle and moves it, so that none of its coordinates are round.
+pub fn tilted(mesh: Mesh) -> Mesh {
+  vertices = mesh.vertices.map(v => {
+    once = vec3(0.6 * v.x - 0.8 * v.y, 0.8 * v.x + 0.6 * v.y, v.z)
+    vec3(once.x + 0.1, 0.28 * once.y - 0.96 * once.z - 7.3, 0.96 * once.y + 0.28 * once.z)
+  })
+
+  Mesh { ..mesh, vertices }
+}
