@@ -1,7 +1,7 @@
 // Grows the pieces, by hinging faces outward across the longest edges first.
 
 import ./fit { Sheet }
-import ./plane { Motion }
+import ./plane { Motion, Point }
 import ./room { Room }
 import ./surface { Side, Surface }
 
@@ -45,6 +45,28 @@ pub fn Layout.of(surface: Surface, sheet: Sheet) -> Layout fails SizeError {
 
   placements = growth.placements.map(placement => placement else panic("every face gets a piece"))
   Layout { rooms, placements, is_hinge: growth.is_hinge }
+}
+
+// Returns the two ends of a side, where they lie in its piece.
+pub fn Layout.side_ends(self, surface: Surface, side: Side) -> (Point, Point) {
+  motion = @placements[side.face].motion
+  (start, end) = surface.flat_ends(side)
+  (motion.move(start), motion.move(end))
+}
+
+// Whether an edge's two faces stay attached along it. Besides the hinges, that's so where faces
+// meet again after going around a flat vertex, since a slit there would have no room for a tab.
+pub fn Layout.is_attached(self, surface: Surface, position: Size) -> Bool {
+  edge = surface.edges[position]
+  second = edge.second else return false
+  if edge.must_cut { return false }
+  if @is_hinge[position] { return true }
+  if @placements[edge.first.face].piece != @placements[second.face].piece { return false }
+
+  (start, end) = @side_ends(surface, edge.first)
+  (mate_start, mate_end) = @side_ends(surface, second)
+  gap = max((start - mate_end).length(), (end - mate_start).length())
+  gap <= plane.touch_tolerance * edge.length
 }
 
 // A way to extend the piece, by hinging the face of `to` onto `from`, which lies at `base`.

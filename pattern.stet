@@ -1,16 +1,42 @@
 // The finished pattern, and how it's written out from a layout.
 
+import ./fit { Frame }
 import ./layout { Layout }
 import ./plane { Point }
-import ./surface { Surface }
+import ./surface { Side, Surface }
 
 // `index` is the face's position in the mesh, and `corners` are in the same order as its vertices.
 pub data Face { index: Int, corners: List<Point> }
 
-// A piece is seen from the front, with y upward, and reaches from (0, 0) to (width, height).
-pub data Piece { width: F64, height: F64, faces: List<Face> = [] }
+// One side of the mesh's face `face`, which is on the left going from `start` to `end`. `ends` are
+// the mesh's vertices at those two points.
+pub data Line { face: Int, ends: (Int, Int), start: Point, end: Point }
 
-pub data Pattern { pieces: List<Piece> }
+// Seen from the front, a ridge's faces fold away from you, and a valley's fold toward you.
+pub type Direction = ridge | valley
+
+// `angle` is how far to fold from flat, in radians. It's over 0, and at most pi.
+pub data Bend { direction: Direction, angle: F64 }
+
+pub data Fold { line: Line, bend: Bend }
+
+// A cut edge, which is joined to the other one that has its number. `bend` is how their two faces
+// then meet, and is none if they lie in one plane.
+pub data Seam { number: Int, line: Line, bend: Bend? }
+
+// A piece is seen from the front, with y upward, and reaches from (0, 0) to (width, height).
+pub data Piece {
+  width: F64,
+  height: F64,
+  faces: List<Face> = [],
+  folds: List<Fold> = [],
+  flat_joins: List<Line> = [],  // These are between faces in one plane, and aren't cut or folded.
+  seams: List<Seam> = [],
+  borders: List<Line> = [],  // These are an open mesh's rim, and are cut but not joined.
+}
+
+// The seams are numbered from 1 to `seam_count`.
+pub data Pattern { pieces: List<Piece>, seam_count: Int }
 
 pub fn assemble(surface: Surface, layout: Layout) -> Pattern {
   frames = layout.rooms.map(room => room.frame())
@@ -22,5 +48,46 @@ pub fn assemble(surface: Surface, layout: Layout) -> Pattern {
     pieces[placement.piece].faces.push(Face { index, corners })
   }
 
-  Pattern { pieces }
+  var seam_count = 0
+  for position, edge in surface.edges {
+    piece = layout.placements[edge.first.face].piece
+    line = line_along(edge.first, surface, layout, frames)
+    second = edge.second else {
+      pieces[piece].borders.push(line)
+      continue
+    }
+
+    bend = bend_of(surface.bend(edge.first, second))
+    if not layout.is_attached(surface, position) {
+      seam_count += 1
+      pieces[piece].seams.push(Seam { number: seam_count, line, bend })
+      pieces[layout.placements[second.face].piece].seams.push(Seam {
+        number: seam_count,
+        line: line_along(second, surface, layout, frames),
+        bend: bend_of(surface.bend(second, edge.first)),
+      })
+    } else if bend is some(crease) {
+      pieces[piece].folds.push(Fold { line, bend: crease })
+    } else {
+      pieces[piece].flat_joins.push(line)
+    }
+  }
+
+  Pattern { pieces, seam_count }
+}
+
+fn line_along(side: Side, surface: Surface, layout: Layout, frames: [Frame]) -> Line {
+  frame = frames[layout.placements[side.face].piece]
+  (start, end) = layout.side_ends(surface, side)
+  Line {
+    face: side.face,
+    ends: surface.ends(side),
+    start: frame.place(start),
+    end: frame.place(end),
+  }
+}
+
+fn bend_of(angle: F64) -> Bend? {
+  if angle == 0.0 { return none }
+  Bend { direction: if angle > 0.0 { :ridge } else { :valley }, angle: angle.abs() }
 }

@@ -1,16 +1,26 @@
 // Checks a pattern against the rules in NOTES.md, slowly and with none of the package's code.
 
+import vectors { Vec3 }
 import ./measure
-import ./unfold { Mesh, Pattern, Piece, Point, Sheet }
+import ./unfold { Bend, Line, Mesh, Pattern, Piece, Point, Sheet }
 
-pub fn expect_all(mesh: Mesh, sheet: Sheet, pattern: Pattern) {
+pub fn expect_all(mesh: Mesh, sheet: Sheet, cuts: [(Int, Int)], pattern: Pattern) {
   placed = pattern.pieces.flat_map(piece => piece.faces.map(face => face.index))
   expect placed.sorted() == List.filled_by(mesh.faces.size, i => i)
   for piece in pattern.pieces {
     expect_true_shapes(mesh, piece)
     expect_no_overlap(piece)
     expect_on_sheet(piece, sheet)
+    expect_marked_sides(mesh, piece)
+    expect_whole(mesh, piece)
+    for line in attached_lines(piece) { expect not cuts.any(cut => is_same_edge(cut, line.ends)) }
+    for fold in piece.folds { expect_bend(mesh, fold.line, fold.bend) }
+    for line in piece.flat_joins { expect_bend(mesh, line, none) }
+    for seam in piece.seams { expect_bend(mesh, seam.line, seam.bend) }
+    for line in piece.borders { expect face_beyond(mesh, line) is none }
   }
+
+  expect_matching_seams(pattern)
 }
 
 fn expect_true_shapes(mesh: Mesh, piece: Piece) {
@@ -41,5 +51,92 @@ fn expect_on_sheet(piece: Piece, sheet: Sheet) {
   expect not piece.faces.is_empty() and piece.width <= sheet.width and piece.height <= sheet.height
   for polygon in polygons(piece) {
     expect polygon.all(point => 0.0 <= point.x <= piece.width and 0.0 <= point.y <= piece.height)
+  }
+}
+
+fn is_same_edge(a: (Int, Int), b: (Int, Int)) -> Bool { a == b or a == (b.1, b.0) }
+
+fn sides(mesh: Mesh, face: Int) -> List<(Int, Int)> {
+  vertices = mesh.faces[face]
+  List.filled_by(vertices.size, i => (vertices[i], vertices[(i + 1) % vertices.size]))
+}
+
+fn face_beyond(mesh: Mesh, line: Line) -> Int? {
+  for face, vertices in mesh.faces {
+    if face == line.face or not vertices.has(line.ends.0) { continue }
+    if sides(mesh, face).any(side => is_same_edge(side, line.ends)) { return face }
+  }
+
+  none
+}
+
+fn attached_lines(piece: Piece) -> List<Line> {
+  piece.folds.map(fold => fold.line) + piece.flat_joins
+}
+
+// Each side of each face lies under exactly one line, and a fold's line counts for both its faces.
+fn expect_marked_sides(mesh: Mesh, piece: Piece) {
+  var lines = piece.seams.map(seam => seam.line) + piece.borders
+  for line in attached_lines(piece) {
+    face = face_beyond(mesh, line) else panic("a fold needs two faces")
+    lines.push(line)
+    lines.push(Line { face, ends: (line.ends.1, line.ends.0), start: line.end, end: line.start })
+  }
+
+  expect lines.size == piece.faces.sum(face => face.corners.size)
+  for face in piece.faces {
+    for i, ends in sides(mesh, face.index) {
+      line = lines.first_where(each => each.face == face.index and each.ends == ends)
+        else panic("a side has no line")
+
+      (start, end) = (face.corners[i], face.corners[(i + 1) % face.corners.size])
+      expect (line.start - start).length() + (line.end - end).length()
+        <= 2e-6 * (end - start).length()
+    }
+  }
+}
+
+// A piece mustn't fall apart when it's cut out.
+fn expect_whole(mesh: Mesh, piece: Piece) {
+  links = attached_lines(piece).map(line => (line.face, face_beyond(mesh, line) else -1))
+  var reached = Set.of([piece.faces[0].index])
+  for _ in piece.faces {
+    for (a, b) in links {
+      if reached.has(a) or reached.has(b) { reached.extend([a, b]) }
+    }
+  }
+
+  expect reached.size == piece.faces.size
+}
+
+// Returns the unit vector that points from a line straight into a face that has it as a side.
+fn inward(mesh: Mesh, line: Line, face: Int) -> Vec3<F64> {
+  start = mesh.vertices[line.ends.0]
+  along = (mesh.vertices[line.ends.1] - start).normalize_or_zero()
+  var sum = Vec3<F64>.zero()
+  for vertex in mesh.faces[face] { sum += mesh.vertices[vertex] - start }
+  (sum - along * along.dot(sum)).normalize_or_zero()
+}
+
+// Folds the face beyond a line as it's marked, and expects it to land where the mesh has it.
+fn expect_bend(mesh: Mesh, line: Line, bend: Bend?) {
+  near = inward(mesh, line, line.face)
+  far = inward(mesh, line, face_beyond(mesh, line) else panic("a bend needs two faces"))
+  front = (mesh.vertices[line.ends.1] - mesh.vertices[line.ends.0]).cross(near).normalize_or_zero()
+  var folded = -near
+  if bend is some(Bend { direction, angle }) {
+    expect angle > 0.0
+    folded = -near * angle.cos() + (if direction is :valley { front } else { -front }) * angle.sin()
+  }
+
+  expect (folded - far).length() <= 1e-5
+}
+
+fn expect_matching_seams(pattern: Pattern) {
+  seams = pattern.pieces.flat_map(piece => piece.seams)
+  expect seams.size == 2 * pattern.seam_count
+  for number in 1..=pattern.seam_count {
+    [a, b] = seams.filter(seam => seam.number == number) else panic("a seam needs two edges")
+    expect is_same_edge(a.line.ends, b.line.ends) and a.line.face != b.line.face
   }
 }

@@ -1,4 +1,4 @@
-// Meshes for the tests. All of their faces face outward or up.
+// Meshes for the tests.
 
 import math { tau }
 import vectors { Vec3, vec3 }
@@ -68,6 +68,23 @@ pub fn terrain(points: Size, height_at: fn(Int, Int) -> F64) -> Mesh {
 pub fn saddle() -> Mesh {
   rim = List.filled_by(8, i => on_circle(i, 8, 10.0, if i % 2 == 0 { 3.0 } else { -3.0 }))
   Mesh { vertices: rim + [vec3(0.0, 0.0, 0.0)], faces: List.filled_by(8, i => [8, i, (i + 1) % 8]) }
+}
+
+// The strip closes, back to front, at the edge between vertices 0 and 1.
+pub fn mobius_strip(steps: Size) -> Mesh {
+  var mesh = Mesh { vertices: [], faces: [] }
+  for i in 0..steps {
+    for reach in [5.0, -5.0] {
+      twist = on_circle(i, 2 * steps, reach, 0.0)
+      mesh.vertices.push(on_circle(i, steps, 20.0 + twist.x, twist.y))
+    }
+
+    (next_top, next_bottom) = if i + 1 < steps { (2 * i + 2, 2 * i + 3) } else { (1, 0) }
+    mesh.faces.push([2 * i, 2 * i + 1, next_top])
+    mesh.faces.push([2 * i + 1, next_bottom, next_top])
+  }
+
+  mesh
 }
 
 // Turns a mesh by an awkward angle and moves it, so that none of its coordinates are round.

@@ -14,6 +14,11 @@ pub type Sheet = fit.Sheet
 pub type Pattern = pattern.Pattern
 pub type Piece = pattern.Piece
 pub type Face = pattern.Face
+pub type Fold = pattern.Fold
+pub type Seam = pattern.Seam
+pub type Line = pattern.Line
+pub type Bend = pattern.Bend
+pub type Direction = pattern.Direction
 pub type Point = plane.Point
 
 pub type MeshError = surface.MeshError

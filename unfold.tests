@@ -6,7 +6,7 @@ const vast = Sheet { width: 1e9, height: 1e9 }
 // Unfolds a mesh, and checks every rule on the result.
 fn checked(mesh: Mesh, sheet: Sheet = vast, cuts: [(Int, Int)] = []) -> Pattern {
   result = flatten(mesh, sheet, cuts)
-  rules.expect_all(mesh, sheet, result)
+  rules.expect_all(mesh, sheet, cuts, result)
   result
 }
 
@@ -40,6 +40,61 @@ test "a face that would overflow the sheet starts a new piece" {
 test "cuts all around a face give it a piece of its own" {
   expect face_lists(checked(cube(), cuts: [(4, 5), (7, 5), (7, 6), (4, 6)]))
     == [[0, 2, 3, 4, 5], [1]]
+}
+
+fn only_piece(take result: Pattern) -> Piece {
+  expect result.pieces.size == 1
+  result.pieces[0]
+}
+
+test "a cube has five square ridges and seven seams, and has valleys when it's inside out" {
+  inside_out = Mesh { ..cube(), faces: cube().faces.map(face => face.reversed()) }
+  (mesh, direction) = each((cube(), Direction.ridge), (inside_out, Direction.valley))
+  piece = only_piece(checked(mesh))
+  expect piece.folds.size == 5 and piece.seams.size == 14
+  for fold in piece.folds {
+    expect fold.bend.direction == direction and fold.bend.angle.to_degrees().is_near(90.0, 1e-9)
+  }
+}
+
+test "long edges are hinged first" {
+  piece = only_piece(checked(shapes.tilted(shapes.box(10.0, 20.0, 50.0))))
+  lengths = piece.folds.map(fold => (fold.line.end - fold.line.start).length().round())
+  expect lengths.sorted() == [20.0, 20.0, 50.0, 50.0, 50.0]
+}
+
+test "a required cut is a seam, even where it would have been a fold" {
+  for fold in only_piece(checked(cube())).folds {
+    (a, b) = fold.line.ends
+    piece = only_piece(checked(cube(), cuts: [each((a, b), (b, a))]))
+    expect piece.seams.any(seam => seam.line.ends == (a, b))
+  }
+}
+
+test "a flat region has no folds and no slits, apart from required cuts" {
+  mesh = shapes.tilted(shapes.terrain(4, (_, _) => 0.0))
+  piece = only_piece(checked(mesh))
+  expect piece.folds.is_empty() and piece.seams.is_empty()
+  expect piece.flat_joins.size == 21 and piece.borders.size == 12
+  expect only_piece(checked(mesh, cuts: [(5, 6), (0, 1)])).seams.size == 2
+}
+
+test "a pleated sheet has ridges and valleys, and no seams" {
+  piece = only_piece(checked(shapes.tilted(shapes.terrain(4, (x, _) => F64(x % 2) * 5.0))))
+  expect piece.seams.is_empty()
+  expect piece.folds.count(fold => fold.bend.direction is :ridge) == 3
+  expect piece.folds.count(fold => fold.bend.direction is :valley) == 3
+}
+
+test "a Möbius strip unfolds once its twist is cut" {
+  mesh = shapes.mobius_strip(9)
+  expect flatten(mesh, vast) fails MeshError.opposite_windings(0, 17)
+  expect checked(mesh, cuts: [(0, 1)]).seam_count == 1
+}
+
+test "two faces back to back are folded shut" {
+  piece = only_piece(checked(Mesh { ..cube(), faces: [[0, 1, 2], [2, 1, 0]] }))
+  expect piece.folds.map(fold => fold.bend.direction) == [Direction.ridge] and piece.seams.size == 4
 }
 
 test "a face that's larger than the sheet is refused" {
