@@ -5,12 +5,13 @@ import ./plane { Motion, Point }
 import ./room { Room }
 import ./surface { Side, Surface }
 
-pub type SizeError = bad_sheet | face_too_large(Int)
+pub type SizeError = bad_sheet | bad_tab_height | face_too_large(Int)
 
 SizeError is Shown {
   fn text(self) -> Text {
     match self {
       :bad_sheet => "the sheet's width and height have to be finite and over 0"
+      :bad_tab_height => "a tab's height has to be finite, and can't be negative"
       :face_too_large(face) => "face {face} doesn't fit on the sheet at any angle"
     }
   }

@@ -4,6 +4,7 @@ import ./fit { Frame }
 import ./layout { Layout }
 import ./plane { Point }
 import ./surface { Side, Surface }
+import ./tabs { Tab }
 
 // `index` is the face's position in the mesh, and `corners` are in the same order as its vertices.
 pub data Face { index: Int, corners: List<Point> }
@@ -21,8 +22,9 @@ pub data Bend { direction: Direction, angle: F64 }
 pub data Fold { line: Line, bend: Bend }
 
 // A cut edge, which is joined to the other one that has its number. `bend` is how their two faces
-// then meet, and is none if they lie in one plane.
-pub data Seam { number: Int, line: Line, bend: Bend? }
+// then meet, and is none if they lie in one plane. A tab has four corners, counterclockwise from
+// the line's start to its end. Cut around it, and fold it along the line by `bend`.
+pub data Seam { number: Int, line: Line, bend: Bend?, tab: List<Point>? }
 
 // A piece is seen from the front, with y upward, and reaches from (0, 0) to (width, height).
 pub data Piece {
@@ -38,7 +40,7 @@ pub data Piece {
 // The seams are numbered from 1 to `seam_count`.
 pub data Pattern { pieces: List<Piece>, seam_count: Int }
 
-pub fn assemble(surface: Surface, layout: Layout) -> Pattern {
+pub fn assemble(surface: Surface, layout: Layout, edge_tabs: [Tab?]) -> Pattern {
   frames = layout.rooms.map(room => room.frame())
   var pieces = frames.map(frame => Piece { width: frame.size.x, height: frame.size.y })
   for index, face in surface.faces {
@@ -57,17 +59,19 @@ pub fn assemble(surface: Surface, layout: Layout) -> Pattern {
       continue
     }
 
-    bend = bend_of(surface.bend(edge.first, second))
     if not layout.is_attached(surface, position) {
       seam_count += 1
-      pieces[piece].seams.push(Seam { number: seam_count, line, bend })
-      pieces[layout.placements[second.face].piece].seams.push(Seam {
-        number: seam_count,
-        line: line_along(second, surface, layout, frames),
-        bend: bend_of(surface.bend(second, edge.first)),
-      })
-    } else if bend is some(crease) {
-      pieces[piece].folds.push(Fold { line, bend: crease })
+      for (side, mate) in [(edge.first, second), (second, edge.first)] {
+        owner = layout.placements[side.face].piece
+        pieces[owner].seams.push(Seam {
+          number: seam_count,
+          line: line_along(side, surface, layout, frames),
+          bend: bend_of(surface.bend(side, mate)),
+          tab: tab_on(side, edge_tabs[position], frames[owner]),
+        })
+      }
+    } else if bend_of(surface.bend(edge.first, second)) is some(bend) {
+      pieces[piece].folds.push(Fold { line, bend })
     } else {
       pieces[piece].flat_joins.push(line)
     }
@@ -85,6 +89,11 @@ fn line_along(side: Side, surface: Surface, layout: Layout, frames: [Frame]) -> 
     start: frame.place(start),
     end: frame.place(end),
   }
+}
+
+fn tab_on(side: Side, edge_tab: Tab?, frame: Frame) -> List<Point>? {
+  tab = try edge_tab
+  if tab.side == side { tab.corners.map(corner => frame.place(corner)) } else { none }
 }
 
 fn bend_of(angle: F64) -> Bend? {

@@ -2,7 +2,7 @@
 
 import vectors { Vec3 }
 import ./measure
-import ./unfold { Bend, Line, Mesh, Pattern, Piece, Point, Sheet }
+import ./unfold { Bend, Line, Mesh, Pattern, Piece, Point, Seam, Sheet }
 
 pub fn expect_all(mesh: Mesh, sheet: Sheet, cuts: [(Int, Int)], pattern: Pattern) {
   placed = pattern.pieces.flat_map(piece => piece.faces.map(face => face.index))
@@ -36,7 +36,9 @@ fn expect_true_shapes(mesh: Mesh, piece: Piece) {
   }
 }
 
-fn polygons(piece: Piece) -> List<List<Point>> { piece.faces.map(face => face.corners) }
+fn polygons(piece: Piece) -> List<List<Point>> {
+  piece.faces.map(face => face.corners) + piece.seams.filter_map(seam => seam.tab)
+}
 
 fn expect_no_overlap(piece: Piece) {
   all = polygons(piece)
@@ -138,5 +140,32 @@ fn expect_matching_seams(pattern: Pattern) {
   for number in 1..=pattern.seam_count {
     [a, b] = seams.filter(seam => seam.number == number) else panic("a seam needs two edges")
     expect is_same_edge(a.line.ends, b.line.ends) and a.line.face != b.line.face
+    expect a.tab is none or b.tab is none
+    expect_hidden_tab(pattern, a, b.line)
+    expect_hidden_tab(pattern, b, a.line)
   }
+}
+
+// A tab stands on its seam, and doesn't stick out from under the face that it's glued to.
+fn expect_hidden_tab(pattern: Pattern, seam: Seam, mate: Line) {
+  tab = seam.tab else return
+  expect tab.size == 4 and tab[0] == seam.line.start and tab[3] == seam.line.end
+  expect measure.area(tab) > 0.0
+
+  base = seam.line.end - seam.line.start
+  (start, end) = if mate.ends == seam.line.ends {
+    (mate.start, mate.end)
+  } else {
+    (mate.end, mate.start)
+  }
+
+  glued = tab.map(corner => {
+    share = (corner - tab[0]).dot(base) / base.length_squared()
+    height = (corner - tab[0]).cross(base) / base.length_squared()
+    start.mix(end, share) + (mate.end - mate.start).perpendicular() * height
+  })
+
+  faces = pattern.pieces.flat_map(piece => piece.faces.filter(face => face.index == mate.face))
+  area = measure.area(glued)
+  expect measure.shared_area(glued, faces[0].corners).is_near(area, 1e-6 * area.abs())
 }

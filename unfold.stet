@@ -7,6 +7,7 @@ import ./layout { Layout }
 import ./pattern
 import ./plane
 import ./surface { Surface }
+import ./tabs
 
 pub type Mesh = surface.Mesh
 pub type Sheet = fit.Sheet
@@ -24,10 +25,25 @@ pub type Point = plane.Point
 pub type MeshError = surface.MeshError
 pub type SizeError = layout.SizeError
 
-// Returns the pieces that fold up into the mesh. Each fits on the sheet, and no faces in it
-// overlap. Each of `cuts` names an edge that must be cut, by its two vertices in either order.
-pub fn flatten(mesh: Mesh, sheet: Sheet, cuts: [(Int, Int)] = []) -> Pattern
-    fails MeshError | SizeError {
+// Returns the pieces that fold up into the mesh. Each fits on the sheet, and no faces or tabs in it
+// overlap.
+//
+// Each of `cuts` names an edge that must be cut, by its two vertices in either order. `tab_height`
+// is the most that a tab sticks out, and 0 leaves tabs off. It defaults to a thirtieth of the
+// sheet's shorter side, which is 7 mm on A4.
+pub fn flatten(
+  mesh: Mesh,
+  sheet: Sheet,
+  cuts: [(Int, Int)] = [],
+  tab_height: F64? = none,
+) -> Pattern fails MeshError | SizeError {
+  if tab_height is some(given) and not (given.is_finite() and given >= 0.0) {
+    fail SizeError.bad_tab_height
+  }
+
   checked = Surface.of(mesh, cuts)
-  pattern.assemble(checked, Layout.of(checked, sheet))
+  var plan = Layout.of(checked, sheet)
+  height = tab_height else (min(sheet.width, sheet.height) / 30.0)
+  edge_tabs = tabs.add_all(edit plan, checked, height)
+  pattern.assemble(checked, plan, edge_tabs)
 }

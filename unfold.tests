@@ -1,11 +1,17 @@
+import vectors { vec3 }
 import ./rules
 import ./shapes
 
 const vast = Sheet { width: 1e9, height: 1e9 }
 
 // Unfolds a mesh, and checks every rule on the result.
-fn checked(mesh: Mesh, sheet: Sheet = vast, cuts: [(Int, Int)] = []) -> Pattern {
-  result = flatten(mesh, sheet, cuts)
+fn checked(
+  mesh: Mesh,
+  sheet: Sheet = vast,
+  cuts: [(Int, Int)] = [],
+  tab_height: F64? = none,
+) -> Pattern {
+  result = flatten(mesh, sheet, cuts, tab_height)
   rules.expect_all(mesh, sheet, cuts, result)
   result
 }
@@ -95,6 +101,46 @@ test "a Möbius strip unfolds once its twist is cut" {
 test "two faces back to back are folded shut" {
   piece = only_piece(checked(Mesh { ..cube(), faces: [[0, 1, 2], [2, 1, 0]] }))
   expect piece.folds.map(fold => fold.bend.direction) == [Direction.ridge] and piece.seams.size == 4
+}
+
+fn tab_heights(result: Pattern) -> List<F64> {
+  result.pieces.flat_map(piece => piece.seams.filter_map(seam => seam.tab)).map(tab => {
+    ((tab[1] - tab[0]).cross(tab[3] - tab[0]) / (tab[3] - tab[0]).length()).round_to(6)
+  })
+}
+
+test "every seam of a cube gets a tab of the height that was asked for" {
+  mesh = each(cube(), shapes.tilted(cube()))
+  expect tab_heights(checked(mesh, tab_height: 1.5)) == List.filled(7, 1.5)
+  expect tab_heights(checked(mesh, Sheet { width: 90.0, height: 60.0 })) == List.filled(7, 2.0)
+  expect tab_heights(checked(mesh, tab_height: 0.0)).is_empty()
+}
+
+test "a tab is lower where the sheet is tight, and is left off where there's no room" {
+  expect tab_heights(checked(cube(), Sheet { width: 10.0, height: 10.0 })).is_empty()
+  heights = tab_heights(checked(cube(), Sheet { width: 10.0, height: 11.0 }, tab_height: 2.0))
+  expect heights == List.filled(6, 1.0)
+  expect tab_heights(checked(shapes.terrain(4, (_, _) => 0.0), cuts: [(5, 6)])).is_empty()
+}
+
+test "a tab is no higher than the thin face that it's glued to" {
+  heights = tab_heights(checked(shapes.box(50.0, 50.0, 1.0), tab_height: 5.0))
+  expect heights.size == 7 and heights.has(1.0)
+}
+
+test "a tab leans to fit in a narrow wedge" {
+  // A low pyramid's sides leave a gap of about 19 degrees.
+  mesh = Mesh {
+    vertices: cube().vertices[..4] + [vec3(5.0, 5.0, 2.1)],
+    faces: [[0, 1, 4], [1, 3, 4], [3, 2, 4], [2, 0, 4]],
+  }
+
+  expect tab_heights(checked(mesh, tab_height: 1.0)) == [1.0]
+}
+
+test "a tab's height has to be a length" {
+  height = each(-1.0, F64.nan(), F64.infinity())
+  expect flatten(cube(), vast, tab_height: height) fails SizeError.bad_tab_height
 }
 
 test "a face that's larger than the sheet is refused" {

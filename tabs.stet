@@ -1,0 +1,120 @@
+// Finds room for glue tabs. This comes after all faces are placed, so a tab never costs a piece.
+
+import ./layout { Layout }
+import ./plane { Point }
+import ./surface { Side, Surface }
+
+// A trapezoid on one side of a seam. Its corners run counterclockwise, from that side's start,
+// around the outside, to its end.
+pub data Tab { side: Side, corners: List<Point> }
+
+// `share` is how much of its full height a tab gets. Each end leans in by its `run` for each unit
+// of height, so 1 is 45 degrees, and a longer run slips into a narrow wedge between two faces.
+data Style { share: F64, start_run: F64, end_run: F64 }
+
+// These go from the most glue to the least.
+const styles = [
+  Style { share: 1.0, start_run: 1.0, end_run: 1.0 },
+  Style { share: 1.0, start_run: 3.0, end_run: 1.0 },
+  Style { share: 1.0, start_run: 1.0, end_run: 3.0 },
+  Style { share: 0.5, start_run: 1.0, end_run: 1.0 },
+  Style { share: 0.5, start_run: 3.0, end_run: 3.0 },
+  Style { share: 1.0, start_run: 8.0, end_run: 1.0 },
+  Style { share: 1.0, start_run: 1.0, end_run: 8.0 },
+  Style { share: 0.25, start_run: 1.0, end_run: 1.0 },
+  Style { share: 0.25, start_run: 4.0, end_run: 4.0 },
+]
+
+// A tab's top is at least this share of its base, so that it never comes to a point.
+const least_top = 0.2
+
+// An end leans this much further than a sharp corner of the face that it's glued to, to clear it.
+const clearance = 1.1
+
+// Returns the tab of each edge, if it has one, and takes its space in the layout. Long seams need
+// glue the most, so they choose first.
+pub fn add_all(edit layout: Layout, surface: Surface, height: F64) -> List<Tab?> {
+  var tabs: List<Tab?> = List.filled_by(surface.edges.size, _ => none)
+  if height == 0.0 { return tabs }
+
+  var seams = List<(Size, Side)>()
+  for position, edge in surface.edges {
+    if edge.second is some(second) and not layout.is_attached(surface, position) {
+      seams.push((position, second))
+    }
+  }
+
+  seams.sort_by(((position, _)) => -surface.edges[position].length)
+  for (position, second) in seams {
+    tabs[position] = add_one(edit layout, surface, surface.edges[position].first, second, height)
+  }
+
+  tabs
+}
+
+fn add_one(edit layout: Layout, surface: Surface, first: Side, second: Side, height: F64) -> Tab? {
+  for style in styles {
+    for (side, mate) in [(first, second), (second, first)] {
+      shape =
+        shape_under(surface.faces[mate.face].outline, mate.corner, style, height) else continue
+      (start, end) = layout.side_ends(surface, side)
+      corners = shape.corners_along(start, end, surface.is_twisted(side, mate))
+      if layout.rooms[layout.placements[side.face].piece].try_add(corners) {
+        return Tab { side, corners }
+      }
+    }
+  }
+
+  none
+}
+
+// A tab's measurements, as shares of its base. The insets are from the ends of the side that it's
+// glued to.
+data Shape { height: F64, start_inset: F64, end_inset: F64 }
+
+// Returns a tab of this style that's hidden under the face, once it's glued along that side.
+fn shape_under(outline: [Point], corner: Size, style: Style, most_height: F64) -> Shape? {
+  (start, end) = plane.side_ends(outline, corner)
+  base = end - start
+  up = base.perpendicular()
+  before = outline[(corner + outline.size - 1) % outline.size] - start
+  after = outline[(corner + 2) % outline.size] - end
+  start_run = run_clearing(style.start_run, before.dot(base), before.dot(up))
+  end_run = run_clearing(style.end_run, -after.dot(base), after.dot(up))
+
+  allowed = min(most_height / base.length(), (1.0 - least_top) / (start_run + end_run))
+  covered =
+    min(reach(outline, start, up + base * start_run), reach(outline, end, up - base * end_run))
+  height = style.share * min(allowed, covered)
+
+  // A thinner tab could lie on another shape, and pass for touching it.
+  if not (height >= 10.0 * plane.touch_tolerance) { return none }
+  Shape { height, start_inset: height * start_run, end_inset: height * end_run }
+}
+
+// Lengthens a run, if the face's next side leans over the base further than it does.
+fn run_clearing(run: F64, along: F64, up: F64) -> F64 {
+  if along <= 0.0 { run } else { max(run, clearance * along / up.abs()) }
+}
+
+// Returns how many steps can be taken from a point in a convex polygon before leaving it.
+fn reach(polygon: [Point], from: Point, step: Point) -> F64 {
+  var steps = F64.infinity()
+  for corner in 0..polygon.size {
+    (start, end) = plane.side_ends(polygon, corner)
+    approach = step.cross(end - start)
+    if approach > 0.0 {
+      steps = min(steps, (end - start).cross(from - start) / approach)
+    }
+  }
+
+  steps
+}
+
+// The side that's glued to runs the other way from this one, unless the seam is twisted.
+fn Shape.corners_along(self, start: Point, end: Point, is_twisted: Bool) -> List<Point> {
+  (near, far) = if is_twisted { (@start_inset, @end_inset) } else { (@end_inset, @start_inset) }
+  base = end - start
+  out = base.perpendicular() * -@height
+  [start, start + base * near + out, end - base * far + out, end]
+}
