@@ -14,9 +14,6 @@ pub data Sheet { width: F64, height: F64 }
 // A piece that's exactly as large as the sheet has to fit, though rounding may add this share.
 const fit_tolerance = 1e-10
 
-// Only this many of a piece's sides are tried as its bottom, since a round piece has thousands.
-const sides_to_try = 32
-
 // A range of angles in radians, within 0 to pi. Half a turn more makes no difference to the fit.
 data Arc { from: F64, to: F64 }
 
@@ -86,25 +83,16 @@ pub type Frame { motion: Motion, pub readonly size: Point }
 // frame goes on its edge, so that callers can compare with the sheet's size exactly.
 pub fn Frame.place(self, point: Point) -> Point { @motion.move(point).max(Point.zero()).min(@size) }
 
-// Turns the piece to take up little of the sheet, with a long side along an edge if that fits.
+// Keeps the piece square with the sheet if it fits that way, as a box's folds are then parallel to
+// the sheet's edges. Otherwise it takes the angle with the most leeway.
 pub fn Fit.frame(self) -> Frame {
-  corners = plane.hull(@points)
-  var sides = List.filled_by(corners.size, i => corners[(i + 1) % corners.size] - corners[i])
-  sides.sort_by(side => -side.length_squared())
-
-  var turns = List<Point>()
-  for side in sides.first_items(sides_to_try) {
-    level = vec2(side.x, -side.y).normalize() else panic("a hull's corners are apart")
-    turns.extend([level, level.perpendicular()])
+  widest = @angles.max_by(arc => arc.to - arc.from) else panic("some angle is always left")
+  middle = (widest.from + widest.to) / 2.0
+  for turn in [vec2(1.0, 0.0), vec2(0.0, 1.0), vec2(middle.cos(), middle.sin())] {
+    if frame_at(@points, turn, @sheet) is some(frame) { return frame }
   }
 
-  for arc in @angles {
-    middle = (arc.from + arc.to) / 2.0
-    turns.push(vec2(middle.cos(), middle.sin()))
-  }
-
-  frames = turns.filter_map(turn => frame_at(corners, turn, @sheet))
-  frames.min_by(frame => frame.size.x * frame.size.y) else panic("an angle that's left fits")
+  panic("an angle that's left fits")
 }
 
 fn frame_at(corners: [Point], turn: Point, sheet: Sheet) -> Frame? {

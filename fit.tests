@@ -43,11 +43,11 @@ test "a shape that doesn't fit leaves the piece as it was" {
   expect fit == before
 }
 
-test "a piece with room to spare is squared up with the sheet" {
-  var fit = Fit(Sheet { width: 100.0, height: 100.0 })
-  expect fit.try_add(rectangle(4.0, 3.0, 1.0))
-  size = fit.frame().size
-  expect (size.x * size.y).is_near(12.0, 1e-12)
+test "a piece stays square with the sheet if it can, by a quarter turn if need be" {
+  (height, size) = each((3.5, vec2(4.0, 3.0)), (100.0, vec2(3.0, 4.0)))
+  var fit = Fit(Sheet { width: size.x + 0.5, height })
+  expect fit.try_add(rectangle(4.0, 3.0))
+  expect fit.frame().size == size
 }
 
 type Coordinate = Int where 0 <= it <= 20
@@ -88,5 +88,5 @@ test "a piece fits whenever some angle suits it" (
     }
   }
 
-  if kept.any(point => point != kept[0]) { expect fits(kept, sheet.width, sheet.height) }
+  expect fits(kept, sheet.width, sheet.height)
 }
