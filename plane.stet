@@ -53,6 +53,10 @@ pub fn Bounds.of(points: [Point]) -> Bounds {
 
 pub fn Bounds.extent(self) -> Point { @high - @low }
 
+pub fn Bounds.join(self, other: Bounds) -> Bounds {
+  Bounds { low: @low.min(other.low), high: @high.max(other.high) }
+}
+
 pub fn Bounds.meets(self, other: Bounds) -> Bool {
   @low.x <= other.high.x
     and other.low.x <= @high.x

@@ -1,0 +1,88 @@
+// Finds whether a shape overlaps any of many, by keeping them in a tree of nested rectangles.
+
+import ./plane { Bounds, Footprint }
+
+const leaf_size = 8
+
+// A piece grows at its rim, which would make the tree lopsided. So a branch is rebuilt whenever it
+// has doubled from `built_size`, which keeps the tree's depth logarithmic.
+type Node { bounds: Bounds, size: Size, built_size: Size, content: Content }
+
+// A branch has two children.
+type Content = leaf(List<Entry>) | branch(List<Node>)
+
+// `position` is in the crowd's `footprints`.
+data Entry { bounds: Bounds, position: Size }
+
+pub type Crowd { footprints: List<Footprint>, root: Node? }
+
+pub fn Crowd.new() -> Crowd { Crowd { footprints: [], root: none } }
+
+pub fn Crowd.add(edit self, take footprint: Footprint) {
+  entry = Entry { bounds: footprint.bounds, position: @footprints.size }
+  @footprints.push(footprint)
+  if edit @root is some(root) { root.add(entry) } else { @root = build([entry]) }
+}
+
+pub fn Crowd.overlaps(self, footprint: Footprint) -> Bool {
+  @root is some(root) and root.overlaps(footprint, @footprints)
+}
+
+fn Node.overlaps(self, footprint: Footprint, footprints: [Footprint]) -> Bool {
+  if not @bounds.meets(footprint.bounds) { return false }
+
+  match @content {
+    :leaf(entries) => entries.any(entry => {
+      entry.bounds.meets(footprint.bounds) and footprint.overlaps(footprints[entry.position])
+    })
+    :branch(children) => children.any(child => child.overlaps(footprint, footprints))
+  }
+}
+
+fn Node.add(edit self, entry: Entry) {
+  if @size >= 2 * max(@built_size, leaf_size) {
+    var entries: List<Entry> = [entry]
+    @collect(edit entries)
+    self = build(entries)
+    return
+  }
+
+  @bounds = @bounds.join(entry.bounds)
+  @size += 1
+  match edit @content {
+    :leaf(entries) => entries.push(entry)
+    :branch(children) => {
+      nearer = if growth(children[0], entry) <= growth(children[1], entry) { 0 } else { 1 }
+      children[nearer].add(entry)
+    }
+  }
+}
+
+// How much further the node would reach if it held the entry.
+fn growth(node: Node, entry: Entry) -> F64 {
+  more = node.bounds.join(entry.bounds).extent() - node.bounds.extent()
+  more.x + more.y
+}
+
+fn Node.collect(self, edit all: List<Entry>) {
+  match @content {
+    :leaf(entries) => all.extend(entries)
+    :branch(children) => for child in children { child.collect(edit all) }
+  }
+}
+
+// Splits the entries into halves, across the longer side of their bounds.
+fn build(take entries: List<Entry>) -> Node {
+  var bounds = entries[0].bounds
+  for entry in entries { bounds = bounds.join(entry.bounds) }
+
+  size = entries.size
+  if size <= leaf_size {
+    return Node { bounds, size, built_size: size, content: :leaf(entries) }
+  }
+
+  axis = bounds.extent().dominant_axis()
+  entries.sort_by(entry => (entry.bounds.low + entry.bounds.high).component(axis))
+  upper = entries.split_off(size / 2)
+  Node { bounds, size, built_size: size, content: :branch([build(entries), build(upper)]) }
+}
