@@ -14,6 +14,9 @@ pub data Sheet { width: F64, height: F64 }
 // A piece that's exactly as large as the sheet has to fit, though rounding may add this share.
 const fit_tolerance = 1e-10
 
+// A shape with many corners is first tried by this many of them.
+const sample_size = 16
+
 // A range of angles in radians, within 0 to pi. Half a turn more makes no difference to the fit.
 data Arc { from: F64, to: F64 }
 
@@ -28,12 +31,15 @@ pub fn Fit.new(sheet: Sheet) -> Fit {
 
 // Adds a shape to the piece. Returns false, and changes nothing, if the piece would no longer fit.
 pub fn Fit.try_add(edit self, corners: [Point]) -> Bool {
-  var angles = @angles
-  for i, corner in corners {
-    for other in @points { rule_out(edit angles, corner - other, @sheet) }
-    for other in corners[..i] { rule_out(edit angles, corner - other, @sheet) }
-    if angles.is_empty() { return false }
+  // A face with thousands of corners is offered at each of its sides, so refusing it has to be
+  // quick.
+  if corners.size > 2 * sample_size {
+    sample = List.filled_by(sample_size, i => corners[i * corners.size / sample_size])
+    if @angles_with(sample).is_empty() { return false }
   }
+
+  angles = @angles_with(corners)
+  if angles.is_empty() { return false }
 
   @angles = angles
   @points.extend(corners)
@@ -43,6 +49,18 @@ pub fn Fit.try_add(edit self, corners: [Point]) -> Bool {
   }
 
   true
+}
+
+// Returns the angles that would be left if the piece had these points too.
+fn Fit.angles_with(self, corners: [Point]) -> List<Arc> {
+  var angles = @angles
+  for i, corner in corners {
+    for other in @points { rule_out(edit angles, corner - other, @sheet) }
+    for other in corners[..i] { rule_out(edit angles, corner - other, @sheet) }
+    if angles.is_empty() { break }
+  }
+
+  angles
 }
 
 // Removes the angles at which two points that are `span` apart can't both be on the sheet.

@@ -30,6 +30,13 @@ test "a thin strip that's longer than the sheet fits along its diagonal" {
   expect not fits(rectangle(13.2, 1.0), 10.0, 10.0)
 }
 
+test "every corner of a round shape counts" {
+  var disk = List.filled_by(64, i => vec2((F64(i) * pi / 32.0).cos(), (F64(i) * pi / 32.0).sin()))
+  expect fits(disk, 2.0, 2.0) and not fits(disk, 2.0, 1.9)
+  disk[1] = disk[1] * 2.0
+  expect not fits(disk, 2.0, 2.0)
+}
+
 test "a roll's length doesn't loosen its width" {
   expect fits(rectangle(1e6, 1.0, 0.3), 1.0, 1e300)
   expect not fits(rectangle(1e6, 1.001, 0.3), 1.0, 1e300)

@@ -112,11 +112,20 @@ pub fn Footprint.overlaps(self, other: Footprint) -> Bool {
 }
 
 fn Footprint.shuts_out(self, other: Footprint, slack: F64) -> Bool {
+  // A point that's inside one side is usually inside the next, so each search starts where the last
+  // one ended. Two round shapes would otherwise take quadratic time.
+  var at = 0
   for corner in 0..@corners.size {
     (start, end) = side_ends(@corners, corner)
     side = end - start
     limit = slack * side.length()
-    if other.corners.all(point => side.cross(point - start) <= limit) { return true }
+    var left = other.corners.size
+    while left > 0 and side.cross(other.corners[at] - start) <= limit {
+      at = if at + 1 == other.corners.size { 0 } else { at + 1 }
+      left -= 1
+    }
+
+    if left == 0 { return true }
   }
 
   false

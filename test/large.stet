@@ -1,0 +1,83 @@
+// Unfolds large meshes, to show that time and memory stay reasonable. The first argument, if there
+// is one, multiplies the number of triangles.
+
+import math { tau }
+import random
+import unfold { Mesh, Sheet }
+import vectors { Vec3, vec3 }
+
+fn on_circle(step: Int, steps: Int, radius: F64, z: F64) -> Vec3<F64> {
+  angle = tau * F64(step) / F64(steps)
+  vec3(radius * angle.cos(), radius * angle.sin(), z)
+}
+
+// Triangles over a grid of unit squares, at random heights up to `roughness`.
+fn terrain(columns: Int, rows: Int, roughness: F64) -> Mesh {
+  var mesh = Mesh { vertices: [], faces: [] }, rng = random.new(1)
+  for y in 0..=rows {
+    for x in 0..=columns {
+      last = mesh.vertices.size
+      mesh.vertices.push(vec3(F64(x), F64(y), rng.float() * roughness))
+      if x == 0 or y == 0 { continue }
+      mesh.faces.push([last - columns - 2, last - columns - 1, last])
+      mesh.faces.push([last - columns - 2, last, last - 1])
+    }
+  }
+
+  mesh
+}
+
+// Its two ends are single faces, with thousands of corners.
+fn can(sides: Size) -> Mesh {
+  var faces: List<List<Int>> = [
+    List.filled_by(sides, i => sides - 1 - i),
+    List.filled_by(sides, i => sides + i),
+  ]
+
+  for i in 0..sides {
+    faces.push([i, (i + 1) % sides, sides + (i + 1) % sides, sides + i])
+  }
+
+  vertices = List.filled_by(2 * sides, i => on_circle(i, sides, 30.0, F64(i / sides) * 100.0))
+  Mesh { vertices, faces }
+}
+
+// Thousands of slivers meet at its tip.
+fn cone(sides: Size) -> Mesh {
+  Mesh {
+    vertices: List.filled_by(sides, i => on_circle(i, sides, 60.0, 0.0)) + [vec3(0.0, 0.0, 50.0)],
+    faces: List.filled_by(sides, i => [i, (i + 1) % sides, sides]),
+  }
+}
+
+// Returns the number of pieces.
+fn run(name: Str, mesh: Mesh, sheet: Sheet) -> Int {
+  began = Clock.monotonic()
+  pieces = unfold.flatten(mesh, sheet).pieces
+  took = Clock.monotonic() - began
+  Console.print("{name}: {mesh.faces.size} faces, {pieces.size} pieces, {took.ms()} ms")
+  if pieces.sum(piece => piece.faces.size) != mesh.faces.size { panic("a face is missing") }
+  pieces.size
+}
+
+fn main() {
+  scale = if Env.args() is [arg] {
+    arg.to_int() else panic("the scale is a whole number")
+  } else {
+    1
+  }
+
+  a4 = Sheet { width: 210.0, height: 297.0 }
+  vast = Sheet { width: 1e9, height: 1e9 }
+  _ = run("rough terrain", terrain(250 * scale, 200, 1.0), Sheet { width: 21.0, height: 30.0 })
+  _ = run("gentle terrain", terrain(250 * scale, 200, 0.02), a4)
+  _ = run("can on a tight sheet", can(2_000), Sheet { width: 190.0, height: 130.0 })
+  whole = [
+    run("plain", terrain(250 * scale, 200, 0.0), vast),
+    run("strip", terrain(50_000 * scale, 1, 0.0), vast),
+    run("can", can(2_000), vast),
+    run("cone", cone(2_000 * scale), a4),
+  ]
+
+  if whole.any(count => count != 1) { panic("a shape that needs one piece got more") }
+}
