@@ -115,11 +115,10 @@ fn Growth.try_place(
   if not room.try_add(placement.motion.move_all(surface.faces[face].outline)) { return false }
 
   @placements[face] = placement
-  for corner, position in surface.edge_at[face] {
+  for position in surface.edge_at[face] {
     edge = surface.edges[position]
     second = edge.second else continue
-    from = Side { face, corner }
-    to = if from == second { edge.first } else { second }
+    (from, to) = if second.face == face { (second, edge.first) } else { (edge.first, second) }
     if edge.must_cut or @placements[to.face] is not none { continue }
 
     hinge = Hinge { rank: rank_of(edge.length), order: @offered, from, to, base: placement }

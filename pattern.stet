@@ -3,7 +3,7 @@
 import ./fit { Frame }
 import ./layout { Layout }
 import ./plane { Point }
-import ./surface { Side, Surface }
+import ./surface { Edge, Side, Surface }
 import ./tabs { Tab }
 
 // `index` is the face's position in the mesh, and `corners` are in the same order as its vertices.
@@ -41,62 +41,67 @@ pub data Piece {
 pub data Pattern { pieces: List<Piece>, seam_count: Int }
 
 pub fn assemble(surface: Surface, layout: Layout, edge_tabs: [Tab?]) -> Pattern {
-  frames = layout.rooms.map(room => room.frame())
-  var pieces = frames.map(frame => Piece { width: frame.size.x, height: frame.size.y })
-  for index, face in surface.faces {
-    placement = layout.placements[index]
-    frame = frames[placement.piece]
+  plan = Plan { surface, layout, frames: layout.rooms.map(room => room.frame()) }
+  var pattern = Pattern { pieces: plan.pieces_with_faces(), seam_count: 0 }
+  for position, edge in surface.edges {
+    if edge.second is some(second) and not layout.is_attached(surface, position) {
+      add_seam(edit pattern, plan, edge.first, second, edge_tabs[position])
+    } else {
+      add_unnumbered(edit pattern.pieces[plan.piece_of(edge.first)], plan, edge)
+    }
+  }
+
+  pattern
+}
+
+// All that the pattern is drawn from. There's a frame for each piece.
+type Plan { surface: read Surface, layout: read Layout, frames: List<Frame> }
+
+fn Plan.pieces_with_faces(self) -> List<Piece> {
+  var pieces = @frames.map(frame => Piece { width: frame.size.x, height: frame.size.y })
+  for index, face in @surface.faces {
+    placement = @layout.placements[index]
+    frame = @frames[placement.piece]
     corners = face.outline.map(corner => frame.place(placement.motion.move(corner)))
     pieces[placement.piece].faces.push(Face { index, corners })
   }
 
-  var seam_count = 0
-  for position, edge in surface.edges {
-    piece = layout.placements[edge.first.face].piece
-    line = line_along(edge.first, surface, layout, frames)
-    second = edge.second else {
-      pieces[piece].borders.push(line)
-      continue
-    }
-
-    if not layout.is_attached(surface, position) {
-      seam_count += 1
-      for (side, mate) in [(edge.first, second), (second, edge.first)] {
-        owner = layout.placements[side.face].piece
-        pieces[owner].seams.push(Seam {
-          number: seam_count,
-          line: line_along(side, surface, layout, frames),
-          bend: bend_of(surface.bend(side, mate)),
-          tab: tab_on(side, edge_tabs[position], frames[owner]),
-        })
-      }
-    } else if bend_of(surface.bend(edge.first, second)) is some(bend) {
-      pieces[piece].folds.push(Fold { line, bend })
-    } else {
-      pieces[piece].flat_joins.push(line)
-    }
-  }
-
-  Pattern { pieces, seam_count }
+  pieces
 }
 
-fn line_along(side: Side, surface: Surface, layout: Layout, frames: [Frame]) -> Line {
-  frame = frames[layout.placements[side.face].piece]
-  (start, end) = layout.side_ends(surface, side)
-  Line {
-    face: side.face,
-    ends: surface.ends(side),
-    start: frame.place(start),
-    end: frame.place(end),
-  }
+fn add_seam(edit pattern: Pattern, plan: Plan, first: Side, second: Side, tab: Tab?) {
+  pattern.seam_count += 1
+  number = pattern.seam_count
+  first_tab = if tab?.side == first { tab } else { none }
+  second_tab = if first_tab is none { tab } else { none }
+  pattern.pieces[plan.piece_of(first)].seams.push(plan.seam(number, first, second, first_tab))
+  pattern.pieces[plan.piece_of(second)].seams.push(plan.seam(number, second, first, second_tab))
 }
 
-fn tab_on(side: Side, edge_tab: Tab?, frame: Frame) -> List<Point>? {
-  tab = try edge_tab
-  if tab.side == side { tab.corners.map(corner => frame.place(corner)) } else { none }
+// Adds an edge that isn't a seam.
+fn add_unnumbered(edit piece: Piece, plan: Plan, edge: Edge) {
+  line = plan.line(edge.first)
+  second = edge.second else return piece.borders.push(line)
+  bend = plan.bend(edge.first, second) else return piece.flat_joins.push(line)
+  piece.folds.push(Fold { line, bend })
 }
 
-fn bend_of(angle: F64) -> Bend? {
+fn Plan.piece_of(self, side: Side) -> Size { @layout.placements[side.face].piece }
+
+fn Plan.seam(self, number: Int, side: Side, mate: Side, tab: Tab?) -> Seam {
+  frame = @frames[@piece_of(side)]
+  corners = tab.map(each => each.corners.map(corner => frame.place(corner)))
+  Seam { number, line: @line(side), bend: @bend(side, mate), tab: corners }
+}
+
+fn Plan.line(self, side: Side) -> Line {
+  frame = @frames[@piece_of(side)]
+  (start, end) = @layout.side_ends(@surface, side)
+  Line { face: side.face, ends: side.ends, start: frame.place(start), end: frame.place(end) }
+}
+
+fn Plan.bend(self, side: Side, mate: Side) -> Bend? {
+  angle = @surface.bend(side, mate)
   if angle == 0.0 { return none }
   Bend { direction: if angle > 0.0 { :ridge } else { :valley }, angle: angle.abs() }
 }

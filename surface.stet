@@ -57,12 +57,14 @@ pub data Face {
   outline: List<Point>,
 }
 
-// The side of a face that runs from this corner to the next.
-pub data Side { face: Size, corner: Size }
+// The side of a face that runs from this corner to the next, where it has the vertices `ends`.
+pub data Side { face: Size, corner: Size, ends: (Int, Int) }
 
-// `ends` are the edge's vertices, in the order that its first side runs. An edge on the surface's
-// border has no second side.
-pub data Edge { ends: (Int, Int), length: F64, must_cut: Bool, first: Side, second: Side? }
+// The two sides of an edge normally run opposite ways. They don't where a Möbius strip closes.
+pub fn Side.is_twisted(self, mate: Side) -> Bool { @ends == mate.ends }
+
+// An edge on the surface's border has no second side.
+pub data Edge { length: F64, must_cut: Bool, first: Side, second: Side? }
 
 // `edge_at[face][corner]` is the position of that side's edge in `edges`.
 pub data Surface { faces: List<Face>, edges: List<Edge>, edge_at: List<List<Size>> }
@@ -77,23 +79,14 @@ pub fn Surface.of(mesh: Mesh, cuts: [(Int, Int)] = []) -> Surface fails MeshErro
   for index in 0..mesh.faces.size { faces.push(read_face(mesh, index)) }
 
   (edges, edge_at) = find_edges(mesh, cuts)
-  surface = Surface { faces, edges, edge_at }
-  for edge in surface.edges {
+  for edge in edges {
     // Hinging such faces would mirror one, and nothing says which of them has the right front.
-    if edge.second is some(second)
-        and surface.is_twisted(edge.first, second)
-        and not edge.must_cut {
+    if edge.second is some(second) and edge.first.is_twisted(second) and not edge.must_cut {
       fail :opposite_windings(edge.first.face, second.face)
     }
   }
 
-  surface
-}
-
-// Returns the two vertices of a side, in the order that it runs.
-pub fn Surface.ends(self, side: Side) -> (Int, Int) {
-  vertices = @faces[side.face].vertices
-  (vertices[side.corner], vertices[(side.corner + 1) % vertices.size])
+  Surface { faces, edges, edge_at }
 }
 
 // Returns the two ends of a side in its face's outline.
@@ -101,14 +94,11 @@ pub fn Surface.flat_ends(self, side: Side) -> (Point, Point) {
   plane.side_ends(@faces[side.face].outline, side.corner)
 }
 
-// The two sides of an edge normally run opposite ways. They don't where a Möbius strip closes.
-pub fn Surface.is_twisted(self, side: Side, mate: Side) -> Bool { @ends(side) == @ends(mate) }
-
 // Returns how far the surface bends from one side of an edge to the other, in radians, as seen from
 // the front of `side`. That's positive for a ridge and negative for a valley.
 pub fn Surface.bend(self, side: Side, mate: Side) -> F64 {
   face = @faces[side.face]
-  beyond = @faces[mate.face].normal * if @is_twisted(side, mate) { -1.0 } else { 1.0 }
+  beyond = @faces[mate.face].normal * if side.is_twisted(mate) { -1.0 } else { 1.0 }
   angle = face.normal.cross(beyond).dot(face.directions[side.corner]).atan2(face.normal.dot(beyond))
 
   // Noise picks the sign for faces that lie against each other, and only a ridge shows both fronts.
@@ -122,13 +112,13 @@ fn find_edges(mesh: Mesh, cuts: [(Int, Int)]) -> (List<Edge>, List<List<Size>>) 
     var positions = List<Size>()
     for corner, a in vertices {
       b = vertices[(corner + 1) % vertices.size]
-      side = Side { face, corner }
+      side = Side { face, corner, ends: (a, b) }
       position = known.get_or_insert((min(a, b), max(a, b)), edges.size)
       positions.push(position)
       if position == edges.size {
         length = (mesh.vertices[b] - mesh.vertices[a]).length()
         must_cut = to_cut.has((a, b)) or to_cut.has((b, a))
-        edges.push(Edge { ends: (a, b), length, must_cut, first: side, second: none })
+        edges.push(Edge { length, must_cut, first: side, second: none })
       } else {
         // A seam joins exactly two edges, so a third face would be left with nothing to join.
         if edges[position].second is not none { fail :crowded_edge(min(a, b), max(a, b)) }

@@ -77,14 +77,14 @@ fn wings(y: F64, z: F64) -> Mesh {
   }
 }
 
-const first_wing = Side { face: 0, corner: 0 }
-const second_wing = Side { face: 1, corner: 0 }
+const first_wing = Side { face: 0, corner: 0, ends: (0, 1) }
+const second_wing = Side { face: 1, corner: 0, ends: (1, 0) }
 
 test "faces that share two vertices share an edge" {
   surface = Surface.of(wings(-1.0, 0.0))
   expect surface.edge_at == [[0, 1, 2], [0, 3, 4]]
   expect surface.edges[0]
-    == Edge { ends: (0, 1), length: 2.0, must_cut: false, first: first_wing, second: second_wing }
+    == Edge { length: 2.0, must_cut: false, first: first_wing, second: second_wing }
   expect surface.edges[1..].all(edge => edge.second is none)
 }
 
@@ -122,6 +122,7 @@ test "faces that face opposite ways need a cut, and each sees the bend from its 
   mesh = Mesh { ..wings(-1.0, -1.0), faces: [[0, 1, 2], [0, 1, 3]] }
   expect Surface.of(mesh) fails :opposite_windings(0, 1)
   surface = Surface.of(mesh, [(0, 1)])
-  expect surface.bend(first_wing, second_wing).to_degrees().is_near(45.0, 1e-12)
-  expect surface.bend(second_wing, first_wing).to_degrees().is_near(-45.0, 1e-12)
+  reversed_wing = Side { ..second_wing, ends: (0, 1) }
+  expect surface.bend(first_wing, reversed_wing).to_degrees().is_near(45.0, 1e-12)
+  expect surface.bend(reversed_wing, first_wing).to_degrees().is_near(-45.0, 1e-12)
 }

@@ -58,7 +58,7 @@ fn add_one(edit layout: Layout, surface: Surface, first: Side, second: Side, hei
       shape =
         shape_under(surface.faces[mate.face].outline, mate.corner, style, height) else continue
       (start, end) = layout.side_ends(surface, side)
-      corners = shape.corners_along(start, end, surface.is_twisted(side, mate))
+      corners = shape.corners_along(start, end, side.is_twisted(mate))
       if layout.rooms[layout.placements[side.face].piece].try_add(corners) {
         return Tab { side, corners }
       }
