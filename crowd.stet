@@ -73,6 +73,8 @@ fn Node.collect(self, edit all: List<Entry>) {
 
 // Splits the entries into halves, across the longer side of their bounds.
 fn build(take entries: List<Entry>) -> Node {
+  claim terminates
+
   var bounds = entries[0].bounds
   for entry in entries { bounds = bounds.join(entry.bounds) }
 

@@ -41,6 +41,14 @@ pub data Piece {
 pub data Pattern { pieces: List<Piece>, seam_count: Int }
 
 pub fn assemble(surface: Surface, layout: Layout, edge_tabs: [Tab?]) -> Pattern {
+  claim has_each_face_once(result.pieces, surface.faces.size)
+  claim has_paired_seams(result)
+  claim every piece in result.pieces {
+    every ends: (Int, Int) {
+      if is_uncut(piece, ends) { may_stay(surface, ends) }
+    }
+  }
+
   plan = Plan { surface, layout, frames: layout.rooms.map(room => room.frame()) }
   var pattern = Pattern { pieces: plan.pieces_with_faces(), seam_count: 0 }
   for position, edge in surface.edges {
@@ -58,6 +66,11 @@ pub fn assemble(surface: Surface, layout: Layout, edge_tabs: [Tab?]) -> Pattern 
 type Plan { surface: read Surface, layout: read Layout, frames: List<Frame> }
 
 fn Plan.pieces_with_faces(self) -> List<Piece> {
+  claim has_each_face_once(result, @surface.faces.size)
+  claim every piece in result {
+    piece.seams.is_empty() and piece.folds.is_empty() and piece.flat_joins.is_empty()
+  }
+
   var pieces = @frames.map(frame => Piece { width: frame.size.x, height: frame.size.y })
   for index, face in @surface.faces {
     placement = @layout.placements[index]
@@ -104,4 +117,45 @@ fn Plan.bend(self, side: Side, mate: Side) -> Bend? {
   angle = @surface.bend(side, mate)
   if angle == 0.0 { return none }
   Bend { direction: if angle > 0.0 { :ridge } else { :valley }, angle: angle.abs() }
+}
+
+// The claims are written in these terms.
+
+pub spec fn has_each_face_once(pieces: [Piece], face_count: Int) -> Bool {
+  every index: Int {
+    times_placed(pieces, index) == if 0 <= index < face_count { 1 } else { 0 }
+  }
+}
+
+spec fn times_placed(pieces: [Piece], index: Int) -> Int {
+  pieces.sum(piece => piece.faces.count(face => face.index == index))
+}
+
+pub spec fn has_paired_seams(pattern: Pattern) -> Bool {
+  pattern.seam_count >= 0 and every number: Int {
+    edges_numbered(pattern.pieces, number)
+        == (if 1 <= number <= pattern.seam_count { 2 } else { 0 })
+      and tabs_numbered(pattern.pieces, number)
+        <= (if 1 <= number <= pattern.seam_count { 1 } else { 0 })
+  }
+}
+
+spec fn edges_numbered(pieces: [Piece], number: Int) -> Int {
+  pieces.sum(piece => piece.seams.count(seam => seam.number == number))
+}
+
+spec fn tabs_numbered(pieces: [Piece], number: Int) -> Int {
+  pieces.sum(piece => piece.seams.count(seam => seam.number == number and seam.tab is not none))
+}
+
+pub spec fn keeps_cuts(piece: Piece, cuts: [(Int, Int)]) -> Bool {
+  every (a, b) in cuts { not is_uncut(piece, (a, b)) and not is_uncut(piece, (b, a)) }
+}
+
+spec fn is_uncut(piece: Piece, ends: (Int, Int)) -> Bool {
+  piece.folds.any(fold => fold.line.ends == ends) or piece.flat_joins.any(line => line.ends == ends)
+}
+
+spec fn may_stay(checked: Surface, ends: (Int, Int)) -> Bool {
+  checked.edges.any(edge => edge.first.ends == ends and not edge.must_cut)
 }

@@ -71,6 +71,11 @@ pub data Surface { faces: List<Face>, edges: List<Edge>, edge_at: List<List<Size
 
 // Each of `cuts` names an edge by its two vertices, in either order.
 pub fn Surface.of(mesh: Mesh, cuts: [(Int, Int)] = []) -> Surface fails MeshError {
+  claim if succeeds { result.faces.size == mesh.faces.size }
+  claim if succeeds {
+    every edge in result.edges { edge.must_cut == is_among(edge.first.ends, cuts) }
+  }
+
   if mesh.vertices.find_where(vertex => not is_in_range(vertex)) is some(index) {
     fail :bad_vertex(index)
   }
@@ -106,6 +111,10 @@ pub fn Surface.bend(self, side: Side, mate: Side) -> F64 {
 }
 
 fn find_edges(mesh: Mesh, cuts: [(Int, Int)]) -> (List<Edge>, List<List<Size>>) fails MeshError {
+  claim if succeeds {
+    every edge in result.0 { edge.must_cut == is_among(edge.first.ends, cuts) }
+  }
+
   to_cut = Set.of(cuts)
   var edges = List<Edge>(), edge_at = List<List<Size>>(), known = Map<(Int, Int), Size>()
   for face, vertices in mesh.faces {
@@ -191,4 +200,8 @@ fn is_convex(outline: [Point]) -> Bool {
   }
 
   turning <= tau + 2.0 * largest_dent
+}
+
+pub spec fn is_among(ends: (Int, Int), edges: [(Int, Int)]) -> Bool {
+  edges.has(ends) or edges.has((ends.1, ends.0))
 }

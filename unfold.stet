@@ -37,6 +37,12 @@ pub fn flatten(
   cuts: [(Int, Int)] = [],
   tab_height: F64? = none,
 ) -> Pattern fails MeshError | SizeError {
+  claim if succeeds { pattern.has_each_face_once(result.pieces, mesh.faces.size) }
+  claim if succeeds { pattern.has_paired_seams(result) }
+  claim if succeeds {
+    every piece in result.pieces { pattern.keeps_cuts(piece, cuts) }
+  }
+
   if tab_height is some(given) and not (given.is_finite() and given >= 0.0) {
     fail SizeError.bad_tab_height
   }
