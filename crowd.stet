@@ -86,5 +86,7 @@ fn build(take entries: List<Entry>) -> Node {
   axis = bounds.extent().dominant_axis()
   entries.sort_by(entry => (entry.bounds.low + entry.bounds.high).component(axis))
   upper = entries.split_off(size / 2)
+
+  // allow(deep-input): each call gets half of the entries, so it's under 60 calls deep.
   Node { bounds, size, built_size: size, content: :branch([build(entries), build(upper)]) }
 }

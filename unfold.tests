@@ -1,4 +1,6 @@
-import vectors { vec3 }
+import random
+import vectors { vec2, vec3 }
+import ./measure
 import ./rules
 import ./shapes
 
@@ -181,4 +183,105 @@ test "any terrain keeps the rules, with any cuts" (
   })
 
   _ = checked(mesh, Sheet { width: F64(width), height: F64(height) }, cuts)
+}
+
+fn rough_terrain(points: Size, seed: u32) -> Mesh {
+  var rng = random.new(seed)
+  shapes.terrain(points, (_, _) => rng.float() * 12.0)
+}
+
+test "a piece stops growing only when each face beside it would overlap" (seed: u32) {
+  mesh = rough_terrain(6, seed)
+  pieces = flatten(mesh, vast).pieces
+  for i, piece in pieces {
+    for later in pieces[i + 1..] {
+      for seam in piece.seams {
+        mate = later.seams.first_where(each => each.number == seam.number) else continue
+        face = later.faces.first_where(each => each.index == mate.line.face) else panic("no face")
+        from = mate.line.end - mate.line.start
+        to = seam.line.start - seam.line.end
+        turn = vec2(from.dot(to), from.cross(to)).normalize_or_zero()
+        hinged = face.corners.map(corner => (corner - mate.line.start).rotate(turn) + seam.line.end)
+        expect piece.faces.any(other => measure.shared_area(hinged, other.corners) > 1e-13)
+      }
+    }
+  }
+}
+
+test "pieces of hundreds of faces keep the rules" {
+  mesh = each(shapes.torus(30, 16), rough_terrain(16, 7), shapes.prism(200, 30.0, 50.0))
+  _ = checked(mesh, each(vast, Sheet { width: 70.0, height: 100.0 }), tab_height: 2.0)
+}
+
+test "the unit of length makes no difference" {
+  scale = each(1e-45, 1e-3, 1e45)
+  mesh = shapes.torus(8, 5)
+  scaled = Mesh { ..mesh, vertices: mesh.vertices.map(vertex => vertex * scale) }
+  expect face_lists(checked(scaled, Sheet { width: 70.0 * scale, height: 90.0 * scale }))
+    == face_lists(checked(mesh, Sheet { width: 70.0, height: 90.0 }))
+}
+
+test "a mesh that was saved with 32-bit floats still unfolds" {
+  exact = shapes.tilted(each(shapes.terrain(8, (_, _) => 0.0), shapes.prism(12, 15.0, 20.0)))
+  mesh = Mesh { ..exact, vertices: exact.vertices.map(vertex => vertex.to_f32().to_f64()) }
+  result = checked(mesh)
+  expect result.pieces.size == 1 and result.seam_count == flatten(exact, vast).seam_count
+}
+
+type Coordinate = Int where 0 <= it <= 3
+type Vertex = Int where 0 <= it <= 5
+
+test "any heap of triangles is refused or keeps the rules" (
+  points: [(Coordinate, Coordinate, Coordinate); 6],
+  triangles: List<(Vertex, Vertex, Vertex)>,
+) {
+  var mesh = Mesh { vertices: points.map(((x, y, z)) => vec3(F64(x), F64(y), F64(z))), faces: [] }
+  sheet = Sheet { width: 4.0, height: 6.0 }
+  for (a, b, c) in triangles {
+    mesh.faces.push([a, b, c])
+    result = flatten(mesh, sheet) catch _ {
+      _ = mesh.faces.pop()
+      continue
+    }
+
+    rules.expect_all(mesh, sheet, [], result)
+  }
+}
+
+type Exponent = Int where -60 <= it <= 60
+
+test "faces of wildly different sizes never cause a panic" (
+  points: [(Coordinate, Coordinate, Exponent); 6],
+  sheet: Sheet,
+  tab_height: F64?,
+) {
+  vertices = points.map(((x, y, power)) => vec3(F64(x), F64(y), 1.0) * 2.0.powi(power))
+  mesh = Mesh { vertices, faces: [[0, 1, 2], [2, 1, 3], [2, 3, 4], [4, 3, 5]] }
+  _ = flatten(mesh, sheet, tab_height: tab_height) catch _ { return }
+}
+
+test "a spike whose faces shrink by thirty orders of magnitude keeps them all" {
+  var mesh = Mesh { vertices: [], faces: [] }
+  for level in 1..=60 {
+    size = 10.0 * 0.3.powi(level)
+    mesh.vertices.extend([vec3(0.0, -size, 0.0), vec3(size, -size, size)])
+    last = mesh.vertices.size - 1
+    if level == 1 { continue }
+    mesh.faces.push([last - 3, last - 2, last])
+    mesh.faces.push([last - 3, last, last - 1])
+  }
+
+  if each(true, false) { mesh.faces.reverse() }
+  expect face_lists(flatten(mesh, vast)).flat_map(faces => faces).size == mesh.faces.size
+}
+
+test "a refusal says what's wrong, and where" {
+  message = {
+    _ = flatten(cube(), vast, [(0, 7)])
+    ""
+  } catch e {
+    "{e}"
+  }
+
+  expect message == "can't cut from vertex 0 to vertex 7, since no face has that edge"
 }
