@@ -1,6 +1,6 @@
 // Slow, plain geometry for the tests to judge by. It calls none of the package's code.
 
-import vectors { Vec2 }
+import vectors { Vec2, vec2 }
 
 // The area is positive if the corners run counterclockwise.
 pub fn area(polygon: [Vec2<F64>]) -> F64 {
@@ -30,4 +30,21 @@ pub fn shared_area(first: [Vec2<F64>], second: [Vec2<F64>]) -> F64 {
   }
 
   area(left)
+}
+
+// Whether the points fit in a rectangle at any whole number of degrees. A finer angle may fit where
+// this finds none.
+pub fn plainly_fits(points: [Vec2<F64>], width: F64, height: F64) -> Bool {
+  for degrees in 0..180 {
+    turn = vec2(F64(degrees).to_radians().cos(), F64(degrees).to_radians().sin())
+    var low = points[0].rotate(turn), high = low
+    for point in points {
+      low = low.min(point.rotate(turn))
+      high = high.max(point.rotate(turn))
+    }
+
+    if high.x - low.x <= width and high.y - low.y <= height { return true }
+  }
+
+  false
 }

@@ -56,9 +56,9 @@ fn expect_on_sheet(piece: Piece, sheet: Sheet) {
   }
 }
 
-fn is_same_edge(a: (Int, Int), b: (Int, Int)) -> Bool { a == b or a == (b.1, b.0) }
+pub fn is_same_edge(a: (Int, Int), b: (Int, Int)) -> Bool { a == b or a == (b.1, b.0) }
 
-fn sides(mesh: Mesh, face: Int) -> List<(Int, Int)> {
+pub fn sides(mesh: Mesh, face: Int) -> List<(Int, Int)> {
   vertices = mesh.faces[face]
   List.filled_by(vertices.size, i => (vertices[i], vertices[(i + 1) % vertices.size]))
 }
@@ -72,7 +72,7 @@ fn face_beyond(mesh: Mesh, line: Line) -> Int? {
   none
 }
 
-fn attached_lines(piece: Piece) -> List<Line> {
+pub fn attached_lines(piece: Piece) -> List<Line> {
   piece.folds.map(fold => fold.line) + piece.flat_joins
 }
 

@@ -1,6 +1,7 @@
 // Meshes for the tests.
 
 import math { tau }
+import random
 import vectors { Vec3, vec3 }
 import ./unfold { Mesh }
 
@@ -62,6 +63,12 @@ pub fn terrain(points: Size, height_at: fn(Int, Int) -> F64) -> Mesh {
   }
 
   mesh
+}
+
+// Its random heights leave no vertex flat, and no two edges equally long.
+pub fn rough_terrain(points: Size, seed: u32) -> Mesh {
+  var rng = random.new(seed)
+  terrain(points, (_, _) => rng.float() * 12.0)
 }
 
 // Triangles around a vertex where their angles add up to more than a full turn.

@@ -1,4 +1,3 @@
-import random
 import vectors { vec2, vec3 }
 import ./measure
 import ./rules
@@ -185,13 +184,8 @@ test "any terrain keeps the rules, with any cuts" (
   _ = checked(mesh, Sheet { width: F64(width), height: F64(height) }, cuts)
 }
 
-fn rough_terrain(points: Size, seed: u32) -> Mesh {
-  var rng = random.new(seed)
-  shapes.terrain(points, (_, _) => rng.float() * 12.0)
-}
-
 test "a piece stops growing only when each face beside it would overlap" (seed: u32) {
-  mesh = rough_terrain(6, seed)
+  mesh = shapes.rough_terrain(6, seed)
   pieces = flatten(mesh, vast).pieces
   for i, piece in pieces {
     for later in pieces[i + 1..] {
@@ -209,7 +203,7 @@ test "a piece stops growing only when each face beside it would overlap" (seed: 
 }
 
 test "pieces of hundreds of faces keep the rules" {
-  mesh = each(shapes.torus(30, 16), rough_terrain(16, 7), shapes.prism(200, 30.0, 50.0))
+  mesh = each(shapes.torus(30, 16), shapes.rough_terrain(16, 7), shapes.prism(200, 30.0, 50.0))
   _ = checked(mesh, each(vast, Sheet { width: 70.0, height: 100.0 }), tab_height: 2.0)
 }
 
