@@ -2,7 +2,7 @@
 
 import vectors { vec2, vec3 }
 import ./measure
-import ./rules
+import ./rules { corners_of }
 import ./shapes
 import ./unfold { Mesh, Pattern, Piece }
 
@@ -35,11 +35,6 @@ test "an edge that's longer in its eighth digit is hinged first, and noise doesn
 
   pattern = unfold.flatten(tent(ratio), Sheet { width: 100.0, height: 100.0 })
   expect pattern.seam_count == 1 and is_cut(pattern, seam)
-}
-
-// Returns the corners of a face, where it lies in its piece.
-fn corners_of(pattern: Pattern, index: Int) -> List<Point> {
-  pattern.pieces.flat_map(piece => piece.faces.filter(face => face.index == index))[0].corners
 }
 
 // An edge at the rim of a growing piece, as `face` has it, and the face that's beyond it.

@@ -165,7 +165,11 @@ fn expect_hidden_tab(pattern: Pattern, seam: Seam, mate: Line) {
     start.mix(end, share) + (mate.end - mate.start).perpendicular() * height
   })
 
-  faces = pattern.pieces.flat_map(piece => piece.faces.filter(face => face.index == mate.face))
   area = measure.area(glued)
-  expect measure.shared_area(glued, faces[0].corners).is_near(area, 1e-6 * area.abs())
+  expect measure.shared_area(glued, corners_of(pattern, mate.face)).is_near(area, 1e-6 * area.abs())
+}
+
+// Returns the corners of a face, where it lies in its piece.
+pub fn corners_of(pattern: Pattern, index: Int) -> List<Point> {
+  pattern.pieces.flat_map(piece => piece.faces.filter(face => face.index == index))[0].corners
 }

@@ -94,6 +94,22 @@ pub fn mobius_strip(steps: Size) -> Mesh {
   mesh
 }
 
+// Turns some faces over, and returns the mesh with the edges that then have to be cut.
+pub fn with_faces_reversed(take mesh: Mesh, chosen: [Int]) -> (Mesh, List<(Int, Int)>) {
+  for face in chosen { mesh.faces[face].reverse() }
+
+  var seen = Set<(Int, Int)>(), cuts = List<(Int, Int)>()
+  for vertices in mesh.faces {
+    for i, vertex in vertices {
+      ends = (vertex, vertices[(i + 1) % vertices.size])
+      if seen.has(ends) { cuts.push(ends) }
+      seen.add(ends)
+    }
+  }
+
+  (mesh, cuts)
+}
+
 // Turns a mesh by an awkward angle and moves it, so that none of its coordinates are round.
 pub fn tilted(mesh: Mesh) -> Mesh {
   vertices = mesh.vertices.map(v => {

@@ -1,0 +1,170 @@
+// Tests which tab each seam gets, by looking only at the finished pattern.
+
+import vectors { vec3 }
+import ./measure
+import ./rules
+import ./shapes
+import ./unfold { Line, Mesh, Pattern, Seam, Sheet }
+
+const vast = Sheet { width: 1e9, height: 1e9 }
+
+test "a twisted seam's tab leans away from the sharp corner that it's glued under" {
+  // The second face has a sharp corner at vertex 0, and a blunt one at vertex 1.
+  mesh = Mesh {
+    vertices: [
+      vec3(0.0, 0.0, 0.0),
+      vec3(10.0, 0.0, 0.0),
+      vec3(5.0, 8.0, 0.0),
+      vec3(12.0, 0.0, 3.0),
+    ],
+    faces: [[0, 1, 2], each([0, 1, 3], [1, 0, 3])],
+  }
+
+  pattern = unfold.flatten(mesh, vast, [(0, 1)], tab_height: 1.0)
+  rules.expect_all(mesh, vast, [(0, 1)], pattern)
+  seam = pattern.pieces[0].seams[0]
+  tab = seam.tab else panic("there's room for a tab")
+  expect seam.line.ends == (0, 1)
+  expect (tab[1].x - tab[0].x).is_near(4.4, 1e-9) and (tab[3].x - tab[2].x).is_near(1.0, 1e-9)
+}
+
+// The tabs that a seam may have, best first. Each has its share of the full height, and how far
+// it leans in for each unit of height at the start and at the end of the side that it's glued to.
+const choices = [
+  (1.0, 1.0, 1.0),
+  (1.0, 3.0, 1.0),
+  (1.0, 1.0, 3.0),
+  (0.5, 1.0, 1.0),
+  (0.5, 3.0, 3.0),
+  (1.0, 8.0, 1.0),
+  (1.0, 1.0, 8.0),
+  (0.25, 1.0, 1.0),
+  (0.25, 4.0, 4.0),
+]
+
+fn length_of(line: Line) -> F64 { (line.end - line.start).length() }
+
+// Returns a trapezoid on the line's right, whose ends lean in by these amounts.
+fn trapezoid(line: Line, height: F64, at_start: F64, at_end: F64) -> List<Point> {
+  along = (line.end - line.start).normalize_or_zero()
+  out = along.perpendicular() * -height
+  [line.start, line.start + along * at_start + out, line.end - along * at_end + out, line.end]
+}
+
+// Returns the tab of one choice that would stand on `line`, to be glued under the face of `mate`.
+// Its full height is found by halving, as the most that the face hides.
+fn plain_tab(line: Line, mate: Line, face: [Point], choice: Size, most: F64) -> List<Point> {
+  (share, least_at_start, least_at_end) = choices[choice]
+  at = face.find(mate.start) else panic("a line starts at a corner")
+  (before, after) = (face[(at + face.size - 1) % face.size], face[(at + 2) % face.size])
+  at_start = max(least_at_start, 1.1 * cotangent(mate.end - mate.start, before - mate.start))
+  at_end = max(least_at_end, 1.1 * cotangent(after - mate.end, mate.start - mate.end))
+
+  backward = Line { ..mate, start: mate.end, end: mate.start }
+  var low = 0.0, high = min(most, 0.8 * length_of(line) / (at_start + at_end))
+  for _ in 0..40 {
+    middle = (low + high) / 2.0
+    glued = trapezoid(backward, middle, middle * at_end, middle * at_start)
+    if glued[1..3].all(corner => measure.is_inside(corner, face)) {
+      low = middle
+    } else {
+      high = middle
+    }
+  }
+
+  height = share * low
+  (near, far) = if line.ends == mate.ends { (at_start, at_end) } else { (at_end, at_start) }
+  trapezoid(line, height, height * near, height * far)
+}
+
+fn cotangent(from: Point, to: Point) -> F64 { from.dot(to) / from.cross(to) }
+
+// One of a seam's two edges, and the position of its piece.
+data Half { piece: Size, seam: Seam }
+
+// Returns each seam's two edges, with the one whose face is earlier in the mesh first.
+fn seams_longest_first(pattern: Pattern) -> List<List<Half>> {
+  var seams = List.filled(pattern.seam_count, List<Half>())
+  for piece in 0..pattern.pieces.size {
+    for seam in pattern.pieces[piece].seams { seams[seam.number - 1].push(Half { piece, seam }) }
+  }
+
+  for edit halves in seams { halves.sort_by(half => half.seam.line.face) }
+  seams.sorted_by(halves => -length_of(halves[0].seam.line))
+}
+
+// Each choice that's better than the seam's tab has to be blocked by the sheet, or by what's
+// `taken` in its piece. If the seam has no tab, they all do.
+fn expect_best_tab(
+  pattern: Pattern,
+  sheet: Sheet,
+  most: F64,
+  halves: [Half],
+  taken: [List<List<Point>>],
+) {
+  for choice in 0..choices.size {
+    for i, half in halves {
+      mate = halves[1 - i].seam.line
+      wanted = plain_tab(half.seam.line, mate, rules.corners_of(pattern, mate.face), choice, most)
+      if half.seam.tab is some(tab)
+          and (tab[1] - wanted[1]).length() + (tab[2] - wanted[2]).length() < 1e-7 {
+        return
+      }
+
+      others = taken[half.piece]
+      expect others.any(other => measure.shared_area(wanted, other) > 1e-13)
+        or not measure.plainly_fits(others.join([]) + wanted, sheet.width, sheet.height)
+    }
+  }
+
+  expect halves.all(half => half.seam.tab is none)
+}
+
+// No two seams may be equally long, since either could then go first.
+fn expect_best_tabs(mesh: Mesh, sheet: Sheet, cuts: [(Int, Int)], most: F64) {
+  pattern = unfold.flatten(mesh, sheet, cuts, most)
+  rules.expect_all(mesh, sheet, cuts, pattern)
+  var taken = pattern.pieces.map(piece => piece.faces.map(face => face.corners))
+  for halves in seams_longest_first(pattern) {
+    expect_best_tab(pattern, sheet, most, halves, taken)
+    for half in halves {
+      if half.seam.tab is some(tab) { taken[half.piece].push(tab) }
+    }
+  }
+}
+
+type SheetSide = Int where 25 <= it <= 90
+type TabHeight = Int where 1 <= it <= 8
+type FaceIndex = Int where 0 <= it < 32
+
+test "each seam, longest first, gets the best tab that there's room for" (
+  seed: u32,
+  width: SheetSide,
+  height: SheetSide,
+  tab_height: TabHeight,
+  reversed: List<FaceIndex>,
+) {
+  (mesh, cuts) = shapes.with_faces_reversed(shapes.rough_terrain(5, seed), reversed)
+  expect_best_tabs(mesh, Sheet { width: F64(width), height: F64(height) }, cuts, F64(tab_height))
+}
+
+test "a large and crowded pattern gets the best tabs too" {
+  expect_best_tabs(shapes.rough_terrain(12, each(1, 2)), vast, [], 3.0)
+}
+
+test "a tab stays under a face whose far side is near" {
+  // The corners beside the seam are blunt, so only the slanted far side limits the tab.
+  (left, right) = each((1.0, 2.0), (2.0, 1.0))
+  mesh = Mesh {
+    vertices: [
+      vec3(0.0, 0.0, 0.0),
+      vec3(20.0, 0.0, 0.0),
+      vec3(10.0, 15.0, 0.0),
+      vec3(-1.0, 0.0, left),
+      vec3(21.0, 0.0, right),
+    ],
+    faces: [[0, 1, 2], [1, 0, 3, 4]],
+  }
+
+  expect_best_tabs(mesh, vast, [(0, 1)], 5.0)
+}
