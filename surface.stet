@@ -71,7 +71,7 @@ pub data Surface { faces: List<Face>, edges: List<Edge>, edge_at: List<List<Size
 
 // Each of `cuts` names an edge by its two vertices, in either order.
 pub fn Surface.of(mesh: Mesh, cuts: [(Int, Int)] = []) -> Surface fails MeshError {
-  claim if succeeds { result.faces.size == mesh.faces.size }
+  claim if succeeds { result.describes(mesh) }
   claim if succeeds {
     every edge in result.edges { edge.must_cut == is_among(edge.first.ends, cuts) }
   }
@@ -81,7 +81,14 @@ pub fn Surface.of(mesh: Mesh, cuts: [(Int, Int)] = []) -> Surface fails MeshErro
   }
 
   var faces = List<Face>()
-  for index in 0..mesh.faces.size { faces.push(read_face(mesh, index)) }
+  for index in 0..mesh.faces.size {
+    invariant faces.size == index
+    invariant every i in 0..index {
+      is_polygon(mesh.faces[i]) and faces[i].outline.size == mesh.faces[i].size
+    }
+
+    faces.push(read_face(mesh, index))
+  }
 
   (edges, edge_at) = find_edges(mesh, cuts)
   for edge in edges {
@@ -111,6 +118,8 @@ pub fn Surface.bend(self, side: Side, mate: Side) -> F64 {
 }
 
 fn find_edges(mesh: Mesh, cuts: [(Int, Int)]) -> (List<Edge>, List<List<Size>>) fails MeshError {
+  proved require every vertices in mesh.faces { is_polygon(vertices) }
+  claim if succeeds { are_edges_of(mesh, result.0) }
   claim if succeeds {
     every edge in result.0 { edge.must_cut == is_among(edge.first.ends, cuts) }
   }
@@ -118,10 +127,17 @@ fn find_edges(mesh: Mesh, cuts: [(Int, Int)]) -> (List<Edge>, List<List<Size>>) 
   to_cut = Set.of(cuts)
   var edges = List<Edge>(), edge_at = List<List<Size>>(), known = Map<(Int, Int), Size>()
   for face, vertices in mesh.faces {
+    invariant is_index_of(edges, known)
+    invariant are_edges_before(mesh, edges, known, face, 0)
+
     var positions = List<Size>()
     for corner, a in vertices {
+      invariant is_index_of(edges, known)
+      invariant are_edges_before(mesh, edges, known, face, corner)
+
       b = vertices[(corner + 1) % vertices.size]
       side = Side { face, corner, ends: (a, b) }
+      prove has_side(mesh, side)
       position = known.get_or_insert((min(a, b), max(a, b)), edges.size)
       positions.push(position)
       if position == edges.size {
@@ -150,6 +166,12 @@ fn is_in_range(vertex: Vec3<F64>) -> Bool {
 }
 
 fn read_face(mesh: Mesh, index: Size) -> Face fails MeshError {
+  claim if succeeds {
+    index < mesh.faces.size
+      and is_polygon(mesh.faces[index])
+      and result.outline.size == mesh.faces[index].size
+  }
+
   vertices = mesh.faces[index]
   if not vertices.all(vertex => 0 <= vertex < mesh.vertices.size) { fail :unknown_vertex(index) }
   if vertices.size < 3 or Set.of(vertices).size < vertices.size { fail :degenerate_face(index) }
@@ -200,6 +222,84 @@ fn is_convex(outline: [Point]) -> Bool {
   }
 
   turning <= tau + 2.0 * largest_dent
+}
+
+// The claims are written in these terms.
+
+pub spec fn Surface.describes(self, mesh: Mesh) -> Bool {
+  @faces.size == mesh.faces.size
+    and (every i, face in @faces { face.outline.size == mesh.faces[i].size })
+    and are_edges_of(mesh, @edges)
+}
+
+// Each side of each face belongs to exactly one of the edges, and there are no other edges.
+pub spec fn are_edges_of(mesh: Mesh, edges: [Edge]) -> Bool {
+  (every edge in edges { has_edge(mesh, edge) })
+    and edges.all_distinct(edge => unordered(edge.first.ends))
+    and every side: Side {
+      if has_side(mesh, side) {
+        any edge in edges { edge.has(side) }
+      }
+    }
+}
+
+pub spec fn has_side(mesh: Mesh, side: Side) -> Bool {
+  side.face < mesh.faces.size
+    and side.corner < mesh.faces[side.face].size
+    and side.ends.0 == mesh.faces[side.face][side.corner]
+    and side.ends.1 == mesh.faces[side.face][next_corner(side.corner, mesh.faces[side.face].size)]
+}
+
+pub spec fn next_corner(corner: Int, count: Int) -> Int {
+  if corner + 1 < count { corner + 1 } else { 0 }
+}
+
+pub spec fn has_edge(mesh: Mesh, edge: Edge) -> Bool {
+  has_side(mesh, edge.first)
+    and if edge.second is some(second) {
+      has_side(mesh, second)
+        and edge.first.face != second.face
+        and unordered(second.ends) == unordered(edge.first.ends)
+    }
+}
+
+pub spec fn Edge.has(self, side: Side) -> Bool { @first == side or @second == side }
+
+// Names an edge in the same way from both of its sides.
+pub spec fn unordered(ends: (Int, Int)) -> (Int, Int) {
+  if ends.0 <= ends.1 { ends } else { (ends.1, ends.0) }
+}
+
+spec fn is_polygon(vertices: [Int]) -> Bool {
+  vertices.size >= 3 and vertices.all_distinct(vertex => vertex)
+}
+
+spec fn is_index_of(edges: [Edge], known: Map<(Int, Int), Size>) -> Bool {
+  (every position, edge in edges { known.get(unordered(edge.first.ends)) == position })
+    and every ends, position in known {
+      position < edges.size and unordered(edges[position].first.ends) == ends
+    }
+}
+
+spec fn is_before(side: Side, face: Int, corner: Int) -> Bool {
+  side.face < face or (side.face == face and side.corner < corner)
+}
+
+spec fn are_edges_before(
+  mesh: Mesh,
+  edges: [Edge],
+  known: Map<(Int, Int), Size>,
+  face: Int,
+  corner: Int,
+) -> Bool {
+  (every edge in edges { has_edge(mesh, edge) and is_before(edge.first, face, corner) })
+    and every side: Side {
+      if has_side(mesh, side) and is_before(side, face, corner) {
+        known.get(unordered(side.ends)) is some(position)
+          and position < edges.size
+          and edges[position].has(side)
+      }
+    }
 }
 
 pub spec fn is_among(ends: (Int, Int), edges: [(Int, Int)]) -> Bool {
