@@ -61,8 +61,8 @@ pub fn Layout.is_attached(self, surface: Surface, position: Size) -> Bool {
   edge = surface.edges[position]
   second = edge.second else return false
   if edge.must_cut { return false }
-  if @is_hinge[position] { return true }
   if @placements[edge.first.face].piece != @placements[second.face].piece { return false }
+  if @is_hinge[position] { return true }
 
   (start, end) = @side_ends(surface, edge.first)
   (mate_start, mate_end) = @side_ends(surface, second)

@@ -3,7 +3,11 @@
 import ./fit { Frame }
 import ./layout { Layout }
 import ./plane { Point }
-import ./surface { Edge, Side, Surface }
+import ./promises {
+  halves_on, has_each_edge_once, has_each_face_once, has_paired_seams, has_true_lines, keeps_cuts,
+  is_on_face, is_between_faces, is_on_rim,
+}
+import ./surface { Edge, Side, Surface, are_mates, has_side, unordered }
 import ./tabs { Tab }
 
 // `index` is the face's position in the mesh, and `corners` are in the same order as its vertices.
@@ -43,20 +47,29 @@ pub data Pattern { pieces: List<Piece>, seam_count: Int }
 pub fn assemble(surface: Surface, layout: Layout, edge_tabs: [Tab?]) -> Pattern {
   claim has_each_face_once(result.pieces, surface.faces.size)
   claim has_paired_seams(result)
-  claim every piece in result.pieces {
-    every ends: (Int, Int) {
-      if is_uncut(piece, ends) { may_stay(surface, ends) }
-    }
-  }
+  claim has_each_edge_once(result.pieces, surface.mesh)
+  claim every piece in result.pieces { has_true_lines(piece, surface.mesh) }
+  claim every piece in result.pieces { keeps_cuts(piece, surface.cuts) }
 
   plan = Plan { surface, layout, frames: layout.rooms.map(room => room.frame()) }
   var pattern = Pattern { pieces: plan.pieces_with_faces(), seam_count: 0 }
   for position, edge in surface.edges {
+    invariant plan.is_sound(pattern)
+    invariant every ends: (Int, Int) {
+      halves_on(pattern.pieces, ends) == 2 * edges_on(surface.edges[..position], ends)
+    }
+
     if edge.second is some(second) and not layout.is_attached(surface, position) {
       add_seam(edit pattern, plan, edge.first, second, edge_tabs[position])
     } else {
-      add_unnumbered(edit pattern.pieces[plan.piece_of(edge.first)], plan, edge)
+      add_unnumbered(edit pattern, plan, edge)
     }
+  }
+
+  prove every side: Side {
+    if has_side(surface.mesh, side) { edges_on(surface.edges, unordered(side.ends)) == 1 }
+  } by {
+    is_in_one_edge(surface, side)
   }
 
   pattern
@@ -68,14 +81,22 @@ type Plan { surface: read Surface, layout: read Layout, frames: List<Frame> }
 fn Plan.pieces_with_faces(self) -> List<Piece> {
   claim has_each_face_once(result, @surface.faces.size)
   claim every piece in result {
-    piece.seams.is_empty() and piece.folds.is_empty() and piece.flat_joins.is_empty()
+    piece.seams.is_empty()
+      and piece.folds.is_empty()
+      and piece.flat_joins.is_empty()
+      and piece.borders.is_empty()
   }
+
+  claim @has_faces(result, @surface.faces.size)
 
   var pieces = @frames.map(frame => Piece { width: frame.size.x, height: frame.size.y })
   for index, face in @surface.faces {
+    invariant @has_faces(pieces, index)
+
     placement = @layout.placements[index]
     frame = @frames[placement.piece]
     corners = face.outline.map(corner => frame.place(placement.motion.move(corner)))
+    prove @is_drawn(Face { index, corners })
     pieces[placement.piece].faces.push(Face { index, corners })
   }
 
@@ -83,6 +104,10 @@ fn Plan.pieces_with_faces(self) -> List<Piece> {
 }
 
 fn add_seam(edit pattern: Pattern, plan: Plan, first: Side, second: Side, tab: Tab?) {
+  proved require plan.is_sound(pattern), are_mates(plan.surface.mesh, first, second)
+  claim plan.is_sound(pattern)
+  claim gained_edge(pattern, old pattern, first)
+
   pattern.seam_count += 1
   number = pattern.seam_count
   first_tab = if tab?.side == first { tab } else { none }
@@ -92,8 +117,20 @@ fn add_seam(edit pattern: Pattern, plan: Plan, first: Side, second: Side, tab: T
 }
 
 // Adds an edge that isn't a seam.
-fn add_unnumbered(edit piece: Piece, plan: Plan, edge: Edge) {
+fn add_unnumbered(edit pattern: Pattern, plan: Plan, edge: Edge) {
+  proved require plan.is_sound(pattern), plan.may_stay(edge)
+  claim plan.is_sound(pattern)
+  claim gained_edge(pattern, old pattern, edge.first)
+
+  edit piece = pattern.pieces[plan.piece_of(edge.first)]
   line = plan.line(edge.first)
+  prove is_on_face(line, piece.faces, plan.surface.mesh)
+  prove if edge.second is none {
+    is_on_rim(line, plan.surface.mesh)
+  } else {
+    is_between_faces(line, piece.faces, plan.surface.mesh)
+  }
+
   second = edge.second else return piece.borders.push(line)
   bend = plan.bend(edge.first, second) else return piece.flat_joins.push(line)
   piece.folds.push(Fold { line, bend })
@@ -108,6 +145,13 @@ fn Plan.seam(self, number: Int, side: Side, mate: Side, tab: Tab?) -> Seam {
 }
 
 fn Plan.line(self, side: Side) -> Line {
+  claim result.face == side.face and result.ends == side.ends
+  claim every pieces: List<Piece> {
+    if has_side(@surface.mesh, side) and @has_faces(pieces, @surface.faces.size) {
+      is_on_face(result, pieces[@piece_of(side)].faces, @surface.mesh)
+    }
+  }
+
   frame = @frames[@piece_of(side)]
   (start, end) = @layout.side_ends(@surface, side)
   Line { face: side.face, ends: side.ends, start: frame.place(start), end: frame.place(end) }
@@ -119,43 +163,61 @@ fn Plan.bend(self, side: Side, mate: Side) -> Bend? {
   Bend { direction: if angle > 0.0 { :ridge } else { :valley }, angle: angle.abs() }
 }
 
-// The claims are written in these terms.
+// The proof is written in these terms.
 
-pub spec fn has_each_face_once(pieces: [Piece], face_count: Int) -> Bool {
-  every index: Int {
-    times_placed(pieces, index) == if 0 <= index < face_count { 1 } else { 0 }
+// What holds of the pattern all the while that its edges are being added.
+spec fn Plan.is_sound(self, pattern: Pattern) -> Bool {
+  @has_faces(pattern.pieces, @surface.faces.size)
+    and has_each_face_once(pattern.pieces, @surface.faces.size)
+    and has_paired_seams(pattern)
+    and every piece in pattern.pieces {
+      has_true_lines(piece, @surface.mesh) and keeps_cuts(piece, @surface.cuts)
+    }
+}
+
+// Whether an edge may go without a seam.
+spec fn Plan.may_stay(self, edge: Edge) -> Bool {
+  (any each in @surface.edges { identical(each, edge) })
+    and if edge.second is some(second) {
+      not edge.must_cut and @piece_of(second) == @piece_of(edge.first)
+    }
+}
+
+spec fn gained_edge(pattern: Pattern, before: Pattern, side: Side) -> Bool {
+  every ends: (Int, Int) {
+    halves_on(pattern.pieces, ends)
+      == halves_on(before.pieces, ends) + 2 * Int(ends == unordered(side.ends))
   }
 }
 
-spec fn times_placed(pieces: [Piece], index: Int) -> Int {
-  pieces.sum(piece => piece.faces.count(face => face.index == index))
-}
-
-pub spec fn has_paired_seams(pattern: Pattern) -> Bool {
-  pattern.seam_count >= 0 and every number: Int {
-    edges_numbered(pattern.pieces, number)
-        == (if 1 <= number <= pattern.seam_count { 2 } else { 0 })
-      and tabs_numbered(pattern.pieces, number)
-        <= (if 1 <= number <= pattern.seam_count { 1 } else { 0 })
+// Each of the first `count` faces is in the piece that the layout gave it.
+spec fn Plan.has_faces(self, pieces: [Piece], count: Int) -> Bool {
+  pieces.size == @frames.size and every index in 0..count {
+    index < @layout.placements.size
+      and @layout.placements[index].piece < pieces.size
+      and any face in pieces[@layout.placements[index].piece].faces {
+        face.index == index and @is_drawn(face)
+      }
   }
 }
 
-spec fn edges_numbered(pieces: [Piece], number: Int) -> Int {
-  pieces.sum(piece => piece.seams.count(seam => seam.number == number))
+spec fn Plan.is_drawn(self, face: Face) -> Bool {
+  0 <= face.index < @surface.faces.size and face.index < @layout.placements.size and {
+    placement = @layout.placements[face.index]
+    outline = @surface.faces[face.index].outline
+    placement.piece < @frames.size
+      and face.corners.size == outline.size
+      and every i, corner in face.corners {
+        identical(corner, @frames[placement.piece].place(placement.motion.move(outline[i])))
+      }
+  }
 }
 
-spec fn tabs_numbered(pieces: [Piece], number: Int) -> Int {
-  pieces.sum(piece => piece.seams.count(seam => seam.number == number and seam.tab is not none))
+spec fn edges_on(edges: [Edge], ends: (Int, Int)) -> Int {
+  edges.count(edge => unordered(edge.first.ends) == ends)
 }
 
-pub spec fn keeps_cuts(piece: Piece, cuts: [(Int, Int)]) -> Bool {
-  every (a, b) in cuts { not is_uncut(piece, (a, b)) and not is_uncut(piece, (b, a)) }
-}
-
-spec fn is_uncut(piece: Piece, ends: (Int, Int)) -> Bool {
-  piece.folds.any(fold => fold.line.ends == ends) or piece.flat_joins.any(line => line.ends == ends)
-}
-
-spec fn may_stay(checked: Surface, ends: (Int, Int)) -> Bool {
-  checked.edges.any(edge => edge.first.ends == ends and not edge.must_cut)
+proof fn is_in_one_edge(checked: Surface, side: Side) {
+  require has_side(checked.mesh, side)
+  claim edges_on(checked.edges, unordered(side.ends)) == 1
 }

@@ -66,15 +66,26 @@ pub fn Side.is_twisted(self, mate: Side) -> Bool { @ends == mate.ends }
 // An edge on the surface's border has no second side.
 pub data Edge { length: F64, must_cut: Bool, first: Side, second: Side? }
 
-// `edge_at[face][corner]` is the position of that side's edge in `edges`.
-pub data Surface { faces: List<Face>, edges: List<Edge>, edge_at: List<List<Size>> }
+// `edge_at[face][corner]` is the position of that side's edge in `edges`. `mesh` and `cuts` are
+// what the surface was made from.
+pub type Surface {
+  pub readonly faces: List<Face>,
+  pub readonly edges: List<Edge>,
+  pub readonly edge_at: List<List<Size>>,
+  pub readonly mesh: ProofOnly<Mesh>,
+  pub readonly cuts: ProofOnly<List<(Int, Int)>>,
+}
+  claim every edge in @edges { edge.must_cut == is_among(edge.first.ends, @cuts) }
+  claim @faces.size == @mesh.faces.size
+  claim every i, face in @faces { face.outline.size == @mesh.faces[i].size }
+  claim are_edges_of(@mesh, @edges)
+  claim every edge in @edges {
+    if edge.second is some(second) { edge.must_cut or second.ends != edge.first.ends }
+  }
 
 // Each of `cuts` names an edge by its two vertices, in either order.
 pub fn Surface.of(mesh: Mesh, cuts: [(Int, Int)] = []) -> Surface fails MeshError {
-  claim if succeeds { result.describes(mesh) }
-  claim if succeeds {
-    every edge in result.edges { edge.must_cut == is_among(edge.first.ends, cuts) }
-  }
+  claim if succeeds { identical(result.mesh, mesh) and result.cuts == cuts }
 
   if mesh.vertices.find_where(vertex => not is_in_range(vertex)) is some(index) {
     fail :bad_vertex(index)
@@ -98,7 +109,7 @@ pub fn Surface.of(mesh: Mesh, cuts: [(Int, Int)] = []) -> Surface fails MeshErro
     }
   }
 
-  Surface { faces, edges, edge_at }
+  Surface { faces, edges, edge_at, mesh: proof_only(mesh), cuts: proof_only(cuts) }
 }
 
 // Returns the two ends of a side in its face's outline.
@@ -226,12 +237,6 @@ fn is_convex(outline: [Point]) -> Bool {
 
 // The claims are written in these terms.
 
-pub spec fn Surface.describes(self, mesh: Mesh) -> Bool {
-  @faces.size == mesh.faces.size
-    and (every i, face in @faces { face.outline.size == mesh.faces[i].size })
-    and are_edges_of(mesh, @edges)
-}
-
 // Each side of each face belongs to exactly one of the edges, and there are no other edges.
 pub spec fn are_edges_of(mesh: Mesh, edges: [Edge]) -> Bool {
   (every edge in edges { has_edge(mesh, edge) })
@@ -254,13 +259,20 @@ pub spec fn next_corner(corner: Int, count: Int) -> Int {
   if corner + 1 < count { corner + 1 } else { 0 }
 }
 
-pub spec fn has_edge(mesh: Mesh, edge: Edge) -> Bool {
-  has_side(mesh, edge.first)
-    and if edge.second is some(second) {
-      has_side(mesh, second)
-        and edge.first.face != second.face
-        and unordered(second.ends) == unordered(edge.first.ends)
-    }
+spec fn has_edge(mesh: Mesh, edge: Edge) -> Bool {
+  if edge.second is some(second) {
+    are_mates(mesh, edge.first, second)
+  } else {
+    has_side(mesh, edge.first)
+  }
+}
+
+// Whether two different faces meet along these sides.
+pub spec fn are_mates(mesh: Mesh, a: Side, b: Side) -> Bool {
+  has_side(mesh, a)
+    and has_side(mesh, b)
+    and a.face != b.face
+    and unordered(a.ends) == unordered(b.ends)
 }
 
 pub spec fn Edge.has(self, side: Side) -> Bool { @first == side or @second == side }

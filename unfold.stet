@@ -6,6 +6,7 @@ import ./fit
 import ./layout { Layout }
 import ./pattern
 import ./plane
+import ./promises
 import ./surface { Surface }
 import ./tabs
 
@@ -37,10 +38,15 @@ pub fn flatten(
   cuts: [(Int, Int)] = [],
   tab_height: F64? = none,
 ) -> Pattern fails MeshError | SizeError {
-  claim if succeeds { pattern.has_each_face_once(result.pieces, mesh.faces.size) }
-  claim if succeeds { pattern.has_paired_seams(result) }
+  claim if succeeds { promises.has_each_face_once(result.pieces, mesh.faces.size) }
+  claim if succeeds { promises.has_each_edge_once(result.pieces, mesh) }
   claim if succeeds {
-    every piece in result.pieces { pattern.keeps_cuts(piece, cuts) }
+    every piece in result.pieces { promises.has_true_lines(piece, mesh) }
+  }
+
+  claim if succeeds { promises.has_paired_seams(result) }
+  claim if succeeds {
+    every piece in result.pieces { promises.keeps_cuts(piece, cuts) }
   }
 
   if tab_height is some(given) and not (given.is_finite() and given >= 0.0) {

@@ -1,0 +1,102 @@
+// Defines what `flatten` claims of a pattern. None of this runs.
+
+import ./pattern { Face, Line, Pattern, Piece }
+import ./surface { Mesh, Side, has_side, next_corner, unordered }
+
+pub spec fn has_each_face_once(pieces: [Piece], face_count: Int) -> Bool {
+  every index: Int {
+    times_placed(pieces, index) == if 0 <= index < face_count { 1 } else { 0 }
+  }
+}
+
+spec fn times_placed(pieces: [Piece], index: Int) -> Int {
+  pieces.sum(piece => piece.faces.count(face => face.index == index))
+}
+
+pub spec fn has_paired_seams(pattern: Pattern) -> Bool {
+  pattern.seam_count >= 0 and every number: Int {
+    edges_numbered(pattern.pieces, number)
+        == (if 1 <= number <= pattern.seam_count { 2 } else { 0 })
+      and tabs_numbered(pattern.pieces, number)
+        <= (if 1 <= number <= pattern.seam_count { 1 } else { 0 })
+  }
+}
+
+spec fn edges_numbered(pieces: [Piece], number: Int) -> Int {
+  pieces.sum(piece => piece.seams.count(seam => seam.number == number))
+}
+
+spec fn tabs_numbered(pieces: [Piece], number: Int) -> Int {
+  pieces.sum(piece => piece.seams.count(seam => seam.number == number and seam.tab is not none))
+}
+
+pub spec fn keeps_cuts(piece: Piece, cuts: [(Int, Int)]) -> Bool {
+  every (a, b) in cuts { not is_uncut(piece, (a, b)) and not is_uncut(piece, (b, a)) }
+}
+
+spec fn is_uncut(piece: Piece, ends: (Int, Int)) -> Bool {
+  piece.folds.any(fold => fold.line.ends == ends) or piece.flat_joins.any(line => line.ends == ends)
+}
+
+// Each edge of the mesh is one fold, flat join or border, or else it's the two edges of a seam.
+pub spec fn has_each_edge_once(pieces: [Piece], mesh: Mesh) -> Bool {
+  every side: Side {
+    if has_side(mesh, side) { halves_on(pieces, unordered(side.ends)) == 2 }
+  }
+}
+
+// Counts the lines on an edge in halves, since a seam takes two lines.
+pub spec fn halves_on(pieces: [Piece], edge: (Int, Int)) -> Int {
+  pieces.sum(piece => {
+    2 * piece.folds.count(fold => unordered(fold.line.ends) == edge)
+      + 2 * piece.flat_joins.count(line => unordered(line.ends) == edge)
+      + 2 * piece.borders.count(line => unordered(line.ends) == edge)
+      + piece.seams.count(seam => unordered(seam.line.ends) == edge)
+  })
+}
+
+// Each line is on a face in this piece. A fold or a flat join has its other face there too, and a
+// border has no other face anywhere.
+pub spec fn has_true_lines(piece: Piece, mesh: Mesh) -> Bool {
+  (every fold in piece.folds { is_between_faces(fold.line, piece.faces, mesh) })
+    and (every line in piece.flat_joins { is_between_faces(line, piece.faces, mesh) })
+    and (every seam in piece.seams { is_on_face(seam.line, piece.faces, mesh) })
+    and every line in piece.borders {
+      is_on_face(line, piece.faces, mesh) and is_on_rim(line, mesh)
+    }
+}
+
+// The line is a side of its face in the mesh, and runs between those two corners in the piece.
+pub spec fn is_on_face(line: Line, faces: [Face], mesh: Mesh) -> Bool {
+  opaque
+  any side: Side {
+    has_side(mesh, side)
+      and side.face == line.face
+      and side.ends == line.ends
+      and any face in faces {
+        face.index == side.face
+          and face.corners.size == mesh.faces[side.face].size
+          and identical(line.start, face.corners[side.corner])
+          and identical(line.end, face.corners[next_corner(side.corner, face.corners.size)])
+      }
+  }
+}
+
+pub spec fn is_between_faces(line: Line, faces: [Face], mesh: Mesh) -> Bool {
+  opaque
+  is_on_face(line, faces, mesh) and any mate: Side {
+    has_side(mesh, mate)
+      and mate.face != line.face
+      and mate.ends == (line.ends.1, line.ends.0)
+      and any face in faces { face.index == mate.face }
+  }
+}
+
+pub spec fn is_on_rim(line: Line, mesh: Mesh) -> Bool {
+  opaque
+  every side: Side {
+    if has_side(mesh, side) and unordered(side.ends) == unordered(line.ends) {
+      side.face == line.face
+    }
+  }
+}
