@@ -1,13 +1,15 @@
 // The finished pattern, and how it's written out from a layout.
 
+part proofs/pattern
+
 import ./fit { Frame }
 import ./layout { Layout }
 import ./plane { Point }
 import ./promises {
-  halves_on, has_each_edge_once, has_each_face_once, has_paired_seams, has_true_lines, keeps_cuts,
-  is_on_face, is_between_faces, is_on_rim,
+  halves_on, has_each_edge_once, has_each_face_once, has_matching_seams, has_paired_seams,
+  has_seams_at_cuts, seams_on, has_true_lines, keeps_cuts, is_on_face, is_between_faces, is_on_rim,
 }
-import ./surface { Edge, Side, Surface, are_mates, has_side, unordered }
+import ./surface { Edge, Mesh, Side, Surface, are_mates, has_side, is_among, unordered }
 import ./tabs { Tab }
 
 // `index` is the face's position in the mesh, and `corners` are in the same order as its vertices.
@@ -47,6 +49,8 @@ pub data Pattern { pieces: List<Piece>, seam_count: Int }
 pub fn assemble(surface: Surface, layout: Layout, edge_tabs: [Tab?]) -> Pattern {
   claim has_each_face_once(result.pieces, surface.faces.size)
   claim has_paired_seams(result)
+  claim has_matching_seams(result.pieces)
+  claim has_seams_at_cuts(result.pieces, surface.mesh, surface.cuts)
   claim has_each_edge_once(result.pieces, surface.mesh)
   claim every piece in result.pieces { has_true_lines(piece, surface.mesh) }
   claim every piece in result.pieces { keeps_cuts(piece, surface.cuts) }
@@ -72,6 +76,7 @@ pub fn assemble(surface: Surface, layout: Layout, edge_tabs: [Tab?]) -> Pattern 
     is_in_one_edge(surface, side)
   }
 
+  proof cuts_are_seams(pattern.pieces, surface.mesh, surface.cuts)
   pattern
 }
 
@@ -161,63 +166,4 @@ fn Plan.bend(self, side: Side, mate: Side) -> Bend? {
   angle = @surface.bend(side, mate)
   if angle == 0.0 { return none }
   Bend { direction: if angle > 0.0 { :ridge } else { :valley }, angle: angle.abs() }
-}
-
-// The proof is written in these terms.
-
-// What holds of the pattern all the while that its edges are being added.
-spec fn Plan.is_sound(self, pattern: Pattern) -> Bool {
-  @has_faces(pattern.pieces, @surface.faces.size)
-    and has_each_face_once(pattern.pieces, @surface.faces.size)
-    and has_paired_seams(pattern)
-    and every piece in pattern.pieces {
-      has_true_lines(piece, @surface.mesh) and keeps_cuts(piece, @surface.cuts)
-    }
-}
-
-// Whether an edge may go without a seam.
-spec fn Plan.may_stay(self, edge: Edge) -> Bool {
-  (any each in @surface.edges { identical(each, edge) })
-    and if edge.second is some(second) {
-      not edge.must_cut and @piece_of(second) == @piece_of(edge.first)
-    }
-}
-
-spec fn gained_edge(pattern: Pattern, before: Pattern, side: Side) -> Bool {
-  every ends: (Int, Int) {
-    halves_on(pattern.pieces, ends)
-      == halves_on(before.pieces, ends) + 2 * Int(ends == unordered(side.ends))
-  }
-}
-
-// Each of the first `count` faces is in the piece that the layout gave it.
-spec fn Plan.has_faces(self, pieces: [Piece], count: Int) -> Bool {
-  pieces.size == @frames.size and every index in 0..count {
-    index < @layout.placements.size
-      and @layout.placements[index].piece < pieces.size
-      and any face in pieces[@layout.placements[index].piece].faces {
-        face.index == index and @is_drawn(face)
-      }
-  }
-}
-
-spec fn Plan.is_drawn(self, face: Face) -> Bool {
-  0 <= face.index < @surface.faces.size and face.index < @layout.placements.size and {
-    placement = @layout.placements[face.index]
-    outline = @surface.faces[face.index].outline
-    placement.piece < @frames.size
-      and face.corners.size == outline.size
-      and every i, corner in face.corners {
-        identical(corner, @frames[placement.piece].place(placement.motion.move(outline[i])))
-      }
-  }
-}
-
-spec fn edges_on(edges: [Edge], ends: (Int, Int)) -> Int {
-  edges.count(edge => unordered(edge.first.ends) == ends)
-}
-
-proof fn is_in_one_edge(checked: Surface, side: Side) {
-  require has_side(checked.mesh, side)
-  claim edges_on(checked.edges, unordered(side.ends)) == 1
 }

@@ -1,7 +1,7 @@
 // Defines what `flatten` claims of a pattern. None of this runs.
 
 import ./pattern { Face, Line, Pattern, Piece }
-import ./surface { Mesh, Side, has_side, next_corner, unordered }
+import ./surface { Mesh, Side, are_mates, has_side, is_among, next_corner, unordered }
 
 pub spec fn has_each_face_once(pieces: [Piece], face_count: Int) -> Bool {
   every index: Int {
@@ -30,6 +30,37 @@ spec fn tabs_numbered(pieces: [Piece], number: Int) -> Int {
   pieces.sum(piece => piece.seams.count(seam => seam.number == number and seam.tab is not none))
 }
 
+// Two seams with the same number are the same edge of the mesh, on two different faces.
+pub spec fn has_matching_seams(pieces: [Piece]) -> Bool {
+  every p, piece in pieces {
+    every q, other in pieces {
+      every i, a in piece.seams {
+        every j, b in other.seams {
+          if a.number == b.number and (p != q or i != j) {
+            unordered(a.line.ends) == unordered(b.line.ends) and a.line.face != b.line.face
+          }
+        }
+      }
+    }
+  }
+}
+
+// A required cut that's between two faces is a seam, with both of its edges.
+pub spec fn has_seams_at_cuts(pieces: [Piece], mesh: Mesh, cuts: [(Int, Int)]) -> Bool {
+  every a: Side {
+    every b: Side {
+      if are_mates(mesh, a, b) and is_among(a.ends, cuts) {
+        seams_on(pieces, unordered(a.ends)) == 2
+      }
+    }
+  }
+}
+
+pub spec fn seams_on(pieces: [Piece], edge: (Int, Int)) -> Int {
+  pieces.sum(piece => piece.seams.count(seam => unordered(seam.line.ends) == edge))
+}
+
+// No required cut is a fold or a flat join.
 pub spec fn keeps_cuts(piece: Piece, cuts: [(Int, Int)]) -> Bool {
   every (a, b) in cuts { not is_uncut(piece, (a, b)) and not is_uncut(piece, (b, a)) }
 }

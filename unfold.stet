@@ -45,6 +45,8 @@ pub fn flatten(
   }
 
   claim if succeeds { promises.has_paired_seams(result) }
+  claim if succeeds { promises.has_matching_seams(result.pieces) }
+  claim if succeeds { promises.has_seams_at_cuts(result.pieces, mesh, cuts) }
   claim if succeeds {
     every piece in result.pieces { promises.keeps_cuts(piece, cuts) }
   }

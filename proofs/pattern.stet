@@ -1,0 +1,108 @@
+// Terms and lemmas for the proof that `assemble` keeps its claims.
+
+part of pattern
+
+// What holds of the pattern all the while that its edges are being added.
+spec fn Plan.is_sound(self, pattern: Pattern) -> Bool {
+  @has_faces(pattern.pieces, @surface.faces.size)
+    and has_each_face_once(pattern.pieces, @surface.faces.size)
+    and has_paired_seams(pattern)
+    and has_matching_seams(pattern.pieces)
+    and (every piece in pattern.pieces {
+      every seam in piece.seams { seam.number <= pattern.seam_count }
+    })
+    and every piece in pattern.pieces {
+      has_true_lines(piece, @surface.mesh) and keeps_cuts(piece, @surface.cuts)
+    }
+}
+
+// Whether an edge may go without a seam.
+spec fn Plan.may_stay(self, edge: Edge) -> Bool {
+  (any each in @surface.edges { identical(each, edge) })
+    and if edge.second is some(second) {
+      not edge.must_cut and @piece_of(second) == @piece_of(edge.first)
+    }
+}
+
+spec fn gained_edge(pattern: Pattern, before: Pattern, side: Side) -> Bool {
+  every ends: (Int, Int) {
+    halves_on(pattern.pieces, ends)
+      == halves_on(before.pieces, ends) + 2 * Int(ends == unordered(side.ends))
+  }
+}
+
+// Each of the first `count` faces is in the piece that the layout gave it.
+spec fn Plan.has_faces(self, pieces: [Piece], count: Int) -> Bool {
+  pieces.size == @frames.size and every index in 0..count {
+    index < @layout.placements.size
+      and @layout.placements[index].piece < pieces.size
+      and any face in pieces[@layout.placements[index].piece].faces {
+        face.index == index and @is_drawn(face)
+      }
+  }
+}
+
+spec fn Plan.is_drawn(self, face: Face) -> Bool {
+  0 <= face.index < @surface.faces.size and face.index < @layout.placements.size and {
+    placement = @layout.placements[face.index]
+    outline = @surface.faces[face.index].outline
+    placement.piece < @frames.size
+      and face.corners.size == outline.size
+      and every i, corner in face.corners {
+        identical(corner, @frames[placement.piece].place(placement.motion.move(outline[i])))
+      }
+  }
+}
+
+spec fn edges_on(edges: [Edge], ends: (Int, Int)) -> Int {
+  edges.count(edge => unordered(edge.first.ends) == ends)
+}
+
+proof fn is_in_one_edge(checked: Surface, side: Side) {
+  require has_side(checked.mesh, side)
+  claim edges_on(checked.edges, unordered(side.ends)) == 1
+}
+
+proof fn cuts_are_seams(pieces: [Piece], mesh: Mesh, cuts: [(Int, Int)]) {
+  require has_each_edge_once(pieces, mesh)
+  require every piece in pieces { has_true_lines(piece, mesh) and keeps_cuts(piece, cuts) }
+  claim has_seams_at_cuts(pieces, mesh, cuts)
+
+  prove every a: Side {
+    every b: Side {
+      if are_mates(mesh, a, b) and is_among(a.ends, cuts) {
+        seams_on(pieces, unordered(a.ends)) == 2
+      }
+    }
+  } by {
+    prove every piece in pieces {
+      every line in piece.borders { unordered(line.ends) != unordered(a.ends) }
+    }
+
+    prove every piece in pieces {
+      every line in piece.flat_joins { unordered(line.ends) != unordered(a.ends) }
+    }
+
+    prove every piece in pieces {
+      every fold in piece.folds { unordered(fold.line.ends) != unordered(a.ends) }
+    }
+
+    only_seams(pieces, unordered(a.ends))
+  }
+}
+
+proof fn only_seams(pieces: [Piece], edge: (Int, Int)) {
+  require every piece in pieces {
+    every line in piece.borders { unordered(line.ends) != edge }
+  }
+
+  require every piece in pieces {
+    every line in piece.flat_joins { unordered(line.ends) != edge }
+  }
+
+  require every piece in pieces {
+    every fold in piece.folds { unordered(fold.line.ends) != edge }
+  }
+
+  claim halves_on(pieces, edge) == seams_on(pieces, edge)
+}
