@@ -14,21 +14,36 @@ type Content = leaf(List<Entry>) | branch(List<Node>)
 // `position` is in the crowd's `footprints`.
 data Entry { bounds: Bounds, position: Size }
 
-pub type Crowd { footprints: List<Footprint>, root: Node? }
+pub type Crowd { pub readonly footprints: List<Footprint>, root: Node? }
+  claim every position, footprint in @footprints {
+    @root is some(root) and root.leads_to(Entry { bounds: footprint.bounds, position })
+  }
 
 pub fn Crowd.new() -> Crowd { Crowd { footprints: [], root: none } }
 
 pub fn Crowd.add(edit self, take footprint: Footprint) {
+  claim identical(@footprints, old @footprints + [old footprint])
+
   entry = Entry { bounds: footprint.bounds, position: @footprints.size }
   @footprints.push(footprint)
   if edit @root is some(root) { root.add(entry) } else { @root = build([entry]) }
 }
 
 pub fn Crowd.overlaps(self, footprint: Footprint) -> Bool {
+  claim result == any other in @footprints { not footprint.is_clear_of(other) }
+
   @root is some(root) and root.overlaps(footprint, @footprints)
 }
 
 fn Node.overlaps(self, footprint: Footprint, footprints: [Footprint]) -> Bool {
+  claim if result {
+    any other in footprints { not footprint.is_clear_of(other) }
+  }
+
+  claim result or every position, other in footprints {
+    if @leads_to(Entry { bounds: other.bounds, position }) { footprint.is_clear_of(other) }
+  }
+
   if not @bounds.meets(footprint.bounds) { return false }
 
   match @content {
@@ -40,6 +55,11 @@ fn Node.overlaps(self, footprint: Footprint, footprints: [Footprint]) -> Bool {
 }
 
 fn Node.add(edit self, entry: Entry) {
+  claim @leads_to(entry)
+  claim every other: Entry {
+    if (old self).leads_to(other) { @leads_to(other) }
+  }
+
   if @size >= 2 * max(@built_size, leaf_size) {
     var entries: List<Entry> = [entry]
     @collect(edit entries)
@@ -65,6 +85,10 @@ fn growth(node: Node, entry: Entry) -> F64 {
 }
 
 fn Node.collect(self, edit all: List<Entry>) {
+  claim every entry: Entry {
+    if @leads_to(entry) or lists(old all, entry) { lists(all, entry) }
+  }
+
   match @content {
     :leaf(entries) => all.extend(entries)
     :branch(children) => for child in children { child.collect(edit all) }
@@ -74,9 +98,14 @@ fn Node.collect(self, edit all: List<Entry>) {
 // Splits the entries into halves, across the longer side of their bounds.
 fn build(take entries: List<Entry>) -> Node {
   claim terminates
+  claim every entry in old entries { result.leads_to(entry) }
 
   var bounds = entries[0].bounds
-  for entry in entries { bounds = bounds.join(entry.bounds) }
+  for i, entry in entries {
+    invariant every earlier in entries[..i] { bounds.covers(earlier.bounds) }
+
+    bounds = bounds.join(entry.bounds)
+  }
 
   size = entries.size
   if size <= leaf_size {
@@ -89,4 +118,16 @@ fn build(take entries: List<Entry>) -> Node {
 
   // allow(deep-input): each call gets half of the entries, so it's under 60 calls deep.
   Node { bounds, size, built_size: size, content: :branch([build(entries), build(upper)]) }
+}
+
+// Whether a search for the entry gets to it, because every rectangle on the way covers it.
+spec fn Node.leads_to(self, entry: Entry) -> Bool {
+  @bounds.covers(entry.bounds) and match @content {
+    :leaf(entries) => lists(entries, entry)
+    :branch(children) => any child in children { child.leads_to(entry) }
+  }
+}
+
+spec fn lists(entries: [Entry], entry: Entry) -> Bool {
+  any each in entries { identical(each, entry) }
 }

@@ -36,8 +36,9 @@ pub fn Motion.move(self, point: Point) -> Point { point.rotate(@turn) + @shift }
 
 pub fn Motion.move_all(self, points: [Point]) -> List<Point> { points.map(point => @move(point)) }
 
-// A rectangle whose sides are parallel to the axes.
-pub data Bounds { low: Point, high: Point }
+// A rectangle whose sides are parallel to the axes. The condition keeps out NaN, which would spread
+// through `join` and hide every shape that's near.
+pub data Bounds { low: Point, high: Point } where low.x <= high.x and low.y <= high.y
 
 pub fn Bounds.of(points: [Point]) -> Bounds {
   require not points.is_empty()
@@ -54,6 +55,8 @@ pub fn Bounds.of(points: [Point]) -> Bounds {
 pub fn Bounds.extent(self) -> Point { @high - @low }
 
 pub fn Bounds.join(self, other: Bounds) -> Bounds {
+  claim result.covers(self) and result.covers(other)
+
   Bounds { low: @low.min(other.low), high: @high.max(other.high) }
 }
 
@@ -104,6 +107,8 @@ pub fn Footprint.of(corners: [Point]) -> Footprint {
 // Two convex polygons are apart exactly when one of them has a side with all of the other beyond
 // it.
 pub fn Footprint.overlaps(self, other: Footprint) -> Bool {
+  claim result == not @is_clear_of(other)
+
   if not @bounds.meets(other.bounds) { return false }
 
   size = min(@bounds.extent().max_abs_component(), other.bounds.extent().max_abs_component())
@@ -112,15 +117,28 @@ pub fn Footprint.overlaps(self, other: Footprint) -> Bool {
 }
 
 fn Footprint.shuts_out(self, other: Footprint, slack: F64) -> Bool {
+  claim result
+    == any corner in 0..@corners.size { is_beyond(other.corners, @corners, corner, slack) }
+
   // A point that's inside one side is usually inside the next, so each search starts where the last
   // one ended. Two round shapes would otherwise take quadratic time.
   var at = 0
   for corner in 0..@corners.size {
+    invariant 0 <= at and (at < other.corners.size or at == 0)
+    invariant every earlier in 0..corner { not is_beyond(other.corners, @corners, earlier, slack) }
+
     (start, end) = side_ends(@corners, corner)
     side = end - start
     limit = slack * side.length()
     var left = other.corners.size
     while left > 0 and side.cross(other.corners[at] - start) <= limit {
+      invariant 0 <= left <= other.corners.size and 0 <= at and (at < other.corners.size or at == 0)
+      invariant every i, point in other.corners {
+        at <= i < at + left
+          or i + other.corners.size < at + left
+          or side.cross(point - start) <= limit
+      }
+
       at = if at + 1 == other.corners.size { 0 } else { at + 1 }
       left -= 1
     }
@@ -129,4 +147,35 @@ fn Footprint.shuts_out(self, other: Footprint, slack: F64) -> Bool {
   }
 
   false
+}
+
+// The claims are written in these terms.
+
+pub spec fn Bounds.covers(self, other: Bounds) -> Bool {
+  @low.x <= other.low.x
+    and @low.y <= other.low.y
+    and other.high.x <= @high.x
+    and other.high.y <= @high.y
+}
+
+// The test for overlap, without its shortcuts. Either the two rectangles are apart, or one shape
+// has a side with all of the other beyond it.
+pub spec fn Footprint.is_clear_of(self, other: Footprint) -> Bool {
+  opaque
+  size = min(@bounds.extent().max_abs_component(), other.bounds.extent().max_abs_component())
+  not @bounds.meets(other.bounds)
+    or (any corner in 0..@corners.size {
+      is_beyond(other.corners, @corners, corner, touch_tolerance * size)
+    })
+    or any corner in 0..other.corners.size {
+      is_beyond(@corners, other.corners, corner, touch_tolerance * size)
+    }
+}
+
+// Whether no point is more than `slack` inside the side that starts at this corner.
+spec fn is_beyond(points: [Point], polygon: [Point], corner: Int, slack: F64) -> Bool {
+  0 <= corner < polygon.size and {
+    side = polygon[(corner + 1) % polygon.size] - polygon[corner]
+    every point in points { side.cross(point - polygon[corner]) <= slack * side.length() }
+  }
 }
