@@ -24,6 +24,8 @@ pub data Placement { piece: Size, motion: Motion }
 pub data Layout { rooms: List<Room>, placements: List<Placement>, is_hinge: List<Bool> }
 
 pub fn Layout.of(surface: Surface, sheet: Sheet) -> Layout fails SizeError {
+  claim if succeeds { result.has_faces(surface) }
+
   if not [sheet.width, sheet.height].all(size => size.is_finite() and size > 0.0) {
     fail :bad_sheet
   }
@@ -35,12 +37,20 @@ pub fn Layout.of(surface: Surface, sheet: Sheet) -> Layout fails SizeError {
 
   var rooms = List<Room>()
   for face in 0..surface.faces.size {
+    invariant growth.placements.size == surface.faces.size
+    invariant every i, each in growth.placements {
+      if each is some(placement) {
+        placement.piece < rooms.size
+          and has_face(rooms[placement.piece], surface, i, placement.motion)
+      }
+    }
+
     if growth.placements[face] is not none { continue }
 
     var room = Room(sheet)
     start = Placement { piece: rooms.size, motion: Motion.still() }
     if not growth.try_place(surface, face, start, edit room) { fail :face_too_large(face) }
-    growth.spread(surface, edit room)
+    growth.spread(surface, start.piece, edit room)
     rooms.push(room)
   }
 
@@ -70,8 +80,9 @@ pub fn Layout.is_attached(self, surface: Surface, position: Size) -> Bool {
   gap <= plane.touch_tolerance * edge.length
 }
 
-// A way to extend the piece, by hinging the face of `to` onto `from`, which lies at `base`.
-data Hinge { rank: u64, order: Size, from: Side, to: Side, base: Placement }
+// A way to extend the piece, by hinging the face of `to` onto `from`, whose face was moved by
+// `base`.
+data Hinge { rank: u64, order: Size, from: Side, to: Side, base: Motion }
 
 // `offered` counts the hinges that have been put in `frontier`.
 type Growth {
@@ -92,13 +103,19 @@ fn rank_of(length: F64) -> u64 { (length.bits() + (1 << 21)) >> 22 }
 
 // Adds faces to the piece until no more fit. A piece only grows, so a hinge that's refused once
 // would be refused again.
-fn Growth.spread(edit self, surface: Surface, edit room: Room) {
+fn Growth.spread(edit self, surface: Surface, piece: Size, edit room: Room) {
+  claim room.keeps(old room)
+  claim adds_only_to(room, piece, surface, @placements, old @placements)
+
   while @frontier.pop(goes_before) is some(hinge) {
+    invariant room.keeps(old room)
+    invariant adds_only_to(room, piece, surface, @placements, old @placements)
+
     if @placements[hinge.to.face] is not none { continue }
 
     (start, end) = surface.flat_ends(hinge.from)
-    motion = Motion.between(surface.flat_ends(hinge.to), (end, start)).then(hinge.base.motion)
-    if @try_place(surface, hinge.to.face, Placement { ..hinge.base, motion }, edit room) {
+    motion = Motion.between(surface.flat_ends(hinge.to), (end, start)).then(hinge.base)
+    if @try_place(surface, hinge.to.face, Placement { piece, motion }, edit room) {
       @is_hinge[surface.edge_at[hinge.from.face][hinge.from.corner]] = true
     }
   }
@@ -112,7 +129,11 @@ fn Growth.try_place(
   placement: Placement,
   edit room: Room,
 ) -> Bool {
-  if not room.try_add(placement.motion.move_all(surface.faces[face].outline)) { return false }
+  claim room.keeps(old room)
+  claim adds_only_to(room, placement.piece, surface, @placements, old @placements)
+
+  corners = placement.motion.move_all(surface.faces[face].outline)
+  if not room.try_add(corners, proof_only(:face(face))) { return false }
 
   @placements[face] = placement
   for position in surface.edge_at[face] {
@@ -121,10 +142,47 @@ fn Growth.try_place(
     (from, to) = if second.face == face { (second, edge.first) } else { (edge.first, second) }
     if edge.must_cut or @placements[to.face] is not none { continue }
 
-    hinge = Hinge { rank: rank_of(edge.length), order: @offered, from, to, base: placement }
+    hinge = Hinge { rank: rank_of(edge.length), order: @offered, from, to, base: placement.motion }
     @frontier.push(hinge, goes_before)
     @offered += 1
   }
 
   true
+}
+
+// The claims are written in these terms.
+
+// Each face has its space in its piece's room, just where its placement puts it.
+pub spec fn Layout.has_faces(self, surface: Surface) -> Bool {
+  @placements.size == surface.faces.size and every face, placement in @placements {
+    placement.piece < @rooms.size
+      and has_face(@rooms[placement.piece], surface, face, placement.motion)
+  }
+}
+
+// Whether the layout is as it was before, except that its rooms may have more shapes.
+pub spec fn Layout.keeps(self, before: Layout) -> Bool {
+  identical(@placements, before.placements)
+    and @rooms.size == before.rooms.size
+    and every piece, room in @rooms { room.keeps(before.rooms[piece]) }
+}
+
+spec fn has_face(room: Room, surface: Surface, face: Size, motion: Motion) -> Bool {
+  face < surface.faces.size and room.has(:face(face), motion.moved(surface.faces[face].outline))
+}
+
+// Each placement is as it was before, or else its face has its space in this room.
+spec fn adds_only_to(
+  room: Room,
+  piece: Size,
+  surface: Surface,
+  placements: [Placement?],
+  before: [Placement?],
+) -> Bool {
+  placements.size == before.size and every face, each in placements {
+    identical(each, before[face])
+      or (each is some(placement)
+        and placement.piece == piece
+        and has_face(room, surface, face, placement.motion))
+  }
 }

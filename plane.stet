@@ -34,7 +34,11 @@ pub fn Motion.then(self, next: Motion) -> Motion {
 
 pub fn Motion.move(self, point: Point) -> Point { point.rotate(@turn) + @shift }
 
-pub fn Motion.move_all(self, points: [Point]) -> List<Point> { points.map(point => @move(point)) }
+pub fn Motion.move_all(self, points: [Point]) -> List<Point> {
+  claim identical(result, @moved(points))
+
+  points.map(point => @move(point))
+}
 
 // A rectangle whose sides are parallel to the axes. The condition keeps out NaN, which would spread
 // through `join` and hide every shape that's near.
@@ -150,6 +154,17 @@ fn Footprint.shuts_out(self, other: Footprint, slack: F64) -> Bool {
 }
 
 // The claims are written in these terms.
+
+pub spec fn Motion.moved(self, points: [Point]) -> [Point] { points.map(point => @move(point)) }
+
+// Whether two shapes pass the test for overlap, with either one as the newcomer.
+pub spec fn are_apart(a: [Point], b: [Point]) -> Bool {
+  opaque
+  Footprint.of(a) returns _
+    and Footprint.of(b) returns _
+    and (Footprint.of(a).is_clear_of(Footprint.of(b))
+      or Footprint.of(b).is_clear_of(Footprint.of(a)))
+}
 
 pub spec fn Bounds.covers(self, other: Bounds) -> Bool {
   @low.x <= other.low.x

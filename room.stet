@@ -2,20 +2,53 @@
 
 import ./crowd { Crowd }
 import ./fit { Fit, Frame, Sheet }
-import ./plane { Footprint, Point }
+import ./plane { Footprint, Point, are_apart }
 
-pub type Room { fit: Fit, taken: Crowd }
+// What a shape is there for: a face, or the tab of an edge, by its position in the surface.
+pub type Owner = face(Size) | tab(Size)
 
-pub fn Room.new(sheet: Sheet) -> Room { Room { fit: Fit(sheet), taken: Crowd() } }
+pub data Shape { owner: Owner, corners: List<Point> }
+
+// `shapes` lists all that have got a place.
+pub type Room { fit: Fit, taken: Crowd, pub readonly shapes: ProofOnly<List<Shape>> }
+  claim @taken.footprints.size == @shapes.size
+  claim every i, shape in @shapes {
+    Footprint.of(shape.corners) returns _
+      and identical(Footprint.of(shape.corners), @taken.footprints[i])
+  }
+  // No two shapes overlap.
+  claim every i, a in @shapes {
+    every j, b in @shapes { i == j or are_apart(a.corners, b.corners) }
+  }
+
+pub fn Room.new(sheet: Sheet) -> Room {
+  Room { fit: Fit(sheet), taken: Crowd(), shapes: proof_only([]) }
+}
 
 // Takes the space for a shape. Returns false, and changes nothing, if the shape would overlap
 // another or the piece would overflow the sheet.
-pub fn Room.try_add(edit self, corners: [Point]) -> Bool {
+pub fn Room.try_add(edit self, corners: [Point], owner: ProofOnly<Owner>) -> Bool {
+  claim @keeps(old self)
+  claim if result { @has(owner, corners) }
+
   footprint = Footprint.of(corners)
   if @taken.overlaps(footprint) or not @fit.try_add(corners) { return false }
 
   @taken.add(footprint)
+  @shapes = proof_only(@shapes + [Shape { owner, corners }])
   true
 }
 
 pub fn Room.frame(self) -> Frame { @fit.frame() }
+
+// The claims are written in these terms.
+
+pub spec fn Room.has(self, owner: Owner, corners: [Point]) -> Bool {
+  any shape in @shapes { shape.owner == owner and identical(shape.corners, corners) }
+}
+
+// Whether the room still has each shape that it had before.
+pub spec fn Room.keeps(self, before: Room) -> Bool {
+  before.shapes.size <= @shapes.size
+    and every i, shape in before.shapes { identical(@shapes[i], shape) }
+}

@@ -34,32 +34,50 @@ const clearance = 1.1
 // Returns the tab of each edge, if it has one, and takes its space in the layout. Long seams need
 // glue the most, so they choose first.
 pub fn add_all(edit layout: Layout, surface: Surface, height: F64) -> List<Tab?> {
+  claim layout.keeps(old layout)
+  claim have_room(result, layout, surface)
+
   var tabs: List<Tab?> = List.filled_by(surface.edges.size, _ => none)
   if height == 0.0 { return tabs }
 
-  var seams = List<(Size, Side)>()
+  var seams = List<Size>()
   for position, edge in surface.edges {
-    if edge.second is some(second) and not layout.is_attached(surface, position) {
-      seams.push((position, second))
+    if edge.second is not none and not layout.is_attached(surface, position) {
+      seams.push(position)
     }
   }
 
-  seams.sort_by(((position, _)) => -surface.edges[position].length)
-  for (position, second) in seams {
-    tabs[position] = add_one(edit layout, surface, surface.edges[position].first, second, height)
+  seams.sort_by(position => -surface.edges[position].length)
+  for position in seams {
+    invariant layout.keeps(old layout)
+    invariant have_room(tabs, layout, surface)
+
+    tabs[position] = add_one(edit layout, surface, position, height)
   }
 
   tabs
 }
 
-fn add_one(edit layout: Layout, surface: Surface, first: Side, second: Side, height: F64) -> Tab? {
+fn add_one(edit layout: Layout, surface: Surface, position: Size, height: F64) -> Tab? {
+  claim layout.keeps(old layout)
+  claim if result is some(tab) { has_room(tab, position, layout, surface) }
+
+  first = surface.edges[position].first
+  second = surface.edges[position].second else panic("a seam has two sides")
   for style in styles {
+    invariant layout.keeps(old layout)
+
     for (side, mate) in [(first, second), (second, first)] {
+      invariant layout.keeps(old layout)
+
       shape =
         shape_under(surface.faces[mate.face].outline, mate.corner, style, height) else continue
       (start, end) = layout.side_ends(surface, side)
       corners = shape.corners_along(start, end, side.is_twisted(mate))
-      if layout.rooms[layout.placements[side.face].piece].try_add(corners) {
+      if layout.rooms[layout.placements[side.face].piece].try_add(
+        corners,
+        proof_only(:tab(position)),
+      ) {
         return Tab { side, corners }
       }
     }
@@ -117,4 +135,21 @@ fn Shape.corners_along(self, start: Point, end: Point, is_twisted: Bool) -> List
   base = end - start
   out = base.perpendicular() * -@height
   [start, start + base * near + out, end - base * far + out, end]
+}
+
+// The claims are written in these terms.
+
+pub spec fn have_room(tabs: [Tab?], layout: Layout, surface: Surface) -> Bool {
+  tabs.size == surface.edges.size and every position, each in tabs {
+    if each is some(tab) { has_room(tab, position, layout, surface) }
+  }
+}
+
+// The tab is on a side of the edge at this position, and has its space in that side's piece.
+spec fn has_room(tab: Tab, position: Size, layout: Layout, surface: Surface) -> Bool {
+  position < surface.edges.size
+    and surface.edges[position].has(tab.side)
+    and tab.side.face < layout.placements.size
+    and layout.placements[tab.side.face].piece < layout.rooms.size
+    and layout.rooms[layout.placements[tab.side.face].piece].has(:tab(position), tab.corners)
 }
