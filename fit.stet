@@ -21,16 +21,37 @@ const sample_size = 16
 data Arc { from: F64, to: F64 }
 
 // `points` has the piece's hull as it last stood, which had `hull_size` corners, and all that were
-// added since. `angles` are those that the piece can be turned by.
-pub type Fit { sheet: Sheet, points: List<Point>, hull_size: Size, angles: List<Arc> }
-  where not angles.is_empty()
+// added since. `angles` are those that the piece can be turned by, and `shapes` lists all that were
+// let in.
+pub type Fit {
+  pub readonly sheet: Sheet,
+  pub readonly shapes: ProofOnly<List<List<Point>>>,
+  points: List<Point>,
+  hull_size: Size,
+  angles: List<Arc>,
+} where not angles.is_empty() and sheet.width > 0.0 and sheet.height > 0.0
 
 pub fn Fit.new(sheet: Sheet) -> Fit {
-  Fit { sheet, points: [], hull_size: 0, angles: [Arc { from: 0.0, to: pi }] }
+  Fit {
+    sheet,
+    shapes: proof_only([]),
+    points: [],
+    hull_size: 0,
+    angles: [Arc { from: 0.0, to: pi }],
+  }
 }
 
 // Adds a shape to the piece. Returns false, and changes nothing, if the piece would no longer fit.
 pub fn Fit.try_add(edit self, corners: [Point]) -> Bool {
+  claim if result {
+    identical(@shapes, old @shapes + [corners])
+      and identical(@angles, (old self).angles_with(corners))
+  } else {
+    identical(self, old self)
+  }
+
+  claim identical(@sheet, old @sheet)
+
   // A face with thousands of corners is offered at each of its sides, so refusing it has to be
   // quick.
   if corners.size > 2 * sample_size {
@@ -42,6 +63,7 @@ pub fn Fit.try_add(edit self, corners: [Point]) -> Bool {
   if angles.is_empty() { return false }
 
   @angles = angles
+  @shapes = proof_only(@shapes + [corners])
   @points.extend(corners)
   if @points.size > 2 * @hull_size {
     @points = plane.hull(@points)
@@ -95,15 +117,30 @@ fn remove(edit angles: List<Arc>, gap: Arc) {
 }
 
 // Where a finished piece lies on the sheet. It reaches from the origin to `size`.
-pub type Frame { motion: Motion, pub readonly size: Point }
+pub type Frame { motion: Motion, pub readonly size: Point } where size.x >= 0.0 and size.y >= 0.0
 
 // Returns where a point of the piece lies on the sheet. One that rounding has put just outside the
 // frame goes on its edge, so that callers can compare with the sheet's size exactly.
-pub fn Frame.place(self, point: Point) -> Point { @motion.move(point).max(Point.zero()).min(@size) }
+pub fn Frame.place(self, point: Point) -> Point {
+  claim @draws(point, result)
+  claim 0.0 <= result.x <= @size.x and 0.0 <= result.y <= @size.y
+
+  // Moving a point any further would squash its face. The share is the most that `frame_at` lets a
+  // piece stick out, and some more for rounding.
+  moved = @motion.move(point)
+  slack = 3.0 * fit_tolerance * @size.max_abs_component()
+  if not (-slack <= moved.x <= @size.x + slack and -slack <= moved.y <= @size.y + slack) {
+    panic("each point of a piece is in its frame")
+  }
+
+  moved.max(Point.zero()).min(@size)
+}
 
 // Keeps the piece square with the sheet if it fits that way, as a box's folds are then parallel to
 // the sheet's edges. Otherwise it takes the angle with the most leeway.
 pub fn Fit.frame(self) -> Frame {
+  claim result.size.x <= @sheet.width and result.size.y <= @sheet.height
+
   widest = @angles.max_by(arc => arc.to - arc.from) else panic("some angle is always left")
   middle = (widest.from + widest.to) / 2.0
   for turn in [vec2(1.0, 0.0), vec2(0.0, 1.0), vec2(middle.cos(), middle.sin())] {
@@ -114,9 +151,31 @@ pub fn Fit.frame(self) -> Frame {
 }
 
 fn frame_at(corners: [Point], turn: Point, sheet: Sheet) -> Frame? {
+  proved require sheet.width > 0.0, sheet.height > 0.0
+  claim if result is some(frame) { frame.size.x <= sheet.width and frame.size.y <= sheet.height }
+
   bounds = Bounds.of(corners.map(corner => corner.rotate(turn)))
   size = bounds.extent().min(vec2(sheet.width, sheet.height))
   excess = (bounds.extent() - size).max_abs_component()
   if excess > 2.0 * fit_tolerance * size.max_abs_component() { return none }
   Frame { motion: Motion { turn, shift: -bounds.low }, size }
+}
+
+// The claims are written in these terms.
+
+// Whether `drawn` is where the frame puts a point that it has room for.
+pub spec fn Frame.draws(self, point: Point, drawn: Point) -> Bool {
+  @has_room_for(point) and identical(drawn, @squeezed(point))
+}
+
+spec fn Frame.has_room_for(self, point: Point) -> Bool {
+  opaque
+  moved = @motion.move(point)
+  slack = 3.0 * 1e-10 * @size.max_abs_component()
+  -slack <= moved.x <= @size.x + slack and -slack <= moved.y <= @size.y + slack
+}
+
+spec fn Frame.squeezed(self, point: Point) -> Point {
+  opaque
+  @motion.move(point).max(Point.zero()).min(@size)
 }

@@ -47,7 +47,8 @@ test "a shape that doesn't fit leaves the piece as it was" {
   expect fit.try_add(rectangle(2.0, 1.0, 1.0))
   before = fit
   expect not fit.try_add(rectangle(4.0, 4.0))
-  expect fit == before
+  expect (fit.sheet, fit.points, fit.hull_size, fit.angles)
+    == (before.sheet, before.points, before.hull_size, before.angles)
 }
 
 test "a piece stays square with the sheet if it can, by a quarter turn if need be" {

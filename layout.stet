@@ -25,6 +25,9 @@ pub data Layout { rooms: List<Room>, placements: List<Placement>, is_hinge: List
 
 pub fn Layout.of(surface: Surface, sheet: Sheet) -> Layout fails SizeError {
   claim if succeeds { result.has_faces(surface) }
+  claim if succeeds {
+    every room in result.rooms { identical(room.fit.sheet, sheet) }
+  }
 
   if not [sheet.width, sheet.height].all(size => size.is_finite() and size > 0.0) {
     fail :bad_sheet
@@ -37,6 +40,7 @@ pub fn Layout.of(surface: Surface, sheet: Sheet) -> Layout fails SizeError {
 
   var rooms = List<Room>()
   for face in 0..surface.faces.size {
+    invariant every room in rooms { identical(room.fit.sheet, sheet) }
     invariant growth.placements.size == surface.faces.size
     invariant every i, each in growth.placements {
       if each is some(placement) {

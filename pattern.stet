@@ -8,6 +8,7 @@ import ./plane { Point }
 import ./promises {
   halves_on, has_each_edge_once, has_each_face_once, has_matching_seams, has_paired_seams,
   has_seams_at_cuts, seams_on, has_true_lines, keeps_cuts, is_on_face, is_between_faces, is_on_rim,
+  is_on_sheet, is_within,
 }
 import ./surface { Edge, Mesh, Side, Surface, are_mates, has_side, is_among, unordered }
 import ./tabs { Tab }
@@ -47,6 +48,9 @@ pub data Piece {
 pub data Pattern { pieces: List<Piece>, seam_count: Int }
 
 pub fn assemble(surface: Surface, layout: Layout, edge_tabs: [Tab?]) -> Pattern {
+  proved require layout.has_faces(surface), tabs.have_room(edge_tabs, layout, surface)
+  claim result.pieces.size == layout.rooms.size
+  claim every i, piece in result.pieces { is_on_sheet(piece, layout.rooms[i].fit.sheet) }
   claim has_each_face_once(result.pieces, surface.faces.size)
   claim has_paired_seams(result)
   claim has_matching_seams(result.pieces)
@@ -56,6 +60,11 @@ pub fn assemble(surface: Surface, layout: Layout, edge_tabs: [Tab?]) -> Pattern 
   claim every piece in result.pieces { keeps_cuts(piece, surface.cuts) }
 
   plan = Plan { surface, layout, frames: layout.rooms.map(room => room.frame()) }
+  prove every i, frame in plan.frames {
+    frame.size.x <= layout.rooms[i].fit.sheet.width
+      and frame.size.y <= layout.rooms[i].fit.sheet.height
+  }
+
   var pattern = Pattern { pieces: plan.pieces_with_faces(), seam_count: 0 }
   for position, edge in surface.edges {
     invariant plan.is_sound(pattern)
@@ -93,10 +102,12 @@ fn Plan.pieces_with_faces(self) -> List<Piece> {
   }
 
   claim @has_faces(result, @surface.faces.size)
+  claim every i, piece in result { is_within(piece, @frames[i].size) }
 
   var pieces = @frames.map(frame => Piece { width: frame.size.x, height: frame.size.y })
   for index, face in @surface.faces {
     invariant @has_faces(pieces, index)
+    invariant every i, piece in pieces { is_within(piece, @frames[i].size) }
 
     placement = @layout.placements[index]
     frame = @frames[placement.piece]

@@ -40,8 +40,8 @@ pub fn Motion.move_all(self, points: [Point]) -> List<Point> {
   points.map(point => @move(point))
 }
 
-// A rectangle whose sides are parallel to the axes. The condition keeps out NaN, which would spread
-// through `join` and hide every shape that's near.
+// A rectangle whose sides are parallel to the axes. The condition keeps out NaN, since a
+// rectangle with one would meet nothing, and a search would skip all that's in it.
 pub data Bounds { low: Point, high: Point } where low.x <= high.x and low.y <= high.y
 
 pub fn Bounds.of(points: [Point]) -> Bounds {

@@ -1,6 +1,8 @@
 // Defines what `flatten` claims of a pattern. None of this runs.
 
+import ./fit { Sheet }
 import ./pattern { Face, Line, Pattern, Piece }
+import ./plane { Point }
 import ./surface { Mesh, Side, are_mates, has_side, is_among, next_corner, unordered }
 
 pub spec fn has_each_face_once(pieces: [Piece], face_count: Int) -> Bool {
@@ -130,4 +132,24 @@ pub spec fn is_on_rim(line: Line, mesh: Mesh) -> Bool {
       side.face == line.face
     }
   }
+}
+
+// The piece is no larger than the sheet, and has each corner of each face and tab within it.
+pub spec fn is_on_sheet(piece: Piece, sheet: Sheet) -> Bool {
+  piece.width <= sheet.width
+    and piece.height <= sheet.height
+    and is_within(piece, Point { x: piece.width, y: piece.height })
+}
+
+pub spec fn is_within(piece: Piece, size: Point) -> Bool {
+  identical(piece.width, size.x)
+    and identical(piece.height, size.y)
+    and (every face in piece.faces { are_within(face.corners, size) })
+    and every seam in piece.seams {
+      if seam.tab is some(tab) { are_within(tab, size) }
+    }
+}
+
+spec fn are_within(points: [Point], size: Point) -> Bool {
+  every point in points { 0.0 <= point.x <= size.x and 0.0 <= point.y <= size.y }
 }

@@ -10,12 +10,14 @@ pub type Owner = face(Size) | tab(Size)
 pub data Shape { owner: Owner, corners: List<Point> }
 
 // `shapes` lists all that have got a place.
-pub type Room { fit: Fit, taken: Crowd, pub readonly shapes: ProofOnly<List<Shape>> }
+pub type Room { pub readonly fit: Fit, taken: Crowd, pub readonly shapes: ProofOnly<List<Shape>> }
   claim @taken.footprints.size == @shapes.size
   claim every i, shape in @shapes {
     Footprint.of(shape.corners) returns _
       and identical(Footprint.of(shape.corners), @taken.footprints[i])
   }
+  // Each shape passed the test for the sheet.
+  claim identical(@fit.shapes, @shapes.map(shape => shape.corners))
   // No two shapes overlap.
   claim every i, a in @shapes {
     every j, b in @shapes { i == j or are_apart(a.corners, b.corners) }
@@ -49,6 +51,7 @@ pub spec fn Room.has(self, owner: Owner, corners: [Point]) -> Bool {
 
 // Whether the room still has each shape that it had before.
 pub spec fn Room.keeps(self, before: Room) -> Bool {
-  before.shapes.size <= @shapes.size
+  identical(@fit.sheet, before.fit.sheet)
+    and before.shapes.size <= @shapes.size
     and every i, shape in before.shapes { identical(@shapes[i], shape) }
 }

@@ -51,6 +51,10 @@ pub fn flatten(
     every piece in result.pieces { promises.keeps_cuts(piece, cuts) }
   }
 
+  claim if succeeds {
+    every piece in result.pieces { promises.is_on_sheet(piece, sheet) }
+  }
+
   if tab_height is some(given) and not (given.is_finite() and given >= 0.0) {
     fail SizeError.bad_tab_height
   }

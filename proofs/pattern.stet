@@ -7,6 +7,7 @@ spec fn Plan.is_sound(self, pattern: Pattern) -> Bool {
   @has_faces(pattern.pieces, @surface.faces.size)
     and has_each_face_once(pattern.pieces, @surface.faces.size)
     and has_paired_seams(pattern)
+    and (every i, piece in pattern.pieces { is_within(piece, @frames[i].size) })
     and has_matching_seams(pattern.pieces)
     and (every piece in pattern.pieces {
       every seam in piece.seams { seam.number <= pattern.seam_count }
@@ -49,7 +50,7 @@ spec fn Plan.is_drawn(self, face: Face) -> Bool {
     placement.piece < @frames.size
       and face.corners.size == outline.size
       and every i, corner in face.corners {
-        identical(corner, @frames[placement.piece].place(placement.motion.move(outline[i])))
+        @frames[placement.piece].draws(placement.motion.move(outline[i]), corner)
       }
   }
 }
