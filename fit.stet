@@ -168,6 +168,10 @@ pub spec fn Frame.draws(self, point: Point, drawn: Point) -> Bool {
   @has_room_for(point) and identical(drawn, @squeezed(point))
 }
 
+pub spec fn Frame.draws_all(self, points: [Point], drawn: [Point]) -> Bool {
+  points.size == drawn.size and every i, point in points { @draws(point, drawn[i]) }
+}
+
 spec fn Frame.has_room_for(self, point: Point) -> Bool {
   opaque
   moved = @motion.move(point)

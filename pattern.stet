@@ -8,8 +8,9 @@ import ./plane { Point }
 import ./promises {
   halves_on, has_each_edge_once, has_each_face_once, has_matching_seams, has_paired_seams,
   has_seams_at_cuts, seams_on, has_true_lines, keeps_cuts, is_on_face, is_between_faces, is_on_rim,
-  is_on_sheet, is_within,
+  are_drawn_apart, has_no_overlap, is_frame_of, keeps_apart, is_on_sheet, is_within,
 }
+import ./room { Owner, Room }
 import ./surface { Edge, Mesh, Side, Surface, are_mates, has_side, is_among, unordered }
 import ./tabs { Tab }
 
@@ -50,6 +51,11 @@ pub data Pattern { pieces: List<Piece>, seam_count: Int }
 pub fn assemble(surface: Surface, layout: Layout, edge_tabs: [Tab?]) -> Pattern {
   proved require layout.has_faces(surface), tabs.have_room(edge_tabs, layout, surface)
   claim result.pieces.size == layout.rooms.size
+  claim every i, piece in result.pieces {
+    is_drawn_from(piece, layout.rooms[i], layout.rooms[i].frame())
+  }
+
+  claim every piece in result.pieces { has_no_overlap(piece) }
   claim every i, piece in result.pieces { is_on_sheet(piece, layout.rooms[i].fit.sheet) }
   claim has_each_face_once(result.pieces, surface.faces.size)
   claim has_paired_seams(result)
@@ -73,6 +79,7 @@ pub fn assemble(surface: Surface, layout: Layout, edge_tabs: [Tab?]) -> Pattern 
     }
 
     if edge.second is some(second) and not layout.is_attached(surface, position) {
+      proof is_new_edge(surface, position)
       add_seam(edit pattern, plan, edge.first, second, edge_tabs[position])
     } else {
       add_unnumbered(edit pattern, plan, edge)
@@ -85,6 +92,10 @@ pub fn assemble(surface: Surface, layout: Layout, edge_tabs: [Tab?]) -> Pattern 
     is_in_one_edge(surface, side)
   }
 
+  prove every i, piece in pattern.pieces { has_no_overlap(piece) } by {
+    drawing_has_no_overlap(piece, layout.rooms[i], plan.frames[i])
+  }
+
   proof cuts_are_seams(pattern.pieces, surface.mesh, surface.cuts)
   pattern
 }
@@ -93,6 +104,11 @@ pub fn assemble(surface: Surface, layout: Layout, edge_tabs: [Tab?]) -> Pattern 
 type Plan { surface: read Surface, layout: read Layout, frames: List<Frame> }
 
 fn Plan.pieces_with_faces(self) -> List<Piece> {
+  proved require @layout.has_faces(@surface), @frames.size == @layout.rooms.size
+  claim every i, piece in result {
+    is_drawn_from(piece, @layout.rooms[i], @frames[i]) and has_distinct_faces(piece)
+  }
+
   claim has_each_face_once(result, @surface.faces.size)
   claim every piece in result {
     piece.seams.is_empty()
@@ -107,12 +123,22 @@ fn Plan.pieces_with_faces(self) -> List<Piece> {
   var pieces = @frames.map(frame => Piece { width: frame.size.x, height: frame.size.y })
   for index, face in @surface.faces {
     invariant @has_faces(pieces, index)
+    invariant every piece in pieces {
+      piece.seams.is_empty() and every each in piece.faces { each.index < index }
+    }
+
+    invariant every i, piece in pieces {
+      is_drawn_from(piece, @layout.rooms[i], @frames[i]) and has_distinct_faces(piece)
+    }
+
     invariant every i, piece in pieces { is_within(piece, @frames[i].size) }
 
     placement = @layout.placements[index]
     frame = @frames[placement.piece]
     corners = face.outline.map(corner => frame.place(placement.motion.move(corner)))
     prove @is_drawn(Face { index, corners })
+    prove frame.draws_all(placement.motion.moved(face.outline), corners)
+    prove is_shape_of(corners, :face(index), @layout.rooms[placement.piece], frame)
     pieces[placement.piece].faces.push(Face { index, corners })
   }
 
@@ -121,9 +147,15 @@ fn Plan.pieces_with_faces(self) -> List<Piece> {
 
 fn add_seam(edit pattern: Pattern, plan: Plan, first: Side, second: Side, tab: Tab?) {
   proved require plan.is_sound(pattern), are_mates(plan.surface.mesh, first, second)
+  proved require halves_on(pattern.pieces, unordered(first.ends)) == 0
+  proved require if tab is some(each) {
+    (each.side == first or each.side == second) and plan.has_room_for(each)
+  }
+
   claim plan.is_sound(pattern)
   claim gained_edge(pattern, old pattern, first)
 
+  proof has_no_seam_on(pattern.pieces, unordered(first.ends))
   pattern.seam_count += 1
   number = pattern.seam_count
   first_tab = if tab?.side == first { tab } else { none }
@@ -155,6 +187,18 @@ fn add_unnumbered(edit pattern: Pattern, plan: Plan, edge: Edge) {
 fn Plan.piece_of(self, side: Side) -> Size { @layout.placements[side.face].piece }
 
 fn Plan.seam(self, number: Int, side: Side, mate: Side, tab: Tab?) -> Seam {
+  claim if result.tab is some(drawn)
+      and tab is some(each)
+      and each.side == side
+      and @has_room_for(each) {
+    is_shape_of(
+      drawn,
+      :tab(unordered(side.ends)),
+      @layout.rooms[@piece_of(side)],
+      @frames[@piece_of(side)],
+    )
+  }
+
   frame = @frames[@piece_of(side)]
   corners = tab.map(each => each.corners.map(corner => frame.place(corner)))
   Seam { number, line: @line(side), bend: @bend(side, mate), tab: corners }
@@ -177,4 +221,23 @@ fn Plan.bend(self, side: Side, mate: Side) -> Bend? {
   angle = @surface.bend(side, mate)
   if angle == 0.0 { return none }
   Bend { direction: if angle > 0.0 { :ridge } else { :valley }, angle: angle.abs() }
+}
+
+// Each face and tab in the piece is the frame's drawing of the shape that got its place in the
+// room.
+spec fn is_drawn_from(piece: Piece, room: Room, frame: Frame) -> Bool {
+  is_frame_of(piece, frame)
+    and (every face in piece.faces { is_shape_of(face.corners, :face(face.index), room, frame) })
+    and every seam in piece.seams {
+      if seam.tab is some(tab) {
+        is_shape_of(tab, :tab(unordered(seam.line.ends)), room, frame)
+      }
+    }
+}
+
+spec fn is_shape_of(drawn: [Point], owner: Owner, room: Room, frame: Frame) -> Bool {
+  opaque
+  any shape in room.shapes {
+    shape.owner == owner and frame.draws_all(shape.corners, drawn)
+  }
 }

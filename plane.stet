@@ -14,7 +14,7 @@ pub fn side_ends(polygon: [Point], corner: Size) -> (Point, Point) {
 }
 
 // A rotation, given by its cosine and sine, and then a shift. It can't stretch or mirror a shape.
-pub data Motion { turn: Point, shift: Point }
+pub data Motion { turn: Point, shift: Point } where (turn.length_squared() - 1.0).abs() <= 1e-14
 
 pub fn Motion.still() -> Motion { Motion { turn: vec2(1.0, 0.0), shift: Point.zero() } }
 

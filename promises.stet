@@ -1,8 +1,8 @@
 // Defines what `flatten` claims of a pattern. None of this runs.
 
-import ./fit { Sheet }
-import ./pattern { Face, Line, Pattern, Piece }
-import ./plane { Point }
+import ./fit { Frame, Sheet }
+import ./pattern { Face, Line, Pattern, Piece, Seam }
+import ./plane { Point, are_apart }
 import ./surface { Mesh, Side, are_mates, has_side, is_among, next_corner, unordered }
 
 pub spec fn has_each_face_once(pieces: [Piece], face_count: Int) -> Bool {
@@ -32,18 +32,23 @@ spec fn tabs_numbered(pieces: [Piece], number: Int) -> Int {
   pieces.sum(piece => piece.seams.count(seam => seam.number == number and seam.tab is not none))
 }
 
-// Two seams with the same number are the same edge of the mesh, on two different faces.
+// Two seams have the same number just when they're the same edge of the mesh. They're then on
+// different faces, and don't both have a tab.
 pub spec fn has_matching_seams(pieces: [Piece]) -> Bool {
   every p, piece in pieces {
     every q, other in pieces {
       every i, a in piece.seams {
-        every j, b in other.seams {
-          if a.number == b.number and (p != q or i != j) {
-            unordered(a.line.ends) == unordered(b.line.ends) and a.line.face != b.line.face
-          }
-        }
+        every j, b in other.seams { (p == q and i == j) or are_compatible(a, b) }
       }
     }
+  }
+}
+
+spec fn are_compatible(a: Seam, b: Seam) -> Bool {
+  if unordered(a.line.ends) == unordered(b.line.ends) {
+    a.number == b.number and a.line.face != b.line.face and (a.tab is none or b.tab is none)
+  } else {
+    a.number != b.number
   }
 }
 
@@ -152,4 +157,41 @@ pub spec fn is_within(piece: Piece, size: Point) -> Bool {
 
 spec fn are_within(points: [Point], size: Point) -> Bool {
   every point in points { 0.0 <= point.x <= size.x and 0.0 <= point.y <= size.y }
+}
+
+// One frame, which turns and shifts the whole piece, draws every two of its faces and tabs from
+// shapes that pass the test for overlap.
+pub spec fn has_no_overlap(piece: Piece) -> Bool {
+  any frame: Frame { is_frame_of(piece, frame) and keeps_apart(piece, frame) }
+}
+
+pub spec fn is_frame_of(piece: Piece, frame: Frame) -> Bool {
+  identical(piece.width, frame.size.x) and identical(piece.height, frame.size.y)
+}
+
+pub spec fn keeps_apart(piece: Piece, frame: Frame) -> Bool {
+  (every i, a in piece.faces {
+    every j, b in piece.faces { i == j or are_drawn_apart(a.corners, b.corners, frame) }
+  })
+    and (every face in piece.faces {
+      every seam in piece.seams {
+        if seam.tab is some(tab) { are_drawn_apart(face.corners, tab, frame) }
+      }
+    })
+    and every i, a in piece.seams {
+      every j, b in piece.seams {
+        if i != j and a.tab is some(first) and b.tab is some(second) {
+          are_drawn_apart(first, second, frame)
+        }
+      }
+    }
+}
+
+pub spec fn are_drawn_apart(a: [Point], b: [Point], frame: Frame) -> Bool {
+  opaque
+  any first: List<Point> {
+    any second: List<Point> {
+      frame.draws_all(first, a) and frame.draws_all(second, b) and are_apart(first, second)
+    }
+  }
 }

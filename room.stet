@@ -4,8 +4,8 @@ import ./crowd { Crowd }
 import ./fit { Fit, Frame, Sheet }
 import ./plane { Footprint, Point, are_apart }
 
-// What a shape is there for: a face, or the tab of an edge, by its position in the surface.
-pub type Owner = face(Size) | tab(Size)
+// What a shape is there for: a face, or the tab of the edge that has these vertices.
+pub type Owner = face(Int) | tab((Int, Int))
 
 pub data Shape { owner: Owner, corners: List<Point> }
 

@@ -2,7 +2,7 @@
 
 import ./layout { Layout }
 import ./plane { Point }
-import ./surface { Side, Surface }
+import ./surface { Side, Surface, unordered }
 
 // A trapezoid on one side of a seam. Its corners run counterclockwise, from that side's start,
 // around the outside, to its end.
@@ -76,7 +76,7 @@ fn add_one(edit layout: Layout, surface: Surface, position: Size, height: F64) -
       corners = shape.corners_along(start, end, side.is_twisted(mate))
       if layout.rooms[layout.placements[side.face].piece].try_add(
         corners,
-        proof_only(:tab(position)),
+        proof_only(:tab(unordered(side.ends))),
       ) {
         return Tab { side, corners }
       }
@@ -146,10 +146,13 @@ pub spec fn have_room(tabs: [Tab?], layout: Layout, surface: Surface) -> Bool {
 }
 
 // The tab is on a side of the edge at this position, and has its space in that side's piece.
-spec fn has_room(tab: Tab, position: Size, layout: Layout, surface: Surface) -> Bool {
+pub spec fn has_room(tab: Tab, position: Size, layout: Layout, surface: Surface) -> Bool {
   position < surface.edges.size
     and surface.edges[position].has(tab.side)
     and tab.side.face < layout.placements.size
     and layout.placements[tab.side.face].piece < layout.rooms.size
-    and layout.rooms[layout.placements[tab.side.face].piece].has(:tab(position), tab.corners)
+    and layout.rooms[layout.placements[tab.side.face].piece].has(
+      :tab(unordered(tab.side.ends)),
+      tab.corners,
+    )
 }

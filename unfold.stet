@@ -55,6 +55,10 @@ pub fn flatten(
     every piece in result.pieces { promises.is_on_sheet(piece, sheet) }
   }
 
+  claim if succeeds {
+    every piece in result.pieces { promises.has_no_overlap(piece) }
+  }
+
   if tab_height is some(given) and not (given.is_finite() and given >= 0.0) {
     fail SizeError.bad_tab_height
   }

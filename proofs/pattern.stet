@@ -7,6 +7,10 @@ spec fn Plan.is_sound(self, pattern: Pattern) -> Bool {
   @has_faces(pattern.pieces, @surface.faces.size)
     and has_each_face_once(pattern.pieces, @surface.faces.size)
     and has_paired_seams(pattern)
+    and @frames.size == @layout.rooms.size
+    and (every i, piece in pattern.pieces {
+      is_drawn_from(piece, @layout.rooms[i], @frames[i]) and has_distinct_faces(piece)
+    })
     and (every i, piece in pattern.pieces { is_within(piece, @frames[i].size) })
     and has_matching_seams(pattern.pieces)
     and (every piece in pattern.pieces {
@@ -106,4 +110,54 @@ proof fn only_seams(pieces: [Piece], edge: (Int, Int)) {
   }
 
   claim halves_on(pieces, edge) == seams_on(pieces, edge)
+}
+
+spec fn Plan.has_room_for(self, tab: Tab) -> Bool {
+  tab.side.face < @layout.placements.size
+    and @piece_of(tab.side) < @layout.rooms.size
+    and @layout.rooms[@piece_of(tab.side)].has(:tab(unordered(tab.side.ends)), tab.corners)
+}
+
+spec fn has_distinct_faces(piece: Piece) -> Bool { piece.faces.all_distinct(face => face.index) }
+
+proof fn is_new_edge(checked: Surface, position: Size) {
+  require position < checked.edges.size
+  claim edges_on(checked.edges[..position], unordered(checked.edges[position].first.ends)) == 0
+}
+
+proof fn has_no_seam_on(pieces: [Piece], edge: (Int, Int)) {
+  require halves_on(pieces, edge) == 0
+  claim every piece in pieces {
+    every seam in piece.seams { unordered(seam.line.ends) != edge }
+  }
+}
+
+// Two owners have two different shapes in the room, and its claim says that those are apart.
+proof fn owners_are_apart(
+  a: [Point],
+  a_owner: Owner,
+  b: [Point],
+  b_owner: Owner,
+  room: Room,
+  frame: Frame,
+) {
+  about is_shape_of(a, a_owner, room, frame), is_shape_of(b, b_owner, room, frame)
+  claim if a_owner != b_owner
+      and is_shape_of(a, a_owner, room, frame)
+      and is_shape_of(b, b_owner, room, frame) {
+    are_drawn_apart(a, b, frame)
+  }
+}
+
+proof fn drawing_has_no_overlap(piece: Piece, room: Room, frame: Frame) {
+  require is_drawn_from(piece, room, frame), has_distinct_faces(piece)
+  require every i, a in piece.seams {
+    every j, b in piece.seams {
+      i == j or a.tab is none or b.tab is none or unordered(a.line.ends) != unordered(b.line.ends)
+    }
+  }
+
+  claim has_no_overlap(piece)
+
+  prove keeps_apart(piece, frame)
 }
