@@ -173,15 +173,22 @@ fn add_unnumbered(edit pattern: Pattern, plan: Plan, edge: Edge) {
   edit piece = pattern.pieces[plan.piece_of(edge.first)]
   line = plan.line(edge.first)
   prove is_on_face(line, piece.faces, plan.surface.mesh)
-  prove if edge.second is none {
-    is_on_rim(line, plan.surface.mesh)
-  } else {
-    is_between_faces(line, piece.faces, plan.surface.mesh)
-  }
-
+  prove if edge.second is none { is_on_rim(line, plan.surface.mesh) }
   second = edge.second else return piece.borders.push(line)
+  mate = plan.line(second)
+  reach = max(piece.width, piece.height)
+  if not lie_together(line, mate, reach) { panic("a fold's two faces meet at its line") }
+
+  prove is_on_face(mate, piece.faces, plan.surface.mesh)
+  prove is_between_faces(line, piece.faces, reach, plan.surface.mesh)
   bend = plan.bend(edge.first, second) else return piece.flat_joins.push(line)
   piece.folds.push(Fold { line, bend })
+}
+
+// Flattening may have stretched either face a little, and rounding grows with the piece's `reach`.
+fn lie_together(line: Line, mate: Line, reach: F64) -> Bool {
+  slack = 2e-6 * (line.end - line.start).length() + 1e-12 * reach
+  (line.start - mate.end).length() <= slack and (line.end - mate.start).length() <= slack
 }
 
 fn Plan.piece_of(self, side: Side) -> Size { @layout.placements[side.face].piece }

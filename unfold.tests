@@ -279,3 +279,10 @@ test "a refusal says what's wrong, and where" {
 
   expect message == "can't cut from vertex 0 to vertex 7, since no face has that edge"
 }
+
+test "faces that are barely flat still meet at their fold" {
+  // Lifting a corner by this much shortens each side of the square by nearly a millionth.
+  var mesh = cube()
+  mesh.vertices[each(0..8)].z += each(0.028, -0.028)
+  expect only_piece(flatten(mesh, vast)).folds.size == 5
+}
