@@ -8,7 +8,8 @@ import ./plane { Point }
 import ./promises {
   halves_on, has_each_edge_once, has_each_face_once, has_matching_seams, has_paired_seams,
   has_seams_at_cuts, seams_on, has_true_lines, keeps_cuts, is_on_face, is_between_faces, is_on_rim,
-  are_drawn_apart, has_no_overlap, is_frame_of, keeps_apart, is_on_sheet, is_within,
+  has_true_faces, is_true_face, are_drawn_apart, has_no_overlap, is_frame_of, keeps_apart,
+  is_on_sheet, is_within,
 }
 import ./room { Owner, Room }
 import ./surface { Edge, Mesh, Side, Surface, are_mates, has_side, is_among, unordered }
@@ -56,6 +57,7 @@ pub fn assemble(surface: Surface, layout: Layout, edge_tabs: [Tab?]) -> Pattern 
   }
 
   claim every piece in result.pieces { has_no_overlap(piece) }
+  claim every piece in result.pieces { has_true_faces(piece, surface.mesh) }
   claim every i, piece in result.pieces { is_on_sheet(piece, layout.rooms[i].fit.sheet) }
   claim has_each_face_once(result.pieces, surface.faces.size)
   claim has_paired_seams(result)
@@ -72,8 +74,10 @@ pub fn assemble(surface: Surface, layout: Layout, edge_tabs: [Tab?]) -> Pattern 
   }
 
   var pattern = Pattern { pieces: plan.pieces_with_faces(), seam_count: 0 }
+  spec unmarked = pattern.pieces
   for position, edge in surface.edges {
-    invariant plan.is_sound(pattern)
+    invariant has_each_face_once(pattern.pieces, surface.faces.size)
+    invariant plan.is_sound(pattern), has_same_faces(pattern.pieces, unmarked)
     invariant every ends: (Int, Int) {
       halves_on(pattern.pieces, ends) == 2 * edges_on(surface.edges[..position], ends)
     }
@@ -118,11 +122,13 @@ fn Plan.pieces_with_faces(self) -> List<Piece> {
   }
 
   claim @has_faces(result, @surface.faces.size)
+  claim @has_true_faces(result)
   claim every i, piece in result { is_within(piece, @frames[i].size) }
 
   var pieces = @frames.map(frame => Piece { width: frame.size.x, height: frame.size.y })
   for index, face in @surface.faces {
     invariant @has_faces(pieces, index)
+    invariant @has_true_faces(pieces)
     invariant every piece in pieces {
       piece.seams.is_empty() and every each in piece.faces { each.index < index }
     }
@@ -138,6 +144,7 @@ fn Plan.pieces_with_faces(self) -> List<Piece> {
     corners = face.outline.map(corner => frame.place(placement.motion.move(corner)))
     prove @is_drawn(Face { index, corners })
     prove frame.draws_all(placement.motion.moved(face.outline), corners)
+    prove is_true_face(Face { index, corners }, frame, @surface.mesh)
     prove is_shape_of(corners, :face(index), @layout.rooms[placement.piece], frame)
     pieces[placement.piece].faces.push(Face { index, corners })
   }
@@ -152,7 +159,7 @@ fn add_seam(edit pattern: Pattern, plan: Plan, first: Side, second: Side, tab: T
     (each.side == first or each.side == second) and plan.has_room_for(each)
   }
 
-  claim plan.is_sound(pattern)
+  claim plan.is_sound(pattern), has_same_faces(pattern.pieces, old pattern.pieces)
   claim gained_edge(pattern, old pattern, first)
 
   proof has_no_seam_on(pattern.pieces, unordered(first.ends))
@@ -160,14 +167,24 @@ fn add_seam(edit pattern: Pattern, plan: Plan, first: Side, second: Side, tab: T
   number = pattern.seam_count
   first_tab = if tab?.side == first { tab } else { none }
   second_tab = if first_tab is none { tab } else { none }
-  pattern.pieces[plan.piece_of(first)].seams.push(plan.seam(number, first, second, first_tab))
-  pattern.pieces[plan.piece_of(second)].seams.push(plan.seam(number, second, first, second_tab))
+  add_half(edit pattern.pieces, plan, number, first, second, first_tab)
+  add_half(edit pattern.pieces, plan, number, second, first, second_tab)
+}
+
+// Adds the edge of a seam that's on this side.
+fn add_half(edit pieces: List<Piece>, plan: Plan, number: Int, side: Side, mate: Side, tab: Tab?) {
+  proved require plan.has_drawn(pieces), has_side(plan.surface.mesh, side)
+  proved require if tab is some(each) { each.side == side and plan.has_room_for(each) }
+  claim plan.has_drawn(pieces)
+
+  piece = plan.piece_of(side)
+  pieces[piece].seams.push(plan.seam(number, side, mate, tab))
 }
 
 // Adds an edge that isn't a seam.
 fn add_unnumbered(edit pattern: Pattern, plan: Plan, edge: Edge) {
   proved require plan.is_sound(pattern), plan.may_stay(edge)
-  claim plan.is_sound(pattern)
+  claim plan.is_sound(pattern), has_same_faces(pattern.pieces, old pattern.pieces)
   claim gained_edge(pattern, old pattern, edge.first)
 
   edit piece = pattern.pieces[plan.piece_of(edge.first)]

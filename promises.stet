@@ -2,8 +2,10 @@
 
 import ./fit { Frame, Sheet }
 import ./pattern { Face, Line, Pattern, Piece, Seam }
-import ./plane { Point, are_apart }
-import ./surface { Mesh, Side, are_mates, has_side, is_among, next_corner, unordered }
+import ./plane { Motion, Point, are_apart }
+import ./surface {
+  Mesh, Side, are_mates, has_side, has_true_sides, is_among, next_corner, unordered,
+}
 
 pub spec fn has_each_face_once(pieces: [Piece], face_count: Int) -> Bool {
   every index: Int {
@@ -198,5 +200,20 @@ pub spec fn are_drawn_apart(a: [Point], b: [Point], frame: Frame) -> Bool {
     any second: List<Point> {
       frame.draws_all(first, a) and frame.draws_all(second, b) and are_apart(first, second)
     }
+  }
+}
+
+// Each face is drawn from an outline with the mesh's lengths, which is only turned and shifted.
+pub spec fn has_true_faces(piece: Piece, mesh: Mesh) -> Bool {
+  any frame: Frame {
+    is_frame_of(piece, frame) and every face in piece.faces { is_true_face(face, frame, mesh) }
+  }
+}
+
+pub spec fn is_true_face(face: Face, frame: Frame, mesh: Mesh) -> Bool {
+  opaque
+  any outline: List<Point> {
+    has_true_sides(outline, mesh, face.index)
+      and any motion: Motion { frame.draws_all(motion.moved(outline), face.corners) }
   }
 }

@@ -77,7 +77,7 @@ pub type Surface {
 }
   claim every edge in @edges { edge.must_cut == is_among(edge.first.ends, @cuts) }
   claim @faces.size == @mesh.faces.size
-  claim every i, face in @faces { face.outline.size == @mesh.faces[i].size }
+  claim every i, face in @faces { has_true_sides(face.outline, @mesh, i) }
   claim are_edges_of(@mesh, @edges)
   claim every edge in @edges {
     if edge.second is some(second) { edge.must_cut or second.ends != edge.first.ends }
@@ -95,7 +95,7 @@ pub fn Surface.of(mesh: Mesh, cuts: [(Int, Int)] = []) -> Surface fails MeshErro
   for index in 0..mesh.faces.size {
     invariant faces.size == index
     invariant every i in 0..index {
-      is_polygon(mesh.faces[i]) and faces[i].outline.size == mesh.faces[i].size
+      is_polygon(mesh.faces[i]) and has_true_sides(faces[i].outline, mesh, i)
     }
 
     faces.push(read_face(mesh, index))
@@ -180,7 +180,7 @@ fn read_face(mesh: Mesh, index: Size) -> Face fails MeshError {
   claim if succeeds {
     index < mesh.faces.size
       and is_polygon(mesh.faces[index])
-      and result.outline.size == mesh.faces[index].size
+      and has_true_sides(result.outline, mesh, index)
   }
 
   vertices = mesh.faces[index]
@@ -209,7 +209,9 @@ fn read_face(mesh: Mesh, index: Size) -> Face fails MeshError {
   across = up.cross(normal)
   outline = corners.map(corner => vec2(corner.dot(across), corner.dot(up)))
   for i, length in lengths {
-    if (along(outline, i).length() - length).abs() > largest_stretch * length {
+    invariant every corner in 0..i { is_true_side(outline, mesh, index, corner) }
+
+    if not ((along(outline, i).length() - length).abs() <= largest_stretch * length) {
       fail :not_flat(index)
     }
   }
@@ -236,6 +238,30 @@ fn is_convex(outline: [Point]) -> Bool {
 }
 
 // The claims are written in these terms.
+
+// The outline has a corner for each of the face's vertices, and each side is as long as in the
+// mesh, to a millionth.
+pub spec fn has_true_sides(outline: [Point], mesh: Mesh, face: Int) -> Bool {
+  0 <= face < mesh.faces.size
+    and outline.size == mesh.faces[face].size
+    and every corner in 0..outline.size { is_true_side(outline, mesh, face, corner) }
+}
+
+spec fn is_true_side(outline: [Point], mesh: Mesh, face: Int, corner: Int) -> Bool {
+  opaque
+  next = next_corner(corner, outline.size)
+  vertices = mesh.faces.get(face) else return false
+  start = offset(mesh, vertices, corner) else return false
+  end = offset(mesh, vertices, next) else return false
+  length = (end - start).length()
+  0 <= corner < outline.size
+    and ((outline[next] - outline[corner]).length() - length).abs() <= 1e-6 * length
+}
+
+// Returns where a face's corner is, from its first one.
+spec fn offset(mesh: Mesh, vertices: [Int], corner: Int) -> Vec3<F64>? {
+  (try mesh.vertices.get(try vertices.get(corner))) - (try mesh.vertices.get(try vertices.get(0)))
+}
 
 // Each side of each face belongs to exactly one of the edges, and there are no other edges.
 pub spec fn are_edges_of(mesh: Mesh, edges: [Edge]) -> Bool {

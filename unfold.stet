@@ -39,6 +39,10 @@ pub fn flatten(
   tab_height: F64? = none,
 ) -> Pattern fails MeshError | SizeError {
   claim if succeeds { promises.has_each_face_once(result.pieces, mesh.faces.size) }
+  claim if succeeds {
+    every piece in result.pieces { promises.has_true_faces(piece, mesh) }
+  }
+
   claim if succeeds { promises.has_each_edge_once(result.pieces, mesh) }
   claim if succeeds {
     every piece in result.pieces { promises.has_true_lines(piece, mesh) }

@@ -4,21 +4,30 @@ part of pattern
 
 // What holds of the pattern all the while that its edges are being added.
 spec fn Plan.is_sound(self, pattern: Pattern) -> Bool {
-  @has_faces(pattern.pieces, @surface.faces.size)
-    and has_each_face_once(pattern.pieces, @surface.faces.size)
+  @has_drawn(pattern.pieces)
     and has_paired_seams(pattern)
-    and @frames.size == @layout.rooms.size
-    and (every i, piece in pattern.pieces {
-      is_drawn_from(piece, @layout.rooms[i], @frames[i]) and has_distinct_faces(piece)
-    })
-    and (every i, piece in pattern.pieces { is_within(piece, @frames[i].size) })
     and has_matching_seams(pattern.pieces)
-    and (every piece in pattern.pieces {
-      every seam in piece.seams { seam.number <= pattern.seam_count }
-    })
     and every piece in pattern.pieces {
-      has_true_lines(piece, @surface.mesh) and keeps_cuts(piece, @surface.cuts)
+      every seam in piece.seams { seam.number <= pattern.seam_count }
     }
+}
+
+// The part of that which is about each piece alone.
+spec fn Plan.has_drawn(self, pieces: [Piece]) -> Bool {
+  opaque
+  @has_faces(pieces, @surface.faces.size)
+    and @frames.size == @layout.rooms.size
+    and every i, piece in pieces {
+      is_drawn_from(piece, @layout.rooms[i], @frames[i])
+        and is_within(piece, @frames[i].size)
+        and has_true_lines(piece, @surface.mesh)
+        and keeps_cuts(piece, @surface.cuts)
+    }
+}
+
+spec fn has_same_faces(pieces: [Piece], before: [Piece]) -> Bool {
+  pieces.size == before.size
+    and every i, piece in pieces { identical(piece.faces, before[i].faces) }
 }
 
 // Whether an edge may go without a seam.
@@ -44,6 +53,12 @@ spec fn Plan.has_faces(self, pieces: [Piece], count: Int) -> Bool {
       and any face in pieces[@layout.placements[index].piece].faces {
         face.index == index and @is_drawn(face)
       }
+  }
+}
+
+spec fn Plan.has_true_faces(self, pieces: [Piece]) -> Bool {
+  pieces.size == @frames.size and every i, piece in pieces {
+    every face in piece.faces { is_true_face(face, @frames[i], @surface.mesh) }
   }
 }
 
