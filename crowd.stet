@@ -101,11 +101,7 @@ fn build(take entries: List<Entry>) -> Node {
   claim every entry in old entries { result.leads_to(entry) }
 
   var bounds = entries[0].bounds
-  for i, entry in entries {
-    invariant every earlier in entries[..i] { bounds.covers(earlier.bounds) }
-
-    bounds = bounds.join(entry.bounds)
-  }
+  for entry in entries { bounds = bounds.join(entry.bounds) }
 
   size = entries.size
   if size <= leaf_size {

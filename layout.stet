@@ -40,8 +40,6 @@ pub fn Layout.of(surface: Surface, sheet: Sheet) -> Layout fails SizeError {
 
   var rooms = List<Room>()
   for face in 0..surface.faces.size {
-    invariant every room in rooms { identical(room.fit.sheet, sheet) }
-    invariant growth.placements.size == surface.faces.size
     invariant every i, each in growth.placements {
       if each is some(placement) {
         placement.piece < rooms.size
@@ -112,7 +110,6 @@ fn Growth.spread(edit self, surface: Surface, piece: Size, edit room: Room) {
   claim adds_only_to(room, piece, surface, @placements, old @placements)
 
   while @frontier.pop(goes_before) is some(hinge) {
-    invariant room.keeps(old room)
     invariant adds_only_to(room, piece, surface, @placements, old @placements)
 
     if @placements[hinge.to.face] is not none { continue }

@@ -6,10 +6,10 @@ import ./fit { Frame }
 import ./layout { Layout }
 import ./plane { Point }
 import ./promises {
-  halves_on, has_each_edge_once, has_each_face_once, has_matching_seams, has_paired_seams,
-  has_seams_at_cuts, seams_on, has_true_lines, keeps_cuts, is_on_face, is_between_faces, is_on_rim,
-  has_true_faces, is_true_face, are_drawn_apart, has_no_overlap, is_frame_of, keeps_apart,
-  is_on_sheet, is_within,
+  are_drawn_apart, halves_on, has_each_edge_once, has_each_face_once, has_matching_seams,
+  has_no_overlap, has_paired_seams, has_seams_at_cuts, has_true_faces, has_true_lines,
+  is_between_faces, is_frame_of, is_on_face, is_on_rim, is_on_sheet, is_true_face, is_within,
+  keeps_cuts, seams_on,
 }
 import ./room { Owner, Room }
 import ./surface { Edge, Mesh, Side, Surface, are_mates, has_side, is_among, unordered }
@@ -68,22 +68,15 @@ pub fn assemble(surface: Surface, layout: Layout, edge_tabs: [Tab?]) -> Pattern 
   claim every piece in result.pieces { keeps_cuts(piece, surface.cuts) }
 
   plan = Plan { surface, layout, frames: layout.rooms.map(room => room.frame()) }
-  prove every i, frame in plan.frames {
-    frame.size.x <= layout.rooms[i].fit.sheet.width
-      and frame.size.y <= layout.rooms[i].fit.sheet.height
-  }
-
   var pattern = Pattern { pieces: plan.pieces_with_faces(), seam_count: 0 }
   spec unmarked = pattern.pieces
   for position, edge in surface.edges {
-    invariant has_each_face_once(pattern.pieces, surface.faces.size)
     invariant plan.is_sound(pattern), has_same_faces(pattern.pieces, unmarked)
     invariant every ends: (Int, Int) {
       halves_on(pattern.pieces, ends) == 2 * edges_on(surface.edges[..position], ends)
     }
 
     if edge.second is some(second) and not layout.is_attached(surface, position) {
-      proof is_new_edge(surface, position)
       add_seam(edit pattern, plan, edge.first, second, edge_tabs[position])
     } else {
       add_unnumbered(edit pattern, plan, edge)

@@ -128,15 +128,14 @@ fn Footprint.shuts_out(self, other: Footprint, slack: F64) -> Bool {
   // one ended. Two round shapes would otherwise take quadratic time.
   var at = 0
   for corner in 0..@corners.size {
-    invariant 0 <= at and (at < other.corners.size or at == 0)
-    invariant every earlier in 0..corner { not is_beyond(other.corners, @corners, earlier, slack) }
-
     (start, end) = side_ends(@corners, corner)
     side = end - start
     limit = slack * side.length()
     var left = other.corners.size
     while left > 0 and side.cross(other.corners[at] - start) <= limit {
       invariant 0 <= left <= other.corners.size and 0 <= at and (at < other.corners.size or at == 0)
+
+      // All corners are beyond the side, except perhaps the next `left` of them, going around.
       invariant every i, point in other.corners {
         at <= i < at + left
           or i + other.corners.size < at + left

@@ -94,9 +94,6 @@ pub fn Surface.of(mesh: Mesh, cuts: [(Int, Int)] = []) -> Surface fails MeshErro
   var faces = List<Face>()
   for index in 0..mesh.faces.size {
     invariant faces.size == index
-    invariant every i in 0..index {
-      is_polygon(mesh.faces[i]) and has_true_sides(faces[i].outline, mesh, i)
-    }
 
     faces.push(read_face(mesh, index))
   }

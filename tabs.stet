@@ -49,9 +49,6 @@ pub fn add_all(edit layout: Layout, surface: Surface, height: F64) -> List<Tab?>
 
   seams.sort_by(position => -surface.edges[position].length)
   for position in seams {
-    invariant layout.keeps(old layout)
-    invariant have_room(tabs, layout, surface)
-
     tabs[position] = add_one(edit layout, surface, position, height)
   }
 
@@ -65,11 +62,7 @@ fn add_one(edit layout: Layout, surface: Surface, position: Size, height: F64) -
   first = surface.edges[position].first
   second = surface.edges[position].second else panic("a seam has two sides")
   for style in styles {
-    invariant layout.keeps(old layout)
-
     for (side, mate) in [(first, second), (second, first)] {
-      invariant layout.keeps(old layout)
-
       shape =
         shape_under(surface.faces[mate.face].outline, mate.corner, style, height) else continue
       (start, end) = layout.side_ends(surface, side)

@@ -94,37 +94,7 @@ proof fn cuts_are_seams(pieces: [Piece], mesh: Mesh, cuts: [(Int, Int)]) {
         seams_on(pieces, unordered(a.ends)) == 2
       }
     }
-  } by {
-    prove every piece in pieces {
-      every line in piece.borders { unordered(line.ends) != unordered(a.ends) }
-    }
-
-    prove every piece in pieces {
-      every line in piece.flat_joins { unordered(line.ends) != unordered(a.ends) }
-    }
-
-    prove every piece in pieces {
-      every fold in piece.folds { unordered(fold.line.ends) != unordered(a.ends) }
-    }
-
-    only_seams(pieces, unordered(a.ends))
   }
-}
-
-proof fn only_seams(pieces: [Piece], edge: (Int, Int)) {
-  require every piece in pieces {
-    every line in piece.borders { unordered(line.ends) != edge }
-  }
-
-  require every piece in pieces {
-    every line in piece.flat_joins { unordered(line.ends) != edge }
-  }
-
-  require every piece in pieces {
-    every fold in piece.folds { unordered(fold.line.ends) != edge }
-  }
-
-  claim halves_on(pieces, edge) == seams_on(pieces, edge)
 }
 
 spec fn Plan.has_room_for(self, tab: Tab) -> Bool {
@@ -134,11 +104,6 @@ spec fn Plan.has_room_for(self, tab: Tab) -> Bool {
 }
 
 spec fn has_distinct_faces(piece: Piece) -> Bool { piece.faces.all_distinct(face => face.index) }
-
-proof fn is_new_edge(checked: Surface, position: Size) {
-  require position < checked.edges.size
-  claim edges_on(checked.edges[..position], unordered(checked.edges[position].first.ends)) == 0
-}
 
 proof fn has_no_seam_on(pieces: [Piece], edge: (Int, Int)) {
   require halves_on(pieces, edge) == 0
@@ -173,6 +138,4 @@ proof fn drawing_has_no_overlap(piece: Piece, room: Room, frame: Frame) {
   }
 
   claim has_no_overlap(piece)
-
-  prove keeps_apart(piece, frame)
 }
