@@ -64,8 +64,8 @@ fn hinged(mesh: Mesh, pattern: Pattern, opening: Opening) -> List<Point> {
   corners_of(pattern, opening.beyond).map(corner => (corner - from[0]).rotate(turn) + to[0])
 }
 
-// Grows a piece again. Each time, the longest edge at its rim has to be one of its folds, unless
-// there was no room for the face beyond.
+// Grows a piece again. Each time, the longest edge at its rim, or the first of those that tie, has
+// to be one of its folds, unless there was no room for the face beyond.
 fn expect_longest_first(
   mesh: Mesh,
   sheet: Sheet,
@@ -77,8 +77,10 @@ fn expect_longest_first(
   expect piece.faces[0].index == first
   is_placed[first] = true
   var placed: List<List<Point>> = [piece.faces[0].corners], rim = openings_of(mesh, first)
-  while rim.find_max_by(each => each.length) is some(longest) {
-    opening = rim.remove(longest)
+  while rim.max_by(each => each.length)?.length is some(longest) {
+    opening = rim.remove(
+      rim.find_where(each => each.length >= longest - 1e-11) else panic("one is the longest")
+    )
     if is_placed[opening.beyond] { continue }
 
     corners = hinged(mesh, pattern, opening)
@@ -95,6 +97,14 @@ fn expect_longest_first(
   expect placed.size == piece.faces.size
 }
 
+fn expect_growth(mesh: Mesh, sheet: Sheet) {
+  pattern = unfold.flatten(mesh, sheet)
+  var is_placed = List.filled(mesh.faces.size, false)
+  for piece in pattern.pieces {
+    expect_longest_first(mesh, sheet, pattern, piece, edit is_placed)
+  }
+}
+
 type SheetSide = Int where 25 <= it <= 90
 
 test "a piece always grows across its longest edge that has room" (
@@ -102,11 +112,10 @@ test "a piece always grows across its longest edge that has room" (
   width: SheetSide,
   height: SheetSide,
 ) {
-  mesh = shapes.rough_terrain(6, seed)
-  sheet = Sheet { width: F64(width), height: F64(height) }
-  pattern = unfold.flatten(mesh, sheet)
-  var is_placed = List.filled(mesh.faces.size, false)
-  for piece in pattern.pieces {
-    expect_longest_first(mesh, sheet, pattern, piece, edit is_placed)
-  }
+  expect_growth(shapes.rough_terrain(6, seed), Sheet { width: F64(width), height: F64(height) })
+}
+
+test "of edges that are equally long, the one that was reached first is hinged first" {
+  mesh = each(shapes.torus(12, 7), shapes.prism(17, 15.0, 20.0), shapes.terrain(7, (_, _) => 0.0))
+  expect_growth(shapes.tilted(mesh), Sheet { width: 45.0, height: each(65.0, 500.0) })
 }

@@ -94,21 +94,21 @@ fn seams_longest_first(pattern: Pattern) -> List<List<Half>> {
 }
 
 // Each choice that's better than the seam's tab has to be blocked by the sheet, or by what's
-// `taken` in its piece. If the seam has no tab, they all do.
+// `taken` in its piece. If the seam has no tab, they all do. Returns the choice that it got.
 fn expect_best_tab(
   pattern: Pattern,
   sheet: Sheet,
   most: F64,
   halves: [Half],
   taken: [List<List<Point>>],
-) {
+) -> Size? {
   for choice in 0..choices.size {
     for i, half in halves {
       mate = halves[1 - i].seam.line
       wanted = plain_tab(half.seam.line, mate, rules.corners_of(pattern, mate.face), choice, most)
       if half.seam.tab is some(tab)
           and (tab[1] - wanted[1]).length() + (tab[2] - wanted[2]).length() < 1e-7 {
-        return
+        return choice
       }
 
       others = taken[half.piece]
@@ -118,19 +118,23 @@ fn expect_best_tab(
   }
 
   expect halves.all(half => half.seam.tab is none)
+  none
 }
 
-// No two seams may be equally long, since either could then go first.
-fn expect_best_tabs(mesh: Mesh, sheet: Sheet, cuts: [(Int, Int)], most: F64) {
+// No two seams may be equally long, since either could then go first. Returns each seam's choice.
+fn expect_best_tabs(mesh: Mesh, sheet: Sheet, cuts: [(Int, Int)], most: F64) -> List<Size?> {
   pattern = unfold.flatten(mesh, sheet, cuts, most)
   rules.expect_all(mesh, sheet, cuts, pattern)
   var taken = pattern.pieces.map(piece => piece.faces.map(face => face.corners))
+  var chosen = List<Size?>()
   for halves in seams_longest_first(pattern) {
-    expect_best_tab(pattern, sheet, most, halves, taken)
+    chosen.push(expect_best_tab(pattern, sheet, most, halves, taken))
     for half in halves {
       if half.seam.tab is some(tab) { taken[half.piece].push(tab) }
     }
   }
+
+  chosen
 }
 
 type SheetSide = Int where 25 <= it <= 90
@@ -145,11 +149,49 @@ test "each seam, longest first, gets the best tab that there's room for" (
   reversed: List<FaceIndex>,
 ) {
   (mesh, cuts) = shapes.with_faces_reversed(shapes.rough_terrain(5, seed), reversed)
-  expect_best_tabs(mesh, Sheet { width: F64(width), height: F64(height) }, cuts, F64(tab_height))
+  _ = expect_best_tabs(
+    mesh,
+    Sheet { width: F64(width), height: F64(height) },
+    cuts,
+    F64(tab_height),
+  )
 }
 
 test "a large and crowded pattern gets the best tabs too" {
-  expect_best_tabs(shapes.rough_terrain(12, each(1, 2)), vast, [], 3.0)
+  _ = expect_best_tabs(shapes.rough_terrain(12, each(1, 2)), vast, [], 3.0)
+}
+
+test "each choice of tab is the best one somewhere, and some seam has room for none" {
+  var chosen = List<Size?>()
+  for seed in 0..60 {
+    sheet = Sheet { width: 22.0 + F64(seed) / 2.0, height: 22.0 }
+    chosen.append(
+      expect_best_tabs(shapes.rough_terrain(6, u32(seed)), sheet, [], F64(1 + seed % 4))
+    )
+  }
+
+  // Two squares that each nearly fill the sheet need the low tabs, which a terrain seldom does.
+  squares = Mesh { ..shapes.box(10.0, 10.0, 10.0), faces: [[0, 2, 3, 1], [0, 1, 5, 4]] }
+  for spare in [1.1, 0.7, 0.55, 0.3] {
+    chosen.append(expect_best_tabs(squares, Sheet { width: 10.0, height: 10.0 + spare }, [], 2.0))
+  }
+
+  expect chosen.has(none)
+  for choice in 0..choices.size { expect chosen.has(choice) }
+}
+
+test "tabs are the same in any unit of length" {
+  (mesh, scale) = (shapes.rough_terrain(6, 3), each(1e-3, 1e3))
+  scaled = Mesh { ..mesh, vertices: mesh.vertices.map(vertex => vertex * scale) }
+  [plain, other] = [
+    unfold.flatten(mesh, vast, [], 9.0),
+    unfold.flatten(scaled, vast, [], 9.0 * scale),
+  ].map(pattern => {
+    pattern.pieces.flat_map(piece => piece.seams.filter_map(seam => seam.tab)).join([])
+  }) else panic("there are two patterns")
+
+  expect plain.size == other.size and not plain.is_empty()
+  for i, corner in plain { expect (other[i] / scale - corner).length() < 1e-9 }
 }
 
 test "a tab stays under a face whose far side is near" {
@@ -166,5 +208,5 @@ test "a tab stays under a face whose far side is near" {
     faces: [[0, 1, 2], [1, 0, 3, 4]],
   }
 
-  expect_best_tabs(mesh, vast, [(0, 1)], 5.0)
+  _ = expect_best_tabs(mesh, vast, [(0, 1)], 5.0)
 }

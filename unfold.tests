@@ -114,6 +114,7 @@ test "every seam of a cube gets a tab of the height that was asked for" {
   mesh = each(cube(), shapes.tilted(cube()))
   expect tab_heights(checked(mesh, tab_height: 1.5)) == List.filled(7, 1.5)
   expect tab_heights(checked(mesh, Sheet { width: 90.0, height: 60.0 })) == List.filled(7, 2.0)
+  expect tab_heights(checked(mesh, Sheet { width: 45.0, height: 90.0 })) == List.filled(7, 1.5)
   expect tab_heights(checked(mesh, tab_height: 0.0)).is_empty()
 }
 
@@ -127,6 +128,26 @@ test "a tab is lower where the sheet is tight, and is left off where there's no 
 test "a tab is no higher than the thin face that it's glued to" {
   heights = tab_heights(checked(shapes.box(50.0, 50.0, 1.0), tab_height: 5.0))
   expect heights.size == 7 and heights.has(1.0)
+}
+
+test "a tab under 0.00001 of its edge's length in height is left off" {
+  expect tab_heights(checked(cube(), tab_height: 1.1e-4)).size == 7
+  expect tab_heights(checked(cube(), tab_height: 0.9e-4)).is_empty()
+}
+
+test "a face that's too thin to hide a tab carries it instead" {
+  mesh = Mesh {
+    vertices: [
+      vec3(0.0, 0.0, 0.0),
+      vec3(10.0, 0.0, 0.0),
+      vec3(5.0, 8.0, 0.0),
+      vec3(5.0, 0.0, 1e-5),
+    ],
+    faces: [[0, 1, 2], [1, 0, 3]],
+  }
+
+  pieces = checked(mesh, cuts: [(0, 1)], tab_height: 1.0).pieces
+  expect pieces.map(piece => piece.seams[0].tab is not none) == [false, true]
 }
 
 test "a tab leans to fit in a narrow wedge" {
@@ -266,7 +287,13 @@ test "a spike whose faces shrink by thirty orders of magnitude keeps them all" {
   }
 
   if each(true, false) { mesh.faces.reverse() }
-  expect face_lists(flatten(mesh, vast)).flat_map(faces => faces).size == mesh.faces.size
+  result = flatten(mesh, vast)
+  expect face_lists(result).flat_map(faces => faces).size == mesh.faces.size
+
+  // Rounding leaves a gap at the smallest faces' hinges, which mustn't turn them into seams.
+  for piece in result.pieces {
+    expect rules.attached_lines(piece).size == piece.faces.size - 1
+  }
 }
 
 test "a refusal says what's wrong, and where" {
