@@ -25,6 +25,10 @@ test "a shape the size of the sheet fits from any angle, and a larger one doesn'
   expect not fits(rectangle(210.0, 297.001, angle), 210.0, 297.0)
 }
 
+test "a shape that's a billionth too large doesn't fit" {
+  expect not fits(rectangle(210.0 * (1.0 + 1e-9), 297.0, each(0.0, 0.7)), 210.0, 297.0)
+}
+
 test "a thin strip that's longer than the sheet fits along its diagonal" {
   expect fits(rectangle(13.0, 1.0), 10.0, 10.0)
   expect not fits(rectangle(13.2, 1.0), 10.0, 10.0)

@@ -26,6 +26,12 @@ test "shapes that only touch don't overlap, even if rounding makes them cross" {
   expect square.overlaps(rectangle(1.0 - 1e-5, 0.0, 1.0, 1.0))
 }
 
+test "shapes may cross by a millionth of the smaller one's size, and no more" {
+  large = rectangle(0.0, 0.0, 100.0, 100.0)
+  expect not large.overlaps(rectangle(100.0 - 0.9e-6, 50.0, 1.0, 1.0))
+  expect large.overlaps(rectangle(100.0 - 1.1e-6, 50.0, 1.0, 1.0))
+}
+
 test "shapes overlap if they're the same, if one holds the other, or if they form a cross" {
   bar = rectangle(0.0, 0.0, 3.0, 1.0)
   other = each(bar, rectangle(1e-8, 1e-8, 1e-9, 1e-9), rectangle(1.0, -1.0, 1.0, 3.0))

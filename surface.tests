@@ -126,3 +126,24 @@ test "faces that face opposite ways need a cut, and each sees the bend from its 
   expect surface.bend(first_wing, reversed_wing).to_degrees().is_near(45.0, 1e-12)
   expect surface.bend(reversed_wing, first_wing).to_degrees().is_near(-45.0, 1e-12)
 }
+
+test "a face may be as small, as thin or as dented as the limits allow, and no more" {
+  expect Surface.of(triangle(3.1e-51)).faces.size == 1
+  expect Surface.of(triangle(2.8e-51)) fails :degenerate_face(0)
+  expect Surface.of(sliver(4.4e-9)).faces.size == 1
+  expect Surface.of(sliver(3.6e-9)) fails :degenerate_face(0)
+  expect Surface.of(dented_triangle(0.45e-3)).faces.size == 1
+  expect Surface.of(dented_triangle(0.55e-3)) fails :not_convex(0)
+}
+
+fn sliver(width: F64) -> Mesh {
+  one_face([(0.0, 0.0, 0.0), (1.0, 0.0, 0.0), (0.5, width, 0.0)])
+}
+
+test "a bend counts as flat only under 0.00001 radians" {
+  sign = each(1.0, -1.0)
+  expect Surface.of(wings(-1.0, sign * 0.9e-5)).bend(first_wing, second_wing) == 0.0
+  expect Surface.of(wings(-1.0, sign * 1.1e-5))
+    .bend(first_wing, second_wing)
+    .is_near(-sign * 1.1e-5, 1e-12)
+}
