@@ -17,7 +17,7 @@
 ## Other rules
 - A piece starts from the first face in the mesh that has no piece yet. Of edges that are equally long to about nine digits, the one that was reached first is hinged first.
 - Where two neighbors meet again in a piece, as they do around a flat vertex, their edge is a fold or a flat join and not a seam, unless it must be cut.
-- A piece keeps its first face's first side parallel to an edge of the sheet, if it fits that way. One that's exactly the sheet's size fits.
+- A piece keeps its first face's first side parallel to an edge of the sheet, if it fits that way. One that's exactly the sheet's size fits. So does one that's larger by up to 1e-10 of that size, and it's shrunk evenly by at most twice that share.
 - A bend of under 0.00001 radians counts as flat. Two faces that lie against each other meet at a ridge.
 - Tabs are placed after all faces, longest seam first, so they never cause an extra piece.
 - A tab is a trapezoid on the whole length of its edge, and never sticks out from under the face that it's glued to. In a tight spot it's made lower, down to a quarter of its height, or its ends lean further in. If that fits on neither edge, or would be under 0.00001 of the edge's length in height, the seam has no tab.
@@ -25,4 +25,4 @@
 - A cut may be repeated, and one on an open mesh's rim changes nothing.
 - A face counts as flat if flattening it changes no side by more than a millionth of its length, and as convex if its dents add up to at most 0.001 radians. A corner may be straight.
 - A face is refused if a side, or its width, is under about a billionth of its perimeter. So that floats can measure it, its perimeter has to be at least 1e-50, and no coordinate may be beyond ±1e50.
-- A piece's coordinates are 64-bit floats, so a face that's vastly smaller than its piece is only as exact as those are.
+- A piece's coordinates are 64-bit floats, so a face that's vastly smaller than its piece is only as exact as those are: a corner at the piece's edge may be moved in by 2e-13 of the piece's longer side.

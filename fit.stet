@@ -14,6 +14,13 @@ pub data Sheet { width: F64, height: F64 }
 // A piece that's exactly as large as the sheet has to fit, though rounding may add this share.
 const fit_tolerance = 1e-10
 
+// Such a piece is shrunk as a whole, by no more than this factor. Cutting off what sticks out would
+// take all of it from the faces at the edge, however small they are.
+const least_scale = 1.0 - 2.0 * fit_tolerance
+
+// Turning a piece may still put a point outside, by this share of the piece's longer side.
+const frame_noise = 1e-13
+
 // A shape with many corners is first tried by this many of them.
 const sample_size = 16
 
@@ -116,8 +123,10 @@ fn remove(edit angles: List<Arc>, gap: Arc) {
   angles = left
 }
 
-// Where a finished piece lies on the sheet. It reaches from the origin to `size`.
-pub type Frame { motion: Motion, pub readonly size: Point } where size.x >= 0.0 and size.y >= 0.0
+// Where a finished piece lies on the sheet. Once it's moved and scaled, it reaches from the origin
+// to `size`.
+pub type Frame { motion: Motion, scale: F64, pub readonly size: Point }
+  where 1.0 - 2e-10 <= scale <= 1.0 and size.x >= 0.0 and size.y >= 0.0
 
 // Returns where a point of the piece lies on the sheet. One that rounding has put just outside the
 // frame goes on its edge, so that callers can compare with the sheet's size exactly.
@@ -125,10 +134,9 @@ pub fn Frame.place(self, point: Point) -> Point {
   claim @draws(point, result)
   claim 0.0 <= result.x <= @size.x and 0.0 <= result.y <= @size.y
 
-  // Moving a point any further would squash its face. The share is the most that `frame_at` lets a
-  // piece stick out, and some more for rounding.
-  moved = @motion.move(point)
-  slack = 3.0 * fit_tolerance * @size.max_abs_component()
+  // Moving a point any further than rounding did would squash its face.
+  moved = @motion.move(point) * @scale
+  slack = 2.0 * frame_noise * @size.max_abs_component()
   if not (-slack <= moved.x <= @size.x + slack and -slack <= moved.y <= @size.y + slack) {
     panic("each point of a piece is in its frame")
   }
@@ -155,15 +163,22 @@ fn frame_at(corners: [Point], turn: Point, sheet: Sheet) -> Frame? {
   claim if result is some(frame) { frame.size.x <= sheet.width and frame.size.y <= sheet.height }
 
   bounds = Bounds.of(corners.map(corner => corner.rotate(turn)))
-  size = bounds.extent().min(vec2(sheet.width, sheet.height))
-  excess = (bounds.extent() - size).max_abs_component()
-  if excess > 2.0 * fit_tolerance * size.max_abs_component() { return none }
-  Frame { motion: Motion { turn, shift: -bounds.low }, size }
+  extent = bounds.extent()
+  shrunk = min(sheet.width / extent.x, sheet.height / extent.y).clamp(least_scale, 1.0)
+  for scale in [1.0, shrunk] {
+    size = (extent * scale).min(vec2(sheet.width, sheet.height))
+    excess = (extent * scale - size).max_abs_component()
+    if excess <= frame_noise * size.max_abs_component() {
+      return Frame { motion: Motion { turn, shift: -bounds.low }, scale, size }
+    }
+  }
+
+  none
 }
 
 // The claims are written in these terms.
 
-// Whether `drawn` is where the frame puts a point that it has room for.
+// Whether `drawn` is where the frame puts a point that it has room for, up to 2e-13 of its size.
 pub spec fn Frame.draws(self, point: Point, drawn: Point) -> Bool {
   @has_room_for(point) and identical(drawn, @squeezed(point))
 }
@@ -174,12 +189,12 @@ pub spec fn Frame.draws_all(self, points: [Point], drawn: [Point]) -> Bool {
 
 spec fn Frame.has_room_for(self, point: Point) -> Bool {
   opaque
-  moved = @motion.move(point)
-  slack = 3.0 * 1e-10 * @size.max_abs_component()
+  moved = @motion.move(point) * @scale
+  slack = 2e-13 * @size.max_abs_component()
   -slack <= moved.x <= @size.x + slack and -slack <= moved.y <= @size.y + slack
 }
 
 spec fn Frame.squeezed(self, point: Point) -> Point {
   opaque
-  @motion.move(point).max(Point.zero()).min(@size)
+  (@motion.move(point) * @scale).max(Point.zero()).min(@size)
 }

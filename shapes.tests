@@ -71,6 +71,19 @@ pub fn rough_terrain(points: Size, seed: u32) -> Mesh {
   terrain(points, (_, _) => rng.float() * 12.0)
 }
 
+// A row of unit squares, each of two triangles.
+pub fn strip(squares: Size) -> Mesh {
+  var mesh = Mesh { vertices: [], faces: [] }
+  for i in 0..=squares {
+    mesh.vertices.extend([vec3(F64(i), 0.0, 0.0), vec3(F64(i), 1.0, 0.0)])
+    if i == 0 { continue }
+    mesh.faces.push([2 * i, 2 * i + 1, 2 * i - 2])
+    mesh.faces.push([2 * i - 2, 2 * i + 1, 2 * i - 1])
+  }
+
+  mesh
+}
+
 // Triangles around a vertex where their angles add up to more than a full turn.
 pub fn saddle() -> Mesh {
   rim = List.filled_by(8, i => on_circle(i, 8, 10.0, if i % 2 == 0 { 3.0 } else { -3.0 }))

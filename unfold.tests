@@ -275,6 +275,39 @@ test "faces of wildly different sizes never cause a panic" (
   _ = flatten(mesh, sheet, tab_height: tab_height) catch _ { return }
 }
 
+type Squares = Int where 1 <= it <= 60
+type Oversize = Int where -3 <= it <= 3
+
+test "a strip that's the sheet's size to ten digits is one piece, and keeps the rules" (
+  squares: Squares,
+  across: Oversize,
+  along: Oversize,
+) {
+  sheet = Sheet {
+    width: 1.0 + F64(across) * 3e-11,
+    height: F64(squares) * (1.0 + F64(along) * 3e-11),
+  }
+
+  expect checked(shapes.tilted(shapes.strip(squares)), sheet).pieces.size == 1
+}
+
+test "the last faces of a piece that barely fits aren't squashed" {
+  squares = each(17, 20_000)
+  sheet = Sheet { width: 1.0, height: F64(squares) * (1.0 - 6e-11) }
+  for face in only_piece(flatten(shapes.strip(squares), sheet)).faces {
+    expect measure.area(face.corners).is_near(0.5, 2e-10)
+  }
+}
+
+test "a long piece that's slightly askew is turned to fit, and not squashed" {
+  // The first side is 1e-10 radians out of square, which would push the far end off the sheet.
+  var mesh = shapes.strip(20_000)
+  mesh.vertices[3].x += 1e-10
+  for face in only_piece(flatten(mesh, Sheet { width: 1.0, height: 30_000.0 })).faces {
+    expect measure.area(face.corners).is_near(0.5, 2e-10)
+  }
+}
+
 test "a spike whose faces shrink by thirty orders of magnitude keeps them all" {
   var mesh = Mesh { vertices: [], faces: [] }
   for level in 1..=60 {
