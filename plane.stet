@@ -173,17 +173,17 @@ pub spec fn Bounds.covers(self, other: Bounds) -> Bool {
 }
 
 // The test for overlap, without its shortcuts. Either the two rectangles are apart, or one shape
-// has a side with all of the other beyond it.
+// has a side with all of the other beyond it, give or take a millionth of the smaller one's size.
 pub spec fn Footprint.is_clear_of(self, other: Footprint) -> Bool {
   opaque
-  size = min(@bounds.extent().max_abs_component(), other.bounds.extent().max_abs_component())
-  not @bounds.meets(other.bounds)
-    or (any corner in 0..@corners.size {
-      is_beyond(other.corners, @corners, corner, touch_tolerance * size)
-    })
-    or any corner in 0..other.corners.size {
-      is_beyond(@corners, other.corners, corner, touch_tolerance * size)
-    }
+  (a, b) = (@bounds, other.bounds)
+  slack = 1e-6 * min((a.high - a.low).max_abs_component(), (b.high - b.low).max_abs_component())
+  a.high.x < b.low.x
+    or b.high.x < a.low.x
+    or a.high.y < b.low.y
+    or b.high.y < a.low.y
+    or (any corner in 0..@corners.size { is_beyond(other.corners, @corners, corner, slack) })
+    or any corner in 0..other.corners.size { is_beyond(@corners, other.corners, corner, slack) }
 }
 
 // Whether no point is more than `slack` inside the side that starts at this corner.
