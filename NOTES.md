@@ -2,7 +2,7 @@
 
 ## Open questions
 - **Is a hinge between two faces in one plane a fold?** The spec marks every fold as a ridge or a valley, and this is neither. It's listed apart, as a flat join, so that nobody scores a crease across a flat side.
-- **May faces touch?** Yes, or a flat region could never stay in one piece. Touching is judged up to rounding: two shapes may cross by a millionth of the smaller one's size.
+- **May faces touch?** Yes, or a flat region could never stay in one piece. Touching is judged up to rounding: two shapes may cross by a millionth of the smaller one's size. So a sliver that's narrower than a millionth of its length can lie on another shape and count as touching it.
 - **When does a new piece start?** A face that doesn't fit is left for later, and the piece goes on growing across its other edges. The next piece starts once nothing more fits.
 
 ## Rules that must always hold
@@ -11,8 +11,9 @@
 3. No two faces or tabs in a piece overlap.
 4. Every piece fits on my sheet, tabs included.
 5. Each seam number is on exactly two edges, which meet in my shape, and at most one of them has a tab.
-6. An edge that I asked to have cut is never a fold.
+6. An edge that I asked to have cut is never a fold, and is a seam if it has two faces.
 7. Folding each ridge and valley as it's marked gives my shape.
+8. Every edge of my shape is marked once, as a fold, a flat join, a seam or a border, in the piece that has its face.
 
 ## Other rules
 - A piece starts from the first face in the mesh that has no piece yet. Of edges that are equally long to about nine digits, the one that was reached first is hinged first.
@@ -20,7 +21,7 @@
 - A piece keeps its first face's first side parallel to an edge of the sheet, if it fits that way. One that's exactly the sheet's size fits. So does one that's larger by up to 1e-10 of that size, and it's shrunk evenly by at most twice that share.
 - A bend of under 0.00001 radians counts as flat. Two faces that lie against each other meet at a ridge.
 - Tabs are placed after all faces, longest seam first, so they never cause an extra piece.
-- A tab is a trapezoid on the whole length of its edge, and never sticks out from under the face that it's glued to. In a tight spot it's made lower, down to a quarter of its height, or its ends lean further in. If that fits on neither edge, or would be under 0.00001 of the edge's length in height, the seam has no tab.
+- A tab is a trapezoid on the whole length of its edge, and never sticks out from under the face that it's glued to. In a tight spot it's made lower, down to a quarter of its height, or its ends lean further in. The edge whose face comes first in the mesh gets it, unless the other has room for a better one. If that fits on neither edge, or would be under 0.00001 of the edge's length in height, the seam has no tab.
 - Neighbors that face opposite ways are accepted if their edge is a required cut, which is how a Möbius strip is unfolded.
 - A cut may be repeated, and one on an open mesh's rim changes nothing.
 - A face counts as flat if flattening it changes no side by more than a millionth of its length, and as convex if its dents add up to at most 0.001 radians. A corner may be straight.

@@ -66,17 +66,35 @@ demo/ draws a paper house, star or ring as SVG. Start from demo/drawing.stet to 
     tmp/demo star > star.svg
 
 ## What's proved
-Whenever `flatten` returns a pattern:
-- Every face of the mesh is listed in it exactly once, and no other face is.
-- Each seam number from 1 to `seam_count` is on exactly two edges, at most one of which has a tab, and no other number is used.
-- No required cut is listed as a fold or a flat join.
+These hold whenever `flatten` returns a pattern, and promises.stet defines them exactly. No proof says that it does return one.
+
+**Faces**
+- Every face of the mesh is listed exactly once, and no other face is.
+- Each face is drawn from a flat outline whose sides have the mesh's lengths, to a millionth. That the outline has the right angles, and isn't mirrored, is only tested.
+
+**Edges**
+- Each edge of the mesh is listed once: as a fold, a flat join, a border, or the two lines of one seam.
+- Each line is in the piece that has its face, and runs between the two corners of that face that it names.
+- A fold or a flat join has its other face in the same piece. A border has no other face.
+- Each seam number from 1 to `seam_count` is on exactly two lines, and no other number is used. They're the same edge of the mesh, on two different faces, and at most one has a tab.
+- A required cut between two faces is a seam. No required cut is a fold or a flat join.
+
+**Overlap and fit**
+- Every two faces or tabs in a piece pass the test for overlap, as they lay before the whole piece was turned to suit the sheet. The test looks for a straight line between the two, which they may cross by a millionth of the smaller one's size. The tree that speeds it up skips no pair. It works on each shape's convex hull and bounding rectangle, and finding those is only tested.
+- Each face and tab also passed the test for the sheet there. That this test finds the right angles to turn a piece by is only tested.
+- No piece is larger than the sheet, and every corner of its faces and tabs is within it.
+
+## What's checked on every call
+The proofs show that these checks can't be skipped. A bug that broke one would cause a panic, and not a wrong pattern. That they never fail is only tested.
+- Faces and pieces are turned and shifted without being stretched or mirrored. A piece that barely fits may be shrunk evenly, by at most 2e-10 of its size.
+- No corner is moved by more than 2e-13 of its piece's size to bring it within the piece.
+- The two faces of a fold or a flat join meet along its line, to two millionths of its length plus 1e-12 of the piece's size.
 
 ## What's only tested
-All of the geometry is only tested, against slow checks that share no code with the package, on fixed shapes and on generated terrains and heaps of triangles:
-- Faces keep their lengths up to rounding, and aren't mirrored.
-- No two faces or tabs in a piece overlap, and each piece fits on the sheet. The package also checks both as it places each face and tab.
-- Each line lies on the edge that it names, a seam's two edges are the same edge of the mesh, and folding as marked gives the mesh's shape.
-- Long edges are hinged first, a piece grows until nothing more fits, and tabs are added where there's room.
+The tests use slow checks that share no code with the package, on fixed shapes and on generated terrains and heaps of triangles. They also check the rules above again, on the returned coordinates, where they measure overlap by area.
+- Faces have their true shapes, and folding as marked gives the mesh's shape.
+- A piece doesn't fall apart. It always grows across its longest edge that has room, until nothing more fits.
+- Each seam, longest first, gets the best tab that there's room for. A tab stands on its seam, and is hidden by the face that it's glued to, even across a twisted seam.
 - Good meshes are accepted, and bad ones are refused.
 
 NOTES.md gives the tolerances for rounding.
