@@ -70,7 +70,7 @@ These hold whenever `flatten` returns a pattern, and promises.stet defines them 
 
 **Faces**
 - Every face of the mesh is listed exactly once, and no other face is.
-- Each face is drawn from a flat outline whose sides have the mesh's lengths, to a millionth. That the outline has the right angles, and isn't mirrored, is only tested.
+- Each face is drawn from a flat outline whose sides have the mesh's lengths, to a millionth. That's checked for each face, and one that fails is refused as not flat. That the outline has the right angles, and isn't mirrored, is only tested.
 
 **Edges**
 - Each edge of the mesh is listed once: as a fold, a flat join, a border, or the two lines of one seam.
