@@ -147,3 +147,13 @@ test "a bend counts as flat only under 0.00001 radians" {
     .bend(first_wing, second_wing)
     .is_near(-sign * 1.1e-5, 1e-12)
 }
+
+test "a long, thin face is refused if it crosses itself or doubles back" {
+  faces: List<List<(F64, F64)>> = [
+    [(0.0, 0.0), (1000.0, 0.1), (1000.0, 0.0), (0.0, 0.4)],
+    [(0.0, 0.0), (2000.0, 0.0), (1000.0, 0.0), (0.0, 0.4)],
+    [(0.0, 0.0), (500.0, 0.1), (1000.0, 0.0), (1000.0, 0.15), (500.0, 0.05), (0.0, 0.15)],
+  ]
+
+  expect Surface.of(one_face(faces[each(0..3)].map(((x, y)) => (x, y, 0.0)))) fails :not_convex(0)
+}
