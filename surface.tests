@@ -1,4 +1,5 @@
 import vectors { vec3 }
+import ./shapes
 
 fn one_face(corners: [(F64, F64, F64)]) -> Mesh {
   Mesh {
@@ -156,4 +157,43 @@ test "a long, thin face is refused if it crosses itself or doubles back" {
   ]
 
   expect Surface.of(one_face(faces[each(0..3)].map(((x, y)) => (x, y, 0.0)))) fails :not_convex(0)
+}
+
+// Whole numbers make it exact which side of a line a corner is on.
+type Coordinate = Int where 0 <= it <= 6
+type Spot = (Coordinate, Coordinate)
+
+// This is positive if the spot is on the left of the side that starts at `corner`.
+fn leftness(spots: [Spot], corner: Size, spot: Spot) -> Int {
+  (start, end) = (spots[corner], spots[(corner + 1) % spots.size])
+  (end.0 - start.0) * (spot.1 - start.1) - (end.1 - start.1) * (spot.0 - start.0)
+}
+
+// Whether the line through one side passes between the ends of another.
+fn divides(spots: [Spot], corner: Size, other: Size) -> Bool {
+  next = (other + 1) % spots.size
+  leftness(spots, corner, spots[other]) * leftness(spots, corner, spots[next]) < 0
+}
+
+test "however thin a face is, it's accepted if it's convex and refused if two sides cross" (
+  drawn: [Spot; 6],
+) {
+  spots = Set.of(drawn[..each(3..=6)]).keys()
+  var has_area = false, has_dent = false, has_crossing = false
+  for corner in 0..spots.size {
+    for other, spot in spots {
+      if leftness(spots, corner, spot) > 0 { has_area = true }
+      if leftness(spots, corner, spot) < 0 { has_dent = true }
+      if divides(spots, corner, other) and divides(spots, other, corner) { has_crossing = true }
+    }
+  }
+
+  for squash in [1.0, 1e-2, 1e-4, 1e-6] {
+    mesh = shapes.tilted(one_face(spots.map(((x, y)) => (F64(x), F64(y) * squash, 0.0))))
+    if has_crossing {
+      expect Surface.of(mesh) fails :not_convex(0) | :degenerate_face(0)
+    }
+
+    if has_area and not has_dent { expect Surface.of(mesh).faces.size == 1 }
+  }
 }
