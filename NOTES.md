@@ -24,6 +24,6 @@
 - A tab is a trapezoid on the whole length of its edge, and never sticks out from under the face that it's glued to. In a tight spot it's made lower, down to a quarter of its height, or its ends lean further in. The edge whose face comes first in the mesh gets it, unless the other has room for a better one. If that fits on neither edge, or would be under 0.00001 of the edge's length in height, the seam has no tab.
 - Neighbors that face opposite ways are accepted if their edge is a required cut, which is how a Möbius strip is unfolded.
 - A cut may be repeated, and one on an open mesh's rim changes nothing.
-- A face counts as flat if flattening it changes no side by more than a millionth of its length, and as convex if its dents add up to at most 0.001 radians. A corner may be straight.
+- A face counts as flat if flattening it changes no side by more than a millionth of its length, and as convex if its dents add up to at most 0.001 radians and the average of its corners is inside every side. So it never crosses itself, however thin it is. A corner may be straight.
 - A face is refused if a side, or its width, is under about a billionth of its perimeter. So that floats can measure it, its perimeter has to be at least 1e-50, and no coordinate may be beyond ±1e50.
 - A piece's coordinates are 64-bit floats, so a face that's vastly smaller than its piece is only as exact as those are: a corner at the piece's edge may be moved in by 2e-13 of the piece's longer side.

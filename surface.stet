@@ -222,7 +222,8 @@ fn unit(vector: Vec3<F64>) -> Vec3<F64> { vector.normalize_or_zero() }
 
 fn along(outline: [Point], i: Size) -> Point { outline[(i + 1) % outline.size] - outline[i] }
 
-// Walking around a convex polygon takes one full turn. A dent or a star takes more.
+// Walking around a convex polygon takes one full turn. A dent or a star takes more. A thin polygon
+// can cross itself and take hardly any more, but then it doesn't keep its middle on the left.
 fn is_convex(outline: [Point]) -> Bool {
   var turning = 0.0
   for i in 0..outline.size {
@@ -231,7 +232,17 @@ fn is_convex(outline: [Point]) -> Bool {
     turning += before.cross(after).atan2(before.dot(after)).abs()
   }
 
-  turning <= tau + 2.0 * largest_dent
+  turning <= tau + 2.0 * largest_dent and circles_middle(outline)
+}
+
+fn circles_middle(outline: [Point]) -> Bool {
+  var middle = Point.zero()
+  for corner in outline { middle += corner / F64(outline.size) }
+  for i, corner in outline {
+    if along(outline, i).cross(middle - corner) <= 0.0 { return false }
+  }
+
+  true
 }
 
 // The claims are written in these terms.
