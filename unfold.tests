@@ -366,3 +366,21 @@ test "each refusal names the vertex, face or edge at fault" {
 
   expect message.starts_with(start)
 }
+
+test "a sliver that would lie on another face starts a new piece" {
+  // Four right angles take up the full turn around vertex 0, before the sliver gets there.
+  mesh = Mesh {
+    vertices: [
+      vec3(0.0, 0.0, 0.0),
+      vec3(10.0, 0.0, 0.0),
+      vec3(0.0, 10.0, 0.0),
+      vec3(-10.0, 0.0, 0.0),
+      vec3(0.0, -10.0, 0.0),
+      vec3(0.0, 0.0, 10.0),
+      vec3(5e-6, 0.0, 10.0),
+    ],
+    faces: List.filled_by(5, i => [0, i + 1, i + 2]),
+  }
+
+  expect face_lists(flatten(mesh, vast)) == [[0, 1, 2, 3], [4]]
+}
