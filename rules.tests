@@ -40,11 +40,12 @@ fn polygons(piece: Piece) -> List<List<Point>> {
   piece.faces.map(face => face.corners) + piece.seams.filter_map(seam => seam.tab)
 }
 
-fn expect_no_overlap(piece: Piece) {
+// Two shapes may have this `share` of the smaller one's area in common.
+pub fn expect_no_overlap(piece: Piece, share: F64 = 1e-6) {
   all = polygons(piece)
   for i, a in all {
     for b in all[..i] {
-      expect measure.shared_area(a, b) <= 1e-6 * min(measure.area(a), measure.area(b))
+      expect measure.shared_area(a, b) <= share * min(measure.area(a), measure.area(b))
     }
   }
 }

@@ -384,3 +384,23 @@ test "a sliver that would lie on another face starts a new piece" {
 
   expect face_lists(flatten(mesh, vast)) == [[0, 1, 2, 3], [4]]
 }
+
+// Presses a mesh toward the x axis, which makes slivers of its faces.
+fn thinned(mesh: Mesh, share: F64) -> Mesh {
+  Mesh { ..mesh, vertices: mesh.vertices.map(v => vec3(v.x, v.y * share, v.z * share)) }
+}
+
+type Segments = Int where 3 <= it <= 9
+
+test "however thin two faces or tabs are, they share at most a thousandth of either" (
+  around: Segments,
+  across: Segments,
+) {
+  mesh = shapes.tilted(thinned(shapes.torus(around, across), each(1e-4, 1e-5, 1e-6, 1e-7)))
+  for piece in flatten(mesh, vast).pieces { rules.expect_no_overlap(piece, share: 1e-3) }
+}
+
+test "slivers that only touch stay in one piece" {
+  mesh = shapes.tilted(thinned(shapes.terrain(12, (_, _) => 0.0), each(1e-4, 1e-6, 1e-8)))
+  expect flatten(mesh, vast).pieces.size == 1
+}
