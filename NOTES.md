@@ -2,7 +2,7 @@
 
 ## Open questions
 - **Is a hinge between two faces in one plane a fold?** The spec marks every fold as a ridge or a valley, and this is neither. It's listed apart, as a flat join, so that nobody scores a crease across a flat side.
-- **May faces touch?** Yes, or a flat region could never stay in one piece. Touching is judged up to rounding: two shapes may cross by a millionth of the smaller one's size. So a sliver that's narrower than a millionth of its length can lie on another shape and count as touching it.
+- **May faces touch?** Yes, or a flat region could never stay in one piece. Touching is judged up to rounding: two shapes may cross by a millionth of the smaller one's size, or by a thousandth of the thinner one's width if that's less.
 - **When does a new piece start?** A face that doesn't fit is left for later, and the piece goes on growing across its other edges. The next piece starts once nothing more fits.
 
 ## Rules that must always hold

@@ -80,7 +80,7 @@ These hold whenever `flatten` returns a pattern, and promises.stet defines them 
 - A required cut between two faces is a seam. No required cut is a fold or a flat join.
 
 **Overlap and fit**
-- Every two faces or tabs in a piece pass the test for overlap, as they lay before the whole piece was turned to suit the sheet. The test looks for a straight line between the two, which they may cross by a millionth of the smaller one's size. The tree that speeds it up skips no pair. It works on each shape's convex hull and bounding rectangle, and finding those is only tested.
+- Every two faces or tabs in a piece pass the test for overlap, as they lay before the whole piece was turned to suit the sheet. The test looks for a straight line between the two, which they may cross by a millionth of the smaller one's size, or a thousandth of the thinner one's width if that's less. The tree that speeds it up skips no pair. It works on each shape's convex hull, width and bounding rectangle, and finding those is only tested.
 - Each face and tab also passed the test for the sheet there. That this test finds the right angles to turn a piece by is only tested.
 - No piece is larger than the sheet, and every corner of its faces and tabs is within it.
 

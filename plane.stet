@@ -8,6 +8,9 @@ pub type Point = Vec2<F64>
 // if they cross by no more than this share of the smaller one's size.
 pub const touch_tolerance = 1e-6
 
+// That could be all of a sliver, so it's limited to this share of the thinner one's width.
+const sliver_tolerance = 1e-3
+
 // Returns the two ends of the side that starts at this corner.
 pub fn side_ends(polygon: [Point], corner: Size) -> (Point, Point) {
   (polygon[corner], polygon[(corner + 1) % polygon.size])
@@ -101,11 +104,24 @@ fn half_hull(path: [Point]) -> List<Point> {
 }
 
 // The space that a face or a tab takes up. It's the hull of the corners, so that a slight dent in a
-// face can't hide an overlap.
-pub type Footprint { corners: List<Point>, pub readonly bounds: Bounds }
+// face can't hide an overlap. `width` is its area over the diagonal of its bounds.
+pub type Footprint { corners: List<Point>, pub readonly bounds: Bounds, width: F64 }
 
 pub fn Footprint.of(corners: [Point]) -> Footprint {
-  Footprint { corners: hull(corners), bounds: Bounds.of(corners) }
+  (outline, bounds) = (hull(corners), Bounds.of(corners))
+
+  // Rounding can leave a speck in a large piece with no area, and no diagonal to divide by.
+  width = if outline.size < 3 { 0.0 } else { area(outline) / bounds.extent().length() }
+  Footprint { corners: outline, bounds, width }
+}
+
+fn area(polygon: [Point]) -> F64 {
+  var twice = 0.0
+  for i in 2..polygon.size {
+    twice += (polygon[i - 1] - polygon[0]).cross(polygon[i] - polygon[0])
+  }
+
+  twice / 2.0
 }
 
 // Two convex polygons are apart exactly when one of them has a side with all of the other beyond
@@ -116,7 +132,7 @@ pub fn Footprint.overlaps(self, other: Footprint) -> Bool {
   if not @bounds.meets(other.bounds) { return false }
 
   size = min(@bounds.extent().max_abs_component(), other.bounds.extent().max_abs_component())
-  slack = touch_tolerance * size
+  slack = min(touch_tolerance * size, sliver_tolerance * min(@width, other.width))
   not (@shuts_out(other, slack) or other.shuts_out(self, slack))
 }
 
@@ -173,11 +189,13 @@ pub spec fn Bounds.covers(self, other: Bounds) -> Bool {
 }
 
 // The test for overlap, without its shortcuts. Either the two rectangles are apart, or one shape
-// has a side with all of the other beyond it, give or take a millionth of the smaller one's size.
+// has a side with all of the other beyond it, give or take a millionth of the smaller one's size,
+// or a thousandth of the thinner one's width if that's less.
 pub spec fn Footprint.is_clear_of(self, other: Footprint) -> Bool {
   opaque
   (a, b) = (@bounds, other.bounds)
-  slack = 1e-6 * min((a.high - a.low).max_abs_component(), (b.high - b.low).max_abs_component())
+  size = min((a.high - a.low).max_abs_component(), (b.high - b.low).max_abs_component())
+  slack = min(1e-6 * size, 1e-3 * min(@width, other.width))
   a.high.x < b.low.x
     or b.high.x < a.low.x
     or a.high.y < b.low.y

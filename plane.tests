@@ -32,6 +32,13 @@ test "shapes may cross by a millionth of the smaller one's size, and no more" {
   expect large.overlaps(rectangle(100.0 - 1.1e-6, 50.0, 1.0, 1.0))
 }
 
+test "a sliver may cross another shape by a thousandth of its width, and no more" {
+  large = rectangle(0.0, 0.0, 100.0, 100.0)
+  (depth, is_too_deep) = each((0.9e-8, false), (1.1e-8, true))
+  sliver = rectangle(100.0 - depth, 50.0, 1e-5, 2.0)
+  expect large.overlaps(sliver) == is_too_deep and sliver.overlaps(large) == is_too_deep
+}
+
 test "shapes overlap if they're the same, if one holds the other, or if they form a cross" {
   bar = rectangle(0.0, 0.0, 3.0, 1.0)
   other = each(bar, rectangle(1e-8, 1e-8, 1e-9, 1e-9), rectangle(1.0, -1.0, 1.0, 3.0))

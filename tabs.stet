@@ -28,6 +28,9 @@ const styles = [
 // A tab's top is at least this share of its base, so that it never comes to a point.
 const least_top = 0.2
 
+// A tab that's lower than this share of its base has nothing to put glue on.
+const least_height = 1e-5
+
 // An end leans this much further than a sharp corner of the face that it's glued to, to clear it.
 const clearance = 1.1
 
@@ -98,8 +101,7 @@ fn shape_under(outline: [Point], corner: Size, style: Style, most_height: F64) -
     min(reach(outline, start, up + base * start_run), reach(outline, end, up - base * end_run))
   height = style.share * min(allowed, covered)
 
-  // A thinner tab could lie on another shape, and pass for touching it.
-  if not (height >= 10.0 * plane.touch_tolerance) { return none }
+  if not (height >= least_height) { return none }
   Shape { height, start_inset: height * start_run, end_inset: height * end_run }
 }
 
