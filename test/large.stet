@@ -71,7 +71,9 @@ fn main() {
   vast = Sheet { width: 1e9, height: 1e9 }
   _ = run("rough terrain", terrain(250 * scale, 200, 1.0), Sheet { width: 21.0, height: 30.0 })
   _ = run("gentle terrain", terrain(250 * scale, 200, 0.02), a4)
-  _ = run("can on a tight sheet", can(2_000), Sheet { width: 190.0, height: 130.0 })
+  began = Clock.monotonic()
+  _ = run("can on a tight sheet", can(5_000), Sheet { width: 190.0, height: 130.0 })
+  if Clock.monotonic() - began > 20s { panic("the can took too long") }
   whole = [
     run("plain", terrain(250 * scale, 200, 0.0), vast),
     run("strip", terrain(50_000 * scale, 1, 0.0), vast),
