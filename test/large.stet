@@ -3,8 +3,12 @@
 
 import math { tau }
 import random
+import tasks
 import unfold { Mesh, Sheet }
 import vectors { Vec3, vec3 }
+
+// Each mesh gets this much CPU time for every 100,000 faces, about ten times what it needs.
+const time_limit = 20s
 
 fn on_circle(step: Int, steps: Int, radius: F64, z: F64) -> Vec3<F64> {
   angle = tau * F64(step) / F64(steps)
@@ -53,7 +57,8 @@ fn cone(sides: Size) -> Mesh {
 // Returns the number of pieces.
 fn run(name: Str, mesh: Mesh, sheet: Sheet) -> Int {
   began = Clock.monotonic()
-  pieces = unfold.flatten(mesh, sheet).pieces
+  limits = tasks.Limits { cpu: :total(time_limit * mesh.faces.size.ceil_div(100_000)) }
+  pieces = tasks.isolated(limits: limits, () => unfold.flatten(mesh, sheet).pieces)
   took = Clock.monotonic() - began
   Console.print("{name}: {mesh.faces.size} faces, {pieces.size} pieces, {took.ms()} ms")
   if pieces.sum(piece => piece.faces.size) != mesh.faces.size { panic("a face is missing") }
@@ -71,9 +76,8 @@ fn main() {
   vast = Sheet { width: 1e9, height: 1e9 }
   _ = run("rough terrain", terrain(250 * scale, 200, 1.0), Sheet { width: 21.0, height: 30.0 })
   _ = run("gentle terrain", terrain(250 * scale, 200, 0.02), a4)
-  began = Clock.monotonic()
   _ = run("can on a tight sheet", can(5_000), Sheet { width: 190.0, height: 130.0 })
-  if Clock.monotonic() - began > 20s { panic("the can took too long") }
+  _ = run("can that nearly fits", can(5_000), Sheet { width: 60.0, height: 219.99 })
   whole = [
     run("plain", terrain(250 * scale, 200, 0.0), vast),
     run("strip", terrain(50_000 * scale, 1, 0.0), vast),
