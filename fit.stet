@@ -21,8 +21,8 @@ const least_scale = 1.0 - 2.0 * fit_tolerance
 // Turning a piece may still put a point outside, by this share of the piece's longer side.
 const frame_noise = 1e-13
 
-// A shape with many corners is first tried by this many of them.
-const sample_size = 16
+// With more corners than this, it's too slow to try a shape's against every other point.
+pub const many_corners = 32
 
 // A range of angles in radians, within 0 to pi. Half a turn more makes no difference to the fit.
 data Arc { from: F64, to: F64 }
@@ -59,13 +59,6 @@ pub fn Fit.try_add(edit self, corners: [Point]) -> Bool {
 
   claim identical(@sheet, old @sheet)
 
-  // A face with thousands of corners is offered at each of its sides, so refusing it has to be
-  // quick.
-  if corners.size > 2 * sample_size {
-    sample = List.filled_by(sample_size, i => corners[i * corners.size / sample_size])
-    if @angles_with(sample).is_empty() { return false }
-  }
-
   angles = @angles_with(corners)
   if angles.is_empty() { return false }
 
@@ -80,9 +73,20 @@ pub fn Fit.try_add(edit self, corners: [Point]) -> Bool {
   true
 }
 
+pub fn Fit.can_add(self, corners: [Point]) -> Bool { not @angles_with(corners).is_empty() }
+
 // Returns the angles that would be left if the piece had these points too.
 fn Fit.angles_with(self, corners: [Point]) -> List<Arc> {
   var angles = @angles
+  if corners.size > many_corners {
+    for span in plane.spans(@points + corners) {
+      rule_out(edit angles, span, @sheet)
+      if angles.is_empty() { break }
+    }
+
+    return angles
+  }
+
   for i, corner in corners {
     for other in @points { rule_out(edit angles, corner - other, @sheet) }
     for other in corners[..i] { rule_out(edit angles, corner - other, @sheet) }

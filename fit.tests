@@ -109,3 +109,24 @@ test "a piece fits whenever some angle suits it" (
 
   expect fits(kept, sheet.width, sheet.height, may_shrink: true)
 }
+
+test "a shape with many corners fits just when they all do, one at a time" (
+  spot: (Coordinate, Coordinate),
+  oval: (SheetSide, SheetSide),
+  width: SheetSide,
+  height: SheetSide,
+) {
+  corners = List.filled_by(41, i => {
+    angle = F64(i) * 2.0 * pi / 41.0
+    vec2(F64(oval.0) * angle.cos(), F64(oval.1) * angle.sin()) * 0.4
+  })
+
+  var whole = Fit(Sheet { width: F64(width), height: F64(height) })
+  expect whole.try_add([vec2(F64(spot.0), F64(spot.1)) * 0.5])
+  var singly = copy whole, do_all_fit = true
+  for corner in corners {
+    if not singly.try_add([corner]) { do_all_fit = false }
+  }
+
+  expect whole.can_add(corners) == do_all_fit and whole.try_add(corners) == do_all_fit
+}

@@ -103,6 +103,23 @@ fn half_hull(path: [Point]) -> List<Point> {
   kept
 }
 
+// Returns the vectors between the points that two parallel lines touch, as they're rolled around
+// them all (rotating calipers). In any direction, one of these reaches as far as the points do.
+pub fn spans(points: [Point]) -> List<Point> {
+  corners = hull(points)
+  opposite = corners.find_max_by(point => (point.x, point.y)) else return []
+  var found = List<Point>(), near = 0, far = opposite
+  for _ in corners {
+    (start, end) = side_ends(corners, near)
+    (far_start, far_end) = side_ends(corners, far % corners.size)
+    found.push(far_start - start)
+    is_near_first = (end - start).cross(far_end - far_start) <= 0.0
+    if far == corners.size or (near < opposite and is_near_first) { near += 1 } else { far += 1 }
+  }
+
+  found
+}
+
 // The space that a face or a tab takes up. It's the hull of the corners, so that a slight dent in a
 // face can't hide an overlap. `width` is its area over the diagonal of its bounds.
 pub type Footprint { corners: List<Point>, pub readonly bounds: Bounds, width: F64 }

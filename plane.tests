@@ -55,3 +55,23 @@ test "shapes overlap exactly when they share some area" (first: GridPoints, seco
   if a.size < 3 or b.size < 3 { return }
   expect Footprint.of(a).overlaps(Footprint.of(b)) == (measure.shared_area(a, b) > 1e-9)
 }
+
+test "in every direction, some span reaches just as far as the points do" (
+  spots: List<(Coordinate, Coordinate)>,
+) {
+  // After a quarter turn, sides are upright and parallel only up to rounding.
+  points = spots.map(((x, y)) => vec2(F64(x), F64(y)))
+  (turn, squash) = (heading(each(0, 17, 45, 90)), each(1.0, 1e-8))
+  turned = points.map(point => vec2(point.x, point.y * squash).rotate(turn))
+  found = spans(turned)
+  for degrees in 0..180 {
+    direction = heading(degrees)
+    depths = turned.map(point => point.dot(direction))
+    reach = (depths.max() else 0.0) - (depths.min() else 0.0)
+    expect (found.map(span => span.dot(direction).abs()).max() else 0.0).is_near(reach, 1e-13)
+  }
+}
+
+fn heading(degrees: Int) -> Point {
+  vec2(F64(degrees).to_radians().cos(), F64(degrees).to_radians().sin())
+}

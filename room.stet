@@ -1,7 +1,7 @@
 // Keeps track of the space in one piece. Every face and tab has to get its place here.
 
 import ./crowd { Crowd }
-import ./fit { Fit, Frame, Sheet }
+import ./fit { Fit, Frame, Sheet, many_corners }
 import ./plane { Footprint, Point, are_apart }
 
 // What a shape is there for: a face, or the tab of the edge that has these vertices.
@@ -32,6 +32,10 @@ pub fn Room.new(sheet: Sheet) -> Room {
 pub fn Room.try_add(edit self, corners: [Point], owner: ProofOnly<Owner>) -> Bool {
   claim @keeps(old self)
   claim if result { @has(owner, corners) }
+
+  // A face is offered at each of its sides. If it has many, it takes far longer to test it against
+  // all the shapes that it touches than against the sheet.
+  if corners.size > many_corners and not @fit.can_add(corners) { return false }
 
   footprint = Footprint.of(corners)
   if @taken.overlaps(footprint) or not @fit.try_add(corners) { return false }

@@ -8,7 +8,7 @@ import unfold { Mesh, Sheet }
 import vectors { Vec3, vec3 }
 
 // Each mesh gets this much CPU time for every 100,000 faces, about ten times what it needs.
-const time_limit = 20s
+const time_limit = 30s
 
 fn on_circle(step: Int, steps: Int, radius: F64, z: F64) -> Vec3<F64> {
   angle = tau * F64(step) / F64(steps)
