@@ -193,12 +193,12 @@ pub spec fn Frame.draws_all(self, points: [Point], drawn: [Point]) -> Bool {
 
 spec fn Frame.has_room_for(self, point: Point) -> Bool {
   opaque
-  moved = @motion.move(point) * @scale
+  moved = @motion.image(point) * @scale
   slack = 2e-13 * @size.max_abs_component()
   -slack <= moved.x <= @size.x + slack and -slack <= moved.y <= @size.y + slack
 }
 
 spec fn Frame.squeezed(self, point: Point) -> Point {
   opaque
-  (@motion.move(point) * @scale).max(Point.zero()).min(@size)
+  (@motion.image(point) * @scale).max(Point.zero()).min(@size)
 }

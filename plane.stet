@@ -187,7 +187,10 @@ fn Footprint.shuts_out(self, other: Footprint, slack: F64) -> Bool {
 
 // The claims are written in these terms.
 
-pub spec fn Motion.moved(self, points: [Point]) -> [Point] { points.map(point => @move(point)) }
+// This doesn't call `move`, or a slip there could stretch every face and leave the claims true.
+pub spec fn Motion.image(self, point: Point) -> Point { point.rotate(@turn) + @shift }
+
+pub spec fn Motion.moved(self, points: [Point]) -> [Point] { points.map(point => @image(point)) }
 
 // Whether two shapes pass the test for overlap, with either one as the newcomer.
 pub spec fn are_apart(a: [Point], b: [Point]) -> Bool {

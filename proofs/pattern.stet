@@ -69,7 +69,7 @@ spec fn Plan.is_drawn(self, face: Face) -> Bool {
     placement.piece < @frames.size
       and face.corners.size == outline.size
       and every i, corner in face.corners {
-        @frames[placement.piece].draws(placement.motion.move(outline[i]), corner)
+        @frames[placement.piece].draws(placement.motion.image(outline[i]), corner)
       }
   }
 }
