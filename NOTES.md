@@ -3,6 +3,8 @@
 ## Open questions
 - **Is a hinge between two faces in one plane a fold?** The spec marks every fold as a ridge or a valley, and this is neither. It's listed apart, as a flat join, so that nobody scores a crease across a flat side.
 - **May faces touch?** Yes, or a flat region could never stay in one piece. Touching is judged up to rounding: two shapes may cross by a millionth of the smaller one's size, or by a thousandth of the thinner one's width if that's less.
+- **Should a file's rounding be forgiven?** It's taken as the true shape, so that faces never overlap, and that can cost pieces. A tilted tube of 384 triangles is one piece, but came out as 6 when saved in 32-bit floats and 12 with six decimals. Rounding can also mark a flat join as a slight fold, give a hair-thin face a piece of its own, or put a dent in a straight side, where no neighbor or tab then fits. The alternative is a tolerance that the caller gives as a length, within which faces may overlap.
+- **Should a speck get a piece of its own?** A piece's coordinates are 64-bit floats, so a face that's under about 1e-10 of its piece's size may be off by more than a millionth, and one under 1e-16 may become a point. That's counted as rounding. The alternative is to start a new piece for it.
 - **When does a new piece start?** A face that doesn't fit is left for later, and the piece goes on growing across its other edges. The next piece starts once nothing more fits.
 
 ## Rules that must always hold
@@ -26,4 +28,4 @@
 - A cut may be repeated, and one on an open mesh's rim changes nothing.
 - A face counts as flat if flattening it changes no side by more than a millionth of its length, and as convex if its dents add up to at most 0.001 radians and the average of its corners is inside every side. So it never crosses itself, however thin it is. A corner may be straight.
 - A face is refused if a side, or its width, is under about a billionth of its perimeter. So that floats can measure it, its perimeter has to be at least 1e-50, and no coordinate may be beyond ±1e50.
-- A piece's coordinates are 64-bit floats, so a face that's vastly smaller than its piece is only as exact as those are: a corner at the piece's edge may be moved in by 2e-13 of the piece's longer side.
+- A corner at a piece's edge may be moved in by 2e-13 of the piece's longer side.

@@ -57,7 +57,7 @@ Each piece is seen from the front, with y upward, and reaches from (0, 0) to (`w
 
 It fails with a `MeshError` for a bad vertex, a face that isn't flat or convex or has no area, an edge with three faces, neighbors that face opposite ways, or a cut that isn't an edge. It fails with a `SizeError` for a bad sheet or tab height, or a face that's too large for the sheet. Each prints as a sentence, which names any vertex, face or edge at fault.
 
-Unfolding 100,000 triangles takes about a second, and a million take about 15 seconds and 1.5 GB. Faces with thousands of corners are slower: a can with 2,000 sides can take 5 seconds.
+Unfolding 100,000 well-shaped triangles takes about a second, and a million take about 10 seconds and 1.7 GB. Where thousands of slivers fan out, or a face has thousands of corners, twice as many take four times as long. A cone of 20,000 triangles takes 3 seconds and one of 100,000 a minute, and a can with 5,000 sides takes up to 4 seconds. It's eight times as long if such a face would overlap its piece wherever it's hinged.
 
 ## Demo
 demo/ draws a paper house, star or ring as SVG. Start from demo/drawing.stet to draw patterns of your own.
