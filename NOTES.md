@@ -1,31 +1,33 @@
 # Notes
 
 ## Open questions
-- **Is a hinge between two faces in one plane a fold?** The spec marks every fold as a ridge or a valley, and this is neither. It's listed apart, as a flat join, so that nobody scores a crease across a flat side.
-- **May faces touch?** Yes, or a flat region could never stay in one piece. Touching is judged up to rounding: two shapes may cross by a millionth of the smaller one's size, or by a thousandth of the thinner one's width if that's less.
-- **Should a file's rounding be forgiven?** It's taken as the true shape, so that faces never overlap, and that can cost pieces. A tilted tube of 384 triangles is one piece, but came out as 6 when saved in 32-bit floats and 12 with six decimals. Rounding can also mark a flat join as a slight fold, give a hair-thin face a piece of its own, or put a dent in a straight side, where no neighbor or tab then fits. The alternative is a tolerance that the caller gives as a length, within which faces may overlap.
-- **Should a speck get a piece of its own?** A piece's coordinates are 64-bit floats, so a face that's under about 1e-10 of its piece's size may be off by more than a millionth, and one under 1e-16 may become a point. That's counted as rounding. The alternative is to start a new piece for it.
-- **When does a new piece start?** A face that doesn't fit is left for later, and the piece goes on growing across its other edges. The next piece starts once nothing more fits.
+None.
 
 ## Rules that must always hold
+These hold whatever my tolerance is.
 1. Every face of my shape is in the pattern exactly once.
 2. Each face has its true shape and size, and isn't mirrored.
-3. No two faces or tabs in a piece overlap.
+3. No two faces or tabs in a piece cross by more than my tolerance, or by the allowance for touching if that's more.
 4. Every piece fits on my sheet, tabs included.
 5. Each seam number is on exactly two edges, which meet in my shape, and at most one of them has a tab.
 6. An edge that I asked to have cut is never a fold, and is a seam if it has two faces.
 7. Folding each ridge and valley as it's marked gives my shape.
 8. Every edge of my shape is marked once, as a fold, a flat join, a seam or a border, in the piece that has its face.
+9. The two faces of a fold or a flat join meet along it, to within my tolerance plus two millionths of its length and 1e-12 of the piece's size.
 
 ## Other rules
-- A piece starts from the first face in the mesh that has no piece yet. Of edges that are equally long to about nine digits, the one that was reached first is hinged first.
-- Where two neighbors meet again in a piece, as they do around a flat vertex, their edge is a fold or a flat join and not a seam, unless it must be cut.
+- The tolerance is a length, and is 0 unless it's given. One that's negative or not finite is refused.
+- Shapes may touch. The allowance for that is a millionth of the smaller one's size, or a thousandth of the thinner one's width if that's less. They may cross by the tolerance if that's more, even if they're slivers.
+- A piece starts from the first face in the mesh that has no piece yet. A face that doesn't fit is left for later, and the piece goes on growing across its other edges until nothing more fits.
+- The mesh's longest edge, and all that are within the tolerance of its length or the same to about nine digits, count as equally long. So do the longest of the rest and all that are as near to that, and so on. Borders and required cuts take part in this. Among equals, the one that was reached first is hinged first.
+- Where two neighbors meet again in a piece, as they do around a flat vertex, their edge is a fold or a flat join and not a seam, unless it must be cut. They meet if each end of the edge on one face is within the tolerance of that end on the other, or within a millionth of its length if that's more.
 - A piece keeps its first face's first side parallel to an edge of the sheet, if it fits that way. One that's exactly the sheet's size fits. So does one that's larger by up to 1e-10 of that size, and it's shrunk evenly by at most twice that share.
-- A bend of under 0.00001 radians counts as flat. Two faces that lie against each other meet at a ridge.
+- A hinge between two faces in one plane is a flat join, and not a fold. A bend of under 0.00001 radians counts as flat, whatever the tolerance. Two faces that lie against each other meet at a ridge.
 - Tabs are placed after all faces, longest seam first, so they never cause an extra piece.
 - A tab is a trapezoid on the whole length of its edge, and never sticks out from under the face that it's glued to. In a tight spot it's made lower, down to a quarter of its height, or its ends lean further in. The edge whose face comes first in the mesh gets it, unless the other has room for a better one. If that fits on neither edge, or would be under 0.00001 of the edge's length in height, the seam has no tab.
 - Neighbors that face opposite ways are accepted if their edge is a required cut, which is how a Möbius strip is unfolded.
 - A cut may be repeated, and one on an open mesh's rim changes nothing.
 - A face counts as flat if flattening it changes no side by more than a millionth of its length, and as convex if its dents add up to at most 0.001 radians and the average of its corners is inside every side. So it never crosses itself, however thin it is. A corner may be straight.
 - A face is refused if a side, or its width, is under about a billionth of its perimeter. So that floats can measure it, its perimeter has to be at least 1e-50, and no coordinate may be beyond ±1e50.
+- A speck gets no piece of its own. A face that's under about 1e-10 of its piece's size may be off by more than a millionth, and one under 1e-16 may become a point. That counts as rounding.
 - A corner at a piece's edge may be moved in by 2e-13 of the piece's longer side.
