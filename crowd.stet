@@ -29,28 +29,31 @@ pub fn Crowd.add(edit self, take footprint: Footprint) {
   if edit @root is some(root) { root.add(entry) } else { @root = build([entry]) }
 }
 
-pub fn Crowd.overlaps(self, footprint: Footprint) -> Bool {
-  claim result == any other in @footprints { not footprint.is_clear_of(other) }
+pub fn Crowd.overlaps(self, footprint: Footprint, tolerance: F64) -> Bool {
+  claim result == any other in @footprints { not footprint.is_clear_of(other, tolerance) }
 
-  @root is some(root) and root.overlaps(footprint, @footprints)
+  @root is some(root) and root.overlaps(footprint, @footprints, tolerance)
 }
 
-fn Node.overlaps(self, footprint: Footprint, footprints: [Footprint]) -> Bool {
+fn Node.overlaps(self, footprint: Footprint, footprints: [Footprint], tolerance: F64) -> Bool {
   claim if result {
-    any other in footprints { not footprint.is_clear_of(other) }
+    any other in footprints { not footprint.is_clear_of(other, tolerance) }
   }
 
   claim result or every position, other in footprints {
-    if @leads_to(Entry { bounds: other.bounds, position }) { footprint.is_clear_of(other) }
+    if @leads_to(Entry { bounds: other.bounds, position }) {
+      footprint.is_clear_of(other, tolerance)
+    }
   }
 
   if not @bounds.meets(footprint.bounds) { return false }
 
   match @content {
     :leaf(entries) => entries.any(entry => {
-      entry.bounds.meets(footprint.bounds) and footprint.overlaps(footprints[entry.position])
+      entry.bounds.meets(footprint.bounds)
+        and footprint.overlaps(footprints[entry.position], tolerance)
     })
-    :branch(children) => children.any(child => child.overlaps(footprint, footprints))
+    :branch(children) => children.any(child => child.overlaps(footprint, footprints, tolerance))
   }
 }
 

@@ -12,9 +12,10 @@ fn Node.depth(self) -> Int {
 
 test "a crowd agrees with a search of every shape" (seed: u32) {
   var rng = random.new(seed), crowd = Crowd(), all = List<Footprint>()
+  tolerance = each(0.0, 0.5)
   for _ in 0..300 {
     shape = triangle(rng.float() * 100.0, rng.float() * 100.0, 0.1 + rng.float().powi(4) * 30.0)
-    expect crowd.overlaps(shape) == all.any(other => other.overlaps(shape))
+    expect crowd.overlaps(shape, tolerance) == all.any(other => other.overlaps(shape, tolerance))
     crowd.add(shape)
     all.push(shape)
   }

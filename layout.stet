@@ -5,7 +5,7 @@ import ./plane { Motion, Point }
 import ./room { Room }
 import ./surface { Side, Surface }
 
-pub type SizeError = bad_sheet | bad_tab_height | face_too_large(Int)
+pub type SizeError = bad_sheet | bad_tab_height | face_too_large(Int) | bad_tolerance
 
 SizeError is Shown {
   fn text(self) -> Text {
@@ -13,6 +13,7 @@ SizeError is Shown {
       :bad_sheet => "the sheet's width and height have to be finite and over 0"
       :bad_tab_height => "a tab's height has to be finite, and can't be negative"
       :face_too_large(face) => "face {face} doesn't fit on the sheet at any angle"
+      :bad_tolerance => "the tolerance has to be finite, and can't be negative"
     }
   }
 }
@@ -23,10 +24,12 @@ pub data Placement { piece: Size, motion: Motion }
 // There's a room for each piece, a placement for each face, and an `is_hinge` for each edge.
 pub data Layout { rooms: List<Room>, placements: List<Placement>, is_hinge: List<Bool> }
 
-pub fn Layout.of(surface: Surface, sheet: Sheet) -> Layout fails SizeError {
+pub fn Layout.of(surface: Surface, sheet: Sheet, tolerance: F64) -> Layout fails SizeError {
   claim if succeeds { result.has_faces(surface) }
   claim if succeeds {
-    every room in result.rooms { identical(room.fit.sheet, sheet) }
+    every room in result.rooms {
+      identical(room.fit.sheet, sheet) and identical(room.tolerance, tolerance)
+    }
   }
 
   if not [sheet.width, sheet.height].all(size => size.is_finite() and size > 0.0) {
@@ -49,7 +52,7 @@ pub fn Layout.of(surface: Surface, sheet: Sheet) -> Layout fails SizeError {
 
     if growth.placements[face] is not none { continue }
 
-    var room = Room(sheet)
+    var room = Room(sheet, tolerance)
     start = Placement { piece: rooms.size, motion: Motion.still() }
     if not growth.try_place(surface, face, start, edit room) { fail :face_too_large(face) }
     growth.spread(surface, start.piece, edit room)

@@ -32,6 +32,24 @@ pub fn shared_area(first: [Vec2<F64>], second: [Vec2<F64>]) -> F64 {
   area(left)
 }
 
+// Returns how far one convex polygon has to move to get clear of another, or at most 0 if it is.
+pub fn crossing(first: [Vec2<F64>], second: [Vec2<F64>]) -> F64 {
+  min(least_depth(first, second), least_depth(second, first))
+}
+
+// Returns how far the points reach inside whichever side of the polygon they reach least inside.
+fn least_depth(points: [Vec2<F64>], polygon: [Vec2<F64>]) -> F64 {
+  var least = F64.infinity()
+  for i, start in polygon {
+    along = (polygon[(i + 1) % polygon.size] - start).normalize() else panic("a side has a length")
+    var deepest = -F64.infinity()
+    for point in points { deepest = max(deepest, along.cross(point - start)) }
+    least = min(least, deepest)
+  }
+
+  least
+}
+
 // Whether the points fit in a rectangle at any whole number of degrees. A finer angle may fit where
 // this finds none.
 pub fn plainly_fits(points: [Vec2<F64>], width: F64, height: F64) -> Bool {

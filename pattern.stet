@@ -56,7 +56,7 @@ pub fn assemble(surface: Surface, layout: Layout, edge_tabs: [Tab?]) -> Pattern 
     is_drawn_from(piece, layout.rooms[i], layout.rooms[i].frame())
   }
 
-  claim every piece in result.pieces { has_no_overlap(piece) }
+  claim every i, piece in result.pieces { has_no_overlap(piece, layout.rooms[i].tolerance) }
   claim every piece in result.pieces { has_true_faces(piece, surface.mesh) }
   claim every i, piece in result.pieces { is_on_sheet(piece, layout.rooms[i].fit.sheet) }
   claim has_each_face_once(result.pieces, surface.faces.size)
@@ -89,7 +89,7 @@ pub fn assemble(surface: Surface, layout: Layout, edge_tabs: [Tab?]) -> Pattern 
     is_in_one_edge(surface, side)
   }
 
-  prove every i, piece in pattern.pieces { has_no_overlap(piece) } by {
+  prove every i, piece in pattern.pieces { has_no_overlap(piece, layout.rooms[i].tolerance) } by {
     drawing_has_no_overlap(piece, layout.rooms[i], plan.frames[i])
   }
 

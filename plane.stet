@@ -142,14 +142,15 @@ fn area(polygon: [Point]) -> F64 {
 }
 
 // Two convex polygons are apart exactly when one of them has a side with all of the other beyond
-// it.
-pub fn Footprint.overlaps(self, other: Footprint) -> Bool {
-  claim result == not @is_clear_of(other)
+// it. They only touch if they cross by no more than `tolerance`, however small or thin they are.
+pub fn Footprint.overlaps(self, other: Footprint, tolerance: F64) -> Bool {
+  claim result == not @is_clear_of(other, tolerance)
 
   if not @bounds.meets(other.bounds) { return false }
 
   size = min(@bounds.extent().max_abs_component(), other.bounds.extent().max_abs_component())
-  slack = min(touch_tolerance * size, sliver_tolerance * min(@width, other.width))
+  allowance = min(touch_tolerance * size, sliver_tolerance * min(@width, other.width))
+  slack = max(tolerance, allowance)
   not (@shuts_out(other, slack) or other.shuts_out(self, slack))
 }
 
@@ -193,12 +194,12 @@ pub spec fn Motion.image(self, point: Point) -> Point { point.rotate(@turn) + @s
 pub spec fn Motion.moved(self, points: [Point]) -> [Point] { points.map(point => @image(point)) }
 
 // Whether two shapes pass the test for overlap, with either one as the newcomer.
-pub spec fn are_apart(a: [Point], b: [Point]) -> Bool {
+pub spec fn are_apart(a: [Point], b: [Point], tolerance: F64) -> Bool {
   opaque
   Footprint.of(a) returns _
     and Footprint.of(b) returns _
-    and (Footprint.of(a).is_clear_of(Footprint.of(b))
-      or Footprint.of(b).is_clear_of(Footprint.of(a)))
+    and (Footprint.of(a).is_clear_of(Footprint.of(b), tolerance)
+      or Footprint.of(b).is_clear_of(Footprint.of(a), tolerance))
 }
 
 pub spec fn Bounds.covers(self, other: Bounds) -> Bool {
@@ -210,12 +211,12 @@ pub spec fn Bounds.covers(self, other: Bounds) -> Bool {
 
 // The test for overlap, without its shortcuts. Either the two rectangles are apart, or one shape
 // has a side with all of the other beyond it, give or take a millionth of the smaller one's size,
-// or a thousandth of the thinner one's width if that's less.
-pub spec fn Footprint.is_clear_of(self, other: Footprint) -> Bool {
+// or a thousandth of the thinner one's width if that's less, or `tolerance` if that's more.
+pub spec fn Footprint.is_clear_of(self, other: Footprint, tolerance: F64) -> Bool {
   opaque
   (a, b) = (@bounds, other.bounds)
   size = min((a.high - a.low).max_abs_component(), (b.high - b.low).max_abs_component())
-  slack = min(1e-6 * size, 1e-3 * min(@width, other.width))
+  slack = max(tolerance, min(1e-6 * size, 1e-3 * min(@width, other.width)))
   a.high.x < b.low.x
     or b.high.x < a.low.x
     or a.high.y < b.low.y

@@ -22,27 +22,40 @@ test "a hull leaves out inner, straight and repeated points" {
 
 test "shapes that only touch don't overlap, even if rounding makes them cross" {
   square = rectangle(0.0, 0.0, 1.0, 1.0)
-  expect not square.overlaps(rectangle(each(1.0, 1.0 - 1e-9), each(0.0, 0.5, 1.0), 1.0, 1.0))
-  expect square.overlaps(rectangle(1.0 - 1e-5, 0.0, 1.0, 1.0))
+  expect not square.overlaps(rectangle(each(1.0, 1.0 - 1e-9), each(0.0, 0.5, 1.0), 1.0, 1.0), 0.0)
+  expect square.overlaps(rectangle(1.0 - 1e-5, 0.0, 1.0, 1.0), 0.0)
 }
 
 test "shapes may cross by a millionth of the smaller one's size, and no more" {
   large = rectangle(0.0, 0.0, 100.0, 100.0)
-  expect not large.overlaps(rectangle(100.0 - 0.9e-6, 50.0, 1.0, 1.0))
-  expect large.overlaps(rectangle(100.0 - 1.1e-6, 50.0, 1.0, 1.0))
+  expect not large.overlaps(rectangle(100.0 - 0.9e-6, 50.0, 1.0, 1.0), 0.0)
+  expect large.overlaps(rectangle(100.0 - 1.1e-6, 50.0, 1.0, 1.0), 0.0)
 }
 
 test "a sliver may cross another shape by a thousandth of its width, and no more" {
   large = rectangle(0.0, 0.0, 100.0, 100.0)
   (depth, is_too_deep) = each((0.9e-8, false), (1.1e-8, true))
   sliver = rectangle(100.0 - depth, 50.0, 1e-5, 2.0)
-  expect large.overlaps(sliver) == is_too_deep and sliver.overlaps(large) == is_too_deep
+  expect large.overlaps(sliver, 0.0) == is_too_deep and sliver.overlaps(large, 0.0) == is_too_deep
+}
+
+test "shapes may cross by the tolerance and no more, even if one is a sliver" {
+  large = rectangle(0.0, 0.0, 100.0, 100.0)
+  (depth, is_too_deep) = each((0.24, false), (0.25, false), (0.25 + 1e-9, true))
+  other = rectangle(100.0 - depth, 50.0, each(2.0, 1e-5), 2.0)
+  expect large.overlaps(other, 0.25) == is_too_deep and other.overlaps(large, 0.25) == is_too_deep
+}
+
+test "a tolerance that's under the allowance neither replaces it nor adds to it" {
+  large = rectangle(0.0, 0.0, 100.0, 100.0)
+  expect not large.overlaps(rectangle(100.0 - 0.9e-6, 50.0, 1.0, 1.0), 0.5e-6)
+  expect large.overlaps(rectangle(100.0 - 1.1e-6, 50.0, 1.0, 1.0), 0.5e-6)
 }
 
 test "shapes overlap if they're the same, if one holds the other, or if they form a cross" {
   bar = rectangle(0.0, 0.0, 3.0, 1.0)
   other = each(bar, rectangle(1e-8, 1e-8, 1e-9, 1e-9), rectangle(1.0, -1.0, 1.0, 3.0))
-  expect bar.overlaps(other) and other.overlaps(bar)
+  expect bar.overlaps(other, 0.0) and other.overlaps(bar, 0.0)
 }
 
 // A small grid makes shared corners and sides common.
@@ -53,7 +66,7 @@ test "shapes overlap exactly when they share some area" (first: GridPoints, seco
   a = hull(first.map(((x, y)) => vec2(F64(x), F64(y))))
   b = hull(second.map(((x, y)) => vec2(F64(x), F64(y))))
   if a.size < 3 or b.size < 3 { return }
-  expect Footprint.of(a).overlaps(Footprint.of(b)) == (measure.shared_area(a, b) > 1e-9)
+  expect Footprint.of(a).overlaps(Footprint.of(b), 0.0) == (measure.shared_area(a, b) > 1e-9)
 }
 
 test "in every direction, some span reaches just as far as the points do" (

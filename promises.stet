@@ -168,37 +168,43 @@ spec fn are_within(points: [Point], size: Point) -> Bool {
 
 // One frame, which turns and shifts the whole piece, draws every two of its faces and tabs from
 // shapes that pass the test for overlap.
-pub spec fn has_no_overlap(piece: Piece) -> Bool {
-  any frame: Frame { is_frame_of(piece, frame) and keeps_apart(piece, frame) }
+pub spec fn has_no_overlap(piece: Piece, tolerance: F64) -> Bool {
+  any frame: Frame {
+    is_frame_of(piece, frame) and keeps_apart(piece, frame, tolerance)
+  }
 }
 
 pub spec fn is_frame_of(piece: Piece, frame: Frame) -> Bool {
   identical(piece.width, frame.size.x) and identical(piece.height, frame.size.y)
 }
 
-pub spec fn keeps_apart(piece: Piece, frame: Frame) -> Bool {
+pub spec fn keeps_apart(piece: Piece, frame: Frame, tolerance: F64) -> Bool {
   (every i, a in piece.faces {
-    every j, b in piece.faces { i == j or are_drawn_apart(a.corners, b.corners, frame) }
+    every j, b in piece.faces {
+      i == j or are_drawn_apart(a.corners, b.corners, frame, tolerance)
+    }
   })
     and (every face in piece.faces {
       every seam in piece.seams {
-        if seam.tab is some(tab) { are_drawn_apart(face.corners, tab, frame) }
+        if seam.tab is some(tab) { are_drawn_apart(face.corners, tab, frame, tolerance) }
       }
     })
     and every i, a in piece.seams {
       every j, b in piece.seams {
         if i != j and a.tab is some(first) and b.tab is some(second) {
-          are_drawn_apart(first, second, frame)
+          are_drawn_apart(first, second, frame, tolerance)
         }
       }
     }
 }
 
-pub spec fn are_drawn_apart(a: [Point], b: [Point], frame: Frame) -> Bool {
+pub spec fn are_drawn_apart(a: [Point], b: [Point], frame: Frame, tolerance: F64) -> Bool {
   opaque
   any first: List<Point> {
     any second: List<Point> {
-      frame.draws_all(first, a) and frame.draws_all(second, b) and are_apart(first, second)
+      frame.draws_all(first, a)
+        and frame.draws_all(second, b)
+        and are_apart(first, second, tolerance)
     }
   }
 }

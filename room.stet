@@ -9,8 +9,13 @@ pub type Owner = face(Int) | tab((Int, Int))
 
 pub data Shape { owner: Owner, corners: List<Point> }
 
-// `shapes` lists all that have got a place.
-pub type Room { pub readonly fit: Fit, taken: Crowd, pub readonly shapes: ProofOnly<List<Shape>> }
+// `shapes` lists all that have got a place. Two of them may cross by `tolerance`.
+pub type Room {
+  pub readonly fit: Fit,
+  pub readonly tolerance: F64,
+  taken: Crowd,
+  pub readonly shapes: ProofOnly<List<Shape>>,
+}
   claim @taken.footprints.size == @shapes.size
   claim every i, shape in @shapes {
     Footprint.of(shape.corners) returns _
@@ -20,11 +25,11 @@ pub type Room { pub readonly fit: Fit, taken: Crowd, pub readonly shapes: ProofO
   claim identical(@fit.shapes, @shapes.map(shape => shape.corners))
   // No two shapes overlap.
   claim every i, a in @shapes {
-    every j, b in @shapes { i == j or are_apart(a.corners, b.corners) }
+    every j, b in @shapes { i == j or are_apart(a.corners, b.corners, @tolerance) }
   }
 
-pub fn Room.new(sheet: Sheet) -> Room {
-  Room { fit: Fit(sheet), taken: Crowd(), shapes: proof_only([]) }
+pub fn Room.new(sheet: Sheet, tolerance: F64) -> Room {
+  Room { fit: Fit(sheet), tolerance, taken: Crowd(), shapes: proof_only([]) }
 }
 
 // Takes the space for a shape. Returns false, and changes nothing, if the shape would overlap
@@ -38,7 +43,7 @@ pub fn Room.try_add(edit self, corners: [Point], owner: ProofOnly<Owner>) -> Boo
   if corners.size > many_corners and not @fit.can_add(corners) { return false }
 
   footprint = Footprint.of(corners)
-  if @taken.overlaps(footprint) or not @fit.try_add(corners) { return false }
+  if @taken.overlaps(footprint, @tolerance) or not @fit.try_add(corners) { return false }
 
   @taken.add(footprint)
   @shapes = proof_only(@shapes + [Shape { owner, corners }])
@@ -56,6 +61,7 @@ pub spec fn Room.has(self, owner: Owner, corners: [Point]) -> Bool {
 // Whether the room still has each shape that it had before.
 pub spec fn Room.keeps(self, before: Room) -> Bool {
   identical(@fit.sheet, before.fit.sheet)
+    and identical(@tolerance, before.tolerance)
     and before.shapes.size <= @shapes.size
     and every i, shape in before.shapes { identical(@shapes[i], shape) }
 }

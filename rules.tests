@@ -4,12 +4,18 @@ import vectors { Vec3 }
 import ./measure
 import ./unfold { Bend, Line, Mesh, Pattern, Piece, Point, Seam, Sheet }
 
-pub fn expect_all(mesh: Mesh, sheet: Sheet, cuts: [(Int, Int)], pattern: Pattern) {
+pub fn expect_all(
+  mesh: Mesh,
+  sheet: Sheet,
+  cuts: [(Int, Int)],
+  pattern: Pattern,
+  tolerance: F64 = 0.0,
+) {
   placed = pattern.pieces.flat_map(piece => piece.faces.map(face => face.index))
   expect placed.sorted() == List.filled_by(mesh.faces.size, i => i)
   for piece in pattern.pieces {
     expect_true_shapes(mesh, piece)
-    expect_no_overlap(piece)
+    expect_no_overlap(piece, tolerance: tolerance)
     expect_on_sheet(piece, sheet)
     expect_marked_sides(mesh, piece)
     expect_whole(mesh, piece)
@@ -40,12 +46,13 @@ fn polygons(piece: Piece) -> List<List<Point>> {
   piece.faces.map(face => face.corners) + piece.seams.filter_map(seam => seam.tab)
 }
 
-// Two shapes may have this `share` of the smaller one's area in common.
-pub fn expect_no_overlap(piece: Piece, share: F64 = 1e-6) {
+// Two shapes may have this `share` of the smaller one's area in common, or cross by `tolerance`.
+pub fn expect_no_overlap(piece: Piece, share: F64 = 1e-6, tolerance: F64 = 0.0) {
   all = polygons(piece)
   for i, a in all {
     for b in all[..i] {
       expect measure.shared_area(a, b) <= share * min(measure.area(a), measure.area(b))
+        or measure.crossing(a, b) < tolerance * (1.0 + 1e-9)
     }
   }
 }

@@ -32,12 +32,17 @@ pub type SizeError = layout.SizeError
 // Each of `cuts` names an edge that must be cut, by its two vertices in either order. `tab_height`
 // is the most that a tab sticks out, and 0 leaves tabs off. It defaults to a thirtieth of the
 // sheet's shorter side, which is 7 mm on A4.
+//
+// `tolerance` is a length within which a file's rounding is forgiven, such as 0.01 mm. Faces and
+// tabs may cross by that much.
 pub fn flatten(
   mesh: Mesh,
   sheet: Sheet,
   cuts: [(Int, Int)] = [],
   tab_height: F64? = none,
+  tolerance: F64 = 0.0,
 ) -> Pattern fails MeshError | SizeError {
+  claim if succeeds { tolerance.is_finite() and tolerance >= 0.0 }
   claim if succeeds { promises.has_each_face_once(result.pieces, mesh.faces.size) }
   claim if succeeds {
     every piece in result.pieces { promises.has_true_faces(piece, mesh) }
@@ -60,15 +65,17 @@ pub fn flatten(
   }
 
   claim if succeeds {
-    every piece in result.pieces { promises.has_no_overlap(piece) }
+    every piece in result.pieces { promises.has_no_overlap(piece, tolerance) }
   }
 
   if tab_height is some(given) and not (given.is_finite() and given >= 0.0) {
     fail SizeError.bad_tab_height
   }
 
+  if not (tolerance.is_finite() and tolerance >= 0.0) { fail SizeError.bad_tolerance }
+
   checked = Surface.of(mesh, cuts)
-  var plan = Layout.of(checked, sheet)
+  var plan = Layout.of(checked, sheet, tolerance)
   height = tab_height else (min(sheet.width, sheet.height) / 30.0)
   edge_tabs = tabs.add_all(edit plan, checked, height)
   pattern.assemble(checked, plan, edge_tabs)

@@ -269,10 +269,13 @@ test "faces of wildly different sizes never cause a panic" (
   points: [(Coordinate, Coordinate, Exponent); 6],
   sheet: Sheet,
   tab_height: F64?,
+  tolerance: F64,
 ) {
   vertices = points.map(((x, y, power)) => vec3(F64(x), F64(y), 1.0) * 2.0.powi(power))
   mesh = Mesh { vertices, faces: [[0, 1, 2], [2, 1, 3], [2, 3, 4], [4, 3, 5]] }
-  _ = flatten(mesh, sheet, tab_height: tab_height) catch _ { return }
+  _ = flatten(mesh, sheet, tab_height: tab_height, tolerance: each(0.0, tolerance)) catch _ {
+    return
+  }
 }
 
 type Squares = Int where 1 <= it <= 60
@@ -362,6 +365,7 @@ test "each refusal names the vertex, face or edge at fault" {
     ("{SizeError.face_too_large(7)}", "face 7 doesn't fit"),
     ("{SizeError.bad_sheet}", "the sheet's width and height"),
     ("{SizeError.bad_tab_height}", "a tab's height"),
+    ("{SizeError.bad_tolerance}", "the tolerance"),
   )
 
   expect message.starts_with(start)

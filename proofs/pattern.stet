@@ -125,7 +125,7 @@ proof fn owners_are_apart(
   claim if a_owner != b_owner
       and is_shape_of(a, a_owner, room, frame)
       and is_shape_of(b, b_owner, room, frame) {
-    are_drawn_apart(a, b, frame)
+    are_drawn_apart(a, b, frame, room.tolerance)
   }
 }
 
@@ -137,5 +137,5 @@ proof fn drawing_has_no_overlap(piece: Piece, room: Room, frame: Frame) {
     }
   }
 
-  claim has_no_overlap(piece)
+  claim has_no_overlap(piece, room.tolerance)
 }
