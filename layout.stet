@@ -22,10 +22,18 @@ SizeError is Shown {
 pub data Placement { piece: Size, motion: Motion }
 
 // There's a room for each piece, a placement for each face, and an `is_hinge` for each edge.
-pub data Layout { rooms: List<Room>, placements: List<Placement>, is_hinge: List<Bool> }
+pub data Layout {
+  rooms: List<Room>,
+  placements: List<Placement>,
+  is_hinge: List<Bool>,
+  tolerance: F64,
+}
 
 pub fn Layout.of(surface: Surface, sheet: Sheet, tolerance: F64) -> Layout fails SizeError {
-  claim if succeeds { result.has_faces(surface) }
+  claim if succeeds {
+    result.has_faces(surface) and identical(result.tolerance, tolerance)
+  }
+
   claim if succeeds {
     every room in result.rooms {
       identical(room.fit.sheet, sheet) and identical(room.tolerance, tolerance)
@@ -60,7 +68,7 @@ pub fn Layout.of(surface: Surface, sheet: Sheet, tolerance: F64) -> Layout fails
   }
 
   placements = growth.placements.map(placement => placement else panic("every face gets a piece"))
-  Layout { rooms, placements, is_hinge: growth.is_hinge }
+  Layout { rooms, placements, is_hinge: growth.is_hinge, tolerance }
 }
 
 // Returns the two ends of a side, where they lie in its piece.
@@ -82,7 +90,7 @@ pub fn Layout.is_attached(self, surface: Surface, position: Size) -> Bool {
   (start, end) = @side_ends(surface, edge.first)
   (mate_start, mate_end) = @side_ends(surface, second)
   gap = max((start - mate_end).length(), (end - mate_start).length())
-  gap <= plane.touch_tolerance * edge.length
+  gap <= max(@tolerance, plane.touch_tolerance * edge.length)
 }
 
 // A way to extend the piece, by hinging the face of `to` onto `from`, whose face was moved by
@@ -167,6 +175,7 @@ pub spec fn Layout.has_faces(self, surface: Surface) -> Bool {
 // Whether the layout is as it was before, except that its rooms may have more shapes.
 pub spec fn Layout.keeps(self, before: Layout) -> Bool {
   identical(@placements, before.placements)
+    and identical(@tolerance, before.tolerance)
     and @rooms.size == before.rooms.size
     and every piece, room in @rooms { room.keeps(before.rooms[piece]) }
 }

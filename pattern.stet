@@ -64,7 +64,7 @@ pub fn assemble(surface: Surface, layout: Layout, edge_tabs: [Tab?]) -> Pattern 
   claim has_matching_seams(result.pieces)
   claim has_seams_at_cuts(result.pieces, surface.mesh, surface.cuts)
   claim has_each_edge_once(result.pieces, surface.mesh)
-  claim every piece in result.pieces { has_true_lines(piece, surface.mesh) }
+  claim every piece in result.pieces { has_true_lines(piece, surface.mesh, layout.tolerance) }
   claim every piece in result.pieces { keeps_cuts(piece, surface.cuts) }
 
   plan = Plan { surface, layout, frames: layout.rooms.map(room => room.frame()) }
@@ -93,7 +93,7 @@ pub fn assemble(surface: Surface, layout: Layout, edge_tabs: [Tab?]) -> Pattern 
     drawing_has_no_overlap(piece, layout.rooms[i], plan.frames[i])
   }
 
-  proof cuts_are_seams(pattern.pieces, surface.mesh, surface.cuts)
+  proof cuts_are_seams(pattern.pieces, surface.mesh, surface.cuts, layout.tolerance)
   pattern
 }
 
@@ -187,17 +187,19 @@ fn add_unnumbered(edit pattern: Pattern, plan: Plan, edge: Edge) {
   second = edge.second else return piece.borders.push(line)
   mate = plan.line(second)
   reach = max(piece.width, piece.height)
-  if not lie_together(line, mate, reach) { panic("a fold's two faces meet at its line") }
+  if not lie_together(line, mate, reach, plan.layout.tolerance) {
+    panic("a fold's two faces meet at its line")
+  }
 
   prove is_on_face(mate, piece.faces, plan.surface.mesh)
-  prove is_between_faces(line, piece.faces, reach, plan.surface.mesh)
+  prove is_between_faces(line, piece.faces, reach, plan.surface.mesh, plan.layout.tolerance)
   bend = plan.bend(edge.first, second) else return piece.flat_joins.push(line)
   piece.folds.push(Fold { line, bend })
 }
 
 // Flattening may have stretched either face a little, and rounding grows with the piece's `reach`.
-fn lie_together(line: Line, mate: Line, reach: F64) -> Bool {
-  slack = 2e-6 * (line.end - line.start).length() + 1e-12 * reach
+fn lie_together(line: Line, mate: Line, reach: F64, tolerance: F64) -> Bool {
+  slack = 2e-6 * (line.end - line.start).length() + 1e-12 * reach + tolerance
   (line.start - mate.end).length() <= slack and (line.end - mate.start).length() <= slack
 }
 

@@ -97,10 +97,14 @@ pub spec fn halves_on(pieces: [Piece], edge: (Int, Int)) -> Int {
 
 // Each line is on a face in this piece. A fold or a flat join has its other face there too, and a
 // border has no other face anywhere.
-pub spec fn has_true_lines(piece: Piece, mesh: Mesh) -> Bool {
+pub spec fn has_true_lines(piece: Piece, mesh: Mesh, tolerance: F64) -> Bool {
   reach = max(piece.width, piece.height)
-  (every fold in piece.folds { is_between_faces(fold.line, piece.faces, reach, mesh) })
-    and (every line in piece.flat_joins { is_between_faces(line, piece.faces, reach, mesh) })
+  (every fold in piece.folds {
+    is_between_faces(fold.line, piece.faces, reach, mesh, tolerance)
+  })
+    and (every line in piece.flat_joins {
+      is_between_faces(line, piece.faces, reach, mesh, tolerance)
+    })
     and (every seam in piece.seams { is_on_face(seam.line, piece.faces, mesh) })
     and every line in piece.borders {
       is_on_face(line, piece.faces, mesh) and is_on_rim(line, mesh)
@@ -124,10 +128,17 @@ pub spec fn is_on_face(line: Line, faces: [Face], mesh: Mesh) -> Bool {
 }
 
 // Another face has the same edge the other way around, and lies along the line. The gap at each end
-// is at most two millionths of the line's length, plus 1e-12 of `reach`, which is the piece's size.
-pub spec fn is_between_faces(line: Line, faces: [Face], reach: F64, mesh: Mesh) -> Bool {
+// is at most `tolerance`, plus two millionths of the line's length, plus 1e-12 of `reach`, which is
+// the piece's size.
+pub spec fn is_between_faces(
+  line: Line,
+  faces: [Face],
+  reach: F64,
+  mesh: Mesh,
+  tolerance: F64,
+) -> Bool {
   opaque
-  slack = 2e-6 * (line.end - line.start).length() + 1e-12 * reach
+  slack = 2e-6 * (line.end - line.start).length() + 1e-12 * reach + tolerance
   is_on_face(line, faces, mesh) and any mate: Line {
     is_on_face(mate, faces, mesh)
       and mate.face != line.face

@@ -17,7 +17,7 @@ pub fn expect_all(
     expect_true_shapes(mesh, piece)
     expect_no_overlap(piece, tolerance: tolerance)
     expect_on_sheet(piece, sheet)
-    expect_marked_sides(mesh, piece)
+    expect_marked_sides(mesh, piece, tolerance)
     expect_whole(mesh, piece)
     for line in attached_lines(piece) { expect not cuts.any(cut => is_same_edge(cut, line.ends)) }
     for fold in piece.folds { expect_bend(mesh, fold.line, fold.bend) }
@@ -85,22 +85,25 @@ pub fn attached_lines(piece: Piece) -> List<Line> {
 }
 
 // Each side of each face lies under exactly one line, and a fold's line counts for both its faces.
-fn expect_marked_sides(mesh: Mesh, piece: Piece) {
-  var lines = piece.seams.map(seam => seam.line) + piece.borders
+// Only the face beyond a fold or a flat join may be `tolerance` away from it.
+fn expect_marked_sides(mesh: Mesh, piece: Piece, tolerance: F64) {
+  var lines = piece.seams.map(seam => seam.line) + piece.borders + attached_lines(piece)
+  listed = lines.size
   for line in attached_lines(piece) {
     face = face_beyond(mesh, line) else panic("a fold needs two faces")
-    lines.push(line)
     lines.push(Line { face, ends: (line.ends.1, line.ends.0), start: line.end, end: line.start })
   }
 
   expect lines.size == piece.faces.sum(face => face.corners.size)
   for face in piece.faces {
     for i, ends in sides(mesh, face.index) {
-      line = lines.first_where(each => each.face == face.index and each.ends == ends)
+      at = lines.find_where(each => each.face == face.index and each.ends == ends)
         else panic("a side has no line")
 
       (start, end) = (face.corners[i], face.corners[(i + 1) % face.corners.size])
-      expect (line.start - start).length() + (line.end - end).length()
+      gaps = [(lines[at].start - start).length(), (lines[at].end - end).length()]
+      forgiven = if at < listed { 0.0 } else { tolerance }
+      expect max(gaps[0] - forgiven, 0.0) + max(gaps[1] - forgiven, 0.0)
         <= 2e-6 * (end - start).length()
     }
   }

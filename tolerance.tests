@@ -1,5 +1,6 @@
 // Tests what a tolerance forgives and what it doesn't, by looking only at the finished pattern.
 
+import random
 import vectors { vec3 }
 import ./rules
 import ./shapes
@@ -29,6 +30,12 @@ fn face_lists(pattern: Pattern) -> List<List<Int>> {
   pattern.pieces.map(piece => piece.faces.map(face => face.index))
 }
 
+// Lists each seam's edge once, with its lower vertex first.
+fn seam_edges(pattern: Pattern) -> List<(Int, Int)> {
+  ends = pattern.pieces.flat_map(piece => piece.seams.map(seam => seam.line.ends))
+  ends.filter(((a, b)) => a < b).sorted()
+}
+
 // Four triangles around a vertex at the height `peak`. Their rim goes up and down by `wave`.
 fn fan(peak: F64, wave: F64) -> Mesh {
   Mesh {
@@ -46,6 +53,9 @@ fn fan(peak: F64, wave: F64) -> Mesh {
 // Laid flat, two of its faces cross by about 0.005.
 fn shallow_saddle() -> Mesh { fan(0.0, 0.25) }
 
+// Laid flat, it has a slit that opens to about 0.02.
+fn shallow_cap() -> Mesh { fan(0.5, 0.0) }
+
 // Face 0 has a dent of 0.001 at vertex 1, which the other two fill.
 fn dented_plate() -> Mesh {
   upper = [(0.0, 0.0), (50.0, 0.001), (100.0, 0.0), (100.0, 50.0), (0.0, 50.0)]
@@ -59,7 +69,23 @@ fn dented_plate() -> Mesh {
 test "a shallow saddle is one piece only if the tolerance covers its crossing" {
   split = each(unfold.flatten(shallow_saddle(), a4), checked(shallow_saddle(), 0.004))
   expect face_lists(split) == [[0, 1, 3], [2]] and split.seam_count == 2
-  expect checked(shallow_saddle(), 0.006).pieces.size == 1
+  expect counts(checked(shallow_saddle(), 0.006)) == Counts { pieces: 1, folds: 4 }
+}
+
+test "a shallow cap's slit is a fold only if the tolerance covers it, and it needn't be cut" {
+  (tolerance, folds, seams) = each((0.019, 3, 1), (0.021, 4, 0))
+  pattern = checked(shallow_cap(), tolerance)
+  expect counts(pattern) == Counts { pieces: 1, folds, seams }
+
+  cut = checked(shallow_cap(), tolerance, [(0, 1)])
+  expect counts(cut) == Counts { pieces: 1, folds: 3, seams: 1 } and seam_edges(cut) == [(0, 1)]
+  expect each(pattern, cut).pieces[0].folds.all(fold => fold.bend.direction is :ridge)
+}
+
+test "a smaller tolerance leaves a slit its millionth, and doesn't add to it" {
+  // The slit opens to 0.08 times the peak squared, and a millionth of its length is 5e-5.
+  (slit, seams) = each((4.5e-5, 0), (5.5e-5, 1))
+  expect checked(fan((slit / 0.08).sqrt(), 0.0), each(0.0, 2e-5)).seam_count == seams
 }
 
 test "a dent that's within the tolerance keeps no neighbor off" {
@@ -84,7 +110,30 @@ test "a tolerance gives no more room on the sheet" {
 }
 
 test "a tolerance has to be a length" {
-  mesh = each(shallow_saddle(), dented_plate())
+  mesh = each(shallow_saddle(), shallow_cap(), dented_plate())
   tolerance = each(-0.01, F64.infinity(), F64.nan())
   expect unfold.flatten(mesh, a4, tolerance: tolerance) fails SizeError.bad_tolerance
+}
+
+type Roughness = Int where -4 <= it <= 1
+type Forgiveness = Int where -12 <= it <= 6
+type SheetSide = Int where 30 <= it <= 90
+
+test "any terrain keeps the rules, with any tolerance and cuts" (
+  seed: u32,
+  roughness: Roughness,
+  forgiveness: Forgiveness,
+  width: SheetSide,
+  height: SheetSide,
+  picks: List<u8>,
+) {
+  var rng = random.new(seed)
+  mesh = shapes.tilted(shapes.terrain(5, (_, _) => rng.float() * 10.0.powi(roughness)))
+  cuts = picks.map(pick => rules.sides(mesh, Int(pick) % 32)[Int(pick) / 32 % 3])
+  _ = checked(mesh, 2.0.powi(forgiveness), cuts, Sheet { width: F64(width), height: F64(height) })
+}
+
+test "the smallest and largest tolerances keep the rules too" {
+  mesh = each(shapes.torus(8, 5), shapes.saddle(), shapes.prism(40, 15.0, 20.0))
+  _ = checked(mesh, each(-0.0, 5e-324, 1e3, F64.max_value()), [(0, 1)])
 }

@@ -34,7 +34,7 @@ pub type SizeError = layout.SizeError
 // sheet's shorter side, which is 7 mm on A4.
 //
 // `tolerance` is a length within which a file's rounding is forgiven, such as 0.01 mm. Faces and
-// tabs may cross by that much.
+// tabs may cross by that much, and neighbors that meet again that closely stay attached.
 pub fn flatten(
   mesh: Mesh,
   sheet: Sheet,
@@ -50,7 +50,7 @@ pub fn flatten(
 
   claim if succeeds { promises.has_each_edge_once(result.pieces, mesh) }
   claim if succeeds {
-    every piece in result.pieces { promises.has_true_lines(piece, mesh) }
+    every piece in result.pieces { promises.has_true_lines(piece, mesh, tolerance) }
   }
 
   claim if succeeds { promises.has_paired_seams(result) }

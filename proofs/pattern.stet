@@ -20,7 +20,7 @@ spec fn Plan.has_drawn(self, pieces: [Piece]) -> Bool {
     and every i, piece in pieces {
       is_drawn_from(piece, @layout.rooms[i], @frames[i])
         and is_within(piece, @frames[i].size)
-        and has_true_lines(piece, @surface.mesh)
+        and has_true_lines(piece, @surface.mesh, @layout.tolerance)
         and keeps_cuts(piece, @surface.cuts)
     }
 }
@@ -83,9 +83,12 @@ proof fn is_in_one_edge(checked: Surface, side: Side) {
   claim edges_on(checked.edges, unordered(side.ends)) == 1
 }
 
-proof fn cuts_are_seams(pieces: [Piece], mesh: Mesh, cuts: [(Int, Int)]) {
+proof fn cuts_are_seams(pieces: [Piece], mesh: Mesh, cuts: [(Int, Int)], tolerance: F64) {
   require has_each_edge_once(pieces, mesh)
-  require every piece in pieces { has_true_lines(piece, mesh) and keeps_cuts(piece, cuts) }
+  require every piece in pieces {
+    has_true_lines(piece, mesh, tolerance) and keeps_cuts(piece, cuts)
+  }
+
   claim has_seams_at_cuts(pieces, mesh, cuts)
 
   prove every a: Side {
