@@ -3,7 +3,7 @@
 import ./fit { Sheet }
 import ./plane { Motion, Point }
 import ./room { Room }
-import ./surface { Side, Surface }
+import ./surface { Edge, Side, Surface }
 
 pub type SizeError = bad_sheet | bad_tab_height | face_too_large(Int) | bad_tolerance
 
@@ -45,6 +45,7 @@ pub fn Layout.of(surface: Surface, sheet: Sheet, tolerance: F64) -> Layout fails
   }
 
   var growth = Growth {
+    ranks: rank_all(surface.edges, tolerance),
     placements: List.filled_by(surface.faces.size, _ => none),
     is_hinge: List.filled(surface.edges.size, false),
   }
@@ -97,8 +98,9 @@ pub fn Layout.is_attached(self, surface: Surface, position: Size) -> Bool {
 // `base`.
 data Hinge { rank: u64, order: Size, from: Side, to: Side, base: Motion }
 
-// `offered` counts the hinges that have been put in `frontier`.
+// There's a rank for each edge. `offered` counts the hinges that have been put in `frontier`.
 type Growth {
+  ranks: List<u64>,
   placements: List<Placement?>,
   is_hinge: List<Bool>,
   frontier: Heap<Hinge> = Heap(),
@@ -113,6 +115,23 @@ fn goes_before(a: Hinge, b: Hinge) -> Bool {
 
 // Rounds a length to about nine digits, so that noise doesn't break a tie between equal edges.
 fn rank_of(length: F64) -> u64 { (length.bits() + (1 << 21)) >> 22 }
+
+// Returns each edge's rank. The longest edge shares its own with all that are within the tolerance
+// of its length, then the longest of the rest does, and so on.
+fn rank_all(edges: [Edge], tolerance: F64) -> List<u64> {
+  var ranks = edges.map(edge => rank_of(edge.length))
+  if tolerance == 0.0 { return ranks }
+
+  var by_length = List.filled_by(edges.size, position => (edges[position].length, position))
+  by_length.sort_by(((length, _)) => -length)
+  var (longest, _) = by_length.first() else return ranks
+  for (length, position) in by_length {
+    if longest - length > tolerance and ranks[position] != rank_of(longest) { longest = length }
+    ranks[position] = rank_of(longest)
+  }
+
+  ranks
+}
 
 // Adds faces to the piece until no more fit. A piece only grows, so a hinge that's refused once
 // would be refused again.
@@ -154,7 +173,7 @@ fn Growth.try_place(
     (from, to) = if second.face == face { (second, edge.first) } else { (edge.first, second) }
     if edge.must_cut or @placements[to.face] is not none { continue }
 
-    hinge = Hinge { rank: rank_of(edge.length), order: @offered, from, to, base: placement.motion }
+    hinge = Hinge { rank: @ranks[position], order: @offered, from, to, base: placement.motion }
     @frontier.push(hinge, goes_before)
     @offered += 1
   }

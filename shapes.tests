@@ -34,6 +34,22 @@ pub fn prism(sides: Size, radius: F64, height: F64) -> Mesh {
   }
 }
 
+// An open tube of triangles, which is 50 across. Its rings of vertices are 10 apart.
+pub fn open_tube(sides: Size, rings: Size) -> Mesh {
+  var mesh = Mesh { vertices: [], faces: [] }
+  for ring in 0..rings {
+    for i in 0..sides {
+      mesh.vertices.push(on_circle(i, sides, 25.0, 10.0 * F64(ring)))
+      if ring == rings - 1 { continue }
+      (a, b) = (sides * ring + i, sides * ring + (i + 1) % sides)
+      mesh.faces.push([a, b, b + sides])
+      mesh.faces.push([a, b + sides, a + sides])
+    }
+  }
+
+  mesh
+}
+
 // The ring is 80 across, and its tube is 24 across.
 pub fn torus(around: Size, across: Size) -> Mesh {
   var mesh = Mesh { vertices: [], faces: [] }

@@ -4,7 +4,7 @@ import random
 import vectors { vec3 }
 import ./rules
 import ./shapes
-import ./unfold { Mesh, Pattern, Sheet, SizeError }
+import ./unfold { Mesh, MeshError, Pattern, Sheet, SizeError }
 
 const a4 = Sheet { width: 190.0, height: 277.0 }
 
@@ -36,6 +36,35 @@ fn seam_edges(pattern: Pattern) -> List<(Int, Int)> {
   ends.filter(((a, b)) => a < b).sorted()
 }
 
+// Turns a mesh by half a radian about the x axis, and then about the z axis.
+fn turned(mesh: Mesh) -> Mesh {
+  (cos, sin) = (0.5.cos(), 0.5.sin())
+  vertices = mesh.vertices.map(v => {
+    once = vec3(v.x, cos * v.y - sin * v.z, sin * v.y + cos * v.z)
+    vec3(cos * once.x - sin * once.y, sin * once.x + cos * once.y, once.z)
+  })
+
+  Mesh { ..mesh, vertices }
+}
+
+type Precision = floats | decimals(Int)
+
+// Rounds a mesh as a file would.
+fn saved(mesh: Mesh, precision: Precision) -> Mesh {
+  vertices = mesh.vertices.map(v => match precision {
+    :floats => v.to_f32().to_f64()
+    :decimals(places) => vec3(v.x.round_to(places), v.y.round_to(places), v.z.round_to(places))
+  })
+
+  Mesh { ..mesh, vertices }
+}
+
+fn tube() -> Mesh { turned(shapes.open_tube(24, 9)) }
+
+fn pleats() -> Mesh {
+  saved(turned(shapes.terrain(8, (x, _) => F64(x % 2) * 5.0)), :decimals(4))
+}
+
 // Four triangles around a vertex at the height `peak`. Their rim goes up and down by `wave`.
 fn fan(peak: F64, wave: F64) -> Mesh {
   Mesh {
@@ -64,6 +93,25 @@ fn dented_plate() -> Mesh {
     vertices: (upper[..] + lower).map(((x, y)) => vec3(x, y, 0.0)),
     faces: [[0, 1, 2, 3, 4], [0, 5, 6, 1], [1, 6, 7, 2]],
   }
+}
+
+test "a tube from a file has the same seams as the exact one" {
+  pattern = checked(saved(tube(), each(:floats, :decimals(6), :decimals(4))), 0.01)
+  expect pattern.pieces.size == 1 and pattern.seam_count == 8
+  expect seam_edges(pattern) == seam_edges(unfold.flatten(tube(), a4))
+  expect pattern.pieces[0].seams.count(seam => seam.tab is not none) == 8
+}
+
+test "with no tolerance, a file's rounding is taken as the true shape" {
+  expect unfold.flatten(saved(tube(), :floats), a4).seam_count == 65
+  coarse = unfold.flatten(saved(tube(), :decimals(4)), a4)
+  expect coarse.pieces.size == 6 and coarse.seam_count == 158
+  expect unfold.flatten(pleats(), a4).pieces.size == 6
+}
+
+test "pleats from a file are one piece with no seams" {
+  pattern = checked(pleats(), 0.01)
+  expect pattern.pieces.size == 1 and pattern.seam_count == 0
 }
 
 test "a shallow saddle is one piece only if the tolerance covers its crossing" {
@@ -109,8 +157,16 @@ test "a tolerance gives no more room on the sheet" {
   expect checked(shapes.strip(5), 0.01, sheet: Sheet { width: 1.0, height: 4.995 }).pieces.size == 2
 }
 
+test "a tolerance lets in no face that isn't flat or convex" {
+  var warped = shapes.box(10.0, 10.0, 10.0), dented = dented_plate()
+  warped.vertices[0].z = 0.1
+  dented.vertices[1].y = 0.1
+  expect unfold.flatten(warped, a4, tolerance: 1.0) fails MeshError.not_flat(0)
+  expect unfold.flatten(dented, a4, tolerance: 1.0) fails MeshError.not_convex(0)
+}
+
 test "a tolerance has to be a length" {
-  mesh = each(shallow_saddle(), shallow_cap(), dented_plate())
+  mesh = each(saved(tube(), :floats), pleats(), shallow_saddle(), shallow_cap(), dented_plate())
   tolerance = each(-0.01, F64.infinity(), F64.nan())
   expect unfold.flatten(mesh, a4, tolerance: tolerance) fails SizeError.bad_tolerance
 }
@@ -136,4 +192,8 @@ test "any terrain keeps the rules, with any tolerance and cuts" (
 test "the smallest and largest tolerances keep the rules too" {
   mesh = each(shapes.torus(8, 5), shapes.saddle(), shapes.prism(40, 15.0, 20.0))
   _ = checked(mesh, each(-0.0, 5e-324, 1e3, F64.max_value()), [(0, 1)])
+}
+
+test "a mesh with no edges to rank has no pieces" {
+  expect checked(Mesh { vertices: [], faces: [] }, 0.01).pieces.is_empty()
 }
