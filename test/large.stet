@@ -54,11 +54,23 @@ fn cone(sides: Size) -> Mesh {
   }
 }
 
+// Tilts a mesh, and rounds it to four decimals as a file would.
+fn saved(mesh: Mesh) -> Mesh {
+  (cos, sin) = (0.5.cos(), 0.5.sin())
+  vertices = mesh.vertices.map(v => {
+    (y, z) = (cos * v.y - sin * v.z, sin * v.y + cos * v.z)
+    vec3((cos * v.x - sin * y).round_to(4), (sin * v.x + cos * y).round_to(4), z.round_to(4))
+  })
+
+  Mesh { ..mesh, vertices }
+}
+
 // Returns the number of pieces.
-fn run(name: Str, mesh: Mesh, sheet: Sheet) -> Int {
+fn run(name: Str, mesh: Mesh, sheet: Sheet, tolerance: F64 = 0.0) -> Int {
   began = Clock.monotonic()
   limits = tasks.Limits { cpu: :total(time_limit * mesh.faces.size.ceil_div(100_000)) }
-  pieces = tasks.isolated(limits: limits, () => unfold.flatten(mesh, sheet).pieces)
+  pieces =
+    tasks.isolated(limits: limits, () => unfold.flatten(mesh, sheet, tolerance: tolerance).pieces)
   took = Clock.monotonic() - began
   Console.print("{name}: {mesh.faces.size} faces, {pieces.size} pieces, {took.ms()} ms")
   if pieces.sum(piece => piece.faces.size) != mesh.faces.size { panic("a face is missing") }
@@ -78,11 +90,15 @@ fn main() {
   _ = run("gentle terrain", terrain(250 * scale, 200, 0.02), a4)
   _ = run("can on a tight sheet", can(5_000), Sheet { width: 190.0, height: 130.0 })
   _ = run("can that nearly fits", can(5_000), Sheet { width: 60.0, height: 219.99 })
+  _ = run("gentle terrain with a tolerance", terrain(250 * scale, 200, 0.02), a4, 0.01)
+  _ = run("tight can with a tolerance", can(5_000), Sheet { width: 190.0, height: 130.0 }, 0.01)
   whole = [
     run("plain", terrain(250 * scale, 200, 0.0), vast),
     run("strip", terrain(50_000 * scale, 1, 0.0), vast),
     run("can", can(2_000), vast),
     run("cone", cone(2_000 * scale), a4),
+    run("plain from a file", saved(terrain(250 * scale, 200, 0.0)), vast, 0.01),
+    run("cone from a file", saved(cone(2_000 * scale)), a4, 0.01),
   ]
 
   if whole.any(count => count != 1) { panic("a shape that needs one piece got more") }
