@@ -38,12 +38,13 @@ fn main() {
 ```
 
 ## The call
-`flatten(mesh, sheet, cuts = [], tab_height = none)` takes all lengths in one unit of your choice.
+`flatten(mesh, sheet, cuts = [], tab_height = none, tolerance = 0.0)` takes all lengths in one unit of your choice.
 
 - **mesh** has flat, convex faces, and may be open or have several parts. Faces are neighbors when they share two vertex numbers, so merge repeated vertices first, as a mesh from an STL file needs.
 - **sheet** is the size that each piece has to fit. A piece is turned to any angle that makes it fit. Pieces aren't packed together onto sheets.
 - **cuts** are edges that must be cut, each given by its two vertices in either order.
 - **tab_height** is the most that a tab sticks out. The default is a thirtieth of the sheet's shorter side, and `0.0` leaves tabs off.
+- **tolerance** is a length within which a file's rounding is forgiven. See below for how to choose it.
 
 Each piece is seen from the front, with y upward, and reaches from (0, 0) to (`width`, `height`).
 
@@ -55,9 +56,20 @@ Each piece is seen from the front, with y upward, and reaches from (0, 0) to (`w
 | `seams` | Lines with a `number`, and perhaps a `bend` and a `tab` | Cut along the line, or around its tab, and join it to the other edge with that number |
 | `borders` | Lines on an open mesh's rim | Cut |
 
-It fails with a `MeshError` for a bad vertex, a face that isn't flat or convex or has no area, an edge with three faces, neighbors that face opposite ways, or a cut that isn't an edge. It fails with a `SizeError` for a bad sheet or tab height, or a face that's too large for the sheet. Each prints as a sentence, which names any vertex, face or edge at fault.
+It fails with a `MeshError` for a bad vertex, a face that isn't flat or convex or has no area, an edge with three faces, neighbors that face opposite ways, or a cut that isn't an edge. It fails with a `SizeError` for a bad sheet, tab height or tolerance, or a face that's too large for the sheet. Each prints as a sentence, which names any vertex, face or edge at fault.
 
 Unfolding 100,000 well-shaped triangles takes about a second, and a million take about 10 seconds and 1.7 GB. Where thousands of slivers fan out, or a face has thousands of corners, twice as many take four times as long. A cone of 20,000 triangles takes 3 seconds and one of 100,000 a minute, and a can with 5,000 sides takes up to 4 seconds. It's eight times as long if such a face would overlap its piece wherever it's hinged.
+
+## Choosing a tolerance
+A mesh from a file has been rounded, and with no tolerance that's taken as its true shape. A tube that should unroll as one piece with 8 seams then has 65 seams in 32-bit floats, and is 6 pieces with four decimals. With `tolerance: 0.01` it's one piece with 8 seams again.
+
+Choose a tolerance well above the file's rounding, since errors add up across a piece, and well below what your tool can cut, such as 0.01 mm. It has to be finite, and can't be negative. It does three things:
+
+- Faces and tabs that cross by no more than the tolerance count as touching. **So a face or tab that's thinner than the tolerance may lie wholly on another.**
+- Where two neighbors meet again in a piece, to within the tolerance at both ends of their edge, it's a fold or a flat join. A required cut stays a seam.
+- The longest edge and all within the tolerance of its length count as equally long, as do the longest of the rest and all within the tolerance of that, and so on. Among equals, the one that's reached first is hinged first.
+
+It does nothing else. No face is reshaped, no piece gets more room on the sheet, and the same meshes are refused. A slight bend is still a fold with its true angle, even if rounding caused it.
 
 ## Demo
 demo/ draws a paper house, star or ring as SVG. Start from demo/drawing.stet to draw patterns of your own.
@@ -66,7 +78,7 @@ demo/ draws a paper house, star or ring as SVG. Start from demo/drawing.stet to 
     tmp/demo star > star.svg
 
 ## What's proved
-These hold whenever `flatten` returns a pattern, and promises.stet defines them exactly. No proof says that it does return one.
+These hold whenever `flatten` returns a pattern, whatever the tolerance, and promises.stet defines them exactly. No proof says that it does return one.
 
 **Faces**
 - Every face of the mesh is listed exactly once, and no other face is.
@@ -80,7 +92,7 @@ These hold whenever `flatten` returns a pattern, and promises.stet defines them 
 - A required cut between two faces is a seam. No required cut is a fold or a flat join.
 
 **Overlap and fit**
-- Every two faces or tabs in a piece pass the test for overlap, as they lay before the whole piece was turned to suit the sheet. The test looks for a straight line between the two, which they may cross by a millionth of the smaller one's size, or a thousandth of the thinner one's width if that's less. The tree that speeds it up skips no pair. It works on each shape's convex hull, width and bounding rectangle, and finding those is only tested.
+- Every two faces or tabs in a piece pass the test for overlap, as they lay before the whole piece was turned to suit the sheet. The test looks for a straight line between the two, which they may cross by a millionth of the smaller one's size, or a thousandth of the thinner one's width if that's less. They may cross it by your tolerance if that's more. The tree that speeds it up skips no pair. It works on each shape's convex hull, width and bounding rectangle, and finding those is only tested.
 - Each face and tab also passed the test for the sheet there. That this test finds the right angles to turn a piece by is only tested.
 - No piece is larger than the sheet, and every corner of its faces and tabs is within it.
 
@@ -88,13 +100,14 @@ These hold whenever `flatten` returns a pattern, and promises.stet defines them 
 The proofs show that these checks can't be skipped. A bug that broke one would cause a panic, and not a wrong pattern. That they never fail is only tested.
 - Faces and pieces are turned and shifted without being stretched or mirrored. A piece that barely fits may be shrunk evenly, by at most 2e-10 of its size.
 - No corner is moved by more than 2e-13 of its piece's size to bring it within the piece.
-- The two faces of a fold or a flat join meet along its line, to two millionths of its length plus 1e-12 of the piece's size.
+- The two faces of a fold or a flat join meet along its line, to within your tolerance plus two millionths of its length plus 1e-12 of the piece's size.
 
 ## What's only tested
-The tests use slow checks that share no code with the package, on fixed shapes and on generated terrains and heaps of triangles. They also check the rules above again, on the returned coordinates, where they measure overlap by area.
+The tests use slow checks that share no code with the package, on fixed shapes and on generated terrains and heaps of triangles. They also check the rules above again, on the returned coordinates, where they measure overlap by area, and by depth if there's a tolerance.
 - Faces have their true shapes, and folding as marked gives the mesh's shape.
 - A piece doesn't fall apart. It always grows across its longest edge that has room, until nothing more fits.
+- A tolerance forgives all that it should: shapes that cross within it get their place, neighbors that meet within it stay attached, and edges count as equally long as described above.
 - Each seam, longest first, gets the best tab that there's room for. A tab stands on its seam, and is hidden by the face that it's glued to, even across a twisted seam.
 - Good meshes are accepted, and bad ones are refused.
 
-NOTES.md gives the tolerances for rounding.
+NOTES.md gives the allowances for rounding that apply even with no tolerance.

@@ -27,14 +27,16 @@ pub type MeshError = surface.MeshError
 pub type SizeError = layout.SizeError
 
 // Returns the pieces that fold up into the mesh. Each fits on the sheet, and no faces or tabs in it
-// overlap.
+// cross by more than the tolerance, or by rounding.
 //
 // Each of `cuts` names an edge that must be cut, by its two vertices in either order. `tab_height`
 // is the most that a tab sticks out, and 0 leaves tabs off. It defaults to a thirtieth of the
 // sheet's shorter side, which is 7 mm on A4.
 //
 // `tolerance` is a length within which a file's rounding is forgiven, such as 0.01 mm. Faces and
-// tabs may cross by that much, and neighbors that meet again that closely stay attached.
+// tabs may cross by that much, neighbors that meet again that closely stay attached, and edges
+// that are that near in length count as equally long. Choose one well above the rounding, and well
+// below what the tool can cut, since a face or tab that's thinner may lie wholly on another.
 pub fn flatten(
   mesh: Mesh,
   sheet: Sheet,
