@@ -120,12 +120,13 @@ fn Plan.pieces_with_faces(self) -> List<Piece> {
 
   var pieces = @frames.map(frame => Piece { width: frame.size.x, height: frame.size.y })
   for index, face in @surface.faces {
-    invariant @has_faces(pieces, index)
-    invariant @has_true_faces(pieces)
+    // The faces so far are in their pieces, with their true shapes.
+    invariant @has_faces(pieces, index), @has_true_faces(pieces)
     invariant every piece in pieces {
       piece.seams.is_empty() and every each in piece.faces { each.index < index }
     }
 
+    // Each is drawn from its own shape in the room, which is why no two of them overlap.
     invariant every i, piece in pieces {
       is_drawn_from(piece, @layout.rooms[i], @frames[i]) and has_distinct_faces(piece)
     }
