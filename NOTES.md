@@ -14,6 +14,9 @@ These hold whatever my tolerance is.
 7. Folding each ridge and valley as it's marked gives my shape.
 8. Every edge of my shape is marked once, as a fold, a flat join, a seam or a border, in the piece that has its face.
 9. The two faces of a fold or a flat join meet along it, to within my tolerance plus two millionths of its length and 1e-12 of the piece's size.
+10. No two pieces on a packed sheet cross or come nearer than my gap, tabs included, by more than a billionth of the sheet's shorter side.
+11. Every piece is on exactly one packed sheet, once, and wholly within it, up to that billionth.
+12. Packing only turns and shifts a piece, with all of its marks. It's never stretched or mirrored.
 
 ## Other rules
 - The tolerance is a length, and is 0 unless it's given. One that's negative or not finite is refused.
@@ -31,3 +34,6 @@ These hold whatever my tolerance is.
 - A face is refused if a side, or its width, is under about a billionth of its perimeter. So that floats can measure it, its perimeter has to be at least 1e-50, and no coordinate may be beyond ±1e50.
 - A speck gets no piece of its own. A face that's under about 1e-10 of its piece's size may be off by more than a millionth, and one under 1e-16 may become a point. That counts as rounding.
 - A corner at a piece's edge may be moved in by 2e-13 of the piece's longer side.
+- In packing, the largest piece and all whose areas are within a billionth of its area count as equally large. So do the largest of the rest and all that are as near to that, and so on.
+- The gap is measured as if a face's slight dents were filled in, since the face counts as convex. How far two faces or tabs cross is how far one would have to move to get clear.
+- Floats can't tell a billionth of a sheet's shorter side at more than about a million times that side from its corner. Pieces that are packed that far along a roll are only as accurate as their coordinates.
