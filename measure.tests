@@ -50,6 +50,26 @@ fn least_depth(points: [Vec2<F64>], polygon: [Vec2<F64>]) -> F64 {
   least
 }
 
+// Returns the distance between two convex polygons, or minus their crossing if they cross.
+pub fn distance(first: [Vec2<F64>], second: [Vec2<F64>]) -> F64 {
+  depth = crossing(first, second)
+  if depth >= 0.0 { -depth } else { min(to_sides(first, second), to_sides(second, first)) }
+}
+
+// Returns the least distance from any of the points to any side of the polygon.
+fn to_sides(points: [Vec2<F64>], polygon: [Vec2<F64>]) -> F64 {
+  var least = F64.infinity()
+  for i, start in polygon {
+    side = polygon[(i + 1) % polygon.size] - start
+    for point in points {
+      share = ((point - start).dot(side) / side.length_squared()).clamp(0.0, 1.0)
+      least = min(least, (point - start - side * share).length())
+    }
+  }
+
+  least
+}
+
 // Whether the points fit in a rectangle at any whole number of degrees. A finer angle may fit where
 // this finds none.
 pub fn plainly_fits(points: [Vec2<F64>], width: F64, height: F64) -> Bool {

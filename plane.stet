@@ -122,7 +122,7 @@ pub fn spans(points: [Point]) -> List<Point> {
 
 // The space that a face or a tab takes up. It's the hull of the corners, so that a slight dent in a
 // face can't hide an overlap. `width` is its area over the diagonal of its bounds.
-pub type Footprint { corners: List<Point>, pub readonly bounds: Bounds, width: F64 }
+pub type Footprint { pub readonly corners: List<Point>, pub readonly bounds: Bounds, width: F64 }
 
 pub fn Footprint.of(corners: [Point]) -> Footprint {
   (outline, bounds) = (hull(corners), Bounds.of(corners))
