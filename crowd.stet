@@ -57,6 +57,24 @@ fn Node.overlaps(self, footprint: Footprint, footprints: [Footprint], tolerance:
   }
 }
 
+// Returns the positions of the footprints whose rectangles meet this one.
+pub fn Crowd.near(self, bounds: Bounds) -> List<Size> {
+  var found = List<Size>()
+  if @root is some(root) { root.add_near(bounds, edit found) }
+  found
+}
+
+fn Node.add_near(self, bounds: Bounds, edit found: List<Size>) {
+  if not @bounds.meets(bounds) { return }
+
+  match @content {
+    :leaf(entries) => for entry in entries {
+      if entry.bounds.meets(bounds) { found.push(entry.position) }
+    }
+    :branch(children) => for child in children { child.add_near(bounds, edit found) }
+  }
+}
+
 fn Node.add(edit self, entry: Entry) {
   claim @leads_to(entry)
   claim every other: Entry {

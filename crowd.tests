@@ -16,6 +16,8 @@ test "a crowd agrees with a search of every shape" (seed: u32) {
   for _ in 0..300 {
     shape = triangle(rng.float() * 100.0, rng.float() * 100.0, 0.1 + rng.float().powi(4) * 30.0)
     expect crowd.overlaps(shape, tolerance) == all.any(other => other.overlaps(shape, tolerance))
+    expect crowd.near(shape.bounds).sorted()
+      == List.filled_by(all.size, i => i).filter(i => all[i].bounds.meets(shape.bounds))
     crowd.add(shape)
     all.push(shape)
   }

@@ -44,8 +44,13 @@ pub fn Pose.of(piece: Piece, turns: Turns, position: Point) -> Pose {
   Pose { size: vec2(piece.width, piece.height), turns, position }
 }
 
+// Returns the size of the piece's rectangle after turning.
+pub fn Pose.extent(self) -> Point {
+  if @turns % 2 == 0 { @size } else { vec2(@size.y, @size.x) }
+}
+
 // Turns a point with its piece, whose rectangle keeps its lower left corner at the origin.
-pub fn Pose.turn(self, point: Point) -> Point {
+fn Pose.turn(self, point: Point) -> Point {
   match @turns {
     0 => point
     1 => vec2(@size.y - point.y, point.x)
@@ -54,9 +59,11 @@ pub fn Pose.turn(self, point: Point) -> Point {
   }
 }
 
+pub fn Pose.turn_all(self, points: [Point]) -> List<Point> { points.map(point => @turn(point)) }
+
 fn Pose.move(self, point: Point) -> Point { @turn(point) + @position }
 
-pub fn Pose.move_all(self, points: [Point]) -> List<Point> { points.map(point => @move(point)) }
+fn Pose.move_all(self, points: [Point]) -> List<Point> { points.map(point => @move(point)) }
 
 fn Pose.move_line(self, line: Line) -> Line {
   Line { ..line, start: @move(line.start), end: @move(line.end) }

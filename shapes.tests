@@ -148,3 +148,41 @@ pub fn tilted(mesh: Mesh) -> Mesh {
 
   Mesh { ..mesh, vertices }
 }
+
+// A mesh at z = 0, with a face for each outline. No two share a vertex, so each is its own piece.
+pub fn flat_parts(outlines: [List<(F64, F64)>]) -> Mesh {
+  var mesh = Mesh { vertices: [], faces: [] }
+  for outline in outlines {
+    mesh.faces.push(List.filled_by(outline.size, i => mesh.vertices.size + i))
+    for (x, y) in outline { mesh.vertices.push(vec3(x, y, 0.0)) }
+  }
+
+  mesh
+}
+
+pub fn rectangles(sizes: [(F64, F64)]) -> Mesh {
+  flat_parts(sizes.map(((x, y)) => [(0.0, 0.0), (x, 0.0), (x, y), (0.0, y)]))
+}
+
+// Adds a square frame of four trapezoids, as a part of its own.
+pub fn with_frame(take mesh: Mesh, size: F64, rim: F64) -> Mesh {
+  first = mesh.vertices.size
+  for (low, high) in [(0.0, size), (rim, size - rim)] {
+    for (x, y) in [(low, low), (high, low), (high, high), (low, high)] {
+      mesh.vertices.push(vec3(x, y, 0.0))
+    }
+  }
+
+  for i in 0..4 {
+    (here, next) = (first + i, first + (i + 1) % 4)
+    mesh.faces.push([here, next, next + 4, here + 4])
+  }
+
+  mesh
+}
+
+// Two rectangles of this size, which meet at the edge between vertices 1 and 2.
+pub fn two_panels(x: F64, y: F64) -> Mesh {
+  corners = [(0.0, 0.0), (x, 0.0), (x, y), (0.0, y), (2.0 * x, 0.0), (2.0 * x, y)]
+  Mesh { vertices: corners.map(at => vec3(at.0, at.1, 0.0)), faces: [[0, 1, 2, 3], [1, 4, 5, 2]] }
+}

@@ -4,7 +4,7 @@
 // the other. That holds for a negative distance too, which is how far they may cross.
 
 import vectors { vec2 }
-import ./plane { Footprint, Point }
+import ./plane { Bounds, Footprint, Point }
 
 // A face or a tab. `rightmost` is a position in the footprint's corners, which start leftmost.
 pub type Outline {
@@ -18,6 +18,13 @@ pub fn Outline.of(corners: [Point]) -> Outline {
   rightmost =
     footprint.corners.find_max_by(point => (point.x, point.y)) else panic("a shape has a corner")
   Outline { corners, footprint, rightmost }
+}
+
+// Returns a rectangle that holds all that's within `least` of this outline, once it's shifted.
+pub fn Outline.reach(self, shift: Point, least: F64) -> Bounds {
+  Bounds { low, high } = @footprint.bounds
+  margin = vec2(max(least, 0.0), max(least, 0.0))
+  Bounds { low: low + shift - margin, high: high + shift + margin }
 }
 
 // Whether this outline, once it's shifted, is at least `least` away from the other.
