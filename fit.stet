@@ -11,6 +11,10 @@ import ./plane { Bounds, Motion, Point }
 // The sheet is measured in the mesh's own unit of length.
 pub data Sheet { width: F64, height: F64 }
 
+pub fn Sheet.has_size(self) -> Bool {
+  [@width, @height].all(size => size.is_finite() and size > 0.0)
+}
+
 // A piece that's exactly as large as the sheet has to fit, though rounding may add this share.
 const fit_tolerance = 1e-10
 

@@ -5,7 +5,13 @@ import ./plane { Motion, Point }
 import ./room { Room }
 import ./surface { Edge, Side, Surface }
 
-pub type SizeError = bad_sheet | bad_tab_height | face_too_large(Int) | bad_tolerance
+pub type SizeError =
+  | bad_sheet
+  | bad_tab_height
+  | face_too_large(Int)
+  | bad_tolerance
+  | bad_gap
+  | piece_too_large(Int)
 
 SizeError is Shown {
   fn text(self) -> Text {
@@ -14,6 +20,8 @@ SizeError is Shown {
       :bad_tab_height => "a tab's height has to be finite, and can't be negative"
       :face_too_large(face) => "face {face} doesn't fit on the sheet at any angle"
       :bad_tolerance => "the tolerance has to be finite, and can't be negative"
+      :bad_gap => "the gap has to be finite, and can't be negative"
+      :piece_too_large(piece) => "piece {piece} doesn't fit on the sheet at any quarter turn"
     }
   }
 }
@@ -40,9 +48,7 @@ pub fn Layout.of(surface: Surface, sheet: Sheet, tolerance: F64) -> Layout fails
     }
   }
 
-  if not [sheet.width, sheet.height].all(size => size.is_finite() and size > 0.0) {
-    fail :bad_sheet
-  }
+  if not sheet.has_size() { fail :bad_sheet }
 
   var growth = Growth {
     ranks: rank_all(surface.edges, tolerance),

@@ -132,7 +132,7 @@ pub fn Footprint.of(corners: [Point]) -> Footprint {
   Footprint { corners: outline, bounds, width }
 }
 
-fn area(polygon: [Point]) -> F64 {
+pub fn area(polygon: [Point]) -> F64 {
   var twice = 0.0
   for i in 2..polygon.size {
     twice += (polygon[i - 1] - polygon[0]).cross(polygon[i] - polygon[0])

@@ -1,10 +1,13 @@
-// Unfolds a mesh of flat, convex faces into flat pieces, to be cut from card or sheet metal.
+// Unfolds a mesh of flat, convex faces into flat pieces, to be cut from card or sheet metal, and
+// packs them onto sheets.
 
 pub module
 
 import ./fit
 import ./layout { Layout }
+import ./packing
 import ./pattern
+import ./placed
 import ./plane
 import ./promises
 import ./surface { Surface }
@@ -22,6 +25,10 @@ pub type Line = pattern.Line
 pub type Bend = pattern.Bend
 pub type Direction = pattern.Direction
 pub type Point = plane.Point
+
+pub type PackedSheet = packing.PackedSheet
+pub type PlacedPiece = placed.PlacedPiece
+pub type Turns = placed.Turns
 
 pub type MeshError = surface.MeshError
 pub type SizeError = layout.SizeError
@@ -81,4 +88,15 @@ pub fn flatten(
   height = tab_height else (min(sheet.width, sheet.height) / 30.0)
   edge_tabs = tabs.add_all(edit plan, checked, height)
   pattern.assemble(checked, plan, edge_tabs)
+}
+
+// Packs the pieces that `flatten` returned onto sheets of this size, which needn't be the one that
+// they were unfolded for. Their faces and tabs stay `gap` away from those of other pieces.
+//
+// The largest piece goes first. Each takes the first sheet that has room, and there the lowest
+// position, then the leftmost, and then the fewest quarter turns. Positions are a hundredth of the
+// sheet's shorter side apart, and a billionth of that side is allowed for rounding. This needn't be
+// the fewest sheets possible.
+pub fn pack(pattern: Pattern, sheet: Sheet, gap: F64 = 0.0) -> List<PackedSheet> fails SizeError {
+  packing.pack(pattern.pieces, sheet, gap)
 }

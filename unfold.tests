@@ -366,6 +366,8 @@ test "each refusal names the vertex, face or edge at fault" {
     ("{SizeError.bad_sheet}", "the sheet's width and height"),
     ("{SizeError.bad_tab_height}", "a tab's height"),
     ("{SizeError.bad_tolerance}", "the tolerance"),
+    ("{SizeError.bad_gap}", "the gap"),
+    ("{SizeError.piece_too_large(7)}", "piece 7 doesn't fit"),
   )
 
   expect message.starts_with(start)

@@ -1,0 +1,112 @@
+import vectors { vec2 }
+import ./shapes
+import ./unfold { Mesh, Pattern }
+
+const square = Sheet { width: 100.0, height: 100.0 }
+
+fn rectangles(sizes: [(F64, F64)], sheet: Sheet = square) -> Pattern {
+  unfold.flatten(shapes.rectangles(sizes), sheet)
+}
+
+// Returns a line for each sheet, such as "2 at 0 0, 1 turned 1 at 63 0".
+fn packed(flat: Pattern, gap: F64 = 0.0, sheet: Sheet = square) -> List<Text> {
+  unfold.pack(flat, sheet, gap).map(each => each.pieces.map(describe).join(", "))
+}
+
+fn describe(piece: PlacedPiece) -> Text {
+  turned = if piece.turns == 0 { "" } else { " turned {piece.turns}" }
+  "{piece.index}{turned} at {piece.position.x} {piece.position.y}"
+}
+
+test "four squares fill a sheet, and the fifth starts another" {
+  expect packed(rectangles(List.filled(5, (50.0, 50.0))))
+    == ["0 at 0 0, 1 at 50 0, 2 at 0 50, 3 at 50 50", "4 at 0 0"]
+}
+
+test "the tolerance that a mesh was unfolded with forgives nothing of the gap" {
+  mesh = shapes.rectangles(List.filled(5, (50.0, 50.0)))
+  expect packed(unfold.flatten(mesh, square, tolerance: each(0.0, 2.0)), 1.0).size == 5
+}
+
+fn three_sizes() -> Pattern { rectangles([(20.0, 20.0), (100.0, 30.0), (60.0, 70.0)]) }
+
+test "the largest piece goes first, and a lower position beats fewer turns" {
+  expect packed(three_sizes(), 2.5) == ["2 at 0 0, 1 turned 1 at 63 0, 0 at 0 73"]
+  face = unfold.pack(three_sizes(), square, 2.5)[0].pieces[1].faces[0]
+  expect face.index == 1
+  expect face.corners == [vec2(93.0, 0.0), vec2(93.0, 100.0), vec2(63.0, 100.0), vec2(63.0, 0.0)]
+}
+
+test "the sheet needn't be the one that the mesh was unfolded for" {
+  expect packed(three_sizes(), sheet: Sheet { width: 200.0, height: 100.0 })
+    == ["2 at 0 0, 1 at 60 0, 0 at 160 0"]
+}
+
+test "the gap is the straight distance between true shapes" {
+  mesh = shapes.flat_parts(List.filled_by(2, _ => [(0.0, 0.0), (90.0, 0.0), (0.0, 90.0)]))
+  flat = unfold.flatten(mesh, square)
+  expect packed(flat) == ["0 at 0 0, 1 turned 2 at 0 0"]
+  expect packed(flat, 2.0) == ["0 at 0 0, 1 turned 2 at 3 0"]
+  expect packed(flat, 14.0) == ["0 at 0 0, 1 turned 2 at 10 10"]
+  expect packed(flat, 15.0) == ["0 at 0 0", "1 at 0 0"]
+}
+
+test "a piece may lie in another's hole" {
+  flat = unfold.flatten(shapes.with_frame(shapes.rectangles([(50.0, 50.0)]), 100.0, 20.0), square)
+  expect packed(flat, 5.0) == ["1 at 0 0, 0 at 25 25"]
+  expect packed(flat, 5.5) == ["1 at 0 0", "0 at 0 0"]
+}
+
+test "a tab keeps the gap too" {
+  mesh = shapes.two_panels(45.0, 100.0)
+  flat = unfold.flatten(mesh, square, [(1, 2)], 6.0)
+  expect flat.pieces[0].seams[0].tab is not none
+  expect packed(flat, 2.0) == ["0 at 0 0, 1 at 53 0"]
+  expect packed(flat, 5.0) == ["0 at 0 0", "1 at 0 0"]
+  expect packed(unfold.flatten(mesh, square, [(1, 2)], 0.0), 5.0) == ["0 at 0 0, 1 at 50 0"]
+}
+
+test "a later piece goes back to the first sheet that has room" {
+  expect packed(rectangles([(100.0, 80.0), (100.0, 70.0), (100.0, 25.0), (100.0, 5.0)]))
+    == ["0 at 0 0, 3 at 0 80", "1 at 0 0, 2 at 0 70"]
+}
+
+test "areas that agree to nine digits keep the pattern's order" {
+  expect packed(rectangles([(60.0, 60.0), (60.0, 60.0 + 3e-8)])) == ["0 at 0 0", "1 at 0 0"]
+  expect packed(rectangles([(60.0, 60.0), (60.0, 60.0 + 3e-7)])) == ["1 at 0 0", "0 at 0 0"]
+}
+
+test "a piece may miss the gap or cross another by a billionth of the sheet, and no more" {
+  gap = each(0.0, 2.0)
+  (excess, x) = each((0.9e-7, 50), (1.1e-7, 51))
+  expect packed(rectangles([(50.0 - gap + excess, 100.0), (40.0, 100.0)]), gap)
+    == ["0 at 0 0, 1 at {x} 0"]
+}
+
+test "a piece may pass the sheet's edge by a billionth of its shorter side, and no more" {
+  (long, large) = (Sheet { width: 300.0, height: 100.0 }, Sheet { width: 400.0, height: 400.0 })
+  expect packed(rectangles([(300.0 + 0.9e-7, 100.0 + 0.9e-7)], large), sheet: long) == ["0 at 0 0"]
+  size = each((300.0 + 1.1e-7, 100.0), (300.0, 100.0 + 1.1e-7))
+  expect packed(rectangles([size], large), sheet: long) fails SizeError.piece_too_large(0)
+}
+
+test "the first piece in the pattern that fits at no turn is refused" {
+  (width, piece) = each((50.0, 2), (25.0, 1))
+  expect packed(three_sizes(), sheet: Sheet {
+    width,
+    height: 200.0,
+  }) fails SizeError.piece_too_large(index) and index == piece
+}
+
+test "a bad gap is refused before a piece is" {
+  sheet = Sheet { width: each(50.0, 25.0), height: 200.0 }
+  expect packed(three_sizes(), each(-1.0, F64.infinity(), F64.nan()), sheet) fails SizeError.bad_gap
+}
+
+test "a bad sheet is refused before the gap is" {
+  size = each(0.0, -1.0, F64.infinity(), F64.nan())
+  sheet = each(Sheet { ..square, width: size }, Sheet { ..square, height: size })
+  expect packed(three_sizes(), each(0.0, -1.0, F64.nan()), sheet) fails SizeError.bad_sheet
+}
+
+test "a pattern with no pieces gives no sheets" { expect packed(rectangles([])).is_empty() }
