@@ -51,6 +51,11 @@ pub fn Board.clash(self, turned: Turned, position: Point) -> Clash? {
   none
 }
 
+// Whether the same two outlines would clash with the piece at this position.
+pub fn Board.has_clash(self, clash: Clash, turned: Turned, position: Point) -> Bool {
+  not turned.outlines[clash.moving].is_spaced(position, @outlines[clash.fixed], @least)
+}
+
 // Adds a piece where it has no clash. `index` is its position in the pattern.
 pub fn Board.add(edit self, index: Int, turned: Turned, position: Point) {
   piece = PlacedPiece.of(turned.piece, index, turned.turns, position)

@@ -80,14 +80,17 @@ fn try_add(edit board: Board, index: Int, choices: [Turned], grid: Grid) -> Bool
 
   while spots.pop(goes_before) is some(spot) {
     turned = choices[spot.turns]
-    if board.clash(turned, spot.position) is none {
+    clash = board.clash(turned, spot.position) else {
       board.add(index, turned, spot.position)
       return true
     }
 
-    if spot_at(turned, spot.lane, spot.steps + 1.0, grid) is some(next) {
-      spots.push(next, goes_before)
-    }
+    past = end_of_run(spot.steps, steps => {
+      spot_at(turned, spot.lane, steps, grid) is some(there)
+        and board.has_clash(clash, turned, there.position)
+    })
+
+    if spot_at(turned, spot.lane, past, grid) is some(next) { spots.push(next, goes_before) }
   }
 
   false
@@ -98,4 +101,21 @@ fn spot_at(turned: Turned, lane: Lane, steps: F64, grid: Grid) -> Spot? {
   position = grid.position(lane, steps)
   if not grid.holds(turned.extent, position) { return none }
   Spot { turns: turned.turns, lane, steps, position }
+}
+
+// Returns the first whole number after `start` that isn't blocked. Two convex shapes clash along
+// just one stretch of a lane, so its end can be found by doubling a stride, and then halving it.
+fn end_of_run(start: F64, is_blocked: fn(F64) -> Bool) -> F64 {
+  var blocked = start, stride = 1.0
+  while is_blocked(start + stride) {
+    blocked = start + stride
+    stride *= 2.0
+  }
+
+  var free = start + stride
+  loop {
+    middle = (blocked + (free - blocked) / 2.0).floor()
+    if not (blocked < middle < free) { return free }
+    if is_blocked(middle) { blocked = middle } else { free = middle }
+  }
 }

@@ -110,3 +110,25 @@ test "a bad sheet is refused before the gap is" {
 }
 
 test "a pattern with no pieces gives no sheets" { expect packed(rectangles([])).is_empty() }
+
+test "long strips are packed end to end, on a roll of any length" {
+  length = each(1e7, 1e30, F64.max_value())
+  flat = rectangles(List.filled(3, (2e6, 25.0)), Sheet { width: 1e7, height: 25.0 })
+  expect packed(flat, 1.0, Sheet { width: length, height: 25.0 })
+    == ["0 at 0 0, 1 at 2000001 0, 2 at 4000002 0"]
+  expect packed(flat, 0.0, Sheet { width: 25.0, height: length })
+    == ["0 turned 1 at 0 0, 1 turned 1 at 0 2000000, 2 turned 1 at 0 4000000"]
+}
+
+test "a gap may be of any size" {
+  expect packed(three_sizes(), each(150.0, 1e200, F64.max_value())).size == 3
+
+  gap = each(1e6, 1e30, 1e200)
+  [roll] = unfold.pack(three_sizes(), Sheet { width: each(100.0, 2.0 * gap), height: 1e300 }, gap)
+    else panic("expected one sheet")
+  for i, piece in roll.pieces {
+    expect roll.pieces[..i].all(
+      other => ((piece.position - other.position) / gap).length() >= 0.999
+    )
+  }
+}
