@@ -29,7 +29,7 @@ fn shapes_of(faces: [Face], seams: [Seam]) -> List<List<Point>> {
 pub type Board {
   pub readonly least: F64,
   pub readonly pieces: List<PlacedPiece>,
-  outlines: List<Outline>,
+  pub readonly outlines: List<Outline>,
   taken: Crowd,
 }
 

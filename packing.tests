@@ -1,4 +1,6 @@
 import vectors { vec2 }
+import ./measure
+import ./rules
 import ./shapes
 import ./unfold { Mesh, Pattern }
 
@@ -79,8 +81,9 @@ test "areas that agree to nine digits keep the pattern's order" {
 test "a piece may miss the gap or cross another by a billionth of the sheet, and no more" {
   gap = each(0.0, 2.0)
   (excess, x) = each((0.9e-7, 50), (1.1e-7, 51))
-  expect packed(rectangles([(50.0 - gap + excess, 100.0), (40.0, 100.0)]), gap)
-    == ["0 at 0 0, 1 at {x} 0"]
+  sheet = Sheet { width: 100.0, height: each(100.0, 300.0) }
+  flat = rectangles([(50.0 - gap + excess, sheet.height), (40.0, sheet.height)], sheet)
+  expect packed(flat, gap, sheet) == ["0 at 0 0, 1 at {x} 0"]
 }
 
 test "a piece may pass the sheet's edge by a billionth of its shorter side, and no more" {
@@ -131,4 +134,32 @@ test "a gap may be of any size" {
       other => ((piece.position - other.position) / gap).length() >= 0.999
     )
   }
+}
+
+test "the unit of length makes no difference" {
+  unit = each(1e-45, 1e-3, 0.7, 1e45)
+  sheet = Sheet { width: 100.0 * unit, height: 100.0 * unit }
+  flat = rectangles(List.filled(5, (50.0 * unit, 50.0 * unit)), sheet)
+  expect unfold.pack(flat, sheet).map(each => each.pieces.size) == [4, 1]
+  expect unfold.pack(flat, sheet, each(1e-6 * unit, 1e300)).size == 5
+}
+
+test "a ring's 15 pieces take 5 sheets, and still make the ring" {
+  (mesh, sheet) = (shapes.torus(24, 12, 90.0, 35.0), Sheet { width: 190.0, height: 277.0 })
+  flat = unfold.flatten(mesh, sheet)
+  sheets = unfold.pack(flat, sheet, 2.0)
+  expect flat.pieces.size == 15 and sheets.size == 5
+
+  var pieces = List<Piece>()
+  for each in sheets {
+    var taken = List<List<Point>>()
+    for PlacedPiece { faces, folds, flat_joins, seams, borders, .. } in each.pieces {
+      polygons = faces.map(face => face.corners) + seams.filter_map(seam => seam.tab)
+      expect polygons.all(a => taken.all(b => measure.distance(a, b) >= 2.0 - 190e-9))
+      taken.append(polygons)
+      pieces.push(Piece { width: 190.0, height: 277.0, faces, folds, flat_joins, seams, borders })
+    }
+  }
+
+  rules.expect_all(mesh, sheet, [], Pattern { ..flat, pieces })
 }

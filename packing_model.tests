@@ -132,3 +132,17 @@ test "blocks, wedges and slivers are packed as the model packs them" (seed: u32)
   gap = [0.0, 0.0, 0.5, 5.0, 10.0][rng.below(5)]
   expect_as_model(unfold.flatten(shapes.flat_parts(outlines), sheet), sheet, gap)
 }
+
+// Many are narrower than a step, and so may lie between two lanes.
+test "scraps in a frame's hole are packed as the model packs them" (seed: u32) {
+  var rng = random.new(seed)
+  sheet = Sheet { width: 100.0, height: [100.0, 100.1][rng.below(2)] }
+  outlines: List<List<(F64, F64)>> = List.filled_by(8, _ => {
+    (x, y) = (0.2 + 8.0 * rng.float().powi(3), 0.2 + 8.0 * rng.float().powi(3))
+    [(0.0, 0.0), (x, 0.0), (3.0 * x * rng.float(), y)]
+  })
+
+  mesh = shapes.with_frame(shapes.flat_parts(outlines), 100.0, [0.1, 1.0, 7.3][rng.below(3)])
+  gap = [0.0, 2e-7, 0.3, 4.0][rng.below(4)]
+  expect_as_model(unfold.flatten(shapes.tilted(mesh), sheet), sheet, gap)
+}

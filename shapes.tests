@@ -50,13 +50,13 @@ pub fn open_tube(sides: Size, rings: Size) -> Mesh {
   mesh
 }
 
-// The ring is 80 across, and its tube is 24 across.
-pub fn torus(around: Size, across: Size) -> Mesh {
+// `radius` is to the middle of the tube. By default, the ring is 80 across and its tube is 24.
+pub fn torus(around: Size, across: Size, radius: F64 = 28.0, tube_radius: F64 = 12.0) -> Mesh {
   var mesh = Mesh { vertices: [], faces: [] }
   for i in 0..around {
     for j in 0..across {
-      tube = on_circle(j, across, 12.0, 0.0)
-      mesh.vertices.push(on_circle(i, around, 28.0 + tube.x, tube.y))
+      tube = on_circle(j, across, tube_radius, 0.0)
+      mesh.vertices.push(on_circle(i, around, radius + tube.x, tube.y))
       (here, next, up) = (i * across, (i + 1) % around * across, (j + 1) % across)
       mesh.faces.push([here + j, next + j, next + up, here + up])
     }

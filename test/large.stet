@@ -1,5 +1,5 @@
-// Unfolds large meshes, to show that time and memory stay reasonable. The first argument, if there
-// is one, multiplies the number of triangles.
+// Unfolds and packs large meshes, to show that time and memory stay reasonable. The first argument,
+// if there is one, multiplies the number of triangles.
 
 import math { tau }
 import random
@@ -54,6 +54,37 @@ fn cone(sides: Size) -> Mesh {
   }
 }
 
+// The ring is 250 across, and its tube is 70 across.
+fn ring(around: Size, across: Size) -> Mesh {
+  var mesh = Mesh { vertices: [], faces: [] }
+  for i in 0..around {
+    for j in 0..across {
+      tube = on_circle(j, across, 35.0, 0.0)
+      mesh.vertices.push(on_circle(i, around, 90.0 + tube.x, tube.y))
+      (here, next, up) = (i * across, (i + 1) % around * across, (j + 1) % across)
+      mesh.faces.push([here + j, next + j, next + up, here + up])
+    }
+  }
+
+  mesh
+}
+
+// Flat hoops of 17 faces, each about 60 across. No two share a sheet of 100 by 100, though it's
+// nearly empty, so every position on every sheet has to be ruled out.
+fn hoops(count: Size, rim: F64) -> Mesh {
+  var mesh = Mesh { vertices: [], faces: [] }
+  for hoop in 0..count {
+    (first, radius) = (mesh.vertices.size, 30.0 + F64(hoop) * 1e-4)
+    for i in 0..17 {
+      mesh.vertices.extend([on_circle(i, 17, radius, 0.0), on_circle(i, 17, radius - rim, 0.0)])
+      (here, next) = (first + 2 * i, first + 2 * ((i + 1) % 17))
+      mesh.faces.push([here, next, next + 1, here + 1])
+    }
+  }
+
+  mesh
+}
+
 // Tilts a mesh, and rounds it to four decimals as a file would.
 fn saved(mesh: Mesh) -> Mesh {
   (cos, sin) = (0.5.cos(), 0.5.sin())
@@ -75,6 +106,35 @@ fn run(name: Str, mesh: Mesh, sheet: Sheet, tolerance: F64 = 0.0) -> Int {
   Console.print("{name}: {mesh.faces.size} faces, {pieces.size} pieces, {took.ms()} ms")
   if pieces.sum(piece => piece.faces.size) != mesh.faces.size { panic("a face is missing") }
   pieces.size
+}
+
+// `limit` is on the CPU time that packing takes.
+fn run_packing(name: Str, mesh: Mesh, sheet: Sheet, gap: F64, limit: Duration) {
+  pattern = unfold.flatten(mesh, sheet)
+  began = Clock.monotonic()
+  limits = tasks.Limits { cpu: :total(limit) }
+  sheets = tasks.isolated(limits: limits, () => unfold.pack(pattern, sheet, gap))
+  took = Clock.monotonic() - began
+  counts = "{mesh.faces.size} faces, {pattern.pieces.size} pieces, {sheets.size} sheets"
+  Console.print("packing {name}: {counts}, {took.ms()} ms")
+  if sheets.sum(each => each.pieces.size) != pattern.pieces.size { panic("a piece is missing") }
+}
+
+fn pack_all(scale: Int) {
+  page = Sheet { width: 190.0, height: 277.0 }
+  card = Sheet { width: 21.0, height: 30.0 }
+  run_packing("ring", ring(24, 12), page, 2.0, 1s)
+
+  // Each of these has about 5,000 faces.
+  rough = terrain(50, 50, 1.0)
+  run_packing("fine ring", ring(100, 50), page, 2.0, 10s)
+  run_packing("fine ring on cards", ring(100, 50), card, 0.0, 10s)
+  run_packing("terrain", rough, card, 0.2, 10s)
+  run_packing("terrain on small sheets", rough, Sheet { width: 5.0, height: 7.0 }, 0.0, 10s)
+  run_packing("terrain on a roll", rough, Sheet { width: 5.0, height: 1e9 }, 0.0, 10s)
+  run_packing("hoops", hoops(300, 4.0), Sheet { width: 100.0, height: 100.0 }, 2.0, 10s)
+
+  run_packing("large terrain", terrain(50 * scale, 200, 1.0), card, 0.2, 10s * scale * scale)
 }
 
 fn main() {
@@ -102,4 +162,5 @@ fn main() {
   ]
 
   if whole.any(count => count != 1) { panic("a shape that needs one piece got more") }
+  pack_all(scale)
 }

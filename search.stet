@@ -1,0 +1,94 @@
+// Finds a piece's spot on a sheet: the lowest with room, then the leftmost, then the least turned.
+
+import ./board { Board, Turned }
+import ./cover { Cover, Stretch }
+import ./grid { Grid, Lane, last_lane }
+import ./pattern { Piece }
+import ./placed { Turns }
+import ./plane { Point }
+
+// A piece at one of its turns.
+pub type Choice { turned: Turned, stretches: List<Stretch> }
+
+pub fn Choice.of(piece: Piece, turns: Turns, grid: Grid) -> Choice {
+  turned = Turned.of(piece, turns)
+  Choice { stretches: cover.stretches_of(turned.outlines, grid), turned }
+}
+
+// A sheet that's being filled.
+pub type OpenSheet { grid: Grid, gap: F64, pub readonly board: Board, cover: Cover }
+
+pub fn OpenSheet.new(grid: Grid, gap: F64) -> OpenSheet {
+  OpenSheet { grid, gap, board: Board(gap - grid.slack), cover: Cover() }
+}
+
+// Adds a piece at its best spot, or returns false if it has none. There's a choice for each turn.
+pub fn OpenSheet.try_add(edit self, index: Int, choices: [Choice]) -> Bool {
+  spot = @best_spot(choices) else return false
+  known = @board.outlines.size
+  @board.add(index, choices[spot.turns].turned, spot.position)
+  @cover.keep_clear(@board.outlines[known..], @gap, @grid)
+  true
+}
+
+// How far the search has got in one lane, at one turn. There's no room earlier in that lane.
+data Spot { turns: Turns, lane: Lane, steps: F64, position: Point }
+
+fn goes_before(a: Spot, b: Spot) -> Bool {
+  (a.position.y, a.position.x, a.turns) < (b.position.y, b.position.x, b.turns)
+}
+
+fn OpenSheet.best_spot(self, choices: [Choice]) -> Spot? {
+  var spots = Heap<Spot>()
+  for choice in choices {
+    for lane in 0..=last_lane {
+      if @next_spot(choice, lane, 0.0) is some(spot) { spots.push(spot, goes_before) }
+    }
+  }
+
+  while spots.pop(goes_before) is some(spot) {
+    choice = choices[spot.turns]
+    clash = @board.clash(choice.turned, spot.position) else return spot
+    past = end_of_run(spot.steps, steps => {
+      @spot_at(choice, spot.lane, steps) is some(there)
+        and @board.has_clash(clash, choice.turned, there.position)
+    })
+
+    if @next_spot(choice, spot.lane, past) is some(next) { spots.push(next, goes_before) }
+  }
+
+  none
+}
+
+// Returns the first spot from `start` on that the cover doesn't rule out.
+fn OpenSheet.next_spot(self, choice: Choice, lane: Lane, start: F64) -> Spot? {
+  var steps = start
+  loop {
+    spot = try @spot_at(choice, lane, steps)
+    steps = @cover.blocked_until(choice.stretches, lane, steps) else return spot
+  }
+}
+
+// Returns none if the piece wouldn't be on the sheet.
+fn OpenSheet.spot_at(self, choice: Choice, lane: Lane, steps: F64) -> Spot? {
+  position = @grid.position(lane, steps)
+  if not @grid.holds(choice.turned.extent, position) { return none }
+  Spot { turns: choice.turned.turns, lane, steps, position }
+}
+
+// Returns the first whole number after `start` that isn't blocked. Two convex shapes clash along
+// just one stretch of a lane, so its end can be found by doubling a stride, and then halving it.
+fn end_of_run(start: F64, is_blocked: fn(F64) -> Bool) -> F64 {
+  var blocked = start, stride = 1.0
+  while is_blocked(start + stride) {
+    blocked = start + stride
+    stride *= 2.0
+  }
+
+  var free = start + stride
+  loop {
+    middle = (blocked + (free - blocked) / 2.0).floor()
+    if not (blocked < middle < free) { return free }
+    if is_blocked(middle) { blocked = middle } else { free = middle }
+  }
+}
