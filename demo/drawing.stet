@@ -1,19 +1,20 @@
-// Draws a pattern as SVG, in millimeters, with each piece on a sheet of its own.
+// Draws packed sheets side by side as SVG, in millimeters.
 
 import markup
-import unfold { Bend, Line, Pattern, Piece, Point, Seam, Sheet }
+import unfold { Bend, Line, PackedSheet, PlacedPiece, Point, Seam, Sheet }
 
 const margin = 10.0
 
-pub fn svg(pattern: Pattern, sheet: Sheet) -> Text {
+pub fn svg(packed: [PackedSheet], sheet: Sheet) -> Text {
   step = sheet.width + 2.0 * margin
-  width = number(step * F64(pattern.pieces.size))
+  width = number(step * F64(packed.size))
   height = number(sheet.height + 2.0 * margin)
   var sheets = List<Html>()
-  for i, piece in pattern.pieces {
-    left = number(step * F64(i) + margin + (sheet.width - piece.width) / 2.0)
-    bottom = number(margin + (sheet.height + piece.height) / 2.0)
-    sheets.push("<g transform='translate({left} {bottom})'>{draw_piece(piece)}</g>")
+  for i, each in packed {
+    left = number(step * F64(i) + margin)
+    bottom = number(margin + sheet.height)
+    pieces = each.pieces.flat_map(draw_piece)
+    sheets.push("<g transform='translate({left} {bottom})'>{draw_edge(sheet)}{pieces}</g>")
   }
 
   picture: Html = """
@@ -25,7 +26,12 @@ pub fn svg(pattern: Pattern, sheet: Sheet) -> Text {
   picture.xml()
 }
 
-fn draw_piece(piece: Piece) -> List<Html> {
+fn draw_edge(sheet: Sheet) -> Html {
+  (top, width, height) = (number(-sheet.height), number(sheet.width), number(sheet.height))
+  "<rect y='{top}' width='{width}' height='{height}' fill='none' stroke='#2e9e5b'/>"
+}
+
+fn draw_piece(piece: PlacedPiece) -> List<Html> {
   var parts = List<Html>()
   for face in piece.faces {
     parts.push("<polygon points='{path(face.corners)}' fill='#fdf3d8'/>")

@@ -1,5 +1,6 @@
 // Prints the pattern for a paper model as SVG. Cut the black lines, fold the red ones away from you
-// and the blue ones toward you, and glue each gray tab under the edge that has its number.
+// and the blue ones toward you, and glue each gray tab under the edge that has its number. The
+// green lines are the edges of the sheets.
 
 import unfold { Sheet }
 import ./drawing
@@ -7,6 +8,8 @@ import ./models { Model }
 
 // This is A4, less a margin of 10 mm.
 const sheet = Sheet { width: 190.0, height: 277.0 }
+
+const gap = 2.0
 
 fn chosen_model() -> Model? {
   [name] = Env.args() else return none
@@ -19,6 +22,7 @@ fn main() -> u8 {
     return 2
   }
 
-  Console.print(drawing.svg(unfold.flatten(model.mesh(), sheet), sheet))
+  pattern = unfold.flatten(model.mesh(), sheet)
+  Console.print(drawing.svg(unfold.pack(pattern, sheet, gap), sheet))
   0
 }
