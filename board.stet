@@ -1,6 +1,7 @@
 // Keeps track of the space on one sheet. Every piece has to get its place here.
 
 import ./crowd { Crowd }
+import ./packing_promises { is_moved_from }
 import ./pattern { Face, Piece, Seam }
 import ./placed { PlacedPiece, Pose, Turns }
 import ./plane { Point }
@@ -13,8 +14,11 @@ pub type Turned {
   pub readonly extent: Point,
   pub readonly outlines: List<Outline>,
 }
+  claim identical(@extent, Pose.of(@piece, @turns, Point.zero()).extent())
 
 pub fn Turned.of(piece: Piece, turns: Turns) -> Turned {
+  claim identical(result.piece, piece) and result.turns == turns
+
   pose = Pose.of(piece, turns, Point.zero())
   outlines = shapes_of(piece.faces, piece.seams).map(shape => Outline.of(pose.turn_all(shape)))
   Turned { piece, turns, extent: pose.extent(), outlines }
@@ -58,6 +62,14 @@ pub fn Board.has_clash(self, clash: Clash, turned: Turned, position: Point) -> B
 
 // Adds a piece where it has no clash. `index` is its position in the pattern.
 pub fn Board.add(edit self, index: Int, turned: Turned, position: Point) {
+  claim identical(@least, old @least)
+  claim @pieces.last() is some(added)
+    and identical(@pieces, old @pieces + [added])
+    and is_moved_from(added, turned.piece)
+    and added.index == index
+    and added.turns == turned.turns
+    and identical(added.position, position)
+
   piece = PlacedPiece.of(turned.piece, index, turned.turns, position)
   for shape in shapes_of(piece.faces, piece.seams) {
     outline = Outline.of(shape)

@@ -5,6 +5,7 @@
 
 import vectors { vec2 }
 import ./fit { Sheet }
+import ./packing_promises { is_on_sheet, rounding }
 import ./plane { Point }
 
 pub const last_lane = 100
@@ -13,9 +14,18 @@ pub type Lane = Int where 0 <= it <= last_lane
 
 // Positions are `step` apart. `slack` is the allowance for rounding, and `along` and `across` are
 // unit vectors.
-pub data Grid { sheet: Sheet, step: F64, slack: F64, along: Point, across: Point }
+pub type Grid {
+  pub readonly sheet: Sheet,
+  pub readonly step: F64,
+  pub readonly slack: F64,
+  pub readonly along: Point,
+  pub readonly across: Point,
+}
+  claim @sheet.has_size() and identical(@slack, rounding(@sheet))
 
 pub fn Grid.of(sheet: Sheet) -> Grid {
+  proved require sheet.has_size()
+
   shorter = min(sheet.width, sheet.height)
   (right, up) = (vec2(1.0, 0.0), vec2(0.0, 1.0))
   (along, across) = if sheet.width < sheet.height { (up, right) } else { (right, up) }
@@ -29,6 +39,16 @@ pub fn Grid.position(self, lane: Lane, steps: F64) -> Point {
 
 // Whether a rectangle of this size stays on the sheet, with its lower left corner at `position`.
 pub fn Grid.holds(self, extent: Point, position: Point) -> Bool {
+  claim if result { extent.x < F64.infinity() and extent.y < F64.infinity() }
+  claim every point: Point {
+    if result and 0.0 <= point.x <= extent.x and 0.0 <= point.y <= extent.y {
+      is_on_sheet(point + position, @sheet)
+    }
+  }
+
   far = extent + position
-  far.x - @sheet.width <= @slack and far.y - @sheet.height <= @slack
+  position.x >= 0.0
+    and position.y >= 0.0
+    and far.x - @sheet.width <= @slack
+    and far.y - @sheet.height <= @slack
 }

@@ -3,6 +3,7 @@
 import ./fit { Sheet }
 import ./grid { Grid }
 import ./layout { SizeError }
+import ./packing_promises { has_each_piece_once, is_well_placed }
 import ./pattern { Piece }
 import ./placed { PlacedPiece, Pose, Turns }
 import ./plane { Point }
@@ -14,6 +15,17 @@ pub data PackedSheet { pieces: List<PlacedPiece> }
 const all_turns: [Turns; 4] = [0, 1, 2, 3]
 
 pub fn pack(pieces: [Piece], sheet: Sheet, gap: F64) -> List<PackedSheet> fails SizeError {
+  claim if succeeds { has_each_piece_once(result, pieces.size) }
+  claim if succeeds {
+    every each in result { not each.pieces.is_empty() }
+  }
+
+  claim if succeeds {
+    every each in result {
+      every piece in each.pieces { is_well_placed(piece, pieces, sheet) }
+    }
+  }
+
   if not sheet.has_size() { fail :bad_sheet }
   if not (gap.is_finite() and gap >= 0.0) { fail :bad_gap }
 
@@ -23,7 +35,16 @@ pub fn pack(pieces: [Piece], sheet: Sheet, gap: F64) -> List<PackedSheet> fails 
   }
 
   var sheets = List<OpenSheet>()
-  for index in largest_first(pieces) { place(edit sheets, pieces[index], index, gap, grid) }
+  order = largest_first(pieces)
+  for done, index in order {
+    invariant every other: Int {
+      times_placed(sheets, other) == order[..done].count(each => each == other)
+    }
+
+    invariant every each in sheets { is_sound(each, pieces, gap, grid) }
+
+    place(edit sheets, pieces, index, gap, grid)
+  }
 
   sheets.map(each => PackedSheet { pieces: each.board.pieces })
 }
@@ -36,6 +57,10 @@ fn fits_alone(piece: Piece, grid: Grid) -> Bool {
 // of it, then the largest of the rest does, and so on. Rounding each area instead could part two
 // that differ only by noise.
 fn largest_first(pieces: [Piece]) -> List<Int> {
+  claim every index: Int {
+    result.count(each => each == index) == if 0 <= index < pieces.size { 1 } else { 0 }
+  }
+
   var areas = pieces.map(piece => piece.faces.sum(face => plane.area(face.corners)))
   indexes = List.filled_by(pieces.size, index => index)
   var largest = F64.infinity()
@@ -48,8 +73,14 @@ fn largest_first(pieces: [Piece]) -> List<Int> {
 }
 
 // Adds a piece to the first sheet that has room for it, or else to a new one.
-fn place(edit sheets: List<OpenSheet>, piece: Piece, index: Int, gap: F64, grid: Grid) {
-  choices = all_turns.map(turns => Choice.of(piece, turns, grid))
+fn place(edit sheets: List<OpenSheet>, pieces: [Piece], index: Int, gap: F64, grid: Grid) {
+  proved require every each in sheets { is_sound(each, pieces, gap, grid) }
+  claim every each in sheets { is_sound(each, pieces, gap, grid) }
+  claim every other: Int {
+    times_placed(sheets, other) == times_placed(old sheets, other) + Int(other == index)
+  }
+
+  choices = all_turns.map(turns => Choice.of(pieces[index], turns, grid))
   for edit sheet in sheets {
     if sheet.try_add(index, choices) { return }
   }
@@ -57,4 +88,17 @@ fn place(edit sheets: List<OpenSheet>, piece: Piece, index: Int, gap: F64, grid:
   var fresh = OpenSheet(grid, gap)
   if not fresh.try_add(index, choices) { panic("each piece fits an empty sheet") }
   sheets.push(fresh)
+}
+
+// The claims are written in these terms.
+
+spec fn times_placed(sheets: [OpenSheet], index: Int) -> Int {
+  sheets.sum(sheet => sheet.board.pieces.count(piece => piece.index == index))
+}
+
+spec fn is_sound(sheet: OpenSheet, pieces: [Piece], gap: F64, grid: Grid) -> Bool {
+  identical(sheet.grid, grid)
+    and identical(sheet.board.least, gap - grid.slack)
+    and not sheet.board.pieces.is_empty()
+    and every piece in sheet.board.pieces { is_well_placed(piece, pieces, grid.sheet) }
 }

@@ -1,6 +1,7 @@
 // Puts a piece on a sheet, by turning and shifting it with all of its marks.
 
 import vectors { vec2 }
+import ./packing_promises { is_moved_from }
 import ./pattern { Face, Fold, Line, Piece, Seam }
 import ./plane { Point }
 
@@ -21,6 +22,9 @@ pub data PlacedPiece {
 }
 
 pub fn PlacedPiece.of(piece: Piece, index: Int, turns: Turns, position: Point) -> PlacedPiece {
+  claim is_moved_from(result, piece)
+  claim result.index == index and result.turns == turns and identical(result.position, position)
+
   pose = Pose.of(piece, turns, position)
   PlacedPiece {
     index,

@@ -3,20 +3,23 @@
 import ./board { Board, Turned }
 import ./cover { Cover, Stretch }
 import ./grid { Grid, Lane, last_lane }
+import ./packing_promises { image, is_moved_from, is_on_sheet, stays_on_sheet }
 import ./pattern { Piece }
-import ./placed { Turns }
+import ./placed { PlacedPiece, Pose, Turns }
 import ./plane { Point }
 
 // A piece at one of its turns.
-pub type Choice { turned: Turned, stretches: List<Stretch> }
+pub type Choice { pub readonly turned: Turned, stretches: List<Stretch> }
 
 pub fn Choice.of(piece: Piece, turns: Turns, grid: Grid) -> Choice {
+  claim identical(result.turned.piece, piece) and result.turned.turns == turns
+
   turned = Turned.of(piece, turns)
   Choice { stretches: cover.stretches_of(turned.outlines, grid), turned }
 }
 
 // A sheet that's being filled.
-pub type OpenSheet { grid: Grid, gap: F64, pub readonly board: Board, cover: Cover }
+pub type OpenSheet { pub readonly grid: Grid, gap: F64, pub readonly board: Board, cover: Cover }
 
 pub fn OpenSheet.new(grid: Grid, gap: F64) -> OpenSheet {
   OpenSheet { grid, gap, board: Board(gap - grid.slack), cover: Cover() }
@@ -24,9 +27,26 @@ pub fn OpenSheet.new(grid: Grid, gap: F64) -> OpenSheet {
 
 // Adds a piece at its best spot, or returns false if it has none. There's a choice for each turn.
 pub fn OpenSheet.try_add(edit self, index: Int, choices: [Choice]) -> Bool {
+  proved require are_turns_of_one(choices)
+  claim identical(@grid, old @grid) and identical(@board.least, old @board.least)
+  claim if result {
+    @board.pieces.last() is some(added)
+      and identical(@board.pieces, old @board.pieces + [added])
+      and added.index == index
+      and is_moved_from(added, choices[0].turned.piece)
+      and stays_on_sheet(added, choices[0].turned.piece, @grid.sheet)
+  } else {
+    identical(self, old self)
+  }
+
   spot = @best_spot(choices) else return false
   known = @board.outlines.size
   @board.add(index, choices[spot.turns].turned, spot.position)
+  proof rectangle_holds_corners(
+    @board.pieces[@board.pieces.size - 1],
+    choices[0].turned.piece,
+    @grid,
+  )
   @cover.keep_clear(@board.outlines[known..], @gap, @grid)
   true
 }
@@ -39,14 +59,23 @@ fn goes_before(a: Spot, b: Spot) -> Bool {
 }
 
 fn OpenSheet.best_spot(self, choices: [Choice]) -> Spot? {
+  proved require are_turns_of_one(choices)
+  claim if result is some(spot) { @is_on_sheet(spot, choices) }
+
   var spots = Heap<Spot>()
   for choice in choices {
+    invariant every each in spots.items() { @is_on_sheet(each, choices) }
+
     for lane in 0..=last_lane {
+      invariant every each in spots.items() { @is_on_sheet(each, choices) }
+
       if @next_spot(choice, lane, 0.0) is some(spot) { spots.push(spot, goes_before) }
     }
   }
 
   while spots.pop(goes_before) is some(spot) {
+    invariant every each in spots.items() { @is_on_sheet(each, choices) }
+
     choice = choices[spot.turns]
     clash = @board.clash(choice.turned, spot.position) else return spot
     past = end_of_run(spot.steps, steps => {
@@ -62,6 +91,10 @@ fn OpenSheet.best_spot(self, choices: [Choice]) -> Spot? {
 
 // Returns the first spot from `start` on that the cover doesn't rule out.
 fn OpenSheet.next_spot(self, choice: Choice, lane: Lane, start: F64) -> Spot? {
+  claim if result is some(spot) {
+    spot.turns == choice.turned.turns and @grid.holds(choice.turned.extent, spot.position)
+  }
+
   var steps = start
   loop {
     spot = try @spot_at(choice, lane, steps)
@@ -90,5 +123,31 @@ fn end_of_run(start: F64, is_blocked: fn(F64) -> Bool) -> F64 {
     middle = (blocked + (free - blocked) / 2.0).floor()
     if not (blocked < middle < free) { return free }
     if is_blocked(middle) { blocked = middle } else { free = middle }
+  }
+}
+
+// The claims are written in these terms.
+
+pub spec fn are_turns_of_one(choices: [Choice]) -> Bool {
+  choices.size == 4 and every turns, choice in choices {
+    choice.turned.turns == turns and identical(choice.turned.piece, choices[0].turned.piece)
+  }
+}
+
+spec fn OpenSheet.is_on_sheet(self, spot: Spot, choices: [Choice]) -> Bool {
+  spot.turns < choices.size and @grid.holds(choices[spot.turns].turned.extent, spot.position)
+}
+
+proof fn rectangle_holds_corners(moved: PlacedPiece, piece: Piece, grid: Grid) {
+  require is_moved_from(moved, piece)
+  require grid.holds(Pose.of(piece, moved.turns, Point.zero()).extent(), moved.position)
+  claim stays_on_sheet(moved, piece, grid.sheet)
+
+  prove every point: Point {
+    if 0.0 <= point.x <= piece.width and 0.0 <= point.y <= piece.height {
+      is_on_sheet(image(point, moved, piece), grid.sheet)
+    }
+  } by {
+    cases moved.turns
   }
 }

@@ -6,6 +6,7 @@ pub module
 import ./fit
 import ./layout { Layout }
 import ./packing
+import ./packing_promises { has_each_piece_once, is_well_placed }
 import ./pattern
 import ./placed
 import ./plane
@@ -98,5 +99,16 @@ pub fn flatten(
 // sheet's shorter side apart, and a billionth of that side is allowed for rounding. This needn't be
 // the fewest sheets possible.
 pub fn pack(pattern: Pattern, sheet: Sheet, gap: F64 = 0.0) -> List<PackedSheet> fails SizeError {
+  claim if succeeds { has_each_piece_once(result, pattern.pieces.size) }
+  claim if succeeds {
+    every each in result { not each.pieces.is_empty() }
+  }
+
+  claim if succeeds {
+    every each in result {
+      every piece in each.pieces { is_well_placed(piece, pattern.pieces, sheet) }
+    }
+  }
+
   packing.pack(pattern.pieces, sheet, gap)
 }
