@@ -1,7 +1,7 @@
 // Keeps track of the space on one sheet. Every piece has to get its place here.
 
 import ./crowd { Crowd }
-import ./packing_promises { is_moved_from }
+import ./packing_promises { are_spaced, has_shape, is_moved_from, keep_their_distance, keeps_away }
 import ./pattern { Face, Piece, Seam }
 import ./placed { PlacedPiece, Pose, Turns }
 import ./plane { Point }
@@ -15,6 +15,13 @@ pub type Turned {
   pub readonly outlines: List<Outline>,
 }
   claim identical(@extent, Pose.of(@piece, @turns, Point.zero()).extent())
+  claim every shape: List<Point> {
+    if has_shape(@piece.faces, @piece.seams, shape) {
+      any outline in @outlines {
+        Pose.of(@piece, @turns, Point.zero()).turns_into(shape, outline.corners)
+      }
+    }
+  }
 
 pub fn Turned.of(piece: Piece, turns: Turns) -> Turned {
   claim identical(result.piece, piece) and result.turns == turns
@@ -25,6 +32,12 @@ pub fn Turned.of(piece: Piece, turns: Turns) -> Turned {
 }
 
 fn shapes_of(faces: [Face], seams: [Seam]) -> List<List<Point>> {
+  claim every shape: List<Point> {
+    if has_shape(faces, seams, shape) {
+      any each in result { identical(each, shape) }
+    }
+  }
+
   faces.map(face => face.corners) + seams.filter_map(seam => seam.tab)
 }
 
@@ -36,6 +49,9 @@ pub type Board {
   pub readonly outlines: List<Outline>,
   taken: Crowd,
 }
+  claim has_footprints(@taken, @outlines)
+  claim every piece in @pieces { has_outlines(piece, @outlines) }
+  claim keep_their_distance(@pieces, @least)
 
 pub fn Board.new(least: F64) -> Board { Board { least, pieces: [], outlines: [], taken: Crowd() } }
 
@@ -44,6 +60,8 @@ pub type Clash { moving: Size, fixed: Size }
 
 // Returns none if the piece would keep its distance from all that are here.
 pub fn Board.clash(self, turned: Turned, position: Point) -> Clash? {
+  claim if result is none { @has_room(turned, position) }
+
   for moving, outline in turned.outlines {
     for fixed in @taken.near(outline.reach(position, @least)) {
       if not outline.is_spaced(position, @outlines[fixed], @least) {
@@ -62,6 +80,7 @@ pub fn Board.has_clash(self, clash: Clash, turned: Turned, position: Point) -> B
 
 // Adds a piece where it has no clash. `index` is its position in the pattern.
 pub fn Board.add(edit self, index: Int, turned: Turned, position: Point) {
+  proved require @has_room(turned, position)
   claim identical(@least, old @least)
   claim @pieces.last() is some(added)
     and identical(@pieces, old @pieces + [added])
@@ -71,11 +90,68 @@ pub fn Board.add(edit self, index: Int, turned: Turned, position: Point) {
     and identical(added.position, position)
 
   piece = PlacedPiece.of(turned.piece, index, turned.turns, position)
-  for shape in shapes_of(piece.faces, piece.seams) {
+  proof is_made_of_outlines(piece, turned)
+  prove every other in @pieces { keeps_away(piece, other, @least) }
+
+  shapes = shapes_of(piece.faces, piece.seams)
+  for done, shape in shapes {
+    invariant has_footprints(@taken, @outlines)
+    invariant every other in @pieces { has_outlines(other, @outlines) }
+    invariant every each in shapes[..done] { lists(@outlines, each) }
+
     outline = Outline.of(shape)
     @taken.add(outline.footprint)
     @outlines.push(outline)
   }
 
   @pieces.push(piece)
+}
+
+// The claims are written in these terms.
+
+pub spec fn Board.has_room(self, turned: Turned, position: Point) -> Bool {
+  opaque
+  every outline in turned.outlines {
+    every other in @outlines { are_spaced(outline.shifted(position), other.corners, @least) }
+  }
+}
+
+spec fn has_footprints(crowd: Crowd, outlines: [Outline]) -> Bool {
+  crowd.footprints.size == outlines.size
+    and every i, outline in outlines { identical(outline.footprint, crowd.footprints[i]) }
+}
+
+spec fn has_outlines(piece: PlacedPiece, outlines: [Outline]) -> Bool {
+  every shape: List<Point> {
+    if has_shape(piece.faces, piece.seams, shape) { lists(outlines, shape) }
+  }
+}
+
+spec fn lists(outlines: [Outline], shape: [Point]) -> Bool {
+  any outline in outlines { identical(outline.corners, shape) }
+}
+
+// The shapes that the caller gets are the very ones that were tested.
+proof fn is_made_of_outlines(moved: PlacedPiece, turned: Turned) {
+  require is_moved_from(moved, turned.piece), moved.turns == turned.turns
+  claim every shape: List<Point> {
+    if has_shape(moved.faces, moved.seams, shape) {
+      any outline in turned.outlines { identical(outline.shifted(moved.position), shape) }
+    }
+  }
+
+  prove every i, face in moved.faces {
+    any outline in turned.outlines { identical(outline.shifted(moved.position), face.corners) }
+  } by {
+    prove has_shape(turned.piece.faces, turned.piece.seams, turned.piece.faces[i].corners)
+  }
+
+  prove every i, seam in moved.seams {
+    if seam.tab is some(tab) {
+      any outline in turned.outlines { identical(outline.shifted(moved.position), tab) }
+    }
+  } by {
+    prove turned.piece.seams[i].tab is some(before)
+      and has_shape(turned.piece.faces, turned.piece.seams, before)
+  }
 }

@@ -59,12 +59,24 @@ fn Node.overlaps(self, footprint: Footprint, footprints: [Footprint], tolerance:
 
 // Returns the positions of the footprints whose rectangles meet this one.
 pub fn Crowd.near(self, bounds: Bounds) -> List<Size> {
+  claim every position, footprint in @footprints {
+    if footprint.bounds.meets(bounds) { result.has(position) }
+  }
+
   var found = List<Size>()
   if @root is some(root) { root.add_near(bounds, edit found) }
   found
 }
 
 fn Node.add_near(self, bounds: Bounds, edit found: List<Size>) {
+  claim every position: Size {
+    if (old found).has(position) { found.has(position) }
+  }
+
+  claim every entry: Entry {
+    if @leads_to(entry) and entry.bounds.meets(bounds) { found.has(entry.position) }
+  }
+
   if not @bounds.meets(bounds) { return }
 
   match @content {

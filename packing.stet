@@ -3,7 +3,7 @@
 import ./fit { Sheet }
 import ./grid { Grid }
 import ./layout { SizeError }
-import ./packing_promises { has_each_piece_once, is_well_placed }
+import ./packing_promises { has_each_piece_once, is_well_placed, keep_their_distance, rounding }
 import ./pattern { Piece }
 import ./placed { PlacedPiece, Pose, Turns }
 import ./plane { Point }
@@ -24,6 +24,10 @@ pub fn pack(pieces: [Piece], sheet: Sheet, gap: F64) -> List<PackedSheet> fails 
     every each in result {
       every piece in each.pieces { is_well_placed(piece, pieces, sheet) }
     }
+  }
+
+  claim if succeeds {
+    every each in result { keep_their_distance(each.pieces, gap - rounding(sheet)) }
   }
 
   if not sheet.has_size() { fail :bad_sheet }

@@ -3,7 +3,7 @@
 import vectors { vec2 }
 import ./fit { Sheet }
 import ./packing { PackedSheet }
-import ./pattern { Line, Piece, Seam }
+import ./pattern { Face, Line, Piece, Seam }
 import ./placed { PlacedPiece }
 import ./plane { Point }
 import ./promises
@@ -101,6 +101,58 @@ pub spec fn is_on_sheet(point: Point, sheet: Sheet) -> Bool {
     and point.y >= 0.0
     and point.x - sheet.width <= rounding(sheet)
     and point.y - sheet.height <= rounding(sheet)
+}
+
+// Each face and tab is `least` away from those of every piece that was placed before its own.
+pub spec fn keep_their_distance(pieces: [PlacedPiece], least: F64) -> Bool {
+  every i, later in pieces {
+    every j, earlier in pieces {
+      if j < i { keeps_away(later, earlier, least) }
+    }
+  }
+}
+
+pub spec fn keeps_away(piece: PlacedPiece, other: PlacedPiece, least: F64) -> Bool {
+  opaque
+  every a: List<Point> {
+    every b: List<Point> {
+      if has_shape(piece.faces, piece.seams, a) and has_shape(other.faces, other.seams, b) {
+        are_spaced(a, b, least)
+      }
+    }
+  }
+}
+
+pub spec fn has_shape(faces: [Face], seams: [Seam], corners: [Point]) -> Bool {
+  opaque
+  (any face in faces { identical(face.corners, corners) })
+    or any seam in seams { seam.tab is some(tab) and identical(tab, corners) }
+}
+
+// In some direction, all of one shape is at least `least` beyond all of the other. The four along
+// the sheet's edges are written out, since floats round them differently.
+pub spec fn are_spaced(a: [Point], b: [Point], least: F64) -> Bool {
+  opaque
+  (every p in a {
+    every q in b { p.x + least <= q.x }
+  })
+    or (every p in a {
+      every q in b { p.y + least <= q.y }
+    })
+    or (every p in a {
+      every q in b { q.x <= p.x - least }
+    })
+    or (every p in a {
+      every q in b { q.y <= p.y - least }
+    })
+    or any direction: Point { are_spaced_along(direction, a, b, least) }
+}
+
+pub spec fn are_spaced_along(direction: Point, a: [Point], b: [Point], least: F64) -> Bool {
+  opaque
+  (direction.length_squared() - 1.0).abs() <= 1e-14 and every p in a {
+    every q in b { direction.dot(p) + least <= direction.dot(q) }
+  }
 }
 
 pub spec fn rounding(sheet: Sheet) -> F64 { 1e-9 * min(sheet.width, sheet.height) }

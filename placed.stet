@@ -63,7 +63,11 @@ fn Pose.turn(self, point: Point) -> Point {
   }
 }
 
-pub fn Pose.turn_all(self, points: [Point]) -> List<Point> { points.map(point => @turn(point)) }
+pub fn Pose.turn_all(self, points: [Point]) -> List<Point> {
+  claim @turns_into(points, result)
+
+  points.map(point => @turn(point))
+}
 
 fn Pose.move(self, point: Point) -> Point { @turn(point) + @position }
 
@@ -75,4 +79,11 @@ fn Pose.move_line(self, line: Line) -> Line {
 
 fn Pose.move_seam(self, seam: Seam) -> Seam {
   Seam { ..seam, line: @move_line(seam.line), tab: seam.tab.map(tab => @move_all(tab)) }
+}
+
+// The claims are written in these terms.
+
+pub spec fn Pose.turns_into(self, before: [Point], after: [Point]) -> Bool {
+  opaque
+  after.size == before.size and every i, point in after { identical(point, @turn(before[i])) }
 }

@@ -49,9 +49,18 @@ pub data Bounds { low: Point, high: Point } where low.x <= high.x and low.y <= h
 
 pub fn Bounds.of(points: [Point]) -> Bounds {
   require not points.is_empty()
+  claim if points.all(point => point.is_finite()) {
+    every point in points { result.has(point) }
+  }
 
   var low = points[0], high = points[0]
-  for point in points {
+  for done, point in points {
+    invariant if points.all(each => each.is_finite()) {
+      low.is_finite()
+        and high.is_finite()
+        and every each in points[..done] { low.x <= each.x <= high.x and low.y <= each.y <= high.y }
+    }
+
     low = low.min(point)
     high = high.max(point)
   }
@@ -200,6 +209,10 @@ pub spec fn are_apart(a: [Point], b: [Point], tolerance: F64) -> Bool {
     and Footprint.of(b) returns _
     and (Footprint.of(a).is_clear_of(Footprint.of(b), tolerance)
       or Footprint.of(b).is_clear_of(Footprint.of(a), tolerance))
+}
+
+pub spec fn Bounds.has(self, point: Point) -> Bool {
+  @low.x <= point.x <= @high.x and @low.y <= point.y <= @high.y
 }
 
 pub spec fn Bounds.covers(self, other: Bounds) -> Bool {

@@ -60,7 +60,9 @@ fn goes_before(a: Spot, b: Spot) -> Bool {
 
 fn OpenSheet.best_spot(self, choices: [Choice]) -> Spot? {
   proved require are_turns_of_one(choices)
-  claim if result is some(spot) { @is_on_sheet(spot, choices) }
+  claim if result is some(spot) {
+    @is_on_sheet(spot, choices) and @board.has_room(choices[spot.turns].turned, spot.position)
+  }
 
   var spots = Heap<Spot>()
   for choice in choices {

@@ -6,7 +6,7 @@ pub module
 import ./fit
 import ./layout { Layout }
 import ./packing
-import ./packing_promises { has_each_piece_once, is_well_placed }
+import ./packing_promises { has_each_piece_once, is_well_placed, keep_their_distance, rounding }
 import ./pattern
 import ./placed
 import ./plane
@@ -108,6 +108,10 @@ pub fn pack(pattern: Pattern, sheet: Sheet, gap: F64 = 0.0) -> List<PackedSheet>
     every each in result {
       every piece in each.pieces { is_well_placed(piece, pattern.pieces, sheet) }
     }
+  }
+
+  claim if succeeds {
+    every each in result { keep_their_distance(each.pieces, gap - rounding(sheet)) }
   }
 
   packing.pack(pattern.pieces, sheet, gap)
