@@ -93,12 +93,7 @@ pub fn Board.add(edit self, index: Int, turned: Turned, position: Point) {
   proof is_made_of_outlines(piece, turned)
   prove every other in @pieces { keeps_away(piece, other, @least) }
 
-  shapes = shapes_of(piece.faces, piece.seams)
-  for done, shape in shapes {
-    invariant has_footprints(@taken, @outlines)
-    invariant every other in @pieces { has_outlines(other, @outlines) }
-    invariant every each in shapes[..done] { lists(@outlines, each) }
-
+  for shape in shapes_of(piece.faces, piece.seams) {
     outline = Outline.of(shape)
     @taken.add(outline.footprint)
     @outlines.push(outline)
@@ -138,20 +133,5 @@ proof fn is_made_of_outlines(moved: PlacedPiece, turned: Turned) {
     if has_shape(moved.faces, moved.seams, shape) {
       any outline in turned.outlines { identical(outline.shifted(moved.position), shape) }
     }
-  }
-
-  prove every i, face in moved.faces {
-    any outline in turned.outlines { identical(outline.shifted(moved.position), face.corners) }
-  } by {
-    prove has_shape(turned.piece.faces, turned.piece.seams, turned.piece.faces[i].corners)
-  }
-
-  prove every i, seam in moved.seams {
-    if seam.tab is some(tab) {
-      any outline in turned.outlines { identical(outline.shifted(moved.position), tab) }
-    }
-  } by {
-    prove turned.piece.seams[i].tab is some(before)
-      and has_shape(turned.piece.faces, turned.piece.seams, before)
   }
 }

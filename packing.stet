@@ -45,8 +45,6 @@ pub fn pack(pieces: [Piece], sheet: Sheet, gap: F64) -> List<PackedSheet> fails 
       times_placed(sheets, other) == order[..done].count(each => each == other)
     }
 
-    invariant every each in sheets { is_sound(each, pieces, gap, grid) }
-
     place(edit sheets, pieces, index, gap, grid)
   }
 

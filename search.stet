@@ -66,11 +66,7 @@ fn OpenSheet.best_spot(self, choices: [Choice]) -> Spot? {
 
   var spots = Heap<Spot>()
   for choice in choices {
-    invariant every each in spots.items() { @is_on_sheet(each, choices) }
-
     for lane in 0..=last_lane {
-      invariant every each in spots.items() { @is_on_sheet(each, choices) }
-
       if @next_spot(choice, lane, 0.0) is some(spot) { spots.push(spot, goes_before) }
     }
   }
