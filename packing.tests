@@ -163,3 +163,32 @@ test "a ring's 15 pieces take 5 sheets, and still make the ring" {
 
   rules.expect_all(mesh, sheet, [], Pattern { ..flat, pieces })
 }
+
+test "faces with straight corners fit exactly, however rounding has bent them" {
+  outline: List<(F64, F64)> = [
+    (0.0, 0.0),
+    (20.0, 0.0),
+    (50.0, 0.0),
+    (50.0, 13.0),
+    (50.0, 50.0),
+    (7.0, 50.0),
+    (0.0, 50.0),
+    (0.0, 41.0),
+  ]
+  first = each(0..8)
+  mesh = shapes.flat_parts(List.filled_by(4, _ => outline[first..] + outline[..first]))
+  expect packed(unfold.flatten(shapes.tilted(mesh), square))
+    == ["0 at 0 0, 1 at 50 0, 2 at 0 50, 3 at 50 50"]
+}
+
+test "two slivers don't cross, even between lanes" {
+  // The longer one lies corner to corner, and the other would cross it at one quarter turn.
+  flat = rectangles([(141.0, 1e-4), (140.9, 1e-4)])
+  expect packed(flat) == ["0 at 0 0", "1 at 0 0"]
+}
+
+test "tabs don't count toward a piece's area" {
+  flat = unfold.flatten(shapes.two_panels(45.0, 100.0), square, [(1, 2)], 6.0)
+  tab_last = Pattern { ..flat, pieces: flat.pieces.reversed() }
+  expect packed(tab_last) == ["0 at 0 0, 1 at 45 0"]
+}
