@@ -1,6 +1,6 @@
 # unfold
 
-A Stet package that unfolds a mesh into flat pieces, to be cut from card or sheet metal. It hinges faces outward across long edges first, and leaves a face for a new piece if it would overlap another or overflow the sheet. Folds are marked as ridges or valleys, seams are numbered, and a seam gets a glue tab where there's room.
+A Stet package that unfolds a mesh into flat pieces, to be cut from card or sheet metal. It hinges faces outward across long edges first, and leaves a face for a new piece if it would overlap another or overflow the sheet. Folds are marked as ridges or valleys, seams are numbered, and a seam gets a glue tab where there's room. A second call packs the pieces onto sheets.
 
 Add it to your program with `stet add PATH/TO/unfold paper/unfold`.
 
@@ -22,26 +22,30 @@ fn main() {
   }
 
   // The edge between vertices 0 and 4 must be cut.
-  pattern = unfold.flatten(pyramid, Sheet { width: 210.0, height: 297.0 }, cuts: [(0, 4)])
-  for piece in pattern.pieces {
-    Console.print("a piece of {piece.width.round()} by {piece.height.round()} mm")
-    for fold in piece.folds {
-      degrees = fold.bend.angle.to_degrees().round()
-      Console.print("{fold.bend.direction.name} of {degrees} degrees at {fold.line.ends}")
-    }
+  a4 = Sheet { width: 210.0, height: 297.0 }
+  pattern = unfold.flatten(pyramid, a4, cuts: [(0, 4)])
+  for number, sheet in unfold.pack(pattern, a4, gap: 2.0) {
+    for piece in sheet.pieces {
+      (x, y) = (piece.position.x.round(), piece.position.y.round())
+      Console.print("piece {piece.index} is on sheet {number}, at {x}, {y} mm")
+      for fold in piece.folds {
+        degrees = fold.bend.angle.to_degrees().round()
+        Console.print("{fold.bend.direction.name} of {degrees} degrees at {fold.line.ends}")
+      }
 
-    for seam in piece.seams {
-      Console.print("seam {seam.number}{if seam.tab is none { "" } else { ", with a tab" }}")
+      for seam in piece.seams {
+        Console.print("seam {seam.number}{if seam.tab is none { "" } else { ", with a tab" }}")
+      }
     }
   }
 }
 ```
 
-## The call
+## Unfolding
 `flatten(mesh, sheet, cuts = [], tab_height = none, tolerance = 0.0)` takes all lengths in one unit of your choice.
 
 - **mesh** has flat, convex faces, and may be open or have several parts. Faces are neighbors when they share two vertex numbers, so merge repeated vertices first, as a mesh from an STL file needs.
-- **sheet** is the size that each piece has to fit. A piece is turned to any angle that makes it fit. Pieces aren't packed together onto sheets.
+- **sheet** is the size that each piece has to fit. A piece is turned to any angle that makes it fit.
 - **cuts** are edges that must be cut, each given by its two vertices in either order.
 - **tab_height** is the most that a tab sticks out. The default is a thirtieth of the sheet's shorter side, and `0.0` leaves tabs off.
 - **tolerance** is a length within which a file's rounding is forgiven. See below for how to choose it.
@@ -71,8 +75,39 @@ Choose a tolerance well above the file's rounding, since errors add up across a 
 
 It does nothing else. No face is reshaped, no piece gets more room on the sheet, and the same meshes are refused. A slight bend is still a fold with its true angle, even if rounding caused it.
 
+## Packing
+`pack(pattern, sheet, gap = 0.0)` returns a list of `PackedSheet`s, none of them empty. The sheet needn't be the one that the mesh was unfolded for. Each lists its `pieces` in the order that they were placed, and reaches from (0, 0) to the sheet's width and height, with y upward.
+
+| A placed piece's | Is |
+|-|-|
+| `index` | Its position in the pattern |
+| `turns` | Its quarter turns counterclockwise, from 0 to 3 |
+| `position` | The lower left corner of its rectangle, after turning |
+| `faces`, `folds`, `flat_joins`, `seams`, `borders` | As in the pattern, tabs included, but where they lie on the sheet |
+
+- Pieces are placed largest first, by the area of their faces. Those that agree to about nine digits keep the pattern's order.
+- A position's x and y are whole multiples of a hundredth of the sheet's shorter side.
+- A piece has room if it's wholly on the sheet, and its faces and tabs are at least `gap` from those of other pieces. That's the straight distance, so it may lie in another's notch or hole. No gap is kept at the sheet's edge.
+- A piece goes on the first sheet that has room. There it takes the lowest position, then the leftmost, and then the fewest turns. **This needn't be the fewest sheets possible.**
+- So that an exact fit counts, a piece may miss the gap, cross another or pass the sheet's edge by a billionth of the sheet's shorter side. A face that's smaller than that may lie wholly on another. The tolerance that you unfolded with forgives nothing here.
+
+It fails with a `SizeError` for a bad sheet, or else a gap that's negative or not finite, or else the first piece that fits an empty sheet at no quarter turn.
+
+| Pattern | Faces | Pieces | Sheets | Time to pack |
+|-|-:|-:|-:|-:|
+| A ring | 288 | 15 | 5 | 0.005 s |
+| Rough terrain | 5,000 | 252 | 9 | 0.1 s |
+| The same on small sheets | 5,000 | 353 | 145 | 0.4 s |
+| The same on a narrow roll | 5,000 | 324 | 1 | 2 s |
+| Rough terrain | 20,000 | 1,027 | 32 | 0.5 s |
+| A ring | 100,000 | 271 | 5 | 2 s |
+| Rough terrain | 100,000 | 5,005 | 156 | 10 s |
+| Rough terrain | 250,000 | 12,448 | 387 | 95 s |
+
+The time grows with the number of pieces times the number of sheets. It's far longer for large pieces that are like wire, where their thickness and the gap add up to under a hundredth of the sheet. On sheets of 100 by 100 with no gap, 300 hoops that each need a sheet take 7 seconds if their rims are 1 wide, 45 if they're 0.5, and 100 if they're 0.1.
+
 ## Demo
-demo/ draws a paper house, star or ring as SVG. Start from demo/drawing.stet to draw patterns of your own.
+demo/ draws a paper house, star or ring as SVG, packed with a gap of 2 mm, and shows each sheet's edge. Start from demo/drawing.stet to draw patterns of your own.
 
     stet build demo/main.stet -o tmp/demo
     tmp/demo star > star.svg
@@ -96,6 +131,14 @@ These hold whenever `flatten` returns a pattern, whatever the tolerance, and pro
 - Each face and tab also passed the test for the sheet there. That this test finds the right angles to turn a piece by is only tested.
 - No piece is larger than the sheet, and every corner of its faces and tabs is within it.
 
+**Packing**
+
+These hold whenever `pack` returns, and packing_promises.stet defines them exactly. No proof says that it does return.
+- Every piece is on exactly one sheet, once, and no sheet is empty.
+- Every point of a piece's faces, lines and tabs is moved by the turns and the position that are given for it. Nothing else about them changes.
+- Every corner of a face or tab is on the sheet, to within a billionth of its shorter side. That needs each corner to have been within its piece, which is proved of `flatten` above.
+- For every two faces or tabs of different pieces on a sheet, there's a direction in which all of one is beyond all of the other by the gap, less that billionth. That's measured in floats, on the coordinates that you get.
+
 ## What's checked on every call
 The proofs show that these checks can't be skipped. A bug that broke one would cause a panic, and not a wrong pattern. That they never fail is only tested.
 - Faces and pieces are turned and shifted without being stretched or mirrored. A piece that barely fits may be shrunk evenly, by at most 2e-10 of its size.
@@ -109,5 +152,6 @@ The tests use slow checks that share no code with the package, on fixed shapes a
 - A tolerance forgives all that it should: shapes that cross within it get their place, neighbors that meet within it stay attached, and edges count as equally long as described above.
 - Each seam, longest first, gets the best tab that there's room for. A tab stands on its seam, and is hidden by the face that it's glued to, even across a twisted seam.
 - Good meshes are accepted, and bad ones are refused.
+- Packing takes the pieces in order, and gives each the first sheet, position and turn that has room. That's compared with a model that tries every position. It refuses just what it should.
 
 NOTES.md gives the allowances for rounding that apply even with no tolerance.
