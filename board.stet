@@ -15,19 +15,17 @@ pub type Turned {
   pub readonly outlines: List<Outline>,
 }
   claim identical(@extent, Pose.of(@piece, @turns, Point.zero()).extent())
-  claim every shape: List<Point> {
-    if has_shape(@piece.faces, @piece.seams, shape) {
-      any outline in @outlines {
-        Pose.of(@piece, @turns, Point.zero()).turns_into(shape, outline.corners)
-      }
-    }
-  }
+  claim are_turned_from(@outlines, @piece, Pose.of(@piece, @turns, Point.zero()))
 
 pub fn Turned.of(piece: Piece, turns: Turns) -> Turned {
   claim identical(result.piece, piece) and result.turns == turns
 
   pose = Pose.of(piece, turns, Point.zero())
-  outlines = shapes_of(piece.faces, piece.seams).map(shape => Outline.of(pose.turn_all(shape)))
+  var outlines = List<Outline>()
+  for shape in shapes_of(piece.faces, piece.seams) {
+    outlines.push(Outline.of(pose.turn_all(shape)))
+  }
+
   Turned { piece, turns, extent: pose.extent(), outlines }
 }
 
@@ -108,6 +106,15 @@ pub spec fn Board.has_room(self, turned: Turned, position: Point) -> Bool {
   opaque
   every outline in turned.outlines {
     every other in @outlines { are_spaced(outline.shifted(position), other.corners, @least) }
+  }
+}
+
+spec fn are_turned_from(outlines: [Outline], piece: Piece, pose: Pose) -> Bool {
+  opaque
+  every shape: List<Point> {
+    if has_shape(piece.faces, piece.seams, shape) {
+      any outline in outlines { pose.turns_into(shape, outline.corners) }
+    }
   }
 }
 
