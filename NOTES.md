@@ -1,7 +1,7 @@
 # Notes
 
 ## Open questions
-None.
+- Does "5,000 faces in 300 pieces within ten seconds" have to cover pieces that are like wire? 300 hoops that each need a sheet, with no gap and rims under a hundredth of the sheet, take up to 100 seconds. Every other pattern of that size that was tried is within ten.
 
 ## Rules that must always hold
 These hold whatever my tolerance is.
