@@ -1,7 +1,9 @@
 # Notes
 
 ## Open questions
-- Does "5,000 faces in 300 pieces within ten seconds" have to cover pieces that are like wire? 300 hoops that each need a sheet, with no gap and rims under a hundredth of the sheet, take up to 100 seconds. Every other pattern of that size that was tried is within ten.
+- Should two neighbors that are folded back onto each other count as lying in one plane? Each is within the tolerance of the other's plane, but a flat join would leave them spread out, against rule 7. So a bend of more than a right angle is kept, whatever the tolerance.
+- Should a curve of narrow faces keep its folds? Each edge is judged alone, so forgiven bends can add up. With a tolerance of 0.01, a tube that's 50 across with 360 sides has no folds, and a corner that's rounded to a radius of 0.5 in 16 strips keeps only 6° of its 90°. Rule 7 then holds only edge by edge.
+- With no tolerance, may a seam's answer change so that its two lines agree? Rounding made them disagree where the bend was 0.00001 radians to about 15 digits. Both now go by the face that comes first in the mesh, as a fold does.
 
 ## Rules that must always hold
 These hold whatever my tolerance is.
@@ -11,12 +13,14 @@ These hold whatever my tolerance is.
 4. Every piece fits on my sheet, tabs included.
 5. Each seam number is on exactly two edges, which meet in my shape, and at most one of them has a tab.
 6. An edge that I asked to have cut is never a fold, and is a seam if it has two faces.
-7. Folding each ridge and valley as it's marked gives my shape.
+7. Folding each ridge and valley as it's marked gives my shape, but for the bends that count as flat.
 8. Every edge of my shape is marked once, as a fold, a flat join, a seam or a border, in the piece that has its face.
 9. The two faces of a fold or a flat join meet along it, to within my tolerance plus two millionths of its length and 1e-12 of the piece's size.
 10. No two pieces on a packed sheet cross or come nearer than my gap, tabs included, by more than a billionth of the sheet's shorter side.
 11. Every piece is on exactly one packed sheet, once, and wholly within it, up to that billionth.
 12. Packing only turns and shifts a piece, with all of its marks. It's never stretched or mirrored.
+13. The two lines of a seam agree on whether it's flat.
+14. Whether an edge counts as flat changes only its mark, and not where a face or tab lies, or a seam's number.
 
 ## Other rules
 - The tolerance is a length, and is 0 unless it's given. One that's negative or not finite is refused.
@@ -25,7 +29,9 @@ These hold whatever my tolerance is.
 - The mesh's longest edge, and all that are within the tolerance of its length or the same to about nine digits, count as equally long. So do the longest of the rest and all that are as near to that, and so on. Borders and required cuts take part in this. Among equals, the one that was reached first is hinged first.
 - Where two neighbors meet again in a piece, as they do around a flat vertex, their edge is a fold or a flat join and not a seam, unless it must be cut. They meet if each end of the edge on one face is within the tolerance of that end on the other, or within a millionth of its length if that's more.
 - A piece keeps its first face's first side parallel to an edge of the sheet, if it fits that way. One that's exactly the sheet's size fits. So does one that's larger by up to 1e-10 of that size, and it's shrunk evenly by at most twice that share.
-- A hinge between two faces in one plane is a flat join, and not a fold. A bend of under 0.00001 radians counts as flat, whatever the tolerance. Two faces that lie against each other meet at a ridge.
+- With a tolerance over 0, two neighbors count as lying in one plane if every corner of each is no further than that from the other's plane. A slightly warped face has the plane that it's flattened onto, through the average of its corners.
+- An edge between two faces in one plane is a flat join if they stay attached, and otherwise a seam with no bend. A bend of under 0.00001 radians counts as flat, whatever the tolerance. Every other bend keeps its direction and its true angle.
+- A bend that's over a right angle by more than 0.00001 radians never counts as flat. Two faces that lie against each other meet at a ridge.
 - Tabs are placed after all faces, longest seam first, so they never cause an extra piece.
 - A tab is a trapezoid on the whole length of its edge, and never sticks out from under the face that it's glued to. In a tight spot it's made lower, down to a quarter of its height, or its ends lean further in. The edge whose face comes first in the mesh gets it, unless the other has room for a better one. If that fits on neither edge, or would be under 0.00001 of the edge's length in height, the seam has no tab.
 - Neighbors that face opposite ways are accepted if their edge is a required cut, which is how a Möbius strip is unfolded.
@@ -35,5 +41,6 @@ These hold whatever my tolerance is.
 - A speck gets no piece of its own. A face that's under about 1e-10 of its piece's size may be off by more than a millionth, and one under 1e-16 may become a point. That counts as rounding.
 - A corner at a piece's edge may be moved in by 2e-13 of the piece's longer side.
 - In packing, the largest piece and all whose areas are within a billionth of its area count as equally large. So do the largest of the rest and all that are as near to that, and so on.
+- Packing 5,000 faces in 300 pieces takes at most ten seconds, unless the pieces are like wire.
 - The gap is measured as if a face's slight dents were filled in, since the face counts as convex. How far two faces or tabs cross is how far one would have to move to get clear.
 - Floats can't tell a billionth of a sheet's shorter side at more than about a million times that side from its corner. Pieces that are packed that far along a roll are only as accurate as their coordinates.
