@@ -161,18 +161,21 @@ fn add_seam(edit pattern: Pattern, plan: Plan, first: Side, second: Side, tab: T
   number = pattern.seam_count
   first_tab = if tab?.side == first { tab } else { none }
   second_tab = if first_tab is none { tab } else { none }
-  add_half(edit pattern.pieces, plan, number, first, second, first_tab)
-  add_half(edit pattern.pieces, plan, number, second, first, second_tab)
+  is_flat = plan.surface.is_flat(first, second)
+  first_bend = if is_flat { none } else { plan.bend(first, second) }
+  second_bend = if is_flat { none } else { plan.bend(second, first) }
+  add_half(edit pattern.pieces, plan, number, first, first_bend, first_tab)
+  add_half(edit pattern.pieces, plan, number, second, second_bend, second_tab)
 }
 
 // Adds the edge of a seam that's on this side.
-fn add_half(edit pieces: List<Piece>, plan: Plan, number: Int, side: Side, mate: Side, tab: Tab?) {
+fn add_half(edit pieces: List<Piece>, plan: Plan, number: Int, side: Side, bend: Bend?, tab: Tab?) {
   proved require plan.has_drawn(pieces), has_side(plan.surface.mesh, side)
   proved require if tab is some(each) { each.side == side and plan.has_room_for(each) }
   claim plan.has_drawn(pieces)
 
   piece = plan.piece_of(side)
-  pieces[piece].seams.push(plan.seam(number, side, mate, tab))
+  pieces[piece].seams.push(plan.seam(number, side, bend, tab))
 }
 
 // Adds an edge that isn't a seam.
@@ -194,8 +197,8 @@ fn add_unnumbered(edit pattern: Pattern, plan: Plan, edge: Edge) {
 
   prove is_on_face(mate, piece.faces, plan.surface.mesh)
   prove is_between_faces(line, piece.faces, reach, plan.surface.mesh, plan.layout.tolerance)
-  bend = plan.bend(edge.first, second) else return piece.flat_joins.push(line)
-  piece.folds.push(Fold { line, bend })
+  if plan.surface.is_flat(edge.first, second) { return piece.flat_joins.push(line) }
+  piece.folds.push(Fold { line, bend: plan.bend(edge.first, second) })
 }
 
 // Flattening may have stretched either face a little, and rounding grows with the piece's `reach`.
@@ -206,7 +209,7 @@ fn lie_together(line: Line, mate: Line, reach: F64, tolerance: F64) -> Bool {
 
 fn Plan.piece_of(self, side: Side) -> Size { @layout.placements[side.face].piece }
 
-fn Plan.seam(self, number: Int, side: Side, mate: Side, tab: Tab?) -> Seam {
+fn Plan.seam(self, number: Int, side: Side, bend: Bend?, tab: Tab?) -> Seam {
   claim if result.tab is some(drawn)
       and tab is some(each)
       and each.side == side
@@ -221,7 +224,7 @@ fn Plan.seam(self, number: Int, side: Side, mate: Side, tab: Tab?) -> Seam {
 
   frame = @frames[@piece_of(side)]
   corners = tab.map(each => each.corners.map(corner => frame.place(corner)))
-  Seam { number, line: @line(side), bend: @bend(side, mate), tab: corners }
+  Seam { number, line: @line(side), bend, tab: corners }
 }
 
 fn Plan.line(self, side: Side) -> Line {
@@ -237,9 +240,8 @@ fn Plan.line(self, side: Side) -> Line {
   Line { face: side.face, ends: side.ends, start: frame.place(start), end: frame.place(end) }
 }
 
-fn Plan.bend(self, side: Side, mate: Side) -> Bend? {
+fn Plan.bend(self, side: Side, mate: Side) -> Bend {
   angle = @surface.bend(side, mate)
-  if angle == 0.0 { return none }
   Bend { direction: if angle > 0.0 { :ridge } else { :valley }, angle: angle.abs() }
 }
 

@@ -122,7 +122,13 @@ pub fn Surface.bend(self, side: Side, mate: Side) -> F64 {
   angle = face.normal.cross(beyond).dot(face.directions[side.corner]).atan2(face.normal.dot(beyond))
 
   // Noise picks the sign for faces that lie against each other, and only a ridge shows both fronts.
-  if angle.abs() > pi - angle_noise { pi } else if angle.abs() < angle_noise { 0.0 } else { angle }
+  if angle.abs() > pi - angle_noise { pi } else { angle }
+}
+
+// Whether the two faces of an edge count as lying in one plane. Rounding can give the other answer
+// if the sides are swapped, so ask just once for each edge.
+pub fn Surface.is_flat(self, first: Side, second: Side) -> Bool {
+  @bend(first, second).abs() < angle_noise
 }
 
 fn find_edges(mesh: Mesh, cuts: [(Int, Int)]) -> (List<Edge>, List<List<Size>>) fails MeshError {

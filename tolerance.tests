@@ -150,6 +150,18 @@ test "a tab that's thinner than the tolerance may lie on a face" {
   expect pattern.pieces[0].seams.count(seam => seam.tab is not none) == tabs
 }
 
+test "a seam's two lines agree on whether it's flat, even at just 0.00001 radians" {
+  // Each of these bends rounds to under that from one face, and not from the other.
+  (y, z) = each((1.4, 0.00010638251043130262), (2.6, 0.00010431190978511703))
+  mesh = Mesh {
+    vertices: [vec3(0.0, 0.0, 0.0), vec3(10.0, y, 0.0), vec3(0.1, 10.3, 0.0), vec3(0.3, -10.7, z)],
+    faces: [[0, 1, 2], [3, 1, 0]],
+  }
+
+  pieces = unfold.flatten(mesh, a4, [(0, 1)], tolerance: each(0.0, 1e-6)).pieces
+  expect (pieces[0].seams[0].bend is none) == (pieces[1].seams[0].bend is none)
+}
+
 test "a tolerance gives no more room on the sheet" {
   sheet = Sheet { width: 100.0, height: 100.0 }
   square = Mesh { ..shapes.box(100.005, 100.005, 1.0), faces: [[0, 1, 3, 2]] }
