@@ -161,7 +161,7 @@ fn add_seam(edit pattern: Pattern, plan: Plan, first: Side, second: Side, tab: T
   number = pattern.seam_count
   first_tab = if tab?.side == first { tab } else { none }
   second_tab = if first_tab is none { tab } else { none }
-  is_flat = plan.surface.is_flat(first, second)
+  is_flat = plan.surface.is_flat(first, second, plan.layout.tolerance)
   first_bend = if is_flat { none } else { plan.bend(first, second) }
   second_bend = if is_flat { none } else { plan.bend(second, first) }
   add_half(edit pattern.pieces, plan, number, first, first_bend, first_tab)
@@ -197,7 +197,10 @@ fn add_unnumbered(edit pattern: Pattern, plan: Plan, edge: Edge) {
 
   prove is_on_face(mate, piece.faces, plan.surface.mesh)
   prove is_between_faces(line, piece.faces, reach, plan.surface.mesh, plan.layout.tolerance)
-  if plan.surface.is_flat(edge.first, second) { return piece.flat_joins.push(line) }
+  if plan.surface.is_flat(edge.first, second, plan.layout.tolerance) {
+    return piece.flat_joins.push(line)
+  }
+
   piece.folds.push(Fold { line, bend: plan.bend(edge.first, second) })
 }
 

@@ -20,9 +20,9 @@ pub fn expect_all(
     expect_marked_sides(mesh, piece, tolerance)
     expect_whole(mesh, piece)
     for line in attached_lines(piece) { expect not cuts.any(cut => is_same_edge(cut, line.ends)) }
-    for fold in piece.folds { expect_bend(mesh, fold.line, fold.bend) }
-    for line in piece.flat_joins { expect_bend(mesh, line, none) }
-    for seam in piece.seams { expect_bend(mesh, seam.line, seam.bend) }
+    for fold in piece.folds { expect_bend(mesh, fold.line, fold.bend, tolerance) }
+    for line in piece.flat_joins { expect_bend(mesh, line, none, tolerance) }
+    for seam in piece.seams { expect_bend(mesh, seam.line, seam.bend, tolerance) }
     for line in piece.borders { expect face_beyond(mesh, line) is none }
   }
 
@@ -131,10 +131,39 @@ fn inward(mesh: Mesh, line: Line, face: Int) -> Vec3<F64> {
   (sum - along * along.dot(sum)).normalize_or_zero()
 }
 
-// Folds the face beyond a line as it's marked, and expects it to land where the mesh has it.
-fn expect_bend(mesh: Mesh, line: Line, bend: Bend?) {
+// Returns how far a face's furthest corner is from the plane through another face's middle.
+fn distance_from_plane(mesh: Mesh, face: Int, other: Int) -> F64 {
+  corners = mesh.faces[other].map(vertex => mesh.vertices[vertex])
+  var middle = Vec3<F64>.zero(), area = Vec3<F64>.zero(), furthest = 0.0
+  for corner in corners { middle += corner / F64(corners.size) }
+  for i, corner in corners {
+    area += (corner - middle).cross(corners[(i + 1) % corners.size] - middle)
+  }
+
+  for vertex in mesh.faces[face] {
+    furthest = max(furthest, (mesh.vertices[vertex] - middle).dot(area).abs() / area.length())
+  }
+
+  furthest
+}
+
+// Folds the face beyond a line as it's marked, and expects it to land where the mesh has it. But a
+// bend that the tolerance forgives mustn't be marked.
+fn expect_bend(mesh: Mesh, line: Line, bend: Bend?, tolerance: F64) {
+  beyond = face_beyond(mesh, line) else panic("a bend needs two faces")
   near = inward(mesh, line, line.face)
-  far = inward(mesh, line, face_beyond(mesh, line) else panic("a bend needs two faces"))
+  far = inward(mesh, line, beyond)
+  if tolerance > 0.0 and near.dot(far) <= 1e-5 {
+    distance = max(
+      distance_from_plane(mesh, line.face, beyond),
+      distance_from_plane(mesh, beyond, line.face),
+    )
+    if distance <= tolerance {
+      expect bend is none
+      return
+    }
+  }
+
   front = (mesh.vertices[line.ends.1] - mesh.vertices[line.ends.0]).cross(near).normalize_or_zero()
   var folded = -near
   if bend is some(Bend { direction, angle }) {
@@ -152,6 +181,7 @@ fn expect_matching_seams(pattern: Pattern) {
     [a, b] = seams.filter(seam => seam.number == number) else panic("a seam needs two edges")
     expect is_same_edge(a.line.ends, b.line.ends) and a.line.face != b.line.face
     expect a.tab is none or b.tab is none
+    expect (a.bend is none) == (b.bend is none)
     expect_hidden_tab(pattern, a, b.line)
     expect_hidden_tab(pattern, b, a.line)
   }

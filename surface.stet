@@ -49,10 +49,12 @@ const largest_dent = 1e-3
 const angle_noise = 1e-5
 
 // `outline` is the face's true shape as seen from its front, with a corner for each of `vertices`.
-// `directions` has a unit vector along each side.
+// `directions` has a unit vector along each side. The face's plane is `lift` in front of its first
+// corner, which is 0 unless it's warped.
 pub data Face {
   vertices: List<Int>,
   normal: Vec3<F64>,
+  lift: F64,
   directions: List<Vec3<F64>>,
   outline: List<Point>,
 }
@@ -69,6 +71,7 @@ pub data Edge { length: F64, must_cut: Bool, first: Side, second: Side? }
 // `edge_at[face][corner]` is the position of that side's edge in `edges`. `mesh` and `cuts` are
 // what the surface was made from.
 pub type Surface {
+  vertices: List<Vec3<F64>>,
   pub readonly faces: List<Face>,
   pub readonly edges: List<Edge>,
   pub readonly edge_at: List<List<Size>>,
@@ -106,7 +109,14 @@ pub fn Surface.of(mesh: Mesh, cuts: [(Int, Int)] = []) -> Surface fails MeshErro
     }
   }
 
-  Surface { faces, edges, edge_at, mesh: proof_only(mesh), cuts: proof_only(cuts) }
+  Surface {
+    vertices: mesh.vertices,
+    faces,
+    edges,
+    edge_at,
+    mesh: proof_only(mesh),
+    cuts: proof_only(cuts),
+  }
 }
 
 // Returns the two ends of a side in its face's outline.
@@ -127,8 +137,26 @@ pub fn Surface.bend(self, side: Side, mate: Side) -> F64 {
 
 // Whether the two faces of an edge count as lying in one plane. Rounding can give the other answer
 // if the sides are swapped, so ask just once for each edge.
-pub fn Surface.is_flat(self, first: Side, second: Side) -> Bool {
-  @bend(first, second).abs() < angle_noise
+pub fn Surface.is_flat(self, first: Side, second: Side, tolerance: F64) -> Bool {
+  angle = @bend(first, second).abs()
+  if angle < angle_noise { return true }
+
+  // Faces that double back can be near one plane too, but leaving them flat would spread them out.
+  if tolerance == 0.0 or angle > pi / 2.0 + angle_noise { return false }
+
+  // A face may have thousands of corners, and then its neighbor's few usually settle it.
+  var fewer = first.face, more = second.face
+  if @faces[fewer].vertices.size > @faces[more].vertices.size { swap(edit fewer, edit more) }
+  @is_near_plane_of(fewer, more, tolerance) and @is_near_plane_of(more, fewer, tolerance)
+}
+
+// Whether every corner of a face is within the tolerance of another face's plane.
+fn Surface.is_near_plane_of(self, face: Size, other: Size, tolerance: F64) -> Bool {
+  base = @faces[other]
+  origin = @vertices[base.vertices[0]]
+  @faces[face].vertices.all(vertex => {
+    ((@vertices[vertex] - origin).dot(base.normal) - base.lift).abs() <= tolerance
+  })
 }
 
 fn find_edges(mesh: Mesh, cuts: [(Int, Int)]) -> (List<Edge>, List<List<Size>>) fails MeshError {
@@ -220,7 +248,8 @@ fn read_face(mesh: Mesh, index: Size) -> Face fails MeshError {
   }
 
   if not is_convex(outline) { fail :not_convex(index) }
-  Face { vertices, normal, directions: sides.map(side => unit(side)), outline }
+  lift = corners.sum(corner => corner.dot(normal)) / F64(corners.size)
+  Face { vertices, normal, lift, directions: sides.map(side => unit(side)), outline }
 }
 
 // A vector with no length stays so. It then gives an outline that fails the test for flatness.

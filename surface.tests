@@ -143,8 +143,8 @@ fn sliver(width: F64) -> Mesh {
 
 test "a bend counts as flat only under 0.00001 radians" {
   sign = each(1.0, -1.0)
-  expect Surface.of(wings(-1.0, sign * each(1e-9, 0.9e-5))).is_flat(first_wing, second_wing)
-  expect not Surface.of(wings(-1.0, sign * 1.1e-5)).is_flat(first_wing, second_wing)
+  expect Surface.of(wings(-1.0, sign * each(1e-9, 0.9e-5))).is_flat(first_wing, second_wing, 0.0)
+  expect not Surface.of(wings(-1.0, sign * 1.1e-5)).is_flat(first_wing, second_wing, 0.0)
   expect Surface.of(wings(-1.0, sign * 1.1e-5))
     .bend(first_wing, second_wing)
     .is_near(-sign * 1.1e-5, 1e-12)

@@ -4,7 +4,7 @@ import random
 import vectors { vec3 }
 import ./rules
 import ./shapes
-import ./unfold { Mesh, MeshError, Pattern, Sheet, SizeError }
+import ./unfold { Bend, Direction, Mesh, MeshError, Pattern, Sheet, SizeError }
 
 const a4 = Sheet { width: 190.0, height: 277.0 }
 
@@ -208,4 +208,105 @@ test "the smallest and largest tolerances keep the rules too" {
 
 test "a mesh with no edges to rank has no pieces" {
   expect checked(Mesh { vertices: [], faces: [] }, 0.01).pieces.is_empty()
+}
+
+// Two panels that meet at x = 10. The first reaches back to `left`, and the second rises by `h`.
+fn panels(h: F64, left: F64 = 0.0) -> Mesh {
+  var mesh = shapes.two_panels(10.0, 10.0)
+  for vertex in [0, 3] { mesh.vertices[vertex].x = left }
+  for vertex in [4, 5] { mesh.vertices[vertex].z = h }
+  mesh
+}
+
+const one_flat_join = Counts { pieces: 1, flat_joins: 1 }
+
+fn is_about(bend: Bend?, direction: Direction, angle: F64) -> Bool {
+  bend is some(given) and given.direction == direction and given.angle.is_near(angle, 1e-3 * angle)
+}
+
+fn only_bend(pattern: Pattern) -> Bend {
+  expect counts(pattern) == Counts { pieces: 1, folds: 1 }
+  pattern.pieces[0].folds[0].bend
+}
+
+test "a bend is a flat join if the tolerance covers it" {
+  expect counts(checked(panels(each(0.009, -0.009, 0.01, -0.01)), 0.01)) == one_flat_join
+}
+
+test "any other bend keeps its direction and its angle" {
+  expect is_about(only_bend(checked(panels(0.011), 0.01)), :valley, 0.0011)
+  expect is_about(only_bend(checked(panels(-0.011), 0.01)), :ridge, 0.0011)
+  expect is_about(only_bend(checked(panels(0.009), 0.0)), :valley, 0.0009)
+}
+
+test "each face has to be near the other's plane, whichever comes first" {
+  var mesh = panels(0.009, left: -40.0)
+  if each(false, true) { mesh.faces[1] = [1, 4, 2] }
+  if each(false, true) { mesh.faces.reverse() }
+  expect is_about(only_bend(checked(mesh, 0.01)), :valley, 0.0009)
+  expect counts(checked(mesh, 0.05)) == one_flat_join
+}
+
+test "a required cut that's flat within the tolerance loses its bend, and nothing else" {
+  var expected = checked(panels(0.009), 0.0, [(1, 2)])
+  expect counts(expected) == Counts { pieces: 2, seams: 1 }
+  expect expected.pieces[0].seams[0].tab is not none
+  for edit piece in expected.pieces { piece.seams[0].bend = none }
+  expect checked(panels(0.009), 0.01, [(1, 2)]) == expected
+
+  bent = checked(panels(0.011), 0.01, [(1, 2)])
+  expect counts(bent) == Counts { pieces: 2, seams: 1 }
+  expect bent.pieces.all(piece => is_about(piece.seams[0].bend, :valley, 0.0011))
+}
+
+test "a twisted seam is flat within the tolerance too" {
+  (h, flat_lines) = each((0.009, 2), (0.011, 0))
+  (mesh, cuts) = shapes.with_faces_reversed(panels(h), [1])
+  expect checked(mesh, 0.01, cuts).pieces.count(piece => piece.seams[0].bend is none) == flat_lines
+}
+
+test "a bend of under 0.00001 radians is flat, however small the tolerance" {
+  expect counts(checked(panels(0.00005), 0.00001)) == one_flat_join
+}
+
+test "a flat plate from a file has no folds" {
+  plate = saved(turned(shapes.terrain(8, (_, _) => 0.0)), :decimals(3))
+  expect counts(checked(plate, 0.01)) == Counts { pieces: 1, flat_joins: 133 }
+}
+
+test "a tube from a file has only its true ridges" {
+  pattern = checked(saved(tube(), :decimals(4)), 0.01)
+  expect counts(pattern) == Counts { pieces: 1, folds: 184, flat_joins: 360, seams: 8 }
+  expect pattern.pieces[0].folds.all(fold => is_about(fold.bend, :ridge, 15.0.to_radians()))
+  expect pattern.pieces[0].seams.all(seam => is_about(seam.bend, :ridge, 15.0.to_radians()))
+}
+
+test "a panel that's folded back onto its neighbor keeps its bend" {
+  (h, direction) =
+    each((0.0, Direction.ridge), (0.009, Direction.valley), (-0.009, Direction.ridge))
+  var mesh = panels(h)
+  for vertex in [4, 5] { mesh.vertices[vertex].x = 0.0 }
+  expect is_about(only_bend(checked(mesh, 0.01)), direction, 3.141)
+  expect checked(mesh, 0.01, [(1, 2)]) == checked(mesh, 0.0, [(1, 2)])
+  (twisted, cuts) = shapes.with_faces_reversed(mesh, [1])
+  expect checked(twisted, 0.01, cuts) == checked(twisted, 0.0, cuts)
+}
+
+test "a tolerance can forgive a right angle, and no more" {
+  (x, folds) = each((10.0, 0), (9.999, 1))
+  var mesh = panels(10.0)
+  for vertex in [4, 5] { mesh.vertices[vertex].x = x }
+  expect counts(checked(each(mesh, turned(mesh), shapes.tilted(mesh)), 11.0)).folds == folds
+}
+
+test "a warped face's plane goes through the average of its corners" {
+  // The first panel's corners are 0.002 above and below z = 0 by turns.
+  (h, folds) = each((0.0099, 0), (-0.0099, 0), (0.0101, 1), (-0.0101, 1))
+  var mesh = panels(h, left: 5.0)
+  for vertex, z in [0.002, -0.002, 0.002, -0.002] { mesh.vertices[vertex].z = z }
+  start = each(0..4)
+  mesh.faces[0] = List.filled_by(4, i => (start + i) % 4)
+  shift = each(0.0, 1e9)
+  mesh.vertices = turned(mesh).vertices.map(vertex => vertex + vec3(shift, shift, shift))
+  expect counts(unfold.flatten(mesh, a4, tolerance: 0.01)).folds == folds
 }

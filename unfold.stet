@@ -43,8 +43,9 @@ pub type SizeError = layout.SizeError
 //
 // `tolerance` is a length within which a file's rounding is forgiven, such as 0.01 mm. Faces and
 // tabs may cross by that much, neighbors that meet again that closely stay attached, and edges
-// that are that near in length count as equally long. Choose one well above the rounding, and well
-// below what the tool can cut, since a face or tab that's thinner may lie wholly on another.
+// that are that near in length count as equally long. Neighbors that are that near each other's
+// planes have no bend, unless they double back. Choose one well above the rounding, and well below
+// what the tool can cut, since a face or tab that's thinner may lie wholly on another.
 pub fn flatten(
   mesh: Mesh,
   sheet: Sheet,
