@@ -48,15 +48,20 @@ const largest_dent = 1e-3
 // A bend of fewer radians than this is put down to rounding.
 const angle_noise = 1e-5
 
+// A face may have thousands of corners, and as many neighbors to measure them from. So they're
+// taken in runs of this many, most of which can be judged by their ends.
+const run_size = 128
+
 // `outline` is the face's true shape as seen from its front, with a corner for each of `vertices`.
 // `directions` has a unit vector along each side. The face's plane is `lift` in front of its first
-// corner, which is 0 unless it's warped.
+// corner, which is 0 unless it's warped. `bulges` has one for each full run of corners.
 pub data Face {
   vertices: List<Int>,
   normal: Vec3<F64>,
   lift: F64,
   directions: List<Vec3<F64>>,
   outline: List<Point>,
+  bulges: List<F64>,
 }
 
 // The side of a face that runs from this corner to the next, where it has the vertices `ends`.
@@ -144,19 +149,29 @@ pub fn Surface.is_flat(self, first: Side, second: Side, tolerance: F64) -> Bool 
   // Faces that double back can be near one plane too, but leaving them flat would spread them out.
   if tolerance == 0.0 or angle > pi / 2.0 + angle_noise { return false }
 
-  // A face may have thousands of corners, and then its neighbor's few usually settle it.
-  var fewer = first.face, more = second.face
-  if @faces[fewer].vertices.size > @faces[more].vertices.size { swap(edit fewer, edit more) }
-  @is_near_plane_of(fewer, more, tolerance) and @is_near_plane_of(more, fewer, tolerance)
+  @is_near_plane(first.face, second.face, tolerance)
+    and @is_near_plane(second.face, first.face, tolerance)
 }
 
 // Whether every corner of a face is within the tolerance of another face's plane.
-fn Surface.is_near_plane_of(self, face: Size, other: Size, tolerance: F64) -> Bool {
-  base = @faces[other]
-  origin = @vertices[base.vertices[0]]
-  @faces[face].vertices.all(vertex => {
-    ((@vertices[vertex] - origin).dot(base.normal) - base.lift).abs() <= tolerance
-  })
+fn Surface.is_near_plane(self, face: Size, other: Size, tolerance: F64) -> Bool {
+  for i, run in @faces[face].vertices.chunks(run_size) {
+    // No corner of a run is further away than one of its ends, plus its bulge.
+    if @faces[face].bulges.get(i) is some(bulge) {
+      at_ends = max(@distance(run[0], other), @distance(run[run_size - 1], other))
+      if at_ends + bulge < tolerance { continue }
+    }
+
+    if run.any(vertex => @distance(vertex, other) > tolerance) { return false }
+  }
+
+  true
+}
+
+// Returns how far a vertex is from a face's plane.
+fn Surface.distance(self, vertex: Int, face: Size) -> F64 {
+  base = @faces[face]
+  ((@vertices[vertex] - @vertices[base.vertices[0]]).dot(base.normal) - base.lift).abs()
 }
 
 fn find_edges(mesh: Mesh, cuts: [(Int, Int)]) -> (List<Edge>, List<List<Size>>) fails MeshError {
@@ -249,7 +264,22 @@ fn read_face(mesh: Mesh, index: Size) -> Face fails MeshError {
 
   if not is_convex(outline) { fail :not_convex(index) }
   lift = corners.sum(corner => corner.dot(normal)) / F64(corners.size)
-  Face { vertices, normal, lift, directions: sides.map(side => unit(side)), outline }
+  bulges =
+    List.filled_by(corners.size / run_size, i => bulge_of(corners[i * run_size..][..run_size]))
+  Face { vertices, normal, lift, directions: sides.map(side => unit(side)), outline, bulges }
+}
+
+// Returns how far a run of corners strays from the straight path between its ends.
+fn bulge_of(run: [Vec3<F64>]) -> F64 {
+  chord = run[run.size - 1] - run[0]
+  (direction, length) = (unit(chord), chord.length())
+  var bulge = 0.0
+  for corner in run {
+    away = corner - run[0]
+    bulge = max(bulge, (away - direction * away.dot(direction).clamp(0.0, length)).length())
+  }
+
+  bulge
 }
 
 // A vector with no length stays so. It then gives an outline that fails the test for flatness.

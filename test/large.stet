@@ -54,6 +54,18 @@ fn cone(sides: Size) -> Mesh {
   }
 }
 
+// Two faces that are nearly in one plane, and meet along a straight row of thousands of edges.
+fn zipper(edges: Size) -> Mesh {
+  row = List.filled_by(edges + 1, i => vec3(0.0, 100.0 * F64(i) / F64(edges), 0.0))
+  Mesh {
+    vertices: row + [vec3(-10.0, 50.0, 0.0), vec3(10.0, 50.0, 0.009)],
+    faces: [
+      List.filled_by(edges + 2, i => i),
+      List.filled_by(edges + 1, i => edges - i) + [edges + 2],
+    ],
+  }
+}
+
 // The ring is 250 across, and its tube is 70 across.
 fn ring(around: Size, across: Size) -> Mesh {
   var mesh = Mesh { vertices: [], faces: [] }
@@ -159,6 +171,7 @@ fn main() {
     run("cone", cone(2_000 * scale), a4),
     run("plain from a file", saved(terrain(250 * scale, 200, 0.0)), vast, 0.01),
     run("cone from a file", saved(cone(2_000 * scale)), a4, 0.01),
+    run("zipper", zipper(150_000), a4, 0.01),
   ]
 
   if whole.any(count => count != 1) { panic("a shape that needs one piece got more") }
