@@ -124,6 +124,7 @@ These hold whenever `flatten` returns a pattern, whatever the tolerance, and pro
 - Each line is in the piece that has its face, and runs between the two corners of that face that it names.
 - A fold or a flat join has its other face in the same piece. A border has no other face.
 - Each seam number from 1 to `seam_count` is on exactly two lines, and no other number is used. They're the same edge of the mesh, on two different faces, and at most one has a tab.
+- The two lines of a seam agree on whether it's flat.
 - A required cut between two faces is a seam. No required cut is a fold or a flat join.
 
 **Overlap and fit**

@@ -35,7 +35,7 @@ spec fn tabs_numbered(pieces: [Piece], number: Int) -> Int {
 }
 
 // Two seams have the same number just when they're the same edge of the mesh. They're then on
-// different faces, and don't both have a tab.
+// different faces, don't both have a tab, and agree on whether the edge is flat.
 pub spec fn has_matching_seams(pieces: [Piece]) -> Bool {
   every p, piece in pieces {
     every q, other in pieces {
@@ -48,7 +48,10 @@ pub spec fn has_matching_seams(pieces: [Piece]) -> Bool {
 
 spec fn are_compatible(a: Seam, b: Seam) -> Bool {
   if unordered(a.line.ends) == unordered(b.line.ends) {
-    a.number == b.number and a.line.face != b.line.face and (a.tab is none or b.tab is none)
+    a.number == b.number
+      and a.line.face != b.line.face
+      and (a.tab is none or b.tab is none)
+      and (a.bend is none) == (b.bend is none)
   } else {
     a.number != b.number
   }
