@@ -67,13 +67,16 @@ Unfolding 100,000 well-shaped triangles takes about a second, and a million take
 ## Choosing a tolerance
 A mesh from a file has been rounded, and with no tolerance that's taken as its true shape. A tube that should unroll as one piece with 8 seams then has 65 seams in 32-bit floats, and is 6 pieces with four decimals. With `tolerance: 0.01` it's one piece with 8 seams again.
 
-Choose a tolerance well above the file's rounding, since errors add up across a piece, and well below what your tool can cut, such as 0.01 mm. It has to be finite, and can't be negative. It does three things:
+Choose a tolerance well above the file's rounding, since errors add up across a piece, and well below what your tool can cut, such as 0.01 mm. It has to be finite, and can't be negative. It does four things:
 
 - Faces and tabs that cross by no more than the tolerance count as touching. **So a face or tab that's thinner than the tolerance may lie wholly on another.**
 - Where two neighbors meet again in a piece, to within the tolerance at both ends of their edge, it's a fold or a flat join. A required cut stays a seam.
 - The longest edge and all within the tolerance of its length count as equally long, as do the longest of the rest and all within the tolerance of that, and so on. Among equals, the one that's reached first is hinged first.
+- Two neighbors count as lying in one plane if every corner of each is no further than the tolerance from the other's plane. Their edge is then a flat join, or a seam with no bend. A slightly warped face has the plane that it's flattened onto, through the average of its corners. Faces that double back, by more than a right angle, always keep their bend.
 
-It does nothing else. No face is reshaped, no piece gets more room on the sheet, and the same meshes are refused. A slight bend is still a fold with its true angle, even if rounding caused it.
+It does nothing else. No face is reshaped, no piece gets more room on the sheet, and the same meshes are refused. A bend of under 0.00001 radians is flat whatever the tolerance, and every other bend keeps its direction and its true angle.
+
+Each edge is judged alone. **So a curve of very narrow faces may lose all of its folds, and you'd have to bend it unmarked.** With a tolerance of 0.01, a tube that's 50 across keeps its folds if it has 300 sides, and has none if it has 360. A smaller tolerance brings them back.
 
 ## Packing
 `pack(pattern, sheet, gap = 0.0)` returns a list of `PackedSheet`s, none of them empty. The sheet needn't be the one that the mesh was unfolded for. Each lists its `pieces` in the order that they were placed, and reaches from (0, 0) to the sheet's width and height, with y upward.
@@ -148,7 +151,8 @@ The proofs show that these checks can't be skipped. A bug that broke one would c
 
 ## What's only tested
 The tests use slow checks that share no code with the package, on fixed shapes and on generated terrains and heaps of triangles. They also check the rules above again, on the returned coordinates, where they measure overlap by area, and by depth if there's a tolerance.
-- Faces have their true shapes, and folding as marked gives the mesh's shape.
+- Faces have their true shapes, and folding as marked gives the mesh's shape, but for the bends that count as flat.
+- An edge counts as flat just when it should, as described above.
 - A piece doesn't fall apart. It always grows across its longest edge that has room, until nothing more fits.
 - A tolerance forgives all that it should: shapes that cross within it get their place, neighbors that meet within it stay attached, and edges count as equally long as described above.
 - Each seam, longest first, gets the best tab that there's room for. A tab stands on its seam, and is hidden by the face that it's glued to, even across a twisted seam.

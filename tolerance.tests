@@ -339,3 +339,9 @@ test "one corner that's off a long, straight row can keep a bend" {
   mesh.vertices[mesh.faces[0][each(60, 127, 128, 200, 255, 280)]].z = z
   expect counts(unfold.flatten(turned(mesh), a4, tolerance: 0.01)).folds == folds
 }
+
+test "a curve loses its folds if its faces are narrow enough, as README.md warns" {
+  (sides, tolerance, folds) = each((300, 0.01, 299), (360, 0.01, 0), (360, 0.005, 359))
+  pattern = unfold.flatten(shapes.open_tube(sides, 2), a4, tolerance: tolerance)
+  expect counts(pattern).folds == folds
+}
