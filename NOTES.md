@@ -29,8 +29,6 @@ These hold whatever my tolerance is.
 - The mesh's longest edge, and all that are within the tolerance of its length or the same to about nine digits, count as equally long. So do the longest of the rest and all that are as near to that, and so on. Borders and required cuts take part in this. Among equals, the one that was reached first is hinged first.
 - Where two neighbors meet again in a piece, as they do around a flat vertex, their edge is a fold or a flat join and not a seam, unless it must be cut. They meet if each end of the edge on one face is within the tolerance of that end on the other, or within a millionth of its length if that's more.
 - A piece keeps its first face's first side parallel to an edge of the sheet, if it fits that way. One that's exactly the sheet's size fits. So does one that's larger by up to 1e-10 of that size, and it's shrunk evenly by at most twice that share.
-- With a tolerance over 0, two neighbors count as lying in one plane if every corner of each is no further than that from the other's plane. A slightly warped face has the plane that it's flattened onto, through the average of its corners.
-- An edge between two faces in one plane is a flat join if they stay attached, and otherwise a seam with no bend. A bend of under 0.00001 radians counts as flat, whatever the tolerance. Every other bend keeps its direction and its true angle.
 - A bend that's over a right angle by more than 0.00001 radians never counts as flat. Two faces that lie against each other meet at a ridge.
 - Tabs are placed after all faces, longest seam first, so they never cause an extra piece.
 - A tab is a trapezoid on the whole length of its edge, and never sticks out from under the face that it's glued to. In a tight spot it's made lower, down to a quarter of its height, or its ends lean further in. The edge whose face comes first in the mesh gets it, unless the other has room for a better one. If that fits on neither edge, or would be under 0.00001 of the edge's length in height, the seam has no tab.
