@@ -116,46 +116,42 @@ demo/ draws a paper house, star or ring as SVG, packed with a gap of 2 mm, and s
     tmp/demo star > star.svg
 
 ## What's proved
-These hold whenever `flatten` returns a pattern, whatever the tolerance, and promises.stet defines them exactly. No proof says that it does return one.
+These hold whenever `flatten` or `pack` returns an answer, whatever the tolerance. No proof rules out a wrong refusal or a panic. promises.stet and packing_promises.stet have the exact wording.
 
 **Faces**
 - Every face of the mesh is listed exactly once, and no other face is.
-- Each face is drawn from a flat outline whose sides have the mesh's lengths, to a millionth. That's checked for each face, and one that fails is refused as not flat. That the outline has the right angles, and isn't mirrored, is only tested.
+- Each face's sides keep their lengths, to a millionth plus the piece's rounding. That's checked for each face, and one that fails is refused as not flat. That a face keeps its angles, and isn't mirrored, is only tested.
 
 **Edges**
 - Each edge of the mesh is listed once: as a fold, a flat join, a border, or the two lines of one seam.
 - Each line is in the piece that has its face, and runs between the two corners of that face that it names.
 - A fold or a flat join has its other face in the same piece. A border has no other face.
 - Each seam number from 1 to `seam_count` is on exactly two lines, and no other number is used. They're the same edge of the mesh, on two different faces, and at most one has a tab.
-- The two lines of a seam agree on whether it's flat.
+- The two lines of a seam agree on whether it's flat. Which edges are flat, and each bend's direction and angle, are only tested.
 - A required cut between two faces is a seam. No required cut is a fold or a flat join.
 
-**Overlap and fit**
-- Every two faces or tabs in a piece pass the test for overlap, as they lay before the whole piece was turned to suit the sheet. The test looks for a straight line between the two, which they may cross by a millionth of the smaller one's size, or a thousandth of the thinner one's width if that's less. They may cross it by your tolerance if that's more. The tree that speeds it up skips no pair. It works on each shape's convex hull, width and bounding rectangle, and finding those is only tested.
-- Each face and tab also passed the test for the sheet there. That this test finds the right angles to turn a piece by is only tested.
-- No piece is larger than the sheet, and every corner of its faces and tabs is within it.
+**Overlap**
+- No two faces or tabs in a piece overlap by more than your tolerance, or by the allowance for rounding if that's more. The allowance is at most a millionth of the smaller one's size. What's proved is that every pair passed the test for overlap. That test uses each shape's convex hull, width and bounding rectangle, and finding those is only tested.
 
 **Packing**
-
-These hold whenever `pack` returns, and packing_promises.stet defines them exactly. No proof says that it does return.
 - Every piece is on exactly one sheet, once, and no sheet is empty.
-- Every point of a piece's faces, lines and tabs is moved by the turns and the position that are given for it. Nothing else about them changes.
-- Every corner of a face or tab is on the sheet, to within a billionth of its shorter side. That needs each corner to have been within its piece, which is proved of `flatten` above.
-- For every two faces or tabs of different pieces on a sheet, there's a direction in which all of one is beyond all of the other by the gap, less that billionth. That's measured in floats, on the coordinates that you get.
+- A piece's faces, lines and tabs are all moved by the turns and the position that are given for it. Nothing else about them changes.
+- If the pattern came from `flatten`, every face and tab is on the sheet, to within a billionth of the sheet's shorter side.
+- The faces and tabs of different pieces on a sheet are at least the gap apart, less that billionth. That's measured in floats, on the coordinates that you get.
 
 ## What's checked on every call
-The proofs show that these checks can't be skipped. A bug that broke one would cause a panic, and not a wrong pattern. That they never fail is only tested.
-- Faces and pieces are turned and shifted without being stretched or mirrored. A piece that barely fits may be shrunk evenly, by at most 2e-10 of its size.
-- No corner is moved by more than 2e-13 of its piece's size to bring it within the piece.
+`flatten` checks these as it runs, and the proofs show that it can't skip the checks. A bug that broke one would cause a panic, and not a wrong pattern. That they never fail is only tested.
+- Every piece fits on the sheet, and holds all of its faces and tabs. To make up for rounding, a piece may be shrunk evenly by 2e-10 of its size, and a corner may be moved in by 2e-13 of it.
+- Apart from that, once a face is laid flat it's only turned and shifted, and never stretched or mirrored.
 - The two faces of a fold or a flat join meet along its line, to within your tolerance plus two millionths of its length plus 1e-12 of the piece's size.
 
 ## What's only tested
 The tests use slow checks that share no code with the package, on fixed shapes and on generated terrains and heaps of triangles. They also check the rules above again, on the returned coordinates, where they measure overlap by area, and by depth if there's a tolerance.
 - Faces have their true shapes, and folding as marked gives the mesh's shape, but for the bends that count as flat.
 - An edge counts as flat just when it should, as described above.
-- A piece doesn't fall apart. It always grows across its longest edge that has room, until nothing more fits.
+- A piece doesn't fall apart. It always grows across its longest edge that has room, until nothing more fits at any angle on the sheet.
 - A tolerance forgives all that it should: shapes that cross within it get their place, neighbors that meet within it stay attached, and edges count as equally long as described above.
-- Each seam, longest first, gets the best tab that there's room for. A tab stands on its seam, and is hidden by the face that it's glued to, even across a twisted seam.
+- Each seam, longest first, gets the best tab that there's room for. The tests don't compare the heights that a seam's two edges would allow. A tab stands on its seam, and is hidden by the face that it's glued to, even across a twisted seam.
 - Good meshes are accepted, and bad ones are refused.
 - Packing takes the pieces in order, and gives each the first sheet, position and turn that has room. That's compared with a model that tries every position. It refuses just what it should.
 
