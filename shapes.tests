@@ -186,3 +186,43 @@ pub fn two_panels(x: F64, y: F64) -> Mesh {
   corners = [(0.0, 0.0), (x, 0.0), (x, y), (0.0, y), (2.0 * x, 0.0), (2.0 * x, y)]
   Mesh { vertices: corners.map(at => vec3(at.0, at.1, 0.0)), faces: [[0, 1, 2, 3], [1, 4, 5, 2]] }
 }
+
+// A band that's 40 wide, along a path of points (x, z).
+pub fn band(path: [(F64, F64)]) -> Mesh {
+  var mesh = Mesh { vertices: [], faces: [] }
+  for i, (x, z) in path {
+    mesh.vertices.extend([vec3(x, 0.0, z), vec3(x, 40.0, z)])
+    if i > 0 { mesh.faces.push([2 * i - 2, 2 * i, 2 * i + 1, 2 * i - 1]) }
+  }
+
+  mesh
+}
+
+// Two arms that are 50 long, and turn by `degrees` around a corner of radius 2 that has `steps`.
+pub fn bracket(degrees: F64, steps: Size, faces_per_arm: Size = 1) -> Mesh {
+  angle = degrees.to_radians()
+  var path = List.filled_by(steps + 1, step => {
+    turned = angle * F64(step) / F64(steps)
+    (2.0 * turned.sin(), 2.0 - 2.0 * turned.cos())
+  })
+
+  (x, z) = path[steps]
+  for face in 1..=faces_per_arm {
+    reach = 50.0 * F64(face) / F64(faces_per_arm)
+    path.insert(0, (-reach, 0.0))
+    path.push((x + reach * angle.cos(), z + reach * angle.sin()))
+  }
+
+  band(path)
+}
+
+// Splits each face of four corners into two triangles.
+pub fn triangulated(mesh: Mesh) -> Mesh {
+  var faces = List<List<Int>>()
+  for face in mesh.faces {
+    faces.push([face[0], face[1], face[2]])
+    faces.push([face[0], face[2], face[3]])
+  }
+
+  Mesh { ..mesh, faces }
+}

@@ -340,8 +340,39 @@ test "one corner that's off a long, straight row can keep a bend" {
   expect counts(unfold.flatten(turned(mesh), a4, tolerance: 0.01)).folds == folds
 }
 
-test "a curve loses its folds if its faces are narrow enough, as README.md warns" {
-  (sides, tolerance, folds) = each((300, 0.01, 299), (360, 0.01, 0), (360, 0.005, 359))
-  pattern = unfold.flatten(shapes.open_tube(sides, 2), a4, tolerance: tolerance)
-  expect counts(pattern).folds == folds
+test "a tube keeps its folds, however narrow its faces are" {
+  (sides, tolerance, folds) = each((300, 0.01, 299), (360, 0.01, 359), (360, 0.005, 359))
+  can = shapes.prism(sides, 25.0, 40.0)
+  mesh = each(shapes.open_tube(sides, 2), Mesh { ..can, faces: can.faces[2..] })
+  expect counts(unfold.flatten(mesh, a4, tolerance: tolerance)).folds == folds
+}
+
+test "a bracket's rounded corner keeps all of its bend" {
+  (degrees, steps) = each((90.0, 24), (10.0, 8))
+  folds = checked(shapes.bracket(degrees, steps), 0.01).pieces[0].folds
+  expect folds.size == steps + 1 and folds.all(fold => fold.bend.direction is :valley)
+  expect folds.sum(fold => fold.bend.angle).to_degrees().is_near(degrees, 1e-9)
+}
+
+test "a slight bend between narrow faces is kept if long ones lie beyond them" {
+  mesh = shapes.band([(-100.0, 0.0), (-1.0, 0.0), (0.0, 0.0), (1.0, 0.009), (100.0, 0.9)])
+  folds = checked(mesh, 0.01).pieces[0].folds
+  expect folds.size == 1 and is_about(folds[0].bend, :valley, 0.009)
+}
+
+test "a finely divided plate from a file has no folds" {
+  coarse = shapes.terrain(101, (_, _) => 0.0)
+  plate = Mesh { ..coarse, vertices: coarse.vertices.map(vertex => vertex / 10.0) }
+  pattern = unfold.flatten(saved(turned(plate), :decimals(3)), a4, tolerance: 0.01)
+  expect counts(pattern) == Counts { pieces: 1, flat_joins: 29_800 }
+}
+
+test "a bracket from a file has folds in its corner, and none within its arms" {
+  mesh = saved(turned(shapes.triangulated(shapes.bracket(90.0, 24, 5))), :decimals(3))
+  [piece] = checked(mesh, 0.01).pieces else panic("expected one piece")
+
+  // The corner has the vertices from 10 to 59, and each pair of them is a line across it.
+  expect piece.folds.all(fold => 10 <= fold.line.ends.0 < 60 and 10 <= fold.line.ends.1 < 60)
+  across = piece.folds.filter(fold => fold.line.ends.0 / 2 == fold.line.ends.1 / 2)
+  expect across.size == 25 and across.all(fold => fold.bend.direction is :valley)
 }
