@@ -13,7 +13,7 @@ These hold whatever my tolerance is.
 4. Every piece fits on my sheet, tabs included.
 5. Each seam number is on exactly two edges, which meet in my shape, and at most one of them has a tab.
 6. An edge that I asked to have cut is never a fold, and is a seam if it has two faces.
-7. Folding each ridge and valley as it's marked gives my shape, but for the bends that count as flat.
+7. Folded as marked, each piece can be laid on my shape with every corner within ten times my tolerance of its place. What bends of under 0.00001 radians cost doesn't count.
 8. Every edge of my shape is marked once, as a fold, a flat join, a seam or a border, in the piece that has its face.
 9. The two faces of a fold or a flat join meet along it, to within my tolerance plus two millionths of its length and 1e-12 of the piece's size.
 10. No two pieces on a packed sheet cross or come nearer than my gap, tabs included, by more than a billionth of the sheet's shorter side.

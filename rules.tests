@@ -2,6 +2,7 @@
 
 import vectors { Vec3 }
 import ./measure
+import ./paper { Crease }
 import ./unfold { Bend, Line, Mesh, Pattern, Piece, Point, Seam, Sheet }
 
 pub fn expect_all(
@@ -19,6 +20,7 @@ pub fn expect_all(
     expect_on_sheet(piece, sheet)
     expect_marked_sides(mesh, piece, tolerance)
     expect_whole(mesh, piece)
+    expect_folds_up(mesh, piece, tolerance)
     for line in attached_lines(piece) { expect not cuts.any(cut => is_same_edge(cut, line.ends)) }
     for fold in piece.folds { expect_bend(mesh, fold.line, fold.bend, tolerance) }
     for line in piece.flat_joins { expect_bend(mesh, line, none, tolerance) }
@@ -172,6 +174,38 @@ fn expect_bend(mesh: Mesh, line: Line, bend: Bend?, tolerance: F64) {
   }
 
   expect (folded - far).length() <= 1e-5
+}
+
+// Returns the mesh's own bend at a line that's between two faces. It's positive for a ridge.
+fn true_angle(mesh: Mesh, line: Line) -> F64 {
+  beyond = face_beyond(mesh, line) else panic("a bend needs two faces")
+  (near, far) = (inward(mesh, line, line.face), inward(mesh, line, beyond))
+  back = near.cross(mesh.vertices[line.ends.1] - mesh.vertices[line.ends.0]).normalize_or_zero()
+  far.dot(back).atan2(-far.dot(near))
+}
+
+fn creases_of(piece: Piece) -> List<Crease> {
+  folds = piece.folds.map(fold => {
+    sign = if fold.bend.direction is :ridge { 1.0 } else { -1.0 }
+    Crease { line: fold.line, angle: sign * fold.bend.angle }
+  })
+
+  folds + piece.flat_joins.map(line => Crease { line, angle: 0.0 })
+}
+
+// Folded as marked, the whole piece has to come within ten tolerances of the mesh. What bends of
+// under 0.00001 radians cost doesn't count, and nor does a millionth of its size.
+pub fn expect_folds_up(mesh: Mesh, piece: Piece, tolerance: F64) {
+  limit = 10.0 * tolerance + 1e-6 * max(piece.width, piece.height)
+  var creases = creases_of(piece)
+  if paper.folds_to_within(mesh, piece, creases, limit) { return }
+
+  for edit crease in creases {
+    angle = true_angle(mesh, crease.line)
+    if angle.abs() < 1e-5 { crease.angle = angle }
+  }
+
+  expect paper.folds_to_within(mesh, piece, creases, limit)
 }
 
 fn expect_matching_seams(pattern: Pattern) {

@@ -1,6 +1,6 @@
 // Tests what a tolerance forgives and what it doesn't, by looking only at the finished pattern.
 
-import random
+import random { Rng }
 import vectors { vec3 }
 import ./rules
 import ./shapes
@@ -375,4 +375,36 @@ test "a bracket from a file has folds in its corner, and none within its arms" {
   expect piece.folds.all(fold => 10 <= fold.line.ends.0 < 60 and 10 <= fold.line.ends.1 < 60)
   across = piece.folds.filter(fold => fold.line.ends.0 / 2 == fold.line.ends.1 / 2)
   expect across.size == 25 and across.all(fold => fold.bend.direction is :valley)
+}
+
+// Returns a number between two powers of ten, which is as likely to be near one as the other.
+fn magnitude(edit rng: Rng, least: F64, most: F64) -> F64 {
+  10.0.pow(least + (most - least) * rng.float())
+}
+
+test "any band of arcs and arms folds to its shape" (seed: u32, is_from_file: Bool) {
+  var rng = random.new(seed), path: List<(F64, F64)> = [(0.0, 0.0)], heading = 0.0
+  for _ in 0..=rng.below(5) {
+    (steps, length) = (1 + rng.below(16), magnitude(edit rng, -0.5, 1.7))
+    bend = magnitude(edit rng, -5.5, -1.0) * F64(rng.below(3) - 1)
+    for _ in 0..steps {
+      (x, z) = path[path.size - 1]
+      heading += bend
+      path.push((x + heading.cos() * length / F64(steps), z + heading.sin() * length / F64(steps)))
+    }
+  }
+
+  exact = turned(shapes.band(path))
+  mesh = if is_from_file { saved(shapes.triangulated(exact), :decimals(4)) } else { exact }
+  _ = checked(mesh, magnitude(edit rng, -3.0, -1.0))
+}
+
+test "any gentle bowl, saddle or trough folds to its shape" (seed: u32) {
+  var rng = random.new(seed)
+  (along, across) = (magnitude(edit rng, -4.0, -1.0), F64(rng.below(3) - 1) * rng.float())
+  exact = shapes.terrain(12, (x, y) => along * (F64(x * x) + across * F64(y * y)))
+  (mesh, tolerance) = (saved(turned(exact), :decimals(5)), along * magnitude(edit rng, 0.0, 1.0))
+  for piece in unfold.flatten(mesh, a4, tolerance: tolerance).pieces {
+    rules.expect_folds_up(mesh, piece, tolerance)
+  }
 }
