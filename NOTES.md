@@ -1,9 +1,8 @@
 # Notes
 
 ## Open questions
-- Should two neighbors that are folded back onto each other count as lying in one plane? Each is within the tolerance of the other's plane, but a flat join would leave them spread out, against rule 7. So a bend of more than a right angle is kept, whatever the tolerance.
-- Should a curve of narrow faces keep its folds? Each edge is judged alone, so forgiven bends can add up. With a tolerance of 0.01, a tube that's 50 across with 360 sides has no folds, and a corner that's rounded to a radius of 0.5 in 16 strips keeps only 6° of its 90°. Rule 7 then holds only edge by edge.
-- With no tolerance, may a seam's answer change so that its two lines agree? Rounding made them disagree where the bend was 0.00001 radians to about 15 digits. Both now go by the face that comes first in the mesh, as a fold does.
+- Should a warped face count against rule 7? A face of 100 by 100 is accepted as flat with its corners 0.07 off its plane, and no marks can bring that within a tolerance of 0.001. The mesh is still accepted, and its piece gets its bends back like any other that strays.
+- What does a piece fold to, if its faces are joined in a ring and only some of that ring's bends are marked? It depends on the route from face to face. A piece keeps such marks only if it passes its trial by three routes: along the hinges that it was unfolded by, across flat joins before folds, and across the fewest edges. Another route may still leave it further off. Once a piece has its bends back, rule 7 holds by every route.
 
 ## Rules that must always hold
 These hold whatever my tolerance is.

@@ -76,7 +76,9 @@ Choose a tolerance well above the file's rounding, since errors add up across a 
 
 It does nothing else. No face is reshaped, no piece gets more room on the sheet, and the same meshes are refused. A bend of under 0.00001 radians is flat whatever the tolerance, and every other bend keeps its direction and its true angle.
 
-Each edge is judged alone. **So a curve of very narrow faces may lose all of its folds, and you'd have to bend it unmarked.** With a tolerance of 0.01, a tube that's 50 across keeps its folds if it has 300 sides, and has none if it has 360. A smaller tolerance brings them back.
+Forgiven bends can add up, as on a fine curve. But folded as marked, each piece can still be laid on your shape with every corner within ten tolerances of its place. What bends of under 0.00001 radians cost doesn't count, and nor does a face's own warp, which no fold can give.
+
+For that, each piece gets a trial fold with its forgiven bends left flat, and is laid on your shape by three corners that are far apart. **If a corner is then over six tolerances off, the piece gets back all but the gentlest of those bends.** They stay flat, gentlest first, while their angles in radians add up to at most twenty tolerances divided by the diagonal of the piece's bounding box in the mesh. The rest are folds with their true directions and angles, even if they're only rounding. A piece that folds to within the tolerance itself passes the trial. Seams are judged one by one, since they don't shape a piece.
 
 ## Packing
 `pack(pattern, sheet, gap = 0.0)` returns a list of `PackedSheet`s, none of them empty. The sheet needn't be the one that the mesh was unfolded for. Each lists its `pieces` in the order that they were placed, and reaches from (0, 0) to the sheet's width and height, with y upward.
@@ -147,8 +149,8 @@ These hold whenever `flatten` or `pack` returns an answer, whatever the toleranc
 
 ## What's only tested
 The tests use slow checks that share no code with the package, on fixed shapes and on generated terrains and heaps of triangles. They also check the rules above again, on the returned coordinates, where they measure overlap by area, and by depth if there's a tolerance.
-- Faces have their true shapes, and folding as marked gives the mesh's shape, but for the bends that count as flat.
-- An edge counts as flat just when it should, as described above.
+- Faces have their true shapes, and each piece folds as marked to within ten tolerances of the mesh.
+- An edge counts as flat just when it should, as described above, and a piece gets no forgiven bend back if it folds to within the tolerance without them.
 - A piece doesn't fall apart. It always grows across its longest edge that has room, until nothing more fits at any angle on the sheet.
 - A tolerance forgives all that it should: shapes that cross within it get their place, neighbors that meet within it stay attached, and edges count as equally long as described above.
 - Each seam, longest first, gets the best tab that there's room for. The tests don't compare the heights that a seam's two edges would allow. A tab stands on its seam, and is hidden by the face that it's glued to, even across a twisted seam.

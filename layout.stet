@@ -175,8 +175,7 @@ fn Growth.try_place(
   @placements[face] = placement
   for position in surface.edge_at[face] {
     edge = surface.edges[position]
-    second = edge.second else continue
-    (from, to) = if second.face == face { (second, edge.first) } else { (edge.first, second) }
+    (from, to) = edge.sides_from(face) else continue
     if edge.must_cut or @placements[to.face] is not none { continue }
 
     hinge = Hinge { rank: @ranks[position], order: @offered, from, to, base: placement.motion }

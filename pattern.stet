@@ -49,7 +49,7 @@ pub data Piece {
 // The seams are numbered from 1 to `seam_count`.
 pub data Pattern { pieces: List<Piece>, seam_count: Int }
 
-pub fn assemble(surface: Surface, layout: Layout, edge_tabs: [Tab?]) -> Pattern {
+pub fn assemble(surface: Surface, layout: Layout, edge_tabs: [Tab?], is_fold: [Bool]) -> Pattern {
   proved require layout.has_faces(surface), tabs.have_room(edge_tabs, layout, surface)
   claim result.pieces.size == layout.rooms.size
   claim every i, piece in result.pieces {
@@ -79,7 +79,7 @@ pub fn assemble(surface: Surface, layout: Layout, edge_tabs: [Tab?]) -> Pattern 
     if edge.second is some(second) and not layout.is_attached(surface, position) {
       add_seam(edit pattern, plan, edge.first, second, edge_tabs[position])
     } else {
-      add_unnumbered(edit pattern, plan, edge)
+      add_unnumbered(edit pattern, plan, edge, is_fold[position])
     }
   }
 
@@ -179,7 +179,7 @@ fn add_half(edit pieces: List<Piece>, plan: Plan, number: Int, side: Side, bend:
 }
 
 // Adds an edge that isn't a seam.
-fn add_unnumbered(edit pattern: Pattern, plan: Plan, edge: Edge) {
+fn add_unnumbered(edit pattern: Pattern, plan: Plan, edge: Edge, is_fold: Bool) {
   proved require plan.is_sound(pattern), plan.may_stay(edge)
   claim plan.is_sound(pattern), has_same_faces(pattern.pieces, old pattern.pieces)
   claim gained_edge(pattern, old pattern, edge.first)
@@ -197,9 +197,7 @@ fn add_unnumbered(edit pattern: Pattern, plan: Plan, edge: Edge) {
 
   prove is_on_face(mate, piece.faces, plan.surface.mesh)
   prove is_between_faces(line, piece.faces, reach, plan.surface.mesh, plan.layout.tolerance)
-  if plan.surface.is_flat(edge.first, second, plan.layout.tolerance) {
-    return piece.flat_joins.push(line)
-  }
+  if not is_fold { return piece.flat_joins.push(line) }
 
   piece.folds.push(Fold { line, bend: plan.bend(edge.first, second) })
 }

@@ -20,9 +20,10 @@ pub fn expect_all(
     expect_on_sheet(piece, sheet)
     expect_marked_sides(mesh, piece, tolerance)
     expect_whole(mesh, piece)
-    expect_folds_up(mesh, piece, tolerance)
+    expect folds_up(mesh, piece, tolerance)
+    expect_no_needless_folds(mesh, piece, tolerance)
     for line in attached_lines(piece) { expect not cuts.any(cut => is_same_edge(cut, line.ends)) }
-    for fold in piece.folds { expect_bend(mesh, fold.line, fold.bend, tolerance) }
+    for fold in piece.folds { expect_bend(mesh, fold.line, fold.bend, 0.0) }
     for line in piece.flat_joins { expect_bend(mesh, line, none, tolerance) }
     for seam in piece.seams { expect_bend(mesh, seam.line, seam.bend, tolerance) }
     for line in piece.borders { expect face_beyond(mesh, line) is none }
@@ -149,23 +150,26 @@ fn distance_from_plane(mesh: Mesh, face: Int, other: Int) -> F64 {
   furthest
 }
 
+// Whether the tolerance forgives the bend at a line, when that's judged alone.
+fn is_forgiven(mesh: Mesh, line: Line, tolerance: F64) -> Bool {
+  beyond = face_beyond(mesh, line) else panic("a bend needs two faces")
+  tolerance > 0.0
+    and inward(mesh, line, line.face).dot(inward(mesh, line, beyond)) <= 1e-5
+    and distance_from_plane(mesh, line.face, beyond) <= tolerance
+    and distance_from_plane(mesh, beyond, line.face) <= tolerance
+}
+
 // Folds the face beyond a line as it's marked, and expects it to land where the mesh has it. But a
 // bend that the tolerance forgives mustn't be marked.
 fn expect_bend(mesh: Mesh, line: Line, bend: Bend?, tolerance: F64) {
+  if is_forgiven(mesh, line, tolerance) {
+    expect bend is none
+    return
+  }
+
   beyond = face_beyond(mesh, line) else panic("a bend needs two faces")
   near = inward(mesh, line, line.face)
   far = inward(mesh, line, beyond)
-  if tolerance > 0.0 and near.dot(far) <= 1e-5 {
-    distance = max(
-      distance_from_plane(mesh, line.face, beyond),
-      distance_from_plane(mesh, beyond, line.face),
-    )
-    if distance <= tolerance {
-      expect bend is none
-      return
-    }
-  }
-
   front = (mesh.vertices[line.ends.1] - mesh.vertices[line.ends.0]).cross(near).normalize_or_zero()
   var folded = -near
   if bend is some(Bend { direction, angle }) {
@@ -195,17 +199,33 @@ fn creases_of(piece: Piece) -> List<Crease> {
 
 // Folded as marked, the whole piece has to come within ten tolerances of the mesh. What bends of
 // under 0.00001 radians cost doesn't count, and nor does a millionth of its size.
-pub fn expect_folds_up(mesh: Mesh, piece: Piece, tolerance: F64) {
+pub fn folds_up(mesh: Mesh, piece: Piece, tolerance: F64) -> Bool {
   limit = 10.0 * tolerance + 1e-6 * max(piece.width, piece.height)
   var creases = creases_of(piece)
-  if paper.folds_to_within(mesh, piece, creases, limit) { return }
+  if paper.folds_to_within(mesh, piece, creases, limit) { return true }
 
   for edit crease in creases {
     angle = true_angle(mesh, crease.line)
     if angle.abs() < 1e-5 { crease.angle = angle }
   }
 
-  expect paper.folds_to_within(mesh, piece, creases, limit)
+  paper.folds_to_within(mesh, piece, creases, limit)
+}
+
+// A forgiven bend may be a fold only if, with them all flat, some order of folding would leave the
+// piece more than the tolerance from the mesh.
+fn expect_no_needless_folds(mesh: Mesh, piece: Piece, tolerance: F64) {
+  kept = piece.folds.filter(fold => is_forgiven(mesh, fold.line, tolerance))
+  if kept.is_empty() { return }
+
+  expect kept.all(fold => fold.bend.angle >= 1e-5)
+  var creases = creases_of(piece)
+  for edit crease in creases {
+    if is_forgiven(mesh, crease.line, tolerance) { crease.angle = 0.0 }
+  }
+
+  seeds = List.filled_by(100, seed => u32(seed))
+  expect seeds.any(seed => not paper.folds_to_within(mesh, piece, creases, tolerance, seed))
 }
 
 fn expect_matching_seams(pattern: Pattern) {

@@ -46,7 +46,7 @@ const largest_stretch = 1e-6
 const largest_dent = 1e-3
 
 // A bend of fewer radians than this is put down to rounding.
-const angle_noise = 1e-5
+pub const angle_noise = 1e-5
 
 // A face may have thousands of corners, and as many neighbors to measure them from. So they're
 // taken in runs of this many, most of which can be judged by their ends.
@@ -72,6 +72,12 @@ pub fn Side.is_twisted(self, mate: Side) -> Bool { @ends == mate.ends }
 
 // An edge on the surface's border has no second side.
 pub data Edge { length: F64, must_cut: Bool, first: Side, second: Side? }
+
+// Returns the side that's on this face and then the other one, or none on the border.
+pub fn Edge.sides_from(self, face: Size) -> (Side, Side)? {
+  second = try @second
+  if second.face == face { (second, @first) } else { (@first, second) }
+}
 
 // `edge_at[face][corner]` is the position of that side's edge in `edges`. `mesh` and `cuts` are
 // what the surface was made from.
@@ -127,6 +133,11 @@ pub fn Surface.of(mesh: Mesh, cuts: [(Int, Int)] = []) -> Surface fails MeshErro
 // Returns the two ends of a side in its face's outline.
 pub fn Surface.flat_ends(self, side: Side) -> (Point, Point) {
   plane.side_ends(@faces[side.face].outline, side.corner)
+}
+
+// Returns where a face's corner is in the mesh.
+pub fn Surface.place_of(self, face: Size, corner: Size) -> Vec3<F64> {
+  @vertices[@faces[face].vertices[corner]]
 }
 
 // Returns how far the surface bends from one side of an edge to the other, in radians, as seen from

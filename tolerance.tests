@@ -377,6 +377,40 @@ test "a bracket from a file has folds in its corner, and none within its arms" {
   expect across.size == 25 and across.all(fold => fold.bend.direction is :valley)
 }
 
+test "a piece that strays keeps all but the gentlest bends that it can spare" {
+  // The band is about 204 across, so it can spare 0.00098 radians.
+  (second, folds) = each((0.0005, 1), (0.0006, 2))
+  var path: List<(F64, F64)> = [(-100.0, 0.0), (-2.0, 0.0)], slope = 0.0, z = 0.0
+  for i, bend in [0.0, second, 0.009, 0.0004] {
+    slope += bend
+    z += slope
+    path.push((F64(i - 1), z))
+  }
+
+  path.push((100.0, z + 98.0 * slope))
+  pattern = checked(shapes.band(path), 0.01)
+  expect counts(pattern).folds == folds
+  expect pattern.pieces[0].folds.all(fold => fold.bend.angle > 0.00045)
+}
+
+test "a piece that's within the tolerance keeps its marks, though its first face is tilted" {
+  mesh = shapes.band([(0.0, 0.009), (0.1, 0.0), (0.2, 0.0), (200.0, 0.0)])
+  expect counts(checked(turned(mesh), 0.01)) == Counts { pieces: 1, flat_joins: 2 }
+}
+
+test "only the piece that strays gets its bends back" {
+  // The cut leaves the first arm with the corner's first two faces.
+  pattern = checked(shapes.bracket(90.0, 24), 0.01, [(6, 7)])
+  expect pattern.pieces.map(piece => piece.folds.size) == [1, 22]
+}
+
+test "what bends of under 0.00001 radians cost brings back no other bend" {
+  // Those leave the band about 0.005 off, and its last face rises by another 0.0001 radians.
+  var path = List.filled_by(101, i => (F64(i), 4.5e-6 * F64(i * i)))
+  path[100].1 += 1e-4
+  expect counts(checked(shapes.band(path), 2e-4)).folds == 0
+}
+
 // Returns a number between two powers of ten, which is as likely to be near one as the other.
 fn magnitude(edit rng: Rng, least: F64, most: F64) -> F64 {
   10.0.pow(least + (most - least) * rng.float())
@@ -405,6 +439,6 @@ test "any gentle bowl, saddle or trough folds to its shape" (seed: u32) {
   exact = shapes.terrain(12, (x, y) => along * (F64(x * x) + across * F64(y * y)))
   (mesh, tolerance) = (saved(turned(exact), :decimals(5)), along * magnitude(edit rng, 0.0, 1.0))
   for piece in unfold.flatten(mesh, a4, tolerance: tolerance).pieces {
-    rules.expect_folds_up(mesh, piece, tolerance)
+    expect rules.folds_up(mesh, piece, tolerance)
   }
 }

@@ -4,6 +4,7 @@
 pub module
 
 import ./fit
+import ./folding
 import ./layout { Layout }
 import ./packing
 import ./packing_promises { has_each_piece_once, is_well_placed, keep_their_distance, rounding }
@@ -44,8 +45,9 @@ pub type SizeError = layout.SizeError
 // `tolerance` is a length within which a file's rounding is forgiven, such as 0.01 mm. Faces and
 // tabs may cross by that much, neighbors that meet again that closely stay attached, and edges
 // that are that near in length count as equally long. Neighbors that are that near each other's
-// planes have no bend, unless they double back. Choose one well above the rounding, and well below
-// what the tool can cut, since a face or tab that's thinner may lie wholly on another.
+// planes have no bend, unless they double back, or their piece needs it to fold to within ten
+// tolerances of the mesh. Choose one well above the rounding, and well below what the tool can cut,
+// since a face or tab that's thinner may lie wholly on another.
 pub fn flatten(
   mesh: Mesh,
   sheet: Sheet,
@@ -89,7 +91,7 @@ pub fn flatten(
   var plan = Layout.of(checked, sheet, tolerance)
   height = tab_height else (min(sheet.width, sheet.height) / 30.0)
   edge_tabs = tabs.add_all(edit plan, checked, height)
-  pattern.assemble(checked, plan, edge_tabs)
+  pattern.assemble(checked, plan, edge_tabs, folding.find_folds(checked, plan))
 }
 
 // Packs the pieces that `flatten` returned onto sheets of this size, which needn't be the one that

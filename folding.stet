@@ -1,0 +1,126 @@
+// Decides which edges within a piece are marked as folds.
+//
+// Bends that the tolerance forgives one by one can add up to another shape. So each piece is folded
+// in space without them. If it strays from the mesh, it gets back all but the gentlest.
+
+import ./axes { Axes, Pair, is_near }
+import ./layout { Layout }
+import ./surface { Surface, angle_noise }
+
+// A folded piece's corners may be this many tolerances from their places.
+const most_drift = 10.0
+
+// A piece that can be laid within one tolerance keeps its marks, and `is_near` may leave that this
+// many off. Asking for no more than that leaves a margin for folding it by other routes.
+const trial_drift = 6.0
+
+// An edge whose faces stay attached. `angle` is its true bend, even if it's a flat join.
+data Joint { angle: F64, is_fold: Bool, is_hinge: Bool }
+
+// A bend that the tolerance forgives, at this position among the edges.
+data Forgiven { position: Size, sharpness: F64 }
+
+// Returns whether each edge is a fold.
+pub fn find_folds(surface: Surface, layout: Layout) -> List<Bool> {
+  var joints: List<Joint?> = List.filled_by(surface.edges.size, _ => none)
+  var forgiven = List.filled(layout.rooms.size, List<Forgiven>())
+  for position, edge in surface.edges {
+    if edge.second is some(second) and layout.is_attached(surface, position) {
+      angle = surface.bend(edge.first, second)
+      is_fold = not surface.is_flat(edge.first, second, layout.tolerance)
+      joints[position] = Joint { angle, is_fold, is_hinge: layout.is_hinge[position] }
+      if not is_fold and angle.abs() >= angle_noise {
+        piece = layout.placements[second.face].piece
+        forgiven[piece].push(Forgiven { position, sharpness: angle.abs() })
+      }
+    }
+  }
+
+  var folds = joints.map(each => each is some(joint) and joint.is_fold)
+  var trial = Trial { surface, joints, is_reached: List.filled(surface.faces.size, false) }
+  for face, placement in layout.placements {
+    // A piece's first face takes its bends, and leaves none for the others.
+    bends = replace(edit forgiven[placement.piece], [])
+    if bends.is_empty() { continue }
+
+    corners = trial.misfit(face, trial_drift * layout.tolerance) else continue
+    for bend in to_keep(bends, axes.size_of(corners), layout.tolerance) {
+      folds[bend.position] = true
+    }
+  }
+
+  folds
+}
+
+// Returns all but the gentlest bends of a piece of this size. Leaving one flat moves a corner by at
+// most its angle times the size. However the piece is folded, it can be held where at most half of
+// the angles' total lies on the way to any one corner, so that total may be twice as much.
+fn to_keep(take bends: List<Forgiven>, size: F64, tolerance: F64) -> List<Forgiven> {
+  var spare = 2.0 * most_drift * tolerance / size
+  bends.sort_by(bend => bend.sharpness)
+  for i, bend in bends {
+    spare -= bend.sharpness
+    if spare < 0.0 { return bends[i..] }
+  }
+
+  []
+}
+
+// There's a joint for each edge that has one. `is_reached` is all false, except during a `fold`.
+type Trial { surface: read Surface, joints: List<Joint?>, is_reached: List<Bool> }
+
+// Where faces are joined in a ring and only some of its bends are marked, it matters which way
+// around they're folded. So a piece has to come out right by each of these routes.
+type Route = hinges_first | flat_joins_first | shortest
+
+fn Route.prefers(self, joint: Joint) -> Bool {
+  match self {
+    :hinges_first => joint.is_hinge
+    :flat_joins_first => not joint.is_fold
+    :shortest => true
+  }
+}
+
+// Returns the folded corners of the piece that has this face, if some route leaves them too far
+// off.
+fn Trial.misfit(edit self, face: Size, limit: F64) -> List<Pair>? {
+  for route in Route.all {
+    if is_near(@fold(face, route, 0.0), limit) { continue }
+
+    // What bends under `angle_noise` cost doesn't count. This can't be the only try, since they may
+    // be rounding that the other forgiven bends cancel.
+    corners = @fold(face, route, angle_noise)
+    if not is_near(corners, limit) { return corners }
+  }
+
+  none
+}
+
+// Folds a piece from this face outward, and pairs each corner with its place in the mesh. Besides
+// the folds, it bends each joint whose angle is under `excused`.
+fn Trial.fold(edit self, start: Size, route: Route, excused: F64) -> List<Pair> {
+  var pairs = List<Pair>(), reached = List<Size>()
+  var sooner = Deque<(Size, Axes)>(), later = Deque<(Size, Axes)>()
+  sooner.push_back((start, Axes.standard()))
+  while (sooner.pop_front() else later.pop_front()) is some((face, base)) {
+    if replace(edit @is_reached[face], true) { continue }
+
+    reached.push(face)
+    for corner, point in @surface.faces[face].outline {
+      pairs.push(Pair { point: base.on_plane(point), place: @surface.place_of(face, corner) })
+    }
+
+    for position in @surface.edge_at[face] {
+      joint = @joints[position] else continue
+      (from, to) = @surface.edges[position].sides_from(face) else panic("a joint has two sides")
+      if @is_reached[to.face] { continue }
+
+      angle = if joint.is_fold or joint.angle.abs() < excused { joint.angle } else { 0.0 }
+      next = (to.face, base.hinged(@surface.flat_ends(from), @surface.flat_ends(to), angle))
+      if route.prefers(joint) { sooner.push_back(next) } else { later.push_back(next) }
+    }
+  }
+
+  for face in reached { @is_reached[face] = false }
+  pairs
+}
