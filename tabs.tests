@@ -7,6 +7,8 @@ import ./shapes
 import ./unfold { Line, Mesh, Pattern, Seam, Sheet }
 
 const vast = Sheet { width: 1e9, height: 1e9 }
+const a4 = Sheet { width: 190.0, height: 277.0 }
+const default_height = 190.0 / 30.0
 
 test "a twisted seam's tab leans away from the sharp corner that it's glued under" {
   // The second face has a sharp corner at vertex 0, and a blunt one at vertex 1.
@@ -209,4 +211,77 @@ test "a tab stays under a face whose far side is near" {
   }
 
   _ = expect_best_tabs(mesh, vast, [(0, 1)], 5.0)
+}
+
+// A tab's measurements, and the face that it's on.
+data Measured { face: Int, base: F64, height: F64, area: F64 }
+
+// Unfolds a mesh, checks every rule on the result, and measures its tabs.
+fn tabs_of(mesh: Mesh, cuts: [(Int, Int)] = []) -> List<Measured> {
+  pattern = unfold.flatten(mesh, a4, cuts)
+  rules.expect_all(mesh, a4, cuts, pattern)
+  pattern.pieces.flat_map(piece => piece.seams).filter_map(seam => {
+    (tab, base) = (try seam.tab, length_of(seam.line))
+    height = (tab[1] - tab[0]).cross(tab[3] - tab[0]) / base
+    Measured { face: seam.line.face, base, height, area: measure.area(tab) }
+  })
+}
+
+test "a shallow box has full tabs on its walls, whichever faces come first" {
+  base = [vec3(0.0, 0.0, 0.0), vec3(100.0, 0.0, 0.0), vec3(100.0, 60.0, 0.0), vec3(0.0, 60.0, 0.0)]
+  ends: List<List<Int>> = [[3, 2, 1, 0], [4, 5, 6, 7]]
+  walls: List<List<Int>> = [[0, 1, 5, 4], [1, 2, 6, 5], [2, 3, 7, 6], [3, 0, 4, 7]]
+  mesh = Mesh {
+    vertices: base[..] + base.map(vertex => vertex + vec3(0.0, 0.0, 1.0)),
+    faces: each(ends + walls, walls + ends),
+  }
+
+  long = tabs_of(mesh).filter(tab => tab.base > 2.0)
+  expect long.size == 3
+  for tab in long {
+    expect walls.has(mesh.faces[tab.face]) and tab.height.is_near(default_height, 1e-9)
+  }
+}
+
+// Two faces at right angles, which meet along an edge of 100 from vertex 0 to vertex 1. Each is
+// given by its other corners, as how far along that edge and how far from it they are, in order
+// from vertex 0.
+fn two_faces(first: [(F64, F64)], second: [(F64, F64)]) -> Mesh {
+  var mesh = Mesh {
+    vertices: [vec3(0.0, 0.0, 0.0), vec3(100.0, 0.0, 0.0)],
+    faces: [[0, 1], [1, 0]],
+  }
+
+  for (along, away) in reverse first {
+    mesh.faces[0].push(mesh.vertices.size)
+    mesh.vertices.push(vec3(along, away, 0.0))
+  }
+
+  for (along, away) in second {
+    mesh.faces[1].push(mesh.vertices.size)
+    mesh.vertices.push(vec3(along, 0.0, -away))
+  }
+
+  mesh
+}
+
+// Cuts two faces apart, and returns their seam's tab.
+fn only_tab(mesh: Mesh) -> Measured {
+  [tab] = tabs_of(mesh, [(0, 1)]) else panic("expected one tab")
+  tab
+}
+
+test "a thin face carries the tab, whichever face comes first" {
+  var mesh = two_faces([(0.0, 60.0), (100.0, 60.0)], [(0.0, 0.5), (100.0, 0.5)])
+  thin = each(1, 0)
+  mesh.faces.swap(thin, 1)
+  tab = only_tab(mesh)
+  expect tab.face == thin and tab.height.is_near(default_height, 1e-9)
+}
+
+test "the first face gets the tab if the two agree to a millionth" {
+  (excess, face) = each((-1e-3, 0), (0.0, 0), (0.9e-6, 0), (1.1e-6, 1))
+  width = 1.0 + excess
+  mesh = two_faces([(0.0, width), (100.0, width)], [(0.0, 1.0), (100.0, 1.0)])
+  expect only_tab(each(mesh, shapes.tilted(mesh))).face == face
 }
