@@ -20,6 +20,7 @@ These hold whatever my tolerance is.
 12. Packing only turns and shifts a piece, with all of its marks. It's never stretched or mirrored.
 13. The two lines of a seam agree on whether it's flat.
 14. Whether an edge counts as flat changes only its mark, and not where a face or tab lies, or a seam's number.
+15. No seam's tab is smaller, by more than a millionth of its area, than the one that its other edge had room for at its turn.
 
 ## Other rules
 - The tolerance is a length, and is 0 unless it's given. One that's negative or not finite is refused.

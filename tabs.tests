@@ -30,8 +30,8 @@ test "a twisted seam's tab leans away from the sharp corner that it's glued unde
   expect (tab[1].x - tab[0].x).is_near(4.4, 1e-9) and (tab[3].x - tab[2].x).is_near(1.0, 1e-9)
 }
 
-// The tabs that a seam may have, best first. Each has its share of the full height, and how far
-// it leans in for each unit of height at the start and at the end of the side that it's glued to.
+// The tabs that a seam may have. Each has its share of the full height, and how far it leans in for
+// each unit of height at the start and at the end of the side that it's glued to.
 const choices = [
   (1.0, 1.0, 1.0),
   (1.0, 3.0, 1.0),
@@ -95,8 +95,9 @@ fn seams_longest_first(pattern: Pattern) -> List<List<Half>> {
   seams.sorted_by(halves => -length_of(halves[0].seam.line))
 }
 
-// Each choice that's better than the seam's tab has to be blocked by the sheet, or by what's
-// `taken` in its piece. If the seam has no tab, they all do. Returns the choice that it got.
+// Each tab that's larger than the seam's, on either edge, has to be blocked by the sheet or by
+// what's `taken` in its piece. So does one that's as large, on an earlier face. Returns the choice
+// that the seam got.
 fn expect_best_tab(
   pattern: Pattern,
   sheet: Sheet,
@@ -104,14 +105,20 @@ fn expect_best_tab(
   halves: [Half],
   taken: [List<List<Point>>],
 ) -> Size? {
-  for choice in 0..choices.size {
+  holder = halves.find_where(half => half.seam.tab is not none)
+  area = halves.filter_map(half => half.seam.tab).sum(tab => measure.area(tab))
+  var got: Size? = none
+  for choice in reverse 0..choices.size {
     for i, half in halves {
       mate = halves[1 - i].seam.line
       wanted = plain_tab(half.seam.line, mate, rules.corners_of(pattern, mate.face), choice, most)
       if half.seam.tab is some(tab)
           and (tab[1] - wanted[1]).length() + (tab[2] - wanted[2]).length() < 1e-7 {
-        return choice
+        got = choice
       }
+
+      margin = if i == 0 and holder == 1 { -1e-6 } else { 1e-6 }
+      if measure.area(wanted) <= area * (1.0 + margin) { continue }
 
       others = taken[half.piece]
       expect others.any(other => measure.shared_area(wanted, other) > 1e-13)
@@ -119,8 +126,8 @@ fn expect_best_tab(
     }
   }
 
-  expect halves.all(half => half.seam.tab is none)
-  none
+  expect (got is none) == (holder is none)
+  got
 }
 
 // No two seams may be equally long, since either could then go first. Returns each seam's choice.
