@@ -60,6 +60,8 @@ Each piece is seen from the front, with y upward, and reaches from (0, 0) to (`w
 | `seams` | Lines with a `number`, and perhaps a `bend` and a `tab` | Cut along the line, or around its tab, and join it to the other edge with that number |
 | `borders` | Lines on an open mesh's rim | Cut |
 
+A seam's tab goes on the edge that allows the larger one, by area. If they agree to a millionth, the face that comes first in the mesh gets it.
+
 It fails with a `MeshError` for a bad vertex, a face that isn't flat or convex or has no area, an edge with three faces, neighbors that face opposite ways, or a cut that isn't an edge. It fails with a `SizeError` for a bad sheet, tab height or tolerance, or a face that's too large for the sheet. Each prints as a sentence, which names any vertex, face or edge at fault.
 
 Unfolding 100,000 well-shaped triangles takes about a second, and a million take about 10 seconds and 1.7 GB. Where thousands of slivers fan out, or a face has thousands of corners, twice as many take four times as long. A cone of 20,000 triangles takes 3 seconds and one of 100,000 a minute, and a can with 5,000 sides takes up to 4 seconds. It's eight times as long if such a face would overlap its piece wherever it's hinged.
@@ -153,7 +155,7 @@ The tests use slow checks that share no code with the package, on fixed shapes a
 - An edge counts as flat just when it should, as described above, and a piece gets no forgiven bend back if it folds to within the tolerance without them.
 - A piece doesn't fall apart. It always grows across its longest edge that has room, until nothing more fits at any angle on the sheet.
 - A tolerance forgives all that it should: shapes that cross within it get their place, neighbors that meet within it stay attached, and edges count as equally long as described above.
-- Each seam, longest first, gets the best tab that there's room for. The tests don't compare the heights that a seam's two edges would allow. A tab stands on its seam, and is hidden by the face that it's glued to, even across a twisted seam.
+- Each seam, longest first, gets the largest of nine styles of tab that either of its edges has room for. A tab stands on its seam, and is hidden by the face that it's glued to, even across a twisted seam.
 - Good meshes are accepted, and bad ones are refused.
 - Packing takes the pieces in order, and gives each the first sheet, position and turn that has room. That's compared with a model that tries every position. It refuses just what it should.
 

@@ -12,7 +12,7 @@ pub data Tab { side: Side, corners: List<Point> }
 // of height, so 1 is 45 degrees, and a longer run slips into a narrow wedge between two faces.
 data Style { share: F64, start_run: F64, end_run: F64 }
 
-// These go from the most glue to the least.
+// Of two tabs on one edge that are equally large, the earlier style is tried first.
 const styles = [
   Style { share: 1.0, start_run: 1.0, end_run: 1.0 },
   Style { share: 1.0, start_run: 3.0, end_run: 1.0 },
@@ -33,6 +33,9 @@ const least_height = 1e-5
 
 // An end leans this much further than a sharp corner of the face that it's glued to, to clear it.
 const clearance = 1.1
+
+// Two tabs count as equally large if their areas agree to this share.
+const area_noise = 1e-6
 
 // Returns the tab of each edge, if it has one, and takes its space in the layout. Long seams need
 // glue the most, so they choose first.
@@ -64,27 +67,50 @@ fn add_one(edit layout: Layout, surface: Surface, position: Size, height: F64) -
 
   first = surface.edges[position].first
   second = surface.edges[position].second else panic("a seam has two sides")
-  for style in styles {
-    for (side, mate) in [(first, second), (second, first)] {
-      shape =
-        shape_under(surface.faces[mate.face].outline, mate.corner, style, height) else continue
-      (start, end) = layout.side_ends(surface, side)
-      corners = shape.corners_along(start, end, side.is_twisted(mate))
-      if layout.rooms[layout.placements[side.face].piece].try_add(
-        corners,
-        proof_only(:tab(unordered(side.ends))),
-      ) {
-        return Tab { side, corners }
-      }
+  var offers = offers_on(surface, first, second, height) + offers_on(surface, second, first, height)
+  while not offers.is_empty() {
+    offer = offers.remove(first_largest(offers))
+    (start, end) = layout.side_ends(surface, offer.side)
+    corners = offer.shape.corners_along(start, end, first.is_twisted(second))
+    if layout.rooms[layout.placements[offer.side.face].piece].try_add(
+      corners,
+      proof_only(:tab(unordered(offer.side.ends))),
+    ) {
+      return Tab { side: offer.side, corners }
     }
   }
 
   none
 }
 
+// A tab that a side can have, if there's room for it.
+data Offer { side: Side, shape: Shape, area: F64 }
+
+fn offers_on(surface: Surface, side: Side, mate: Side, height: F64) -> List<Offer> {
+  claim every offer in result { offer.side == side }
+
+  (start, end) = surface.flat_ends(side)
+  base = (end - start).length()
+  styles.filter_map(style => {
+    shape = try shape_under(surface.faces[mate.face].outline, mate.corner, style, height)
+    Offer { side, shape, area: shape.area() * base * base }
+  })
+}
+
+fn first_largest(offers: [Offer]) -> Size {
+  var best = 0
+  for i, offer in offers {
+    if offer.area > offers[best].area * (1.0 + area_noise) { best = i }
+  }
+
+  best
+}
+
 // A tab's measurements, as shares of its base. The insets are from the ends of the side that it's
 // glued to.
 data Shape { height: F64, start_inset: F64, end_inset: F64 }
+
+fn Shape.area(self) -> F64 { @height * (1.0 - (@start_inset + @end_inset) / 2.0) }
 
 // Returns a tab of this style that's hidden under the face, once it's glued along that side.
 fn shape_under(outline: [Point], corner: Size, style: Style, most_height: F64) -> Shape? {

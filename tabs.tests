@@ -11,12 +11,13 @@ const a4 = Sheet { width: 190.0, height: 277.0 }
 const default_height = 190.0 / 30.0
 
 test "a twisted seam's tab leans away from the sharp corner that it's glued under" {
-  // The second face has a sharp corner at vertex 0, and a blunt one at vertex 1.
+  // The second face has a sharp corner at vertex 0, and a blunt one at vertex 1. The first is too
+  // low to hide as large a tab.
   mesh = Mesh {
     vertices: [
       vec3(0.0, 0.0, 0.0),
       vec3(10.0, 0.0, 0.0),
-      vec3(5.0, 8.0, 0.0),
+      vec3(5.0, 1.0, 0.0),
       vec3(12.0, 0.0, 3.0),
     ],
     faces: [[0, 1, 2], each([0, 1, 3], [1, 0, 3])],
@@ -210,7 +211,7 @@ test "a tab stays under a face whose far side is near" {
     vertices: [
       vec3(0.0, 0.0, 0.0),
       vec3(20.0, 0.0, 0.0),
-      vec3(10.0, 15.0, 0.0),
+      vec3(10.0, 1.0, 0.0),
       vec3(-1.0, 0.0, left),
       vec3(21.0, 0.0, right),
     ],

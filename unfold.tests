@@ -126,7 +126,7 @@ test "a tab is lower where the sheet is tight, and is left off where there's no 
 }
 
 test "a tab is no higher than the thin face that it's glued to" {
-  heights = tab_heights(checked(shapes.box(50.0, 50.0, 1.0), tab_height: 5.0))
+  heights = tab_heights(checked(shapes.box(50.0, 1.0, 1.0), tab_height: 5.0))
   expect heights.size == 7 and heights.has(1.0)
 }
 
