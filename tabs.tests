@@ -293,3 +293,26 @@ test "the first face gets the tab if the two agree to a millionth" {
   mesh = two_faces([(0.0, width), (100.0, width)], [(0.0, 1.0), (100.0, 1.0)])
   expect only_tab(each(mesh, shapes.tilted(mesh))).face == face
 }
+
+test "a wedge's tab is about as large with a blunt tip as with a sharp one" {
+  (width, sharp, least) = each((40.0, 558.0, 502.0), (10.0, 393.0, 353.0))
+  expect only_tab(two_faces([(100.0, width)], [(100.0, width)])).area.round() == sharp
+
+  side = [(0.0, each(0.5, 0.01)), (100.0, width)]
+  tab = only_tab(two_faces(side, side))
+  expect tab.face == 0 and tab.area >= least
+}
+
+test "a funnel's tab is about as large with a small opening as with a pointed top" {
+  var mesh = Mesh { vertices: [], faces: [] }
+  for (reach, z) in [(30.0, 0.0), (0.05, 80.0)] {
+    for (x, y) in [(-1.0, -1.0), (1.0, -1.0), (1.0, 1.0), (-1.0, 1.0)] {
+      mesh.vertices.push(vec3(x * reach, y * reach, z))
+    }
+  }
+
+  for i in 0..4 { mesh.faces.push([i, (i + 1) % 4, 4 + (i + 1) % 4, 4 + i]) }
+  pattern = unfold.flatten(mesh, a4)
+  expect pattern.pieces.size == 1 and pattern.seam_count == 1
+  expect tabs_of(mesh)[0].area >= 473.0
+}
