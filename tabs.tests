@@ -1,5 +1,6 @@
 // Tests which tab each seam gets, by looking only at the finished pattern.
 
+import random
 import vectors { vec3 }
 import ./measure
 import ./rules
@@ -315,4 +316,31 @@ test "a funnel's tab is about as large with a small opening as with a pointed to
   pattern = unfold.flatten(mesh, a4)
   expect pattern.pieces.size == 1 and pattern.seam_count == 1
   expect tabs_of(mesh)[0].area >= 473.0
+}
+
+// Returns the corners for `two_faces` of the smallest convex face that holds these points.
+fn arch_over(points: [(F64, F64)]) -> List<(F64, F64)> {
+  var arch: List<(F64, F64)> = [(0.0, 0.0)]
+  for (x, y) in points.sorted_by(point => point) + [(100.0, 0.0)] {
+    while arch is [.., a, b] and (b.0 - a.0) * (y - b.1) >= (b.1 - a.1) * (x - b.0) {
+      _ = arch.pop()
+    }
+
+    arch.push((x, y))
+  }
+
+  arch[1..arch.size - 1]
+}
+
+test "adding to a face never costs its seam more than a tenth of its tab" (seed: u32) {
+  var rng = random.new(seed), points = List<(F64, F64)>(), largest = 0.0
+  for _ in 0..6 {
+    // Many are at an end of the seam, where they blunt a tip.
+    along = [0.0, 100.0, 100.0 * rng.float()][rng.below(3)]
+    points.push((along, 10.0.pow(4.0 * rng.float() - 2.0)))
+    mesh = two_faces(arch_over(points), arch_over(points))
+    area = only_tab(mesh).area
+    expect area >= 0.9 * largest
+    largest = max(largest, area)
+  }
 }
