@@ -31,7 +31,7 @@ These hold whatever my tolerance is.
 - A piece keeps its first face's first side parallel to an edge of the sheet, if it fits that way. One that's exactly the sheet's size fits. So does one that's larger by up to 1e-10 of that size, and it's shrunk evenly by at most twice that share.
 - A bend that's over a right angle by more than 0.00001 radians never counts as flat. Two faces that lie against each other meet at a ridge.
 - Tabs are placed after all faces, longest seam first, so they never cause an extra piece.
-- A tab is a trapezoid on the whole length of its edge, and never sticks out from under the face that it's glued to. In a tight spot it's made lower, down to a quarter of its height, or its ends lean further in. If none fits on either edge, or it would be under 0.00001 of the edge's length in height, the seam has no tab.
+- A tab is a trapezoid on the whole length of its edge, and never sticks out from under the face that it's glued to. Its ends lean in by at least 45°, and a tenth further than that face does at the tab's top, which is at least a fifth of its base. It takes the height that gives it the most area. In a tight spot it's made lower, down to a quarter of its height, or its ends lean further in. If none fits on either edge, or it would be under 0.00001 of the edge's length in height, the seam has no tab.
 - Neighbors that face opposite ways are accepted if their edge is a required cut, which is how a Möbius strip is unfolded.
 - A cut may be repeated, and one on an open mesh's rim changes nothing.
 - A face counts as flat if flattening it changes no side by more than a millionth of its length, and as convex if its dents add up to at most 0.001 radians and the average of its corners is inside every side. So it never crosses itself, however thin it is. A corner may be straight.

@@ -86,11 +86,3 @@ pub fn plainly_fits(points: [Vec2<F64>], width: F64, height: F64) -> Bool {
 
   false
 }
-
-pub fn is_inside(point: Vec2<F64>, polygon: [Vec2<F64>]) -> Bool {
-  for i, start in polygon {
-    if (polygon[(i + 1) % polygon.size] - start).cross(point - start) < 0.0 { return false }
-  }
-
-  true
-}

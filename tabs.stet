@@ -28,10 +28,13 @@ const styles = [
 // A tab's top is at least this share of its base, so that it never comes to a point.
 const least_top = 0.2
 
+// Its ends lean in by at least 45 degrees, so it's never higher than this share of its base.
+const most_height = (1.0 - least_top) / 2.0
+
 // A tab that's lower than this share of its base has nothing to put glue on.
 const least_height = 1e-5
 
-// An end leans this much further than a sharp corner of the face that it's glued to, to clear it.
+// An end leans in this much further than the face that it's glued to does, to clear it.
 const clearance = 1.1
 
 // Two tabs count as equally large if their areas agree to this share.
@@ -91,8 +94,9 @@ fn offers_on(surface: Surface, side: Side, mate: Side, height: F64) -> List<Offe
 
   (start, end) = surface.flat_ends(side)
   base = (end - start).length()
+  shelter = Shelter.of(surface.faces[mate.face].outline, mate.corner)
   styles.filter_map(style => {
-    shape = try shape_under(surface.faces[mate.face].outline, mate.corner, style, height)
+    shape = try shelter.shape(style, height / base)
     Offer { side, shape, area: shape.area() * base * base }
   })
 }
@@ -112,42 +116,87 @@ data Shape { height: F64, start_inset: F64, end_inset: F64 }
 
 fn Shape.area(self) -> F64 { @height * (1.0 - (@start_inset + @end_inset) / 2.0) }
 
-// Returns a tab of this style that's hidden under the face, once it's glued along that side.
-fn shape_under(outline: [Point], corner: Size, style: Style, most_height: F64) -> Shape? {
+// A limit on one end of a tab, which has to be inset by `offset`, and by `run` more for each unit
+// of its height.
+data Lean { offset: F64, run: F64 }
+
+fn Lean.inset(self, height: F64) -> F64 { @offset + @run * height }
+
+// The space that a face hides, in shares of the side that a tab is glued along. Each of the face's
+// sides that slopes in over that one limits the tab's start or its end.
+type Shelter { height: F64, at_start: List<Lean>, at_end: List<Lean> }
+
+fn Shelter.of(outline: [Point], corner: Size) -> Shelter {
   (start, end) = plane.side_ends(outline, corner)
-  base = end - start
-  up = base.perpendicular()
-  before = outline[(corner + outline.size - 1) % outline.size] - start
-  after = outline[(corner + 2) % outline.size] - end
-  start_run = run_clearing(style.start_run, before.dot(base), before.dot(up))
-  end_run = run_clearing(style.end_run, -after.dot(base), after.dot(up))
+  along = (end - start) / (end - start).length_squared()
+  var shelter = Shelter { height: 0.0, at_start: [], at_end: [] }
+  for i in 0..outline.size {
+    (from, to) = plane.side_ends(outline, i)
+    shelter.height = max(shelter.height, along.cross(from - start))
+    (back, rise) = (along.dot(from - to), along.cross(to - from))
+    foot = along.cross((if rise < 0.0 { to } else { from }) - start)
+    if back <= 0.0 or rise == 0.0 or foot >= most_height { continue }
 
-  allowed = min(most_height / base.length(), (1.0 - least_top) / (start_run + end_run))
-  covered =
-    min(reach(outline, start, up + base * start_run), reach(outline, end, up - base * end_run))
-  height = style.share * min(allowed, covered)
-
-  if not (height >= least_height) { return none }
-  Shape { height, start_inset: height * start_run, end_inset: height * end_run }
-}
-
-// Lengthens a run, if the face's next side leans over the base further than it does.
-fn run_clearing(run: F64, along: F64, up: F64) -> F64 {
-  if along <= 0.0 { run } else { max(run, clearance * along / up.abs()) }
-}
-
-// Returns how many steps can be taken from a point in a convex polygon before leaving it.
-fn reach(polygon: [Point], from: Point, step: Point) -> F64 {
-  var steps = F64.infinity()
-  for corner in 0..polygon.size {
-    (start, end) = plane.side_ends(polygon, corner)
-    approach = step.cross(end - start)
-    if approach > 0.0 {
-      steps = min(steps, (end - start).cross(from - start) / approach)
-    }
+    inset = if rise < 0.0 { along.dot(to - start) } else { along.dot(end - from) }
+    run = clearance * back / rise.abs()
+    edit leans = if rise < 0.0 { shelter.at_start } else { shelter.at_end }
+    leans.push(Lean { offset: clearance * inset - run * foot, run })
   }
 
-  steps
+  shelter
+}
+
+// Returns a tab of this style that's hidden under the face. The face is convex, so it only has to
+// hide the tab's top.
+fn Shelter.shape(self, style: Style, allowed: F64) -> Shape? {
+  full = @best_height(style, min(allowed, @height))
+  height = style.share * full
+  if not (height >= least_height) { return none }
+
+  (start, end) = @leans(style, full)
+  Shape {
+    height,
+    start_inset: style.share * start.inset(full),
+    end_inset: style.share * end.inset(full),
+  }
+}
+
+// Returns the height that gives the most area. That needn't be the highest, since a tab narrows
+// quickly once it reaches a side that slopes gently.
+fn Shelter.best_height(self, style: Style, allowed: F64) -> F64 {
+  // Usually the same two leans hold all the way up.
+  guess = min(allowed, @peak(style, allowed))
+  if guess == min(allowed, @peak(style, guess)) { return guess }
+
+  var low = 0.0, high = min(allowed, most_height)
+  for _ in 0..50 {
+    middle = (low + high) / 2.0
+    if middle <= @peak(style, middle) { low = middle } else { high = middle }
+  }
+
+  low
+}
+
+// Returns where a tab's top would get too short, or its area would stop growing, if it kept the
+// leans that it has at this height.
+fn Shelter.peak(self, style: Style, height: F64) -> F64 {
+  (start, end) = @leans(style, height)
+  (offset, run) = (start.offset + end.offset, start.run + end.run)
+  min(1.0 - least_top - offset, 1.0 - offset / 2.0) / run
+}
+
+// Returns the leans that hold a tab's start and its end furthest in, at this height.
+fn Shelter.leans(self, style: Style, height: F64) -> (Lean, Lean) {
+  (tightest(@at_start, style.start_run, height), tightest(@at_end, style.end_run, height))
+}
+
+fn tightest(leans: [Lean], least_run: F64, height: F64) -> Lean {
+  var found = Lean { offset: 0.0, run: least_run }
+  for lean in leans {
+    if lean.inset(height) > found.inset(height) { found = lean }
+  }
+
+  found
 }
 
 // The side that's glued to runs the other way from this one, unless the seam is twisted.

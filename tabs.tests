@@ -1,7 +1,7 @@
 // Tests which tab each seam gets, by looking only at the finished pattern.
 
 import random
-import vectors { vec3 }
+import vectors { vec2, vec3 }
 import ./measure
 import ./rules
 import ./shapes
@@ -56,32 +56,49 @@ fn trapezoid(line: Line, height: F64, at_start: F64, at_end: F64) -> List<Point>
 }
 
 // Returns the tab of one choice that would stand on `line`, to be glued under the face of `mate`.
-// Its full height is found by halving, as the most that the face hides.
+// Its full height is the one with the most area, and is found by narrowing a range by thirds.
 fn plain_tab(line: Line, mate: Line, face: [Point], choice: Size, most: F64) -> List<Point> {
-  (share, least_at_start, least_at_end) = choices[choice]
-  at = face.find(mate.start) else panic("a line starts at a corner")
-  (before, after) = (face[(at + face.size - 1) % face.size], face[(at + 2) % face.size])
-  at_start = max(least_at_start, 1.1 * cotangent(mate.end - mate.start, before - mate.start))
-  at_end = max(least_at_end, 1.1 * cotangent(after - mate.end, mate.start - mate.end))
-
-  backward = Line { ..mate, start: mate.end, end: mate.start }
-  var low = 0.0, high = min(most, 0.8 * length_of(line) / (at_start + at_end))
-  for _ in 0..40 {
-    middle = (low + high) / 2.0
-    glued = trapezoid(backward, middle, middle * at_end, middle * at_start)
-    if glued[1..3].all(corner => measure.is_inside(corner, face)) {
-      low = middle
+  base = length_of(mate)
+  along = (mate.end - mate.start) / base
+  upright =
+    face.map(corner => vec2(along.dot(corner - mate.start), along.cross(corner - mate.start)))
+  var low = 0.0, high = most
+  for _ in 0..60 {
+    (lower, higher) = (low + (high - low) / 3.0, high - (high - low) / 3.0)
+    if area_at(upright, base, choice, higher) > area_at(upright, base, choice, lower) {
+      low = lower
     } else {
-      high = middle
+      high = higher
     }
   }
 
-  height = share * low
+  (at_start, at_end) = insets_at(upright, base, choice, low)
   (near, far) = if line.ends == mate.ends { (at_start, at_end) } else { (at_end, at_start) }
-  trapezoid(line, height, height * near, height * far)
+  share = choices[choice].0
+  trapezoid(line, share * low, share * near, share * far)
 }
 
-fn cotangent(from: Point, to: Point) -> F64 { from.dot(to) / from.cross(to) }
+// Returns how far in a tab's ends are at this height, under a face that stands on the x axis from 0
+// to `base`.
+fn insets_at(face: [Point], base: F64, choice: Size, height: F64) -> (F64, F64) {
+  var left = F64.infinity(), right = -F64.infinity()
+  for i, corner in face {
+    next = face[(i + 1) % face.size]
+    if (corner.y < height) == (next.y < height) { continue }
+    x = corner.mix(next, (height - corner.y) / (next.y - corner.y)).x
+    (left, right) = (min(left, x), max(right, x))
+  }
+
+  (_, at_start, at_end) = choices[choice]
+  (max(at_start * height, 1.1 * left), max(at_end * height, 1.1 * (base - right)))
+}
+
+// A tab whose top is under a fifth of its base counts for nothing.
+fn area_at(face: [Point], base: F64, choice: Size, height: F64) -> F64 {
+  (at_start, at_end) = insets_at(face, base, choice, height)
+  top = base - at_start - at_end
+  if top < 0.2 * base { 0.0 } else { height * (base + top) / 2.0 }
+}
 
 // One of a seam's two edges, and the position of its piece.
 data Half { piece: Size, seam: Seam }
@@ -342,5 +359,10 @@ test "adding to a face never costs its seam more than a tenth of its tab" (seed:
     area = only_tab(mesh).area
     expect area >= 0.9 * largest
     largest = max(largest, area)
+
+    // It's also the largest that the model finds.
+    piece = unfold.flatten(shapes.tilted(mesh), a4, [(0, 1)]).pieces[1]
+    (line, face) = (piece.seams[0].line, piece.faces[0].corners[..])
+    expect measure.area(plain_tab(line, line, face, 0, default_height)).is_near(area, 2e-6 * area)
   }
 }
