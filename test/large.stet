@@ -4,8 +4,8 @@
 import math { tau }
 import random
 import tasks
-import unfold { Mesh, Sheet }
-import vectors { Vec3, vec3 }
+import unfold { Mesh, Point, Sheet }
+import vectors { Vec3, vec2, vec3 }
 
 // Each mesh gets this much CPU time for every 100,000 faces, about ten times what it needs.
 const time_limit = 30s
@@ -97,6 +97,20 @@ fn hoops(count: Size, rim: F64) -> Mesh {
   mesh
 }
 
+// Separate flat rectangles, each made of strips that run along its width.
+fn panels(count: Size, width: F64, height: F64, strips: Size) -> Mesh {
+  var mesh = Mesh { vertices: [], faces: [] }
+  for _ in 0..count {
+    for strip in 0..=strips {
+      (y, first) = (height * F64(strip) / F64(strips), mesh.vertices.size)
+      mesh.vertices.extend([vec3(0.0, y, 0.0), vec3(width, y, 0.0)])
+      if strip < strips { mesh.faces.push([first, first + 1, first + 3, first + 2]) }
+    }
+  }
+
+  mesh
+}
+
 // Tilts a mesh, and rounds it to four decimals as a file would.
 fn saved(mesh: Mesh) -> Mesh {
   (cos, sin) = (0.5.cos(), 0.5.sin())
@@ -120,8 +134,18 @@ fn run(name: Str, mesh: Mesh, sheet: Sheet, tolerance: F64 = 0.0) -> Int {
   pieces.size
 }
 
+// How many sheets a pattern takes, and where its last piece goes.
+data Ending { sheets: Int, position: Point }
+
 // `limit` is on the CPU time that packing takes.
-fn run_packing(name: Str, mesh: Mesh, sheet: Sheet, gap: F64, limit: Duration) {
+fn run_packing(
+  name: Str,
+  mesh: Mesh,
+  sheet: Sheet,
+  gap: F64,
+  limit: Duration,
+  ending: Ending? = none,
+) {
   pattern = unfold.flatten(mesh, sheet)
   began = Clock.monotonic()
   limits = tasks.Limits { cpu: :total(limit) }
@@ -130,6 +154,12 @@ fn run_packing(name: Str, mesh: Mesh, sheet: Sheet, gap: F64, limit: Duration) {
   counts = "{mesh.faces.size} faces, {pattern.pieces.size} pieces, {sheets.size} sheets"
   Console.print("packing {name}: {counts}, {took.ms()} ms")
   if sheets.sum(each => each.pieces.size) != pattern.pieces.size { panic("a piece is missing") }
+
+  wanted = ending else return
+  last = sheets[sheets.size - 1].pieces.last() else panic("no sheet is empty")
+  if sheets.size != wanted.sheets or (last.position - wanted.position).length() > 1e-9 {
+    panic("the last piece is in the wrong place")
+  }
 }
 
 fn pack_all(scale: Int) {
@@ -147,6 +177,20 @@ fn pack_all(scale: Int) {
   run_packing("hoops", hoops(300, 4.0), Sheet { width: 100.0, height: 100.0 }, 2.0, 10s)
 
   run_packing("large terrain", terrain(50 * scale, 200, 1.0), card, 0.2, 10s * scale * scale)
+}
+
+const plywood = Sheet { width: 1220.0, height: 2440.0 }
+
+fn pack_with_no_gap() {
+  square = Sheet { width: 100.0, height: 100.0 }
+  stacked = Ending { sheets: 50, position: vec2(0.0, 80.0) }
+  run_packing("panels", panels(300, 85.0, 16.0, 16), square, 0.0, 10s, stacked)
+
+  half_full = Ending { sheets: 1, position: vec2(1207.8, 1207.8) }
+  run_packing("squares", panels(10_000, 10.0, 10.0, 1), plywood, 0.0, 10s, half_full)
+
+  page = Sheet { width: 190.0, height: 277.0 }
+  run_packing("terrain on large sheets", terrain(250, 200, 1.0), page, 0.0, 20s)
 }
 
 fn main() {
@@ -176,4 +220,5 @@ fn main() {
 
   if whole.any(count => count != 1) { panic("a shape that needs one piece got more") }
   pack_all(scale)
+  pack_with_no_gap()
 }
