@@ -111,6 +111,15 @@ fn panels(count: Size, width: F64, height: F64, strips: Size) -> Mesh {
   mesh
 }
 
+// Separate triangles, whose corners are at random in a cube of this size.
+fn scraps(count: Size, size: F64) -> Mesh {
+  var rng = random.new(2)
+  Mesh {
+    vertices: List.filled_by(3 * count, _ => vec3(rng.float(), rng.float(), rng.float()) * size),
+    faces: List.filled_by(count, i => [3 * i, 3 * i + 1, 3 * i + 2]),
+  }
+}
+
 // Tilts a mesh, and rounds it to four decimals as a file would.
 fn saved(mesh: Mesh) -> Mesh {
   (cos, sin) = (0.5.cos(), 0.5.sin())
@@ -181,6 +190,16 @@ fn pack_all(scale: Int) {
 
 const plywood = Sheet { width: 1220.0, height: 2440.0 }
 
+// Solid pieces have to pack quickly, however they and their faces compare with a sheet's step.
+fn pack_every_size() {
+  for steps in [0.03, 0.3, 1.0, 2.0] {
+    size = steps * plywood.width / 100.0
+    run_packing("scraps of {steps} steps", scraps(5_000, size), plywood, 0.0, 5s)
+    run_packing("spaced scraps of {steps} steps", scraps(5_000, size), plywood, size / 10.0, 5s)
+    run_packing("tiles of {steps} steps", panels(2_500, size, size, 2), plywood, 0.0, 5s)
+  }
+}
+
 fn pack_with_no_gap() {
   square = Sheet { width: 100.0, height: 100.0 }
   stacked = Ending { sheets: 50, position: vec2(0.0, 80.0) }
@@ -220,5 +239,6 @@ fn main() {
 
   if whole.any(count => count != 1) { panic("a shape that needs one piece got more") }
   pack_all(scale)
+  pack_every_size()
   pack_with_no_gap()
 }
