@@ -1,40 +1,85 @@
-// Rules out most positions quickly, by looking at shapes only where the grid's lanes cross them.
+// Rules out most positions quickly, by looking at shapes only where a few lines cross them.
 //
-// A piece moves across the sheet by whole lanes, so the lanes through it always lie on the sheet's.
-// It has no room where one of its stretches meets one that's taken. It may have none elsewhere too,
-// since shapes can meet between lanes, so the board has the last word.
+// Each of the grid's lanes has lines beside it, at the same offsets. A piece moves across the sheet
+// by whole lanes, so the lines through it always lie on the sheet's. It has no room where one of
+// its stretches meets one that's taken. It may have none elsewhere too, since shapes can meet
+// between lines, so the board has the last word.
 
 import ./grid { Grid, Lane, last_lane }
 import ./plane { Point }
 import ./spacing { Outline }
 
-// A part of a lane. Its ends are measured in steps.
-pub type Stretch { lane: Lane, from: F64, to: F64 }
+const lane_count = last_lane + 1
 
-// Each lane's stretches are in order, and don't meet.
-pub type Cover { lanes: List<List<Stretch>> }
+// With fewer lines through a piece than this, most of its clashes would fall between them.
+const least_lines = 4
 
-pub fn Cover.new() -> Cover { Cover { lanes: List.filled_by(last_lane + 1, _ => []) } }
+// Lines are never nearer than this, in steps, which limits the number that a sheet has.
+const least_pitch = 1.0 / 1024.0
 
-// Returns a piece's stretches, longest first, as those rule out the most. They reach past its
-// outlines by the grid's slack, which joins those of faces that meet.
-pub fn stretches_of(outlines: [Outline], grid: Grid) -> List<Stretch> {
-  var cover = Cover()
-  cover.add(outlines, grid.slack, grid)
-  cover.lanes.flat_map(lane => lane).sorted_by(stretch => stretch.from - stretch.to)
+// A face's side often lies just on a lane, where a line would only graze it. So each line is moved
+// over by this many slacks, which is more than a cover's reach falls short by.
+const nudge = 5.0
+
+// With no gap, that shortfall leaves a crack wherever two faces meet, and a search would have to
+// step over them all. Those that are under this many steps wide are closed.
+const widest_crack = 1e-5
+
+// A part of a line. Its ends are measured in steps. The lines at the first offset are numbered like
+// their lanes, and those at each further offset follow on.
+pub type Stretch { line: Size, from: F64, to: F64 }
+
+// Each line's stretches are in order, and don't meet. They may span cracks that are `closed` wide.
+pub type Cover { offsets: List<F64>, reach: F64, closed: F64, lines: List<List<Stretch>> }
+
+// Returns a cover with enough lines for pieces that are at least `width` across. So that an exact
+// fit is never ruled out, its reach falls short of the gap by one slack that a piece is allowed,
+// one that its stretches add, and one for rounding here.
+pub fn Cover.new(width: F64, gap: F64, grid: Grid) -> Cover {
+  (offsets, reach) = (offsets_for(width, grid), gap - 3.0 * grid.slack)
+  lines = List.filled(offsets.size * lane_count, List<Stretch>())
+  Cover { offsets, reach, closed: if reach > 0.0 { 0.0 } else { widest_crack }, lines }
 }
 
-// Marks where no other piece's stretches can be. So that an exact fit is never ruled out, this
-// leaves one slack that a piece is allowed, one that its stretches add, and one for rounding here.
-pub fn Cover.keep_clear(edit self, outlines: [Outline], gap: F64, grid: Grid) {
-  @add(outlines, gap - 3.0 * grid.slack, grid)
+// Returns how far from a lane its lines are. The list for a wider piece is the start of this one.
+fn offsets_for(width: F64, grid: Grid) -> List<F64> {
+  var shares: List<F64> = [0.0], pitch = 1.0
+  while pitch > least_pitch and F64(least_lines) * pitch * grid.step > width {
+    // A piece starts on a lane, so a narrow one needs more lines only near there.
+    for i in 0..least_lines {
+      share = (F64(i) + 0.5) * pitch
+      if share < 1.0 { shares.push(share) }
+    }
+
+    pitch /= 2.0
+  }
+
+  shares.map(share => share * grid.step + nudge * grid.slack)
+}
+
+// Returns a piece's stretches on the lines for this width, longest first, as those rule out the
+// most. They reach past its outlines by the grid's slack, which joins those of faces that meet.
+pub fn stretches_of(outlines: [Outline], width: F64, grid: Grid) -> List<Stretch> {
+  var stretches = List<Stretch>()
+  found = crossings(outlines, grid.slack, offsets_for(width, grid), grid)
+  for run in found.chunks_by(each => each.line) { stretches.append(joined(run, 0.0)) }
+  stretches.sorted_by(stretch => stretch.from - stretch.to)
+}
+
+// Marks where no other piece's stretches can be.
+pub fn Cover.keep_clear(edit self, outlines: [Outline], grid: Grid) {
+  found = crossings(outlines, @reach, @offsets, grid)
+  for run in found.chunks_by(each => each.line) {
+    edit line = @lines[run[0].line]
+    line = joined(line + run, @closed)
+  }
 }
 
 // Returns none if a piece's stretches are clear, this many steps along a lane. Otherwise it returns
 // a larger whole number of steps, before which they can't be.
 pub fn Cover.blocked_until(self, stretches: [Stretch], lane: Lane, steps: F64) -> F64? {
   for own in stretches {
-    taken = @lanes[lane + own.lane]
+    taken = @lines[lane + own.line]
     passed = taken.partition_point(each => each.to - own.from <= steps)
     var clear = steps
     for ahead in taken[passed..] {
@@ -42,39 +87,47 @@ pub fn Cover.blocked_until(self, stretches: [Stretch], lane: Lane, steps: F64) -
       clear = (ahead.to - own.from).ceil()
     }
 
-    if clear > steps { return clear }
+    // A stretch that could lie within a closed crack rules out nothing.
+    if clear > steps and own.to - own.from >= 2.0 * @closed { return clear }
   }
 
   none
 }
 
-// Covers all that's within `reach` of an outline, or that far inside one if it's negative.
-fn Cover.add(edit self, outlines: [Outline], reach: F64, grid: Grid) {
+// Returns where the lines are within `reach` of an outline, or that far inside one if it's
+// negative, in the order of the lines.
+fn crossings(outlines: [Outline], reach: F64, offsets: [F64], grid: Grid) -> List<Stretch> {
+  var found = List<Stretch>()
   for outline in outlines {
-    bounds = outline.footprint.bounds
-    low = ((grid.across.dot(bounds.low) - reach) / grid.step).ceil()
-    high = ((grid.across.dot(bounds.high) + reach) / grid.step).floor()
-    for lane in low.to_int_clamped(0, last_lane)..=high.to_int_clamped(0, last_lane) {
-      (corners, origin) = (outline.footprint.corners[..], grid.position(lane, 0.0))
-      (from, to) = if reach > 0.0 {
-        line_near(corners, origin, grid.along, reach)
-      } else {
-        line_inside(corners, origin, grid.along, -reach)
-      }
+    (corners, bounds) = (outline.footprint.corners[..], outline.footprint.bounds)
+    for i, offset in offsets {
+      low = ((grid.across.dot(bounds.low) - reach - offset) / grid.step).ceil()
+      high = ((grid.across.dot(bounds.high) + reach - offset) / grid.step).floor()
+      for lane in low.to_int_clamped(0, last_lane)..=high.to_int_clamped(-1, last_lane) {
+        origin = grid.position(lane, 0.0) + grid.across * offset
+        (from, to) = if reach > 0.0 {
+          line_near(corners, origin, grid.along, reach)
+        } else {
+          line_inside(corners, origin, grid.along, -reach)
+        }
 
-      if from <= to {
-        @lanes[lane].push(Stretch { lane, from: from / grid.step, to: to / grid.step })
+        line = i * lane_count + lane
+        if from <= to {
+          found.push(Stretch { line, from: from / grid.step, to: to / grid.step })
+        }
       }
     }
   }
 
-  for edit lane in @lanes { lane = joined(lane) }
+  found.sort_by_int(stretch => stretch.line)
+  found
 }
 
-fn joined(stretches: [Stretch]) -> List<Stretch> {
+// Joins a line's stretches where they're at most `crack` apart.
+fn joined(stretches: [Stretch], crack: F64) -> List<Stretch> {
   var kept = List<Stretch>()
   for next in stretches.sorted_by(stretch => stretch.from) {
-    if edit kept.last() is some(last) and next.from <= last.to {
+    if edit kept.last() is some(last) and next.from <= last.to + crack {
       last.to = max(last.to, next.to)
     } else {
       kept.push(next)

@@ -146,3 +146,15 @@ test "scraps in a frame's hole are packed as the model packs them" (seed: u32) {
   gap = [0.0, 2e-7, 0.3, 4.0][rng.below(4)]
   expect_as_model(unfold.flatten(shapes.tilted(mesh), sheet), sheet, gap)
 }
+
+// With this many, packing looks at them along more lines.
+test "scores of scraps are packed as the model packs them" {
+  var rng = random.new(1)
+  outlines: List<List<(F64, F64)>> = List.filled_by(80, _ => {
+    (x, y) = (0.05 + 2.0 * rng.float().powi(2), 0.05 + 2.0 * rng.float().powi(2))
+    [(0.0, 0.0), (x, 0.0), (2.0 * x * rng.float(), y)]
+  })
+
+  sheet = Sheet { width: 100.0, height: each(100.0, 150.0) }
+  expect_as_model(unfold.flatten(shapes.flat_parts(outlines), sheet), sheet, each(0.0, 0.1))
+}

@@ -11,18 +11,20 @@ import ./plane { Point }
 // A piece at one of its turns.
 pub type Choice { pub readonly turned: Turned, stretches: List<Stretch> }
 
-pub fn Choice.of(piece: Piece, turns: Turns, grid: Grid) -> Choice {
+// `narrow` is the width of piece that the sheets' covers are made for.
+pub fn Choice.of(piece: Piece, turns: Turns, grid: Grid, narrow: F64) -> Choice {
   claim identical(result.turned.piece, piece) and result.turned.turns == turns
 
   turned = Turned.of(piece, turns)
-  Choice { stretches: cover.stretches_of(turned.outlines, grid), turned }
+  width = max(grid.across.dot(turned.extent), narrow)
+  Choice { stretches: cover.stretches_of(turned.outlines, width, grid), turned }
 }
 
 // A sheet that's being filled.
-pub type OpenSheet { pub readonly grid: Grid, gap: F64, pub readonly board: Board, cover: Cover }
+pub type OpenSheet { pub readonly grid: Grid, pub readonly board: Board, cover: Cover }
 
-pub fn OpenSheet.new(grid: Grid, gap: F64) -> OpenSheet {
-  OpenSheet { grid, gap, board: Board(gap - grid.slack), cover: Cover() }
+pub fn OpenSheet.new(grid: Grid, gap: F64, narrow: F64) -> OpenSheet {
+  OpenSheet { grid, board: Board(gap - grid.slack), cover: Cover(narrow, gap, grid) }
 }
 
 // Adds a piece at its best spot, or returns false if it has none. There's a choice for each turn.
@@ -47,7 +49,7 @@ pub fn OpenSheet.try_add(edit self, index: Int, choices: [Choice]) -> Bool {
     choices[0].turned.piece,
     @grid,
   )
-  @cover.keep_clear(@board.outlines[known..], @gap, @grid)
+  @cover.keep_clear(@board.outlines[known..], @grid)
   true
 }
 

@@ -1,0 +1,50 @@
+import random { Rng }
+import vectors { vec2 }
+import ./fit { Sheet }
+import ./measure
+
+fn rectangle(x: F64, width: F64, height: F64) -> List<Point> {
+  [vec2(x, 0.0), vec2(x + width, 0.0), vec2(x + width, height), vec2(x, height)]
+}
+
+// It's a triangle, or a rectangle whose sides lie on eighths of `size`.
+fn random_shape(edit rng: Rng, size: F64) -> List<Point> {
+  (x, y) = (F64(1 + rng.below(8)) * size / 8.0, F64(1 + rng.below(8)) * size / 8.0)
+  if rng.below(2) == 0 { return rectangle(0.0, x, y) }
+  [vec2(0.0, y * rng.float()), vec2(x, 0.0), vec2(size * rng.float(), y)]
+}
+
+test "a cover never rules out a position that has room, however many lines it has" (seed: u32) {
+  var rng = random.new(seed)
+  grid = Grid.of(Sheet { width: 100.0, height: [100.0, 200.0][rng.below(2)] })
+  size = 8.0 / 2.0.powi(rng.below(14))
+  gap = size * [0.0, 0.0, 0.25, rng.float()][rng.below(4)]
+  taken = List.filled_by(4, _ => {
+    position = grid.position(rng.below(4), F64(rng.below(4)))
+    random_shape(edit rng, size).map(corner => corner + position)
+  })
+
+  var cover = Cover(size / 4.0, gap, grid)
+  for shape in taken { cover.keep_clear([Outline.of(shape)], grid) }
+
+  own = random_shape(edit rng, size)
+  stretches = stretches_of([Outline.of(own)], size, grid)
+  for lane in 0..8 {
+    for start in 0..8 {
+      until = cover.blocked_until(stretches, lane, F64(start)) else continue
+      for steps in start..until.to_int_clamped() {
+        moved = own.map(corner => corner + grid.position(lane, F64(steps)))
+        expect taken.any(other => measure.distance(moved, other) < gap - 1e-7)
+      }
+    }
+  }
+}
+
+test "a hair has room in a crack that the cover has closed" {
+  grid = Grid.of(Sheet { width: 100.0, height: 100.0 })
+  var cover = Cover(10.0, 0.0, grid)
+  cover.keep_clear([0.0, 10.000005].map(x => Outline.of(rectangle(x, 10.0, 10.0))), grid)
+  (width, has_room) = each((5e-6, true), (5e-5, false))
+  stretches = stretches_of([Outline.of(rectangle(0.0, width, 10.0))], 10.0, grid)
+  expect (cover.blocked_until(stretches, 0, 10.0) is none) == has_room
+}
