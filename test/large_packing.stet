@@ -1,0 +1,81 @@
+// Packs large patterns, to show that time and memory stay reasonable.
+
+import tasks
+import unfold { Mesh, Point, Sheet }
+import vectors { vec2 }
+import ./meshes { hoops, panels, ring, scraps, terrain }
+
+// How many sheets a pattern takes, and where its last piece goes.
+data Ending { sheets: Int, position: Point }
+
+// `limit` is on the CPU time that packing takes.
+fn run_packing(
+  name: Str,
+  mesh: Mesh,
+  sheet: Sheet,
+  gap: F64,
+  limit: Duration,
+  ending: Ending? = none,
+) {
+  pattern = unfold.flatten(mesh, sheet)
+  began = Clock.monotonic()
+  limits = tasks.Limits { cpu: :total(limit) }
+  sheets = tasks.isolated(limits: limits, () => unfold.pack(pattern, sheet, gap))
+  took = Clock.monotonic() - began
+  counts = "{mesh.faces.size} faces, {pattern.pieces.size} pieces, {sheets.size} sheets"
+  Console.print("packing {name}: {counts}, {took.ms()} ms")
+  if sheets.sum(each => each.pieces.size) != pattern.pieces.size { panic("a piece is missing") }
+
+  wanted = ending else return
+  last = sheets[sheets.size - 1].pieces.last() else panic("no sheet is empty")
+  if sheets.size != wanted.sheets or (last.position - wanted.position).length() > 1e-9 {
+    panic("the last piece is in the wrong place")
+  }
+}
+
+fn pack_all(scale: Int) {
+  page = Sheet { width: 190.0, height: 277.0 }
+  card = Sheet { width: 21.0, height: 30.0 }
+  run_packing("ring", ring(24, 12), page, 2.0, 1s)
+
+  // Each of these has about 5,000 faces.
+  rough = terrain(50, 50, 1.0)
+  run_packing("fine ring", ring(100, 50), page, 2.0, 10s)
+  run_packing("fine ring on cards", ring(100, 50), card, 0.0, 10s)
+  run_packing("terrain", rough, card, 0.2, 10s)
+  run_packing("terrain on small sheets", rough, Sheet { width: 5.0, height: 7.0 }, 0.0, 10s)
+  run_packing("terrain on a roll", rough, Sheet { width: 5.0, height: 1e9 }, 0.0, 10s)
+  run_packing("hoops", hoops(300, 4.0), Sheet { width: 100.0, height: 100.0 }, 2.0, 10s)
+
+  run_packing("large terrain", terrain(50 * scale, 200, 1.0), card, 0.2, 10s * scale * scale)
+}
+
+const plywood = Sheet { width: 1220.0, height: 2440.0 }
+
+// Solid pieces have to pack quickly, however they and their faces compare with a sheet's step.
+fn pack_every_size() {
+  for steps in [0.03, 0.3, 1.0, 2.0] {
+    size = steps * plywood.width / 100.0
+    run_packing("scraps of {steps} steps", scraps(5_000, size), plywood, 0.0, 10s)
+    run_packing("spaced scraps of {steps} steps", scraps(5_000, size), plywood, size / 10.0, 10s)
+    run_packing("tiles of {steps} steps", panels(2_500, size, size, 2), plywood, 0.0, 10s)
+  }
+}
+
+fn pack_with_no_gap() {
+  square = Sheet { width: 100.0, height: 100.0 }
+  stacked = Ending { sheets: 50, position: vec2(0.0, 80.0) }
+  run_packing("panels", panels(300, 85.0, 16.0, 16), square, 0.0, 10s, stacked)
+
+  half_full = Ending { sheets: 1, position: vec2(1207.8, 1207.8) }
+  run_packing("squares", panels(10_000, 10.0, 10.0, 1), plywood, 0.0, 10s, half_full)
+
+  page = Sheet { width: 190.0, height: 277.0 }
+  run_packing("terrain on large sheets", terrain(250, 200, 1.0), page, 0.0, 20s)
+}
+
+fn main() {
+  pack_all(meshes.scale())
+  pack_every_size()
+  pack_with_no_gap()
+}

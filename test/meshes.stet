@@ -1,0 +1,133 @@
+// Large meshes for the scripts to time.
+
+import math { tau }
+import random
+import unfold { Mesh }
+import vectors { Vec3, vec3 }
+
+// A script's first argument, if there is one, multiplies the number of triangles.
+pub fn scale() -> Int {
+  [arg] = Env.args() else return 1
+  arg.to_int() else panic("the scale is a whole number")
+}
+
+fn on_circle(step: Int, steps: Int, radius: F64, z: F64) -> Vec3<F64> {
+  angle = tau * F64(step) / F64(steps)
+  vec3(radius * angle.cos(), radius * angle.sin(), z)
+}
+
+// Triangles over a grid of unit squares, at random heights up to `roughness`.
+pub fn terrain(columns: Int, rows: Int, roughness: F64) -> Mesh {
+  var mesh = Mesh { vertices: [], faces: [] }, rng = random.new(1)
+  for y in 0..=rows {
+    for x in 0..=columns {
+      last = mesh.vertices.size
+      mesh.vertices.push(vec3(F64(x), F64(y), rng.float() * roughness))
+      if x == 0 or y == 0 { continue }
+      mesh.faces.push([last - columns - 2, last - columns - 1, last])
+      mesh.faces.push([last - columns - 2, last, last - 1])
+    }
+  }
+
+  mesh
+}
+
+// Its two ends are single faces, with thousands of corners.
+pub fn can(sides: Size) -> Mesh {
+  var faces: List<List<Int>> = [
+    List.filled_by(sides, i => sides - 1 - i),
+    List.filled_by(sides, i => sides + i),
+  ]
+
+  for i in 0..sides {
+    faces.push([i, (i + 1) % sides, sides + (i + 1) % sides, sides + i])
+  }
+
+  vertices = List.filled_by(2 * sides, i => on_circle(i, sides, 30.0, F64(i / sides) * 100.0))
+  Mesh { vertices, faces }
+}
+
+// Thousands of slivers meet at its tip.
+pub fn cone(sides: Size) -> Mesh {
+  Mesh {
+    vertices: List.filled_by(sides, i => on_circle(i, sides, 60.0, 0.0)) + [vec3(0.0, 0.0, 50.0)],
+    faces: List.filled_by(sides, i => [i, (i + 1) % sides, sides]),
+  }
+}
+
+// Two faces that are nearly in one plane, and meet along a straight row of thousands of edges.
+pub fn zipper(edges: Size) -> Mesh {
+  row = List.filled_by(edges + 1, i => vec3(0.0, 100.0 * F64(i) / F64(edges), 0.0))
+  Mesh {
+    vertices: row + [vec3(-10.0, 50.0, 0.0), vec3(10.0, 50.0, 0.009)],
+    faces: [
+      List.filled_by(edges + 2, i => i),
+      List.filled_by(edges + 1, i => edges - i) + [edges + 2],
+    ],
+  }
+}
+
+// The ring is 250 across, and its tube is 70 across.
+pub fn ring(around: Size, across: Size) -> Mesh {
+  var mesh = Mesh { vertices: [], faces: [] }
+  for i in 0..around {
+    for j in 0..across {
+      tube = on_circle(j, across, 35.0, 0.0)
+      mesh.vertices.push(on_circle(i, around, 90.0 + tube.x, tube.y))
+      (here, next, up) = (i * across, (i + 1) % around * across, (j + 1) % across)
+      mesh.faces.push([here + j, next + j, next + up, here + up])
+    }
+  }
+
+  mesh
+}
+
+// Flat hoops of 17 faces, each about 60 across. No two share a sheet of 100 by 100, though it's
+// nearly empty, so every position on every sheet has to be ruled out.
+pub fn hoops(count: Size, rim: F64) -> Mesh {
+  var mesh = Mesh { vertices: [], faces: [] }
+  for hoop in 0..count {
+    (first, radius) = (mesh.vertices.size, 30.0 + F64(hoop) * 1e-4)
+    for i in 0..17 {
+      mesh.vertices.extend([on_circle(i, 17, radius, 0.0), on_circle(i, 17, radius - rim, 0.0)])
+      (here, next) = (first + 2 * i, first + 2 * ((i + 1) % 17))
+      mesh.faces.push([here, next, next + 1, here + 1])
+    }
+  }
+
+  mesh
+}
+
+// Separate flat rectangles, each made of strips that run along its width.
+pub fn panels(count: Size, width: F64, height: F64, strips: Size) -> Mesh {
+  var mesh = Mesh { vertices: [], faces: [] }
+  for _ in 0..count {
+    for strip in 0..=strips {
+      (y, first) = (height * F64(strip) / F64(strips), mesh.vertices.size)
+      mesh.vertices.extend([vec3(0.0, y, 0.0), vec3(width, y, 0.0)])
+      if strip < strips { mesh.faces.push([first, first + 1, first + 3, first + 2]) }
+    }
+  }
+
+  mesh
+}
+
+// Separate triangles, whose corners are at random in a cube of this size.
+pub fn scraps(count: Size, size: F64) -> Mesh {
+  var rng = random.new(2)
+  Mesh {
+    vertices: List.filled_by(3 * count, _ => vec3(rng.float(), rng.float(), rng.float()) * size),
+    faces: List.filled_by(count, i => [3 * i, 3 * i + 1, 3 * i + 2]),
+  }
+}
+
+// Tilts a mesh, and rounds it to four decimals as a file would.
+pub fn saved(mesh: Mesh) -> Mesh {
+  (cos, sin) = (0.5.cos(), 0.5.sin())
+  vertices = mesh.vertices.map(v => {
+    (y, z) = (cos * v.y - sin * v.z, sin * v.y + cos * v.z)
+    vec3((cos * v.x - sin * y).round_to(4), (sin * v.x + cos * y).round_to(4), z.round_to(4))
+  })
+
+  Mesh { ..mesh, vertices }
+}
