@@ -55,6 +55,22 @@ pub fn cone(sides: Size) -> Mesh {
   }
 }
 
+// Its widest ring is 160 across, and each of the others is `step` further in and further up.
+pub fn lampshade(rings: Size, around: Size, step: F64) -> Mesh {
+  var mesh = Mesh { vertices: [], faces: [] }
+  for level in 0..rings {
+    for i in 0..around {
+      mesh.vertices.push(on_circle(i, around, 80.0 - step * F64(level), step * F64(level)))
+      if level == rings - 1 { continue }
+      (a, b) = (around * level + i, around * level + (i + 1) % around)
+      mesh.faces.push([a, b, b + around])
+      mesh.faces.push([a, b + around, a + around])
+    }
+  }
+
+  mesh
+}
+
 // Two faces that are nearly in one plane, and meet along a straight row of thousands of edges.
 pub fn zipper(edges: Size) -> Mesh {
   row = List.filled_by(edges + 1, i => vec3(0.0, 100.0 * F64(i) / F64(edges), 0.0))

@@ -1,0 +1,31 @@
+// Unfolds large, curved meshes, to show that a sheet's size makes little difference to the time.
+
+import tasks
+import unfold { Mesh, Pattern, Sheet }
+import ./meshes { lampshade }
+
+const roomy = Sheet { width: 300.0, height: 300.0 }
+const page = Sheet { width: 190.0, height: 277.0 }
+
+// It should take at most about twice as long as on a roomy sheet. The rest allows for noise.
+const most_slowdown = 3
+
+fn run(name: Str, mesh: Mesh, sheet: Sheet) -> Pattern {
+  began = Clock.monotonic()
+  _ = unfold.flatten(mesh, roomy)
+  usual = Clock.monotonic() - began
+  limits = tasks.Limits { cpu: :total(usual * most_slowdown) }
+  pattern = tasks.isolated(limits: limits, () => unfold.flatten(mesh, sheet))
+  took = Clock.monotonic() - began - usual
+  Console.print("{name}: {mesh.faces.size} faces, {took.ms()} ms against {usual.ms()}")
+  pattern
+}
+
+fn main() {
+  for (rings, around, step) in [(26, 2_000, 0.2), (126, 4_000, 0.1)] {
+    pattern = run("lampshade", lampshade(rings, around, step), page)
+    if pattern.pieces.size != 1 or pattern.seam_count != rings - 1 {
+      panic("a lampshade is one piece, with one row of seams")
+    }
+  }
+}
