@@ -71,6 +71,13 @@ pub fn lampshade(rings: Size, around: Size, step: F64) -> Mesh {
   mesh
 }
 
+// A flat, oval rim of 180 by 270, whose faces are listed from the inside out.
+pub fn oval_rim(rings: Size, around: Size) -> Mesh {
+  shade = lampshade(rings, around, 0.2)
+  vertices = shade.vertices.map(vertex => vec3(vertex.x * 90.0, vertex.y * 135.0, 0.0) / 80.0)
+  Mesh { vertices, faces: shade.faces.reversed() }
+}
+
 // Two faces that are nearly in one plane, and meet along a straight row of thousands of edges.
 pub fn zipper(edges: Size) -> Mesh {
   row = List.filled_by(edges + 1, i => vec3(0.0, 100.0 * F64(i) / F64(edges), 0.0))

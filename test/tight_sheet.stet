@@ -2,7 +2,7 @@
 
 import tasks
 import unfold { Mesh, Pattern, Sheet }
-import ./meshes { lampshade }
+import ./meshes { lampshade, oval_rim }
 
 const roomy = Sheet { width: 300.0, height: 300.0 }
 const page = Sheet { width: 190.0, height: 277.0 }
@@ -21,7 +21,21 @@ fn run(name: Str, mesh: Mesh, sheet: Sheet) -> Pattern {
   pattern
 }
 
+// These grow along their rims, across them and outward, on sheets that they fit or overflow.
+fn run_every_way() {
+  for sheet in [
+    page,
+    Sheet { width: 277.0, height: 150.0 },
+    Sheet { width: 220.0, height: 220.0 },
+  ] {
+    _ = run("narrow lampshade", lampshade(3, 8_000, 0.05), sheet)
+    _ = run("lampshade of close rings", lampshade(13, 2_000, 0.05), sheet)
+    _ = run("oval rim", oval_rim(13, 2_000), sheet)
+  }
+}
+
 fn main() {
+  run_every_way()
   for (rings, around, step) in [(26, 2_000, 0.2), (126, 4_000, 0.1)] {
     pattern = run("lampshade", lampshade(rings, around, step), page)
     if pattern.pieces.size != 1 or pattern.seam_count != rings - 1 {
