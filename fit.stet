@@ -29,7 +29,24 @@ const frame_noise = 1e-13
 pub const many_corners = 32
 
 // A range of angles in radians, within 0 to pi. Half a turn more makes no difference to the fit.
-data Arc { from: F64, to: F64 }
+// `first` and `last` have the cosine and sine of its two ends.
+data Arc { from: F64, to: F64, first: Point, last: Point }
+
+fn Arc.new(from: F64, to: F64) -> Arc {
+  Arc { from, to, first: vec2(from.cos(), from.sin()), last: vec2(to.cos(), to.sin()) }
+}
+
+// Whether two points that are `span` apart are both on the sheet all through this range. A span
+// reaches furthest at one end of it, unless it comes to lie along an axis on the way.
+fn Arc.suits(self, span: Point, sheet: Sheet) -> Bool {
+  (start, end, squared) = (span.rotate(@first), span.rotate(@last), span.length_squared())
+  start.x.abs() <= sheet.width
+    and end.x.abs() <= sheet.width
+    and start.y.abs() <= sheet.height
+    and end.y.abs() <= sheet.height
+    and (squared <= sheet.width * sheet.width or start.y * end.y > 0.0)
+    and (squared <= sheet.height * sheet.height or start.x * end.x > 0.0)
+}
 
 // `points` has the piece's hull as it last stood, which had `hull_size` corners, and all that were
 // added since. `angles` are those that the piece can be turned by, and `shapes` lists all that were
@@ -43,13 +60,7 @@ pub type Fit {
 } where not angles.is_empty() and sheet.width > 0.0 and sheet.height > 0.0
 
 pub fn Fit.new(sheet: Sheet) -> Fit {
-  Fit {
-    sheet,
-    shapes: proof_only([]),
-    points: [],
-    hull_size: 0,
-    angles: [Arc { from: 0.0, to: pi }],
-  }
+  Fit { sheet, shapes: proof_only([]), points: [], hull_size: 0, angles: [Arc(0.0, pi)] }
 }
 
 // Adds a shape to the piece. Returns false, and changes nothing, if the piece would no longer fit.
@@ -92,6 +103,9 @@ fn Fit.angles_with(self, corners: [Point]) -> List<Arc> {
   }
 
   for i, corner in corners {
+    // At any angle, the hull reaches at least as far as a point that's inside it.
+    if plane.encloses(@points[..@hull_size], corner) { continue }
+
     for other in @points { rule_out(edit angles, corner - other, @sheet) }
     for other in corners[..i] { rule_out(edit angles, corner - other, @sheet) }
     if angles.is_empty() { break }
@@ -101,9 +115,14 @@ fn Fit.angles_with(self, corners: [Point]) -> List<Arc> {
 }
 
 // Removes the angles at which two points that are `span` apart can't both be on the sheet.
-fn rule_out(edit angles: List<Arc>, span: Point, sheet: Sheet) {
+inline fn rule_out(edit angles: List<Arc>, span: Point, sheet: Sheet) {
   shorter = min(sheet.width, sheet.height)
-  if span.length_squared() <= shorter * shorter { return }
+  if span.length_squared() > shorter * shorter { rule_out_long(edit angles, span, sheet) }
+}
+
+fn rule_out_long(edit angles: List<Arc>, span: Point, sheet: Sheet) {
+  // Most spans rule out only angles that are gone already. This is far quicker than finding those.
+  if angles.all(arc => arc.suits(span, sheet)) { return }
 
   length = span.length()
   heading = span.y.atan2(span.x)
@@ -114,18 +133,18 @@ fn rule_out(edit angles: List<Arc>, span: Point, sheet: Sheet) {
     worst = (axis - heading).floor_mod(pi)
     spread = (room / length).acos()
     for middle in [worst - pi, worst, worst + pi] {
-      remove(edit angles, Arc { from: middle - spread, to: middle + spread })
+      remove(edit angles, middle - spread, middle + spread)
     }
   }
 }
 
-fn remove(edit angles: List<Arc>, gap: Arc) {
-  if not angles.any(arc => arc.from < gap.to and gap.from < arc.to) { return }
+fn remove(edit angles: List<Arc>, from: F64, to: F64) {
+  if not angles.any(arc => arc.from < to and from < arc.to) { return }
 
   var left = List<Arc>()
   for arc in angles {
-    if arc.from <= gap.from { left.push(Arc { ..arc, to: min(arc.to, gap.from) }) }
-    if gap.to <= arc.to { left.push(Arc { ..arc, from: max(arc.from, gap.to) }) }
+    if arc.from <= from { left.push(Arc(arc.from, min(arc.to, from))) }
+    if to <= arc.to { left.push(Arc(max(arc.from, to), arc.to)) }
   }
 
   angles = left

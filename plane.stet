@@ -112,6 +112,22 @@ fn half_hull(path: [Point]) -> List<Point> {
   kept
 }
 
+// Whether a point is inside a polygon that `hull` returned, which starts at its leftmost corner. A
+// point on its outline may go either way.
+pub fn encloses(polygon: [Point], point: Point) -> Bool {
+  if polygon.size < 3 { return false }
+
+  rightmost = (polygon.size - 1).partition_point(i => polygon[i].x < polygon[i + 1].x)
+  if not (polygon[0].x < point.x < polygon[rightmost].x) { return false }
+
+  below = polygon[..rightmost].partition_point(corner => corner.x < point.x) - 1
+  above = rightmost + polygon[rightmost..].partition_point(corner => corner.x > point.x) - 1
+  [below, above].all(corner => {
+    (start, end) = side_ends(polygon, corner)
+    (end - start).cross(point - start) >= 0.0
+  })
+}
+
 // Returns the vectors between the points that two parallel lines touch, as they're rolled around
 // them all (rotating calipers). In any direction, one of these reaches as far as the points do.
 pub fn spans(points: [Point]) -> List<Point> {

@@ -88,3 +88,21 @@ test "in every direction, some span reaches just as far as the points do" (
 fn heading(degrees: Int) -> Point {
   vec2(F64(degrees).to_radians().cos(), F64(degrees).to_radians().sin())
 }
+
+test "a hull encloses what's inside all of its sides, and nothing that's outside one" (
+  spots: List<(Coordinate, Coordinate)>,
+) {
+  corners = hull(spots.map(((x, y)) => vec2(F64(x), F64(y))))
+  for step in 0..13 * 13 {
+    point = vec2(F64(step % 13 - 1), F64(step / 13 - 1)) / 2.0
+    depths = List.filled_by(corners.size, i => {
+      (corners[(i + 1) % corners.size] - corners[i]).cross(point - corners[i])
+    })
+
+    if corners.size < 3 or depths.any(depth => depth < 0.0) {
+      expect not encloses(corners, point)
+    } else if not depths.has(0.0) {
+      expect encloses(corners, point)
+    }
+  }
+}

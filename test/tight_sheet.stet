@@ -7,14 +7,14 @@ import ./meshes { lampshade, oval_rim }
 const roomy = Sheet { width: 300.0, height: 300.0 }
 const page = Sheet { width: 190.0, height: 277.0 }
 
-// It should take at most about twice as long as on a roomy sheet. The rest allows for noise.
-const most_slowdown = 3
+// It should take at most about twice the usual time. The rest allows for a busy machine.
+fn time_limit(usual: Duration) -> Duration { usual * 3 + 500ms }
 
 fn run(name: Str, mesh: Mesh, sheet: Sheet) -> Pattern {
   began = Clock.monotonic()
   _ = unfold.flatten(mesh, roomy)
   usual = Clock.monotonic() - began
-  limits = tasks.Limits { cpu: :total(usual * most_slowdown) }
+  limits = tasks.Limits { cpu: :total(time_limit(usual)) }
   pattern = tasks.isolated(limits: limits, () => unfold.flatten(mesh, sheet))
   took = Clock.monotonic() - began - usual
   Console.print("{name}: {mesh.faces.size} faces, {took.ms()} ms against {usual.ms()}")
