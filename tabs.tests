@@ -366,3 +366,13 @@ test "adding to a face never costs its seam more than a tenth of its tab" (seed:
     expect measure.area(plain_tab(line, line, face, 0, default_height)).is_near(area, 2e-6 * area)
   }
 }
+
+test "straight or slightly dented corners leave a tab about as large" {
+  // One is in line with the seam, and the other is halfway along the far side.
+  dent = each(0.0, 1e-12, -1e-12, 0.005)
+  side = [(-50.0, -dent), (-50.0, 2.0), (25.0, 2.0 - dent), (100.0, 2.0)]
+  mesh = two_faces(side, side)
+  pattern = unfold.flatten(each(mesh, shapes.tilted(mesh)), a4, [(0, 1)], tolerance: 0.01)
+  tab = pattern.pieces[0].seams[0].tab else panic("there's room for a tab")
+  expect 195.0 < measure.area(tab) < 196.0 + 1e-6
+}
