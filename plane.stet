@@ -112,8 +112,8 @@ fn half_hull(path: [Point]) -> List<Point> {
   kept
 }
 
-// Whether a point is inside a polygon that `hull` returned, which starts at its leftmost corner. A
-// point on its outline may go either way.
+// Whether a point is inside a polygon by more than rounding. The polygon has to come from `hull`,
+// so that it starts at its leftmost corner.
 pub fn encloses(polygon: [Point], point: Point) -> Bool {
   if polygon.size < 3 { return false }
 
@@ -122,9 +122,10 @@ pub fn encloses(polygon: [Point], point: Point) -> Bool {
 
   below = polygon[..rightmost].partition_point(corner => corner.x < point.x) - 1
   above = rightmost + polygon[rightmost..].partition_point(corner => corner.x > point.x) - 1
+  margin = 1e-9 * (polygon[rightmost] - polygon[0]).max_abs_component()
   [below, above].all(corner => {
     (start, end) = side_ends(polygon, corner)
-    (end - start).cross(point - start) >= 0.0
+    (end - start).cross(point - start) > margin * (end - start).max_abs_component()
   })
 }
 

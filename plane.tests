@@ -89,7 +89,7 @@ fn heading(degrees: Int) -> Point {
   vec2(F64(degrees).to_radians().cos(), F64(degrees).to_radians().sin())
 }
 
-test "a hull encloses what's inside all of its sides, and nothing that's outside one" (
+test "a hull encloses what's inside all of its sides, and nothing else" (
   spots: List<(Coordinate, Coordinate)>,
 ) {
   corners = hull(spots.map(((x, y)) => vec2(F64(x), F64(y))))
@@ -99,10 +99,6 @@ test "a hull encloses what's inside all of its sides, and nothing that's outside
       (corners[(i + 1) % corners.size] - corners[i]).cross(point - corners[i])
     })
 
-    if corners.size < 3 or depths.any(depth => depth < 0.0) {
-      expect not encloses(corners, point)
-    } else if not depths.has(0.0) {
-      expect encloses(corners, point)
-    }
+    expect encloses(corners, point) == (corners.size >= 3 and depths.all(depth => depth > 0.0))
   }
 }
