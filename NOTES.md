@@ -3,6 +3,7 @@
 ## Open questions
 - Should a warped face count against rule 7? A face of 100 by 100 is accepted as flat with its corners 0.07 off its plane, and no marks can bring that within a tolerance of 0.001. The mesh is still accepted, and its piece gets its bends back like any other that strays.
 - What does a piece fold to, if its faces are joined in a ring and only some of that ring's bends are marked? It depends on the route from face to face. A piece keeps such marks only if it passes its trial by three routes: along the hinges that it was unfolded by, across flat joins before folds, and across the fewest edges. Another route may still leave it further off. Once a piece has its bends back, rule 7 holds by every route.
+- Should a seam get its forgiven bend back along with its piece? It doesn't shape the piece, so it stays flat. A tube with 360 sides has 359 folds of 1°, and a seam with no bend.
 
 ## Rules that must always hold
 These hold whatever my tolerance is.

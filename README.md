@@ -74,7 +74,7 @@ Choose a tolerance well above the file's rounding, since errors add up across a 
 - Faces and tabs that cross by no more than the tolerance count as touching. **So a face or tab that's thinner than the tolerance may lie wholly on another.**
 - Where two neighbors meet again in a piece, to within the tolerance at both ends of their edge, it's a fold or a flat join. A required cut stays a seam.
 - The longest edge and all within the tolerance of its length count as equally long, as do the longest of the rest and all within the tolerance of that, and so on. Among equals, the one that's reached first is hinged first.
-- Two neighbors count as lying in one plane if every corner of each is no further than the tolerance from the other's plane. Their edge is then a flat join, or a seam with no bend. A slightly warped face has the plane that it's flattened onto, through the average of its corners. Faces that double back, by more than a right angle, always keep their bend.
+- Two neighbors count as lying in one plane if every corner of each is no further than the tolerance from the other's plane. Their edge is then a seam with no bend, or a flat join unless its piece needs the bend, as described below. A slightly warped face has the plane that it's flattened onto, through the average of its corners. Faces that double back, by more than a right angle, always keep their bend.
 
 It does nothing else. No face is reshaped, no piece gets more room on the sheet, and the same meshes are refused. A bend of under 0.00001 radians is flat whatever the tolerance, and every other bend keeps its direction and its true angle.
 
@@ -103,13 +103,16 @@ It fails with a `SizeError` for a bad sheet, or else a gap that's negative or no
 | Pattern | Faces | Pieces | Sheets | Time to pack |
 |-|-:|-:|-:|-:|
 | A ring | 288 | 15 | 5 | 0.005 s |
-| Rough terrain | 5,000 | 252 | 9 | 0.1 s |
-| The same on small sheets | 5,000 | 353 | 145 | 0.4 s |
-| The same on a narrow roll | 5,000 | 324 | 1 | 2 s |
+| Solid panels | 4,800 | 300 | 50 | 0.1 s |
+| Rough terrain | 5,000 | 252 | 10 | 0.1 s |
+| The same on small sheets | 5,000 | 353 | 145 | 0.2 s |
+| The same on a narrow roll | 5,000 | 324 | 1 | 1 s |
+| Small squares | 10,000 | 10,000 | 1 | 1 s |
 | Rough terrain | 20,000 | 1,027 | 32 | 0.5 s |
 | A ring | 100,000 | 271 | 5 | 2 s |
-| Rough terrain | 100,000 | 5,005 | 156 | 10 s |
-| Rough terrain | 250,000 | 12,448 | 387 | 95 s |
+| Rough terrain | 100,000 | 5,005 | 157 | 10 s |
+| The same on large sheets | 100,000 | 4,598 | 3 | 4 s |
+| Rough terrain | 250,000 | 12,448 | 391 | 95 s |
 
 The time grows with the number of pieces times the number of sheets. It's far longer for large pieces that are like wire, where their thickness and the gap add up to under a hundredth of the sheet. On sheets of 100 by 100 with no gap, 300 hoops that each need a sheet take 7 seconds if their rims are 1 wide, 45 if they're 0.5, and 100 if they're 0.1.
 
@@ -150,12 +153,12 @@ These hold whenever `flatten` or `pack` returns an answer, whatever the toleranc
 - The two faces of a fold or a flat join meet along its line, to within your tolerance plus two millionths of its length plus 1e-12 of the piece's size.
 
 ## What's only tested
-The tests use slow checks that share no code with the package, on fixed shapes and on generated terrains and heaps of triangles. They also check the rules above again, on the returned coordinates, where they measure overlap by area, and by depth if there's a tolerance.
+The tests use slow checks that share no code with the package, on fixed shapes and on generated terrains, curves and heaps of triangles. They also check the rules above again, on the returned coordinates, where they measure overlap by area, and by depth if there's a tolerance.
 - Faces have their true shapes, and each piece folds as marked to within ten tolerances of the mesh.
 - An edge counts as flat just when it should, as described above, and a piece gets no forgiven bend back if it folds to within the tolerance without them.
 - A piece doesn't fall apart. It always grows across its longest edge that has room, until nothing more fits at any angle on the sheet.
 - A tolerance forgives all that it should: shapes that cross within it get their place, neighbors that meet within it stay attached, and edges count as equally long as described above.
-- Each seam, longest first, gets the largest of nine styles of tab that either of its edges has room for. A tab stands on its seam, and is hidden by the face that it's glued to, even across a twisted seam.
+- Each seam, longest first, gets the largest of nine styles of tab that either of its edges has room for. Blunting a face's tip doesn't cost its seam more than a tenth of its tab. A tab stands on its seam, and is hidden by the face that it's glued to, even across a twisted seam.
 - Good meshes are accepted, and bad ones are refused.
 - Packing takes the pieces in order, and gives each the first sheet, position and turn that has room. That's compared with a model that tries every position. It refuses just what it should.
 
