@@ -1,10 +1,5 @@
 # Notes
 
-## Open questions
-- Should a warped face count against rule 7? A face of 100 by 100 is accepted as flat with its corners 0.07 off its plane, and no marks can bring that within a tolerance of 0.001. The mesh is still accepted, and its piece gets its bends back like any other that strays.
-- What does a piece fold to, if its faces are joined in a ring and only some of that ring's bends are marked? It depends on the route from face to face. A piece keeps such marks only if it passes its trial by three routes: along the hinges that it was unfolded by, across flat joins before folds, and across the fewest edges. Another route may still leave it further off. Once a piece has its bends back, rule 7 holds by every route.
-- Should a seam get its forgiven bend back along with its piece? It doesn't shape the piece, so it stays flat. A tube with 360 sides has 359 folds of 1°, and a seam with no bend.
-
 ## Rules that must always hold
 These hold whatever my tolerance is.
 1. Every face of my shape is in the pattern exactly once.
@@ -13,7 +8,7 @@ These hold whatever my tolerance is.
 4. Every piece fits on my sheet, tabs included.
 5. Each seam number is on exactly two edges, which meet in my shape, and at most one of them has a tab.
 6. An edge that I asked to have cut is never a fold, and is a seam if it has two faces.
-7. Folded as marked, each piece can be laid on my shape with every corner within ten times my tolerance of its place. What bends of under 0.00001 radians cost doesn't count.
+7. Folded as marked, each piece can be laid on my shape with every corner within ten times my tolerance of its place. What bends of under 0.00001 radians cost doesn't count, and nor does a face's own warp.
 8. Every edge of my shape is marked once, as a fold, a flat join, a seam or a border, in the piece that has its face.
 9. The two faces of a fold or a flat join meet along it, to within my tolerance plus two millionths of its length and 1e-12 of the piece's size.
 10. No two pieces on a packed sheet cross or come nearer than my gap, tabs included, by more than a billionth of the sheet's shorter side.
@@ -31,6 +26,8 @@ These hold whatever my tolerance is.
 - Where two neighbors meet again in a piece, as they do around a flat vertex, their edge is a fold or a flat join and not a seam, unless it must be cut. They meet if each end of the edge on one face is within the tolerance of that end on the other, or within a millionth of its length if that's more.
 - A piece keeps its first face's first side parallel to an edge of the sheet, if it fits that way. One that's exactly the sheet's size fits. So does one that's larger by up to 1e-10 of that size, and it's shrunk evenly by at most twice that share.
 - A bend that's over a right angle by more than 0.00001 radians never counts as flat. Two faces that lie against each other meet at a ridge.
+- A seam doesn't get its forgiven bend back with its piece.
+- Where faces are joined in a ring and only some of its bends are marked, rule 7 is judged by the trial's three routes: along the hinges that the piece was unfolded by, across flat joins before folds, and across the fewest edges.
 - Tabs are placed after all faces, longest seam first, so they never cause an extra piece.
 - A tab is a trapezoid on the whole length of its edge, and never sticks out from under the face that it's glued to. Its ends lean in by at least 45°, and a tenth further than that face does at the tab's top, which is at least a fifth of its base. It takes the height that gives it the most area. In a tight spot it's made lower, down to a quarter of its height, or its ends lean further in. If none fits on either edge, or it would be under 0.00001 of the edge's length in height, the seam has no tab.
 - Neighbors that face opposite ways are accepted if their edge is a required cut, which is how a Möbius strip is unfolded.
