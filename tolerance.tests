@@ -141,6 +141,19 @@ test "a dent that's within the tolerance keeps no neighbor off" {
   expect counts(checked(dented_plate(), 0.01)) == Counts { pieces: 1, flat_joins: 3 }
 }
 
+test "a side that meets two shorter ones is a border" {
+  top = [(0.0, 0.0), (50.0, 0.0), (100.0, 0.0), (100.0, 50.0), (0.0, 50.0)]
+  mesh = Mesh {
+    vertices: top.map(((x, y)) => vec3(x, y, 0.0))
+      + [0.0, 50.0, 100.0].map(x => vec3(x, 0.0, -20.0)),
+    faces: [[0, 2, 3, 4], [5, 6, 1, 0], [6, 7, 2, 1]],
+  }
+
+  pattern = checked(mesh, 0.01)
+  expect counts(pattern) == Counts { pieces: 2, flat_joins: 1 }
+  expect pattern.pieces.sum(piece => piece.borders.size) == 10
+}
+
 test "a tab that's thinner than the tolerance may lie on a face" {
   // The slit has no room at all, and the lowest tab is a quarter of the height that's asked for.
   mesh = shapes.terrain(4, (_, _) => 0.0)
@@ -292,6 +305,16 @@ test "a panel that's folded back onto its neighbor keeps its bend" {
   expect checked(twisted, 0.01, cuts) == checked(twisted, 0.0, cuts)
 }
 
+test "an exactly flat Z fold is two ridges, and one that's slightly open has a valley" {
+  (h, at_ten, degrees) = each((0.0, Direction.ridge, 180.0), (0.001, Direction.valley, 179.99))
+  pattern = checked(shapes.band([(0.0, 0.0), (10.0, 0.0), (5.0, h), (20.0, h)]), 0.0)
+  expect counts(pattern) == Counts { pieces: 1, folds: 2 }
+  folds = pattern.pieces[0].folds
+  expect folds.map(fold => (fold.line.ends, fold.bend.direction))
+    == [((2, 3), at_ten), ((4, 5), Direction.ridge)]
+  expect folds.all(fold => fold.bend.angle.to_degrees().round_to(2) == degrees)
+}
+
 test "a tolerance can forgive a right angle, and no more" {
   (x, folds) = each((10.0, 0), (9.999, 1))
   var mesh = panels(10.0)
@@ -340,6 +363,18 @@ test "one corner that's off a long, straight row can keep a bend" {
   expect counts(unfold.flatten(turned(mesh), a4, tolerance: 0.01)).folds == folds
 }
 
+test "the far end of a long row of corners can keep a bend" {
+  // The row runs away from the triangle's plane, and ends 0.0127 from it.
+  row = List.filled_by(255, k => vec3(-F64(k) / 2.0, 10.0, 0.0))
+  mesh = Mesh {
+    vertices: [vec3(0.0, 0.0, 0.0)] + row + [vec3(10.0, 5.0, 0.001)],
+    faces: [List.filled_by(256, i => i), [1, 0, 256]],
+  }
+
+  expect is_about(only_bend(checked(mesh, 0.01)), :valley, 0.0001)
+  expect counts(checked(mesh, 0.013)) == one_flat_join
+}
+
 test "a tube keeps its folds, however narrow its faces are" {
   (sides, tolerance, folds) = each((300, 0.01, 299), (360, 0.01, 359), (360, 0.005, 359))
   can = shapes.prism(sides, 25.0, 40.0)
@@ -358,6 +393,43 @@ test "a slight bend between narrow faces is kept if long ones lie beyond them" {
   mesh = shapes.band([(-100.0, 0.0), (-1.0, 0.0), (0.0, 0.0), (1.0, 0.009), (100.0, 0.9)])
   folds = checked(mesh, 0.01).pieces[0].folds
   expect folds.size == 1 and is_about(folds[0].bend, :valley, 0.009)
+}
+
+// Two long faces with two narrow ones between them, where it bends by about `slope`.
+fn kinked_band(slope: F64) -> Mesh {
+  shapes.band([(-100.0, 0.0), (-1.0, 0.0), (0.0, 0.0), (1.0, slope), (100.0, 100.0 * slope)])
+}
+
+test "a piece passes its trial at 5.5 tolerances off, and not at 6.5" {
+  expect counts(checked(kinked_band(0.0011), 0.01)) == Counts { pieces: 1, flat_joins: 3 }
+  strayed = checked(kinked_band(0.0013), 0.01)
+  expect counts(strayed) == Counts { pieces: 1, folds: 1, flat_joins: 2 }
+  expect is_about(strayed.pieces[0].folds[0].bend, :valley, 0.0013)
+}
+
+test "a piece gets its bends back if only the route across flat joins first strays" {
+  mesh = shapes.terrain(8, (x, y) => F64(8 * x * x - 5 * y * y + x * y) / 1000.0)
+  expect counts(checked(mesh, 0.01)) == Counts { pieces: 1, folds: 119, flat_joins: 14 }
+}
+
+test "a piece gets its bends back if only the route across the fewest edges strays" {
+  mesh = shapes.terrain(8, (x, y) => F64(10 * x * x + 5 * y * y - x * y) / 1000.0)
+  expect counts(checked(mesh, 0.01)) == Counts { pieces: 1, folds: 119, flat_joins: 14 }
+}
+
+test "a seam doesn't get its bend back with its piece" {
+  can = shapes.prism(360, 25.0, 40.0)
+  pattern = checked(Mesh { ..can, faces: can.faces[2..] }, 0.01)
+  expect counts(pattern) == Counts { pieces: 1, folds: 359, seams: 1 }
+  expect pattern.pieces[0].folds.all(fold => is_about(fold.bend, :ridge, 1.0.to_radians()))
+  expect pattern.pieces[0].seams.map(seam => seam.bend is none) == [true, true]
+}
+
+test "a face is accepted though its own warp is over ten tolerances" {
+  corners = [(0.0, 0.0, 0.07), (100.0, 0.0, -0.07), (100.0, 100.0, 0.07), (0.0, 100.0, -0.07)]
+  mesh = Mesh { vertices: corners.map(((x, y, z)) => vec3(x, y, z)), faces: [[0, 1, 2, 3]] }
+  pattern = unfold.flatten(mesh, a4, tolerance: 0.001)
+  expect counts(pattern) == Counts { pieces: 1 } and pattern.pieces[0].borders.size == 4
 }
 
 test "a finely divided plate from a file has no folds" {
