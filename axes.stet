@@ -75,10 +75,3 @@ fn ends_of(pairs: [Pair]) -> (Pair, Pair) {
 fn furthest(pairs: [Pair], offset: fn(Vec3<F64>) -> Vec3<F64>) -> Pair {
   pairs.max_by(pair => offset(pair.place).length_squared()) else panic("a shape has a point")
 }
-
-// Returns the diagonal of the box that holds all of the places.
-pub fn size_of(pairs: [Pair]) -> F64 {
-  var low = pairs[0].place, high = low
-  for pair in pairs { (low, high) = (low.min(pair.place), high.max(pair.place)) }
-  (high - low).length()
-}

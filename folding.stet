@@ -1,4 +1,4 @@
-// Decides which edges within a piece are marked as folds.
+// Finds the flat joins that a piece needs as folds after all.
 //
 // Bends that the tolerance forgives one by one can add up to another shape. So each piece is folded
 // in space without them. If it strays from the mesh, it gets back all but the gentlest.
@@ -15,41 +15,56 @@ const most_drift = 10.0
 const trial_drift = 6.0
 
 // An edge whose faces stay attached. `angle` is its true bend, even if it's a flat join.
-data Joint { angle: F64, is_fold: Bool, is_hinge: Bool }
+pub data Joint { angle: F64, is_fold: Bool, is_hinge: Bool }
 
 // A bend that the tolerance forgives, at this position among the edges.
 data Forgiven { position: Size, sharpness: F64 }
 
-// Returns whether each edge is a fold.
-pub fn find_folds(surface: Surface, layout: Layout) -> List<Bool> {
-  var joints: List<Joint?> = List.filled_by(surface.edges.size, _ => none)
-  var forgiven = List.filled(layout.rooms.size, List<Forgiven>())
-  for position, edge in surface.edges {
-    if edge.second is some(second) and layout.is_attached(surface, position) {
-      angle = surface.bend(edge.first, second)
-      is_fold = not surface.is_flat(edge.first, second, layout.tolerance)
-      joints[position] = Joint { angle, is_fold, is_hinge: layout.is_hinge[position] }
-      if not is_fold and angle.abs() >= angle_noise {
-        piece = layout.placements[second.face].piece
-        forgiven[piece].push(Forgiven { position, sharpness: angle.abs() })
-      }
-    }
-  }
+// A piece's faces, starting with the one that it grew from, and the bends that it was forgiven.
+data Candidate { faces: List<Size> = [], forgiven: List<Forgiven> = [] }
 
-  var folds = joints.map(each => each is some(joint) and joint.is_fold)
+// Returns the positions of the flat joins that get their bends back. `joints` has an entry for each
+// edge, which is none if it's cut.
+pub fn bends_to_restore(surface: Surface, layout: Layout, joints: [Joint?]) -> List<Size> {
   var trial = Trial { surface, joints, is_reached: List.filled(surface.faces.size, false) }
-  for face, placement in layout.placements {
-    // A piece's first face takes its bends, and leaves none for the others.
-    bends = replace(edit forgiven[placement.piece], [])
-    if bends.is_empty() { continue }
+  var positions = List<Size>()
+  for piece in candidates(surface, layout, joints) {
+    if not trial.strays(piece.faces[0], trial_drift * layout.tolerance) { continue }
 
-    corners = trial.misfit(face, trial_drift * layout.tolerance) else continue
-    for bend in to_keep(bends, axes.size_of(corners), layout.tolerance) {
-      folds[bend.position] = true
+    for bend in to_keep(piece.forgiven, size_of(piece.faces, surface), layout.tolerance) {
+      positions.push(bend.position)
     }
   }
 
-  folds
+  positions
+}
+
+// Returns the pieces that were forgiven some bend, since only they have any to get back.
+fn candidates(surface: Surface, layout: Layout, joints: [Joint?]) -> List<Candidate> {
+  var pieces = List.filled(layout.rooms.size, Candidate {})
+  for position, each in joints {
+    if each is some(joint) and not joint.is_fold and joint.angle.abs() >= angle_noise {
+      piece = layout.placements[surface.edges[position].first.face].piece
+      pieces[piece].forgiven.push(Forgiven { position, sharpness: joint.angle.abs() })
+    }
+  }
+
+  for face, placement in layout.placements { pieces[placement.piece].faces.push(face) }
+  pieces.retain(piece => not piece.forgiven.is_empty())
+  pieces
+}
+
+// Returns the diagonal of the box that holds these faces in the mesh.
+fn size_of(faces: [Size], surface: Surface) -> F64 {
+  var low = surface.place_of(faces[0], 0), high = low
+  for face in faces {
+    for corner in 0..surface.faces[face].vertices.size {
+      place = surface.place_of(face, corner)
+      (low, high) = (low.min(place), high.max(place))
+    }
+  }
+
+  (high - low).length()
 }
 
 // Returns all but the gentlest bends of a piece of this size. Leaving one flat moves a corner by at
@@ -66,8 +81,8 @@ fn to_keep(take bends: List<Forgiven>, size: F64, tolerance: F64) -> List<Forgiv
   []
 }
 
-// There's a joint for each edge that has one. `is_reached` is all false, except during a `fold`.
-type Trial { surface: read Surface, joints: List<Joint?>, is_reached: List<Bool> }
+// `is_reached` is all false, except during a `fold`.
+type Trial { surface: read Surface, joints: [Joint?], is_reached: List<Bool> }
 
 // Where faces are joined in a ring and only some of its bends are marked, it matters which way
 // around they're folded. So a piece has to come out right by each of these routes.
@@ -81,19 +96,17 @@ fn Route.prefers(self, joint: Joint) -> Bool {
   }
 }
 
-// Returns the folded corners of the piece that has this face, if some route leaves them too far
-// off.
-fn Trial.misfit(edit self, face: Size, limit: F64) -> List<Pair>? {
+// Whether some route leaves a corner over `limit` from its place, in the piece that has this face.
+fn Trial.strays(edit self, face: Size, limit: F64) -> Bool {
   for route in Route.all {
     if is_near(@fold(face, route, 0.0), limit) { continue }
 
     // What bends under `angle_noise` cost doesn't count. This can't be the only try, since they may
     // be rounding that the other forgiven bends cancel.
-    corners = @fold(face, route, angle_noise)
-    if not is_near(corners, limit) { return corners }
+    if not is_near(@fold(face, route, angle_noise), limit) { return true }
   }
 
-  none
+  false
 }
 
 // Folds a piece from this face outward, and pairs each corner with its place in the mesh. Besides

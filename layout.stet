@@ -85,21 +85,6 @@ pub fn Layout.side_ends(self, surface: Surface, side: Side) -> (Point, Point) {
   (motion.move(start), motion.move(end))
 }
 
-// Whether an edge's two faces stay attached along it. Besides the hinges, that's so where faces
-// meet again after going around a flat vertex, since a slit there would have no room for a tab.
-pub fn Layout.is_attached(self, surface: Surface, position: Size) -> Bool {
-  edge = surface.edges[position]
-  second = edge.second else return false
-  if edge.must_cut { return false }
-  if @placements[edge.first.face].piece != @placements[second.face].piece { return false }
-  if @is_hinge[position] { return true }
-
-  (start, end) = @side_ends(surface, edge.first)
-  (mate_start, mate_end) = @side_ends(surface, second)
-  gap = max((start - mate_end).length(), (end - mate_start).length())
-  gap <= max(@tolerance, plane.touch_tolerance * edge.length)
-}
-
 // A way to extend the piece, by hinging the face of `to` onto `from`, whose face was moved by
 // `base`.
 data Hinge { rank: u64, order: Size, from: Side, to: Side, base: Motion }

@@ -4,6 +4,7 @@ part proofs/pattern
 
 import ./fit { Frame }
 import ./layout { Layout }
+import ./marks { Mark, all_suit }
 import ./plane { Point }
 import ./promises {
   are_drawn_apart, halves_on, has_each_edge_once, has_each_face_once, has_matching_seams,
@@ -49,8 +50,9 @@ pub data Piece {
 // The seams are numbered from 1 to `seam_count`.
 pub data Pattern { pieces: List<Piece>, seam_count: Int }
 
-pub fn assemble(surface: Surface, layout: Layout, edge_tabs: [Tab?], is_fold: [Bool]) -> Pattern {
+pub fn assemble(surface: Surface, layout: Layout, marks: [Mark], edge_tabs: [Tab?]) -> Pattern {
   proved require layout.has_faces(surface), tabs.have_room(edge_tabs, layout, surface)
+  proved require all_suit(marks, surface, layout)
   claim result.pieces.size == layout.rooms.size
   claim every i, piece in result.pieces {
     is_drawn_from(piece, layout.rooms[i], layout.rooms[i].frame())
@@ -76,10 +78,12 @@ pub fn assemble(surface: Surface, layout: Layout, edge_tabs: [Tab?], is_fold: [B
       halves_on(pattern.pieces, ends) == 2 * edges_on(surface.edges[..position], ends)
     }
 
-    if edge.second is some(second) and not layout.is_attached(surface, position) {
-      add_seam(edit pattern, plan, edge.first, second, edge_tabs[position])
+    mark = marks[position]
+    if mark.is_seam() {
+      second = edge.second else panic("a seam has two sides")
+      add_seam(edit pattern, plan, edge.first, second, mark, edge_tabs[position])
     } else {
-      add_unnumbered(edit pattern, plan, edge, is_fold[position])
+      add_unnumbered(edit pattern, plan, edge, mark)
     }
   }
 
@@ -146,7 +150,7 @@ fn Plan.pieces_with_faces(self) -> List<Piece> {
   pieces
 }
 
-fn add_seam(edit pattern: Pattern, plan: Plan, first: Side, second: Side, tab: Tab?) {
+fn add_seam(edit pattern: Pattern, plan: Plan, first: Side, second: Side, mark: Mark, tab: Tab?) {
   proved require plan.is_sound(pattern), are_mates(plan.surface.mesh, first, second)
   proved require halves_on(pattern.pieces, unordered(first.ends)) == 0
   proved require if tab is some(each) {
@@ -161,9 +165,8 @@ fn add_seam(edit pattern: Pattern, plan: Plan, first: Side, second: Side, tab: T
   number = pattern.seam_count
   first_tab = if tab?.side == first { tab } else { none }
   second_tab = if first_tab is none { tab } else { none }
-  is_flat = plan.surface.is_flat(first, second, plan.layout.tolerance)
-  first_bend = if is_flat { none } else { plan.bend(first, second) }
-  second_bend = if is_flat { none } else { plan.bend(second, first) }
+  first_bend = if mark is :flat_seam { none } else { plan.bend(first, second) }
+  second_bend = if mark is :flat_seam { none } else { plan.bend(second, first) }
   add_half(edit pattern.pieces, plan, number, first, first_bend, first_tab)
   add_half(edit pattern.pieces, plan, number, second, second_bend, second_tab)
 }
@@ -179,7 +182,7 @@ fn add_half(edit pieces: List<Piece>, plan: Plan, number: Int, side: Side, bend:
 }
 
 // Adds an edge that isn't a seam.
-fn add_unnumbered(edit pattern: Pattern, plan: Plan, edge: Edge, is_fold: Bool) {
+fn add_unnumbered(edit pattern: Pattern, plan: Plan, edge: Edge, mark: Mark) {
   proved require plan.is_sound(pattern), plan.may_stay(edge)
   claim plan.is_sound(pattern), has_same_faces(pattern.pieces, old pattern.pieces)
   claim gained_edge(pattern, old pattern, edge.first)
@@ -197,7 +200,7 @@ fn add_unnumbered(edit pattern: Pattern, plan: Plan, edge: Edge, is_fold: Bool) 
 
   prove is_on_face(mate, piece.faces, plan.surface.mesh)
   prove is_between_faces(line, piece.faces, reach, plan.surface.mesh, plan.layout.tolerance)
-  if not is_fold { return piece.flat_joins.push(line) }
+  if mark is :flat_join { return piece.flat_joins.push(line) }
 
   piece.folds.push(Fold { line, bend: plan.bend(edge.first, second) })
 }

@@ -1,6 +1,7 @@
 // Finds room for glue tabs. This comes after all faces are placed, so a tab never costs a piece.
 
 import ./layout { Layout }
+import ./marks { Mark }
 import ./plane { Point }
 import ./surface { Side, Surface, unordered }
 
@@ -42,7 +43,7 @@ const area_noise = 1e-6
 
 // Returns the tab of each edge, if it has one, and takes its space in the layout. Long seams need
 // glue the most, so they choose first.
-pub fn add_all(edit layout: Layout, surface: Surface, height: F64) -> List<Tab?> {
+pub fn add_all(edit layout: Layout, surface: Surface, marks: [Mark], height: F64) -> List<Tab?> {
   claim layout.keeps(old layout)
   claim have_room(result, layout, surface)
 
@@ -50,10 +51,8 @@ pub fn add_all(edit layout: Layout, surface: Surface, height: F64) -> List<Tab?>
   if height == 0.0 { return tabs }
 
   var seams = List<Size>()
-  for position, edge in surface.edges {
-    if edge.second is not none and not layout.is_attached(surface, position) {
-      seams.push(position)
-    }
+  for position, mark in marks {
+    if mark.is_seam() { seams.push(position) }
   }
 
   seams.sort_by(position => -surface.edges[position].length)

@@ -4,8 +4,8 @@
 pub module
 
 import ./fit
-import ./folding
 import ./layout { Layout }
+import ./marks { mark_all }
 import ./packing
 import ./packing_promises { has_each_piece_once, is_well_placed, keep_their_distance, rounding }
 import ./pattern
@@ -87,11 +87,12 @@ pub fn flatten(
 
   if not (tolerance.is_finite() and tolerance >= 0.0) { fail SizeError.bad_tolerance }
 
-  checked = Surface.of(mesh, cuts)
-  var plan = Layout.of(checked, sheet, tolerance)
+  surface = Surface.of(mesh, cuts)
+  var layout = Layout.of(surface, sheet, tolerance)
+  marks = mark_all(surface, layout)
   height = tab_height else (min(sheet.width, sheet.height) / 30.0)
-  edge_tabs = tabs.add_all(edit plan, checked, height)
-  pattern.assemble(checked, plan, edge_tabs, folding.find_folds(checked, plan))
+  edge_tabs = tabs.add_all(edit layout, surface, marks, height)
+  pattern.assemble(surface, layout, marks, edge_tabs)
 }
 
 // Packs the pieces that `flatten` returned onto sheets of this size, which needn't be the one that
