@@ -1,12 +1,11 @@
 import vectors { vec2 }
-import ./shapes
-import ./unfold { Sheet }
-
-const sheet = Sheet { width: 100.0, height: 100.0 }
+import ./test/shapes
+import ./test/sheets { square }
+import ./unfold
 
 test "a piece has room in another's hole, so long as it keeps its distance" {
   pieces =
-    unfold.flatten(shapes.with_frame(shapes.rectangles([(50.0, 40.0)]), 100.0, 20.0), sheet).pieces
+    unfold.flatten(shapes.with_frame(shapes.rectangles([(50.0, 40.0)]), 100.0, 20.0), square).pieces
   var board = Board(4.999)
   board.add(1, Turned.of(pieces[1], each(0..4)), vec2(0.0, 0.0))
   expect board.clash(Turned.of(pieces[0], 0), vec2(25.0, each(25.0, 35.0))) is none
@@ -17,7 +16,7 @@ test "a piece has room in another's hole, so long as it keeps its distance" {
 
 test "a tab takes up room, on the board and on the newcomer" {
   // The first square has a tab on its right, which is 0.25 high.
-  [tabbed, plain] = unfold.flatten(shapes.two_panels(1.0, 1.0), sheet, [(1, 2)], 0.25).pieces
+  [tabbed, plain] = unfold.flatten(shapes.two_panels(1.0, 1.0), square, [(1, 2)], 0.25).pieces
     else panic("expected two pieces")
   (first, second, way) = each((tabbed, plain, 1.0), (plain, tabbed, -1.0))
   var board = Board(0.0)

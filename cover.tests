@@ -2,6 +2,7 @@ import random { Rng }
 import vectors { vec2 }
 import ./fit { Sheet }
 import ./measure
+import ./test/sheets { square }
 
 fn rectangle(x: F64, width: F64, height: F64) -> List<Point> {
   [vec2(x, 0.0), vec2(x + width, 0.0), vec2(x + width, height), vec2(x, height)]
@@ -41,7 +42,7 @@ test "a cover never rules out a position that has room, however many lines it ha
 }
 
 test "a hair has room in a crack that the cover has closed" {
-  grid = Grid.of(Sheet { width: 100.0, height: 100.0 })
+  grid = Grid.of(square)
   var cover = Cover(10.0, 0.0, grid)
   cover.keep_clear([0.0, 10.000005].map(x => Outline.of(rectangle(x, 10.0, 10.0))), grid)
   (width, has_room) = each((5e-6, true), (5e-5, false))

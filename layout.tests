@@ -3,7 +3,8 @@
 import vectors { vec2, vec3 }
 import ./measure
 import ./rules { corners_of }
-import ./shapes
+import ./test/shapes
+import ./test/sheets { square }
 import ./unfold { Mesh, Pattern, Piece }
 
 // Three triangles around vertex 3. The last can be hinged on either of the others, and its edge
@@ -33,7 +34,7 @@ test "an edge that's longer in its eighth digit is hinged first, and noise doesn
     (1.0 + 1e-8, (3, 2)),
   )
 
-  pattern = unfold.flatten(tent(ratio), Sheet { width: 100.0, height: 100.0 })
+  pattern = unfold.flatten(tent(ratio), square)
   expect pattern.seam_count == 1 and is_cut(pattern, seam)
 }
 
@@ -45,7 +46,7 @@ test "edges that differ by no more than the tolerance are equally long" {
     (1.0 - 1e-12, 1e-15, (3, 2)),
   )
 
-  pattern = unfold.flatten(tent(ratio), Sheet { width: 100.0, height: 100.0 }, tolerance: tolerance)
+  pattern = unfold.flatten(tent(ratio), square, tolerance: tolerance)
   expect pattern.seam_count == 1 and is_cut(pattern, seam)
 }
 
@@ -55,7 +56,7 @@ test "equal edges are counted from the longest, even if that's a border in anoth
   var mesh = tent(0.99)
   mesh.vertices.extend([vec3(0.0, 0.0, 50.0), vec3(border, 0.0, 50.0), vec3(5.0, 1.0, 50.0)])
   mesh.faces.push([4, 5, 6])
-  pattern = unfold.flatten(mesh, Sheet { width: 100.0, height: 100.0 }, tolerance: 0.2)
+  pattern = unfold.flatten(mesh, square, tolerance: 0.2)
   expect pattern.seam_count == 1 and is_cut(pattern, seam)
 }
 

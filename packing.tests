@@ -1,10 +1,9 @@
 import vectors { vec2 }
 import ./measure
 import ./rules
-import ./shapes
+import ./test/shapes
+import ./test/sheets { page, square }
 import ./unfold { Mesh, Pattern }
-
-const square = Sheet { width: 100.0, height: 100.0 }
 
 fn rectangles(sizes: [(F64, F64)], sheet: Sheet = square) -> Pattern {
   unfold.flatten(shapes.rectangles(sizes), sheet)
@@ -145,7 +144,7 @@ test "the unit of length makes no difference" {
 }
 
 test "a ring's 15 pieces take 5 sheets, and still make the ring" {
-  (mesh, sheet) = (shapes.torus(24, 12, 90.0, 35.0), Sheet { width: 190.0, height: 277.0 })
+  (mesh, sheet) = (shapes.torus(24, 12, 90.0, 35.0), page)
   flat = unfold.flatten(mesh, sheet)
   sheets = unfold.pack(flat, sheet, 2.0)
   expect flat.pieces.size == 15 and sheets.size == 5

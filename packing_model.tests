@@ -4,7 +4,7 @@
 import random { Rng }
 import vectors { vec2 }
 import ./measure
-import ./shapes
+import ./test/shapes
 import ./unfold { Pattern, Piece, Point, Sheet }
 
 // A piece on a sheet, with the corners of its faces and then of its tabs.

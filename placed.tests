@@ -1,5 +1,5 @@
 import ./rules
-import ./shapes
+import ./test/shapes
 import ./unfold { Pattern, Sheet }
 
 test "a piece turns counterclockwise, and its rectangle starts at its position" {

@@ -1,5 +1,5 @@
 import vectors { vec3 }
-import ./shapes
+import ./test/shapes
 
 fn one_face(corners: [(F64, F64, F64)]) -> Mesh {
   Mesh {

@@ -4,12 +4,11 @@ import random
 import vectors { vec2, vec3 }
 import ./measure
 import ./rules
-import ./shapes
+import ./test/shapes
+import ./test/sheets { page, vast }
 import ./unfold { Line, Mesh, Pattern, Seam, Sheet }
 
-const vast = Sheet { width: 1e9, height: 1e9 }
-const a4 = Sheet { width: 190.0, height: 277.0 }
-const default_height = 190.0 / 30.0
+const default_height = page.width / 30.0
 
 test "a twisted seam's tab leans away from the sharp corner that it's glued under" {
   // The second face has a sharp corner at vertex 0, and a blunt one at vertex 1. The first is too
@@ -199,7 +198,7 @@ test "each choice of tab is the best one somewhere, and some seam has room for n
   }
 
   // Two squares that each nearly fill the sheet need the low tabs, which a terrain seldom does.
-  squares = Mesh { ..shapes.box(10.0, 10.0, 10.0), faces: [[0, 2, 3, 1], [0, 1, 5, 4]] }
+  squares = Mesh { ..shapes.cube(), faces: [[0, 2, 3, 1], [0, 1, 5, 4]] }
   for spare in [1.1, 0.7, 0.55, 0.3] {
     chosen.append(expect_best_tabs(squares, Sheet { width: 10.0, height: 10.0 + spare }, [], 2.0))
   }
@@ -244,8 +243,8 @@ data Measured { face: Int, base: F64, height: F64, area: F64 }
 
 // Unfolds a mesh, checks every rule on the result, and measures its tabs.
 fn tabs_of(mesh: Mesh, cuts: [(Int, Int)] = []) -> List<Measured> {
-  pattern = unfold.flatten(mesh, a4, cuts)
-  rules.expect_all(mesh, a4, cuts, pattern)
+  pattern = unfold.flatten(mesh, page, cuts)
+  rules.expect_all(mesh, page, cuts, pattern)
   pattern.pieces.flat_map(piece => piece.seams).filter_map(seam => {
     (tab, base) = (try seam.tab, length_of(seam.line))
     height = (tab[1] - tab[0]).cross(tab[3] - tab[0]) / base
@@ -330,7 +329,7 @@ test "a funnel's tab is about as large with a small opening as with a pointed to
   }
 
   for i in 0..4 { mesh.faces.push([i, (i + 1) % 4, 4 + (i + 1) % 4, 4 + i]) }
-  pattern = unfold.flatten(mesh, a4)
+  pattern = unfold.flatten(mesh, page)
   expect pattern.pieces.size == 1 and pattern.seam_count == 1
   expect tabs_of(mesh)[0].area >= 473.0
 }
@@ -361,7 +360,7 @@ test "adding to a face never costs its seam more than a tenth of its tab" (seed:
     largest = max(largest, area)
 
     // It's also the largest that the model finds.
-    piece = unfold.flatten(shapes.tilted(mesh), a4, [(0, 1)]).pieces[1]
+    piece = unfold.flatten(shapes.tilted(mesh), page, [(0, 1)]).pieces[1]
     (line, face) = (piece.seams[0].line, piece.faces[0].corners[..])
     expect measure.area(plain_tab(line, line, face, 0, default_height)).is_near(area, 2e-6 * area)
   }
@@ -372,7 +371,7 @@ test "straight or slightly dented corners leave a tab about as large" {
   dent = each(0.0, 1e-12, -1e-12, 0.005)
   side = [(-50.0, -dent), (-50.0, 2.0), (25.0, 2.0 - dent), (100.0, 2.0)]
   mesh = two_faces(side, side)
-  pattern = unfold.flatten(each(mesh, shapes.tilted(mesh)), a4, [(0, 1)], tolerance: 0.01)
+  pattern = unfold.flatten(each(mesh, shapes.tilted(mesh)), page, [(0, 1)], tolerance: 0.01)
   tab = pattern.pieces[0].seams[0].tab else panic("there's room for a tab")
   expect 195.0 < measure.area(tab) < 196.0 + 1e-6
 }

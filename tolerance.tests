@@ -3,13 +3,12 @@
 import random { Rng }
 import vectors { vec3 }
 import ./rules
-import ./shapes
+import ./test/shapes { saved, turned }
+import ./test/sheets { page, square }
 import ./unfold { Bend, Direction, Mesh, MeshError, Pattern, Sheet, SizeError }
 
-const a4 = Sheet { width: 190.0, height: 277.0 }
-
 // Unfolds a mesh, and checks every rule on the result.
-fn checked(mesh: Mesh, tolerance: F64, cuts: [(Int, Int)] = [], sheet: Sheet = a4) -> Pattern {
+fn checked(mesh: Mesh, tolerance: F64, cuts: [(Int, Int)] = [], sheet: Sheet = page) -> Pattern {
   pattern = unfold.flatten(mesh, sheet, cuts, tolerance: tolerance)
   rules.expect_all(mesh, sheet, cuts, pattern, tolerance)
   pattern
@@ -34,29 +33,6 @@ fn face_lists(pattern: Pattern) -> List<List<Int>> {
 fn seam_edges(pattern: Pattern) -> List<(Int, Int)> {
   ends = pattern.pieces.flat_map(piece => piece.seams.map(seam => seam.line.ends))
   ends.filter(((a, b)) => a < b).sorted()
-}
-
-// Turns a mesh by half a radian about the x axis, and then about the z axis.
-fn turned(mesh: Mesh) -> Mesh {
-  (cos, sin) = (0.5.cos(), 0.5.sin())
-  vertices = mesh.vertices.map(v => {
-    once = vec3(v.x, cos * v.y - sin * v.z, sin * v.y + cos * v.z)
-    vec3(cos * once.x - sin * once.y, sin * once.x + cos * once.y, once.z)
-  })
-
-  Mesh { ..mesh, vertices }
-}
-
-type Precision = floats | decimals(Int)
-
-// Rounds a mesh as a file would.
-fn saved(mesh: Mesh, precision: Precision) -> Mesh {
-  vertices = mesh.vertices.map(v => match precision {
-    :floats => v.to_f32().to_f64()
-    :decimals(places) => vec3(v.x.round_to(places), v.y.round_to(places), v.z.round_to(places))
-  })
-
-  Mesh { ..mesh, vertices }
 }
 
 fn tube() -> Mesh { turned(shapes.open_tube(24, 9)) }
@@ -98,15 +74,15 @@ fn dented_plate() -> Mesh {
 test "a tube from a file has the same seams as the exact one" {
   pattern = checked(saved(tube(), each(:floats, :decimals(6), :decimals(4))), 0.01)
   expect pattern.pieces.size == 1 and pattern.seam_count == 8
-  expect seam_edges(pattern) == seam_edges(unfold.flatten(tube(), a4))
+  expect seam_edges(pattern) == seam_edges(unfold.flatten(tube(), page))
   expect pattern.pieces[0].seams.count(seam => seam.tab is not none) == 8
 }
 
 test "with no tolerance, a file's rounding is taken as the true shape" {
-  expect unfold.flatten(saved(tube(), :floats), a4).seam_count == 65
-  coarse = unfold.flatten(saved(tube(), :decimals(4)), a4)
+  expect unfold.flatten(saved(tube(), :floats), page).seam_count == 65
+  coarse = unfold.flatten(saved(tube(), :decimals(4)), page)
   expect coarse.pieces.size == 6 and coarse.seam_count == 158
-  expect unfold.flatten(pleats(), a4).pieces.size == 6
+  expect unfold.flatten(pleats(), page).pieces.size == 6
 }
 
 test "pleats from a file are one piece with no seams" {
@@ -115,7 +91,7 @@ test "pleats from a file are one piece with no seams" {
 }
 
 test "a shallow saddle is one piece only if the tolerance covers its crossing" {
-  split = each(unfold.flatten(shallow_saddle(), a4), checked(shallow_saddle(), 0.004))
+  split = each(unfold.flatten(shallow_saddle(), page), checked(shallow_saddle(), 0.004))
   expect face_lists(split) == [[0, 1, 3], [2]] and split.seam_count == 2
   expect counts(checked(shallow_saddle(), 0.006)) == Counts { pieces: 1, folds: 4 }
 }
@@ -137,7 +113,8 @@ test "a smaller tolerance leaves a slit its millionth, and doesn't add to it" {
 }
 
 test "a dent that's within the tolerance keeps no neighbor off" {
-  expect counts(unfold.flatten(dented_plate(), a4)) == Counts { pieces: 2, flat_joins: 1, seams: 2 }
+  expect counts(unfold.flatten(dented_plate(), page))
+    == Counts { pieces: 2, flat_joins: 1, seams: 2 }
   expect counts(checked(dented_plate(), 0.01)) == Counts { pieces: 1, flat_joins: 3 }
 }
 
@@ -158,8 +135,8 @@ test "a tab that's thinner than the tolerance may lie on a face" {
   // The slit has no room at all, and the lowest tab is a quarter of the height that's asked for.
   mesh = shapes.terrain(4, (_, _) => 0.0)
   (tolerance, tabs) = each((0.009, 0), (0.011, 1))
-  pattern = unfold.flatten(mesh, a4, [(5, 6)], tab_height: 0.04, tolerance: tolerance)
-  rules.expect_all(mesh, a4, [(5, 6)], pattern, tolerance)
+  pattern = unfold.flatten(mesh, page, [(5, 6)], tab_height: 0.04, tolerance: tolerance)
+  rules.expect_all(mesh, page, [(5, 6)], pattern, tolerance)
   expect pattern.pieces[0].seams.count(seam => seam.tab is not none) == tabs
 }
 
@@ -171,29 +148,28 @@ test "a seam's two lines agree on whether it's flat, even at just 0.00001 radian
     faces: [[0, 1, 2], [3, 1, 0]],
   }
 
-  pieces = unfold.flatten(mesh, a4, [(0, 1)], tolerance: each(0.0, 1e-6)).pieces
+  pieces = unfold.flatten(mesh, page, [(0, 1)], tolerance: each(0.0, 1e-6)).pieces
   expect (pieces[0].seams[0].bend is none) == (pieces[1].seams[0].bend is none)
 }
 
 test "a tolerance gives no more room on the sheet" {
-  sheet = Sheet { width: 100.0, height: 100.0 }
-  square = Mesh { ..shapes.box(100.005, 100.005, 1.0), faces: [[0, 1, 3, 2]] }
-  expect unfold.flatten(square, sheet, tolerance: 0.01) fails SizeError.face_too_large(0)
+  oversize = Mesh { ..shapes.box(100.005, 100.005, 1.0), faces: [[0, 1, 3, 2]] }
+  expect unfold.flatten(oversize, square, tolerance: 0.01) fails SizeError.face_too_large(0)
   expect checked(shapes.strip(5), 0.01, sheet: Sheet { width: 1.0, height: 4.995 }).pieces.size == 2
 }
 
 test "a tolerance lets in no face that isn't flat or convex" {
-  var warped = shapes.box(10.0, 10.0, 10.0), dented = dented_plate()
+  var warped = shapes.cube(), dented = dented_plate()
   warped.vertices[0].z = 0.1
   dented.vertices[1].y = 0.1
-  expect unfold.flatten(warped, a4, tolerance: 1.0) fails MeshError.not_flat(0)
-  expect unfold.flatten(dented, a4, tolerance: 1.0) fails MeshError.not_convex(0)
+  expect unfold.flatten(warped, page, tolerance: 1.0) fails MeshError.not_flat(0)
+  expect unfold.flatten(dented, page, tolerance: 1.0) fails MeshError.not_convex(0)
 }
 
 test "a tolerance has to be a length" {
   mesh = each(saved(tube(), :floats), pleats(), shallow_saddle(), shallow_cap(), dented_plate())
   tolerance = each(-0.01, F64.infinity(), F64.nan())
-  expect unfold.flatten(mesh, a4, tolerance: tolerance) fails SizeError.bad_tolerance
+  expect unfold.flatten(mesh, page, tolerance: tolerance) fails SizeError.bad_tolerance
 }
 
 type Roughness = Int where -4 <= it <= 1
@@ -331,7 +307,7 @@ test "a warped face's plane goes through the average of its corners" {
   mesh.faces[0] = List.filled_by(4, i => (start + i) % 4)
   shift = each(0.0, 1e9)
   mesh.vertices = turned(mesh).vertices.map(vertex => vertex + vec3(shift, shift, shift))
-  expect counts(unfold.flatten(mesh, a4, tolerance: 0.01)).folds == folds
+  expect counts(unfold.flatten(mesh, page, tolerance: 0.01)).folds == folds
 }
 
 test "every corner counts, even among hundreds" {
@@ -346,7 +322,7 @@ test "every corner counts, even among hundreds" {
   at = each(0, 64, 127, 128, 300, 511, 512, 600)
   mesh.faces = [List.filled_by(601, i => (i + 901 - at) % 601), [1, 0, 601]]
   (share, folds) = each((1.0 - 1e-6, 1), (1.0 + 1e-6, 0))
-  expect counts(unfold.flatten(turned(mesh), a4, tolerance: share * furthest)).folds == folds
+  expect counts(unfold.flatten(turned(mesh), page, tolerance: share * furthest)).folds == folds
 }
 
 test "one corner that's off a long, straight row can keep a bend" {
@@ -360,7 +336,7 @@ test "one corner that's off a long, straight row can keep a bend" {
   for edit vertex in mesh.vertices { vertex.y *= 20.0 }
   (z, folds) = each((0.0, 0), (0.00005, 0), (-0.0002, 0), (0.0002, 1))
   mesh.vertices[mesh.faces[0][each(60, 127, 128, 200, 255, 280)]].z = z
-  expect counts(unfold.flatten(turned(mesh), a4, tolerance: 0.01)).folds == folds
+  expect counts(unfold.flatten(turned(mesh), page, tolerance: 0.01)).folds == folds
 }
 
 test "the far end of a long row of corners can keep a bend" {
@@ -379,7 +355,7 @@ test "a tube keeps its folds, however narrow its faces are" {
   (sides, tolerance, folds) = each((300, 0.01, 299), (360, 0.01, 359), (360, 0.005, 359))
   can = shapes.prism(sides, 25.0, 40.0)
   mesh = each(shapes.open_tube(sides, 2), Mesh { ..can, faces: can.faces[2..] })
-  expect counts(unfold.flatten(mesh, a4, tolerance: tolerance)).folds == folds
+  expect counts(unfold.flatten(mesh, page, tolerance: tolerance)).folds == folds
 }
 
 test "a bracket's rounded corner keeps all of its bend" {
@@ -428,14 +404,14 @@ test "a seam doesn't get its bend back with its piece" {
 test "a face is accepted though its own warp is over ten tolerances" {
   corners = [(0.0, 0.0, 0.07), (100.0, 0.0, -0.07), (100.0, 100.0, 0.07), (0.0, 100.0, -0.07)]
   mesh = Mesh { vertices: corners.map(((x, y, z)) => vec3(x, y, z)), faces: [[0, 1, 2, 3]] }
-  pattern = unfold.flatten(mesh, a4, tolerance: 0.001)
+  pattern = unfold.flatten(mesh, page, tolerance: 0.001)
   expect counts(pattern) == Counts { pieces: 1 } and pattern.pieces[0].borders.size == 4
 }
 
 test "a finely divided plate from a file has no folds" {
   coarse = shapes.terrain(101, (_, _) => 0.0)
   plate = Mesh { ..coarse, vertices: coarse.vertices.map(vertex => vertex / 10.0) }
-  pattern = unfold.flatten(saved(turned(plate), :decimals(3)), a4, tolerance: 0.01)
+  pattern = unfold.flatten(saved(turned(plate), :decimals(3)), page, tolerance: 0.01)
   expect counts(pattern) == Counts { pieces: 1, flat_joins: 29_800 }
 }
 
@@ -510,7 +486,7 @@ test "any gentle bowl, saddle or trough folds to its shape" (seed: u32) {
   (along, across) = (magnitude(edit rng, -4.0, -1.0), F64(rng.below(3) - 1) * rng.float())
   exact = shapes.terrain(12, (x, y) => along * (F64(x * x) + across * F64(y * y)))
   (mesh, tolerance) = (saved(turned(exact), :decimals(5)), along * magnitude(edit rng, 0.0, 1.0))
-  for piece in unfold.flatten(mesh, a4, tolerance: tolerance).pieces {
+  for piece in unfold.flatten(mesh, page, tolerance: tolerance).pieces {
     expect rules.folds_up(mesh, piece, tolerance)
   }
 }

@@ -1,9 +1,8 @@
 import vectors { vec2, vec3 }
 import ./measure
 import ./rules
-import ./shapes
-
-const vast = Sheet { width: 1e9, height: 1e9 }
+import ./test/shapes { cube }
+import ./test/sheets { vast }
 
 // Unfolds a mesh, and checks every rule on the result.
 fn checked(
@@ -16,8 +15,6 @@ fn checked(
   rules.expect_all(mesh, sheet, cuts, result)
   result
 }
-
-fn cube() -> Mesh { shapes.box(10.0, 10.0, 10.0) }
 
 fn face_lists(result: Pattern) -> List<List<Int>> {
   result.pieces.map(piece => piece.faces.map(face => face.index))

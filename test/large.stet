@@ -2,7 +2,9 @@
 
 import tasks
 import unfold { Mesh, Sheet }
-import ./meshes { can, cone, saved, terrain, zipper }
+import ./meshes { cone, terrain, zipper }
+import ./shapes
+import ./sheets { a4, vast }
 
 // Each mesh gets this much CPU time for every 100,000 faces, about ten times what it needs.
 const time_limit = 30s
@@ -19,10 +21,13 @@ fn run(name: Str, mesh: Mesh, sheet: Sheet, tolerance: F64 = 0.0) -> Int {
   pieces.size
 }
 
+// Its two ends are single faces, with thousands of corners.
+fn can(sides: Size) -> Mesh { shapes.prism(sides, 30.0, 100.0) }
+
+fn from_file(mesh: Mesh) -> Mesh { shapes.saved(shapes.turned(mesh), :decimals(4)) }
+
 fn main() {
   scale = meshes.scale()
-  a4 = Sheet { width: 210.0, height: 297.0 }
-  vast = Sheet { width: 1e9, height: 1e9 }
   _ = run("rough terrain", terrain(250 * scale, 200, 1.0), Sheet { width: 21.0, height: 30.0 })
   _ = run("gentle terrain", terrain(250 * scale, 200, 0.02), a4)
   _ = run("can on a tight sheet", can(5_000), Sheet { width: 190.0, height: 130.0 })
@@ -34,8 +39,8 @@ fn main() {
     run("strip", terrain(50_000 * scale, 1, 0.0), vast),
     run("can", can(2_000), vast),
     run("cone", cone(2_000 * scale), a4),
-    run("plain from a file", saved(terrain(250 * scale, 200, 0.0)), vast, 0.01),
-    run("cone from a file", saved(cone(2_000 * scale)), a4, 0.01),
+    run("plain from a file", from_file(terrain(250 * scale, 200, 0.0)), vast, 0.01),
+    run("cone from a file", from_file(cone(2_000 * scale)), a4, 0.01),
     run("zipper", zipper(150_000), a4, 0.01),
   ]
 

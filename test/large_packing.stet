@@ -3,7 +3,9 @@
 import tasks
 import unfold { Mesh, Point, Sheet }
 import vectors { vec2 }
-import ./meshes { hoops, panels, ring, scraps, terrain }
+import ./meshes { hoops, panels, scraps, terrain }
+import ./shapes
+import ./sheets { page, square }
 
 // How many sheets a pattern takes, and where its last piece goes.
 data Ending { sheets: Int, position: Point }
@@ -33,8 +35,10 @@ fn run_packing(
   }
 }
 
+// It's 250 across, and its tube is 70 across.
+fn ring(around: Size, across: Size) -> Mesh { shapes.torus(around, across, 90.0, 35.0) }
+
 fn pack_all(scale: Int) {
-  page = Sheet { width: 190.0, height: 277.0 }
   card = Sheet { width: 21.0, height: 30.0 }
   run_packing("ring", ring(24, 12), page, 2.0, 1s)
 
@@ -45,7 +49,7 @@ fn pack_all(scale: Int) {
   run_packing("terrain", rough, card, 0.2, 10s)
   run_packing("terrain on small sheets", rough, Sheet { width: 5.0, height: 7.0 }, 0.0, 10s)
   run_packing("terrain on a roll", rough, Sheet { width: 5.0, height: 1e9 }, 0.0, 10s)
-  run_packing("hoops", hoops(300, 4.0), Sheet { width: 100.0, height: 100.0 }, 2.0, 10s)
+  run_packing("hoops", hoops(300, 4.0), square, 2.0, 10s)
 
   run_packing("large terrain", terrain(50 * scale, 200, 1.0), card, 0.2, 10s * scale * scale)
 }
@@ -63,14 +67,12 @@ fn pack_every_size() {
 }
 
 fn pack_with_no_gap() {
-  square = Sheet { width: 100.0, height: 100.0 }
   stacked = Ending { sheets: 50, position: vec2(0.0, 80.0) }
   run_packing("panels", panels(300, 85.0, 16.0, 16), square, 0.0, 10s, stacked)
 
   half_full = Ending { sheets: 1, position: vec2(1207.8, 1207.8) }
   run_packing("squares", panels(10_000, 10.0, 10.0, 1), plywood, 0.0, 10s, half_full)
 
-  page = Sheet { width: 190.0, height: 277.0 }
   run_packing("terrain on large sheets", terrain(250, 200, 1.0), page, 0.0, 20s)
 }
 

@@ -1,19 +1,14 @@
-// Large meshes for the scripts to time.
+// Large meshes that only the scripts use.
 
-import math { tau }
 import random
 import unfold { Mesh }
-import vectors { Vec3, vec3 }
+import vectors { vec3 }
+import ./shapes { on_circle }
 
 // A script's first argument, if there is one, multiplies the number of triangles.
 pub fn scale() -> Int {
   [arg] = Env.args() else return 1
   arg.to_int() else panic("the scale is a whole number")
-}
-
-fn on_circle(step: Int, steps: Int, radius: F64, z: F64) -> Vec3<F64> {
-  angle = tau * F64(step) / F64(steps)
-  vec3(radius * angle.cos(), radius * angle.sin(), z)
 }
 
 // Triangles over a grid of unit squares, at random heights up to `roughness`.
@@ -30,21 +25,6 @@ pub fn terrain(columns: Int, rows: Int, roughness: F64) -> Mesh {
   }
 
   mesh
-}
-
-// Its two ends are single faces, with thousands of corners.
-pub fn can(sides: Size) -> Mesh {
-  var faces: List<List<Int>> = [
-    List.filled_by(sides, i => sides - 1 - i),
-    List.filled_by(sides, i => sides + i),
-  ]
-
-  for i in 0..sides {
-    faces.push([i, (i + 1) % sides, sides + (i + 1) % sides, sides + i])
-  }
-
-  vertices = List.filled_by(2 * sides, i => on_circle(i, sides, 30.0, F64(i / sides) * 100.0))
-  Mesh { vertices, faces }
 }
 
 // Thousands of slivers meet at its tip.
@@ -90,21 +70,6 @@ pub fn zipper(edges: Size) -> Mesh {
   }
 }
 
-// The ring is 250 across, and its tube is 70 across.
-pub fn ring(around: Size, across: Size) -> Mesh {
-  var mesh = Mesh { vertices: [], faces: [] }
-  for i in 0..around {
-    for j in 0..across {
-      tube = on_circle(j, across, 35.0, 0.0)
-      mesh.vertices.push(on_circle(i, around, 90.0 + tube.x, tube.y))
-      (here, next, up) = (i * across, (i + 1) % around * across, (j + 1) % across)
-      mesh.faces.push([here + j, next + j, next + up, here + up])
-    }
-  }
-
-  mesh
-}
-
 // Flat hoops of 17 faces, each about 60 across. No two share a sheet of 100 by 100, though it's
 // nearly empty, so every position on every sheet has to be ruled out.
 pub fn hoops(count: Size, rim: F64) -> Mesh {
@@ -142,15 +107,4 @@ pub fn scraps(count: Size, size: F64) -> Mesh {
     vertices: List.filled_by(3 * count, _ => vec3(rng.float(), rng.float(), rng.float()) * size),
     faces: List.filled_by(count, i => [3 * i, 3 * i + 1, 3 * i + 2]),
   }
-}
-
-// Tilts a mesh, and rounds it to four decimals as a file would.
-pub fn saved(mesh: Mesh) -> Mesh {
-  (cos, sin) = (0.5.cos(), 0.5.sin())
-  vertices = mesh.vertices.map(v => {
-    (y, z) = (cos * v.y - sin * v.z, sin * v.y + cos * v.z)
-    vec3((cos * v.x - sin * y).round_to(4), (sin * v.x + cos * y).round_to(4), z.round_to(4))
-  })
-
-  Mesh { ..mesh, vertices }
 }

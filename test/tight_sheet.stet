@@ -3,9 +3,9 @@
 import tasks
 import unfold { Mesh, Pattern, Sheet }
 import ./meshes { lampshade, oval_rim }
+import ./sheets { page }
 
 const roomy = Sheet { width: 300.0, height: 300.0 }
-const page = Sheet { width: 190.0, height: 277.0 }
 
 // It should take at most about twice the usual time. The rest allows for a busy machine.
 fn time_limit(usual: Duration) -> Duration { usual * 3 + 500ms }

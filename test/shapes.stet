@@ -1,9 +1,9 @@
-// Meshes for the tests.
+// Meshes for the tests and the scripts.
 
 import math { tau }
 import random
+import unfold { Mesh }
 import vectors { Vec3, vec3 }
-import ./unfold { Mesh }
 
 // Vertex i is at the far end of x, y and z where i has bit 0, 1 and 2 set.
 pub fn box(x: F64, y: F64, z: F64) -> Mesh {
@@ -13,7 +13,9 @@ pub fn box(x: F64, y: F64, z: F64) -> Mesh {
   }
 }
 
-fn on_circle(step: Int, steps: Int, radius: F64, z: F64) -> Vec3<F64> {
+pub fn cube() -> Mesh { box(10.0, 10.0, 10.0) }
+
+pub fn on_circle(step: Int, steps: Int, radius: F64, z: F64) -> Vec3<F64> {
   angle = tau * F64(step) / F64(steps)
   vec3(radius * angle.cos(), radius * angle.sin(), z)
 }
@@ -144,6 +146,29 @@ pub fn tilted(mesh: Mesh) -> Mesh {
   vertices = mesh.vertices.map(v => {
     once = vec3(0.6 * v.x - 0.8 * v.y, 0.8 * v.x + 0.6 * v.y, v.z)
     vec3(once.x + 0.1, 0.28 * once.y - 0.96 * once.z - 7.3, 0.96 * once.y + 0.28 * once.z)
+  })
+
+  Mesh { ..mesh, vertices }
+}
+
+// Turns a mesh by half a radian about the x axis, and then about the z axis.
+pub fn turned(mesh: Mesh) -> Mesh {
+  (cos, sin) = (0.5.cos(), 0.5.sin())
+  vertices = mesh.vertices.map(v => {
+    once = vec3(v.x, cos * v.y - sin * v.z, sin * v.y + cos * v.z)
+    vec3(cos * once.x - sin * once.y, sin * once.x + cos * once.y, once.z)
+  })
+
+  Mesh { ..mesh, vertices }
+}
+
+pub type Precision = floats | decimals(Int)
+
+// Rounds a mesh as a file would.
+pub fn saved(mesh: Mesh, precision: Precision) -> Mesh {
+  vertices = mesh.vertices.map(v => match precision {
+    :floats => v.to_f32().to_f64()
+    :decimals(places) => vec3(v.x.round_to(places), v.y.round_to(places), v.z.round_to(places))
   })
 
   Mesh { ..mesh, vertices }
