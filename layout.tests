@@ -2,7 +2,8 @@
 
 import vectors { vec2, vec3 }
 import ./measure
-import ./rules { corners_of }
+import ./patterns { attached_lines, corners_of }
+import ./rules
 import ./test/shapes
 import ./test/sheets { square }
 import ./unfold { Mesh, Pattern, Piece }
@@ -136,7 +137,7 @@ fn expect_longest_first(
     actual = corners_of(pattern, opening.beyond)
     is_hinged_here = [0, 1].all(i => (corners[i] - actual[i]).length() < 1e-9)
     if is_hinged_here
-        and rules.attached_lines(piece).any(line => rules.is_same_edge(line.ends, opening.ends)) {
+        and attached_lines(piece).any(line => rules.is_same_edge(line.ends, opening.ends)) {
       is_placed[opening.beyond] = true
       placed.push(corners)
       rim.append(openings_of(mesh, lengths, opening.beyond))

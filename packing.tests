@@ -1,5 +1,6 @@
 import vectors { vec2 }
 import ./measure
+import ./patterns { polygons_of }
 import ./rules
 import ./test/shapes
 import ./test/sheets { page, square }
@@ -153,7 +154,7 @@ test "a ring's 15 pieces take 5 sheets, and still make the ring" {
   for each in sheets {
     var taken = List<List<Point>>()
     for PlacedPiece { faces, folds, flat_joins, seams, borders, .. } in each.pieces {
-      polygons = faces.map(face => face.corners) + seams.filter_map(seam => seam.tab)
+      polygons = polygons_of(faces, seams)
       expect polygons.all(a => taken.all(b => measure.distance(a, b) >= 2.0 - 190e-9))
       taken.append(polygons)
       pieces.push(Piece { width: 190.0, height: 277.0, faces, folds, flat_joins, seams, borders })

@@ -4,6 +4,7 @@
 import random { Rng }
 import vectors { vec2 }
 import ./measure
+import ./patterns { polygons_of }
 import ./test/shapes
 import ./unfold { Pattern, Piece, Point, Sheet }
 
@@ -65,7 +66,7 @@ fn shifted(polygon: [Point], by: Point) -> List<Point> { polygon.map(corner => c
 // Returns a piece's size and its polygons, after turning it one quarter at a time.
 fn turned(piece: Piece, turns: Int) -> (Point, List<List<Point>>) {
   var size = vec2(piece.width, piece.height)
-  var polygons = piece.faces.map(face => face.corners) + piece.seams.filter_map(seam => seam.tab)
+  var polygons = polygons_of(piece.faces, piece.seams)
   for _ in 0..turns {
     polygons = polygons.map(polygon => polygon.map(at => at.perpendicular() + vec2(size.y, 0.0)))
     size = vec2(size.y, size.x)
@@ -82,7 +83,7 @@ fn expect_as_model(flat: Pattern, sheet: Sheet, gap: F64) {
   ) == expected.map(each => each.map(piece => (piece.index, piece.turns, piece.position)))
   for i, each in sheets {
     for j, piece in each.pieces {
-      polygons = piece.faces.map(face => face.corners) + piece.seams.filter_map(seam => seam.tab)
+      polygons = polygons_of(piece.faces, piece.seams)
       expect polygons.map(polygon => polygon.size)
         == expected[i][j].polygons.map(polygon => polygon.size)
       corners = expected[i][j].polygons.flat_map(polygon => polygon)

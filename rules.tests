@@ -3,7 +3,21 @@
 import vectors { Vec3 }
 import ./measure
 import ./paper { Crease }
-import ./unfold { Bend, Line, Mesh, Pattern, Piece, Point, Seam, Sheet }
+import ./patterns { attached_lines, corners_of, polygons_of }
+import ./unfold { Bend, Line, Mesh, Pattern, Piece, Seam, Sheet }
+
+// Unfolds a mesh as `flatten` does, and checks every rule on the result.
+pub fn checked(
+  mesh: Mesh,
+  sheet: Sheet,
+  cuts: [(Int, Int)] = [],
+  tab_height: F64? = none,
+  tolerance: F64 = 0.0,
+) -> Pattern {
+  pattern = unfold.flatten(mesh, sheet, cuts, tab_height, tolerance)
+  expect_all(mesh, sheet, cuts, pattern, tolerance)
+  pattern
+}
 
 pub fn expect_all(
   mesh: Mesh,
@@ -45,13 +59,9 @@ fn expect_true_shapes(mesh: Mesh, piece: Piece) {
   }
 }
 
-fn polygons(piece: Piece) -> List<List<Point>> {
-  piece.faces.map(face => face.corners) + piece.seams.filter_map(seam => seam.tab)
-}
-
 // Two shapes may have this `share` of the smaller one's area in common, or cross by `tolerance`.
 pub fn expect_no_overlap(piece: Piece, share: F64 = 1e-6, tolerance: F64 = 0.0) {
-  all = polygons(piece)
+  all = polygons_of(piece.faces, piece.seams)
   for i, a in all {
     for b in all[..i] {
       expect measure.shared_area(a, b) <= share * min(measure.area(a), measure.area(b))
@@ -62,7 +72,7 @@ pub fn expect_no_overlap(piece: Piece, share: F64 = 1e-6, tolerance: F64 = 0.0) 
 
 fn expect_on_sheet(piece: Piece, sheet: Sheet) {
   expect not piece.faces.is_empty() and piece.width <= sheet.width and piece.height <= sheet.height
-  for polygon in polygons(piece) {
+  for polygon in polygons_of(piece.faces, piece.seams) {
     expect polygon.all(point => 0.0 <= point.x <= piece.width and 0.0 <= point.y <= piece.height)
   }
 }
@@ -81,10 +91,6 @@ fn face_beyond(mesh: Mesh, line: Line) -> Int? {
   }
 
   none
-}
-
-pub fn attached_lines(piece: Piece) -> List<Line> {
-  piece.folds.map(fold => fold.line) + piece.flat_joins
 }
 
 // Each side of each face lies under exactly one line, and a fold's line counts for both its faces.
@@ -262,9 +268,4 @@ fn expect_hidden_tab(pattern: Pattern, seam: Seam, mate: Line) {
 
   area = measure.area(glued)
   expect measure.shared_area(glued, corners_of(pattern, mate.face)).is_near(area, 1e-6 * area.abs())
-}
-
-// Returns the corners of a face, where it lies in its piece.
-pub fn corners_of(pattern: Pattern, index: Int) -> List<Point> {
-  pattern.pieces.flat_map(piece => piece.faces.filter(face => face.index == index))[0].corners
 }

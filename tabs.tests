@@ -3,7 +3,8 @@
 import random
 import vectors { vec2, vec3 }
 import ./measure
-import ./rules
+import ./patterns { corners_of }
+import ./rules { checked }
 import ./test/shapes
 import ./test/sheets { page, vast }
 import ./unfold { Line, Mesh, Pattern, Seam, Sheet }
@@ -23,8 +24,7 @@ test "a twisted seam's tab leans away from the sharp corner that it's glued unde
     faces: [[0, 1, 2], each([0, 1, 3], [1, 0, 3])],
   }
 
-  pattern = unfold.flatten(mesh, vast, [(0, 1)], tab_height: 1.0)
-  rules.expect_all(mesh, vast, [(0, 1)], pattern)
+  pattern = checked(mesh, vast, [(0, 1)], tab_height: 1.0)
   seam = pattern.pieces[0].seams[0]
   tab = seam.tab else panic("there's room for a tab")
   expect seam.line.ends == (0, 1)
@@ -129,7 +129,7 @@ fn expect_best_tab(
   for choice in reverse 0..choices.size {
     for i, half in halves {
       mate = halves[1 - i].seam.line
-      wanted = plain_tab(half.seam.line, mate, rules.corners_of(pattern, mate.face), choice, most)
+      wanted = plain_tab(half.seam.line, mate, corners_of(pattern, mate.face), choice, most)
       if half.seam.tab is some(tab)
           and (tab[1] - wanted[1]).length() + (tab[2] - wanted[2]).length() < 1e-7 {
         got = choice
@@ -150,8 +150,7 @@ fn expect_best_tab(
 
 // No two seams may be equally long, since either could then go first. Returns each seam's choice.
 fn expect_best_tabs(mesh: Mesh, sheet: Sheet, cuts: [(Int, Int)], most: F64) -> List<Size?> {
-  pattern = unfold.flatten(mesh, sheet, cuts, most)
-  rules.expect_all(mesh, sheet, cuts, pattern)
+  pattern = checked(mesh, sheet, cuts, most)
   var taken = pattern.pieces.map(piece => piece.faces.map(face => face.corners))
   var chosen = List<Size?>()
   for halves in seams_longest_first(pattern) {
@@ -243,8 +242,7 @@ data Measured { face: Int, base: F64, height: F64, area: F64 }
 
 // Unfolds a mesh, checks every rule on the result, and measures its tabs.
 fn tabs_of(mesh: Mesh, cuts: [(Int, Int)] = []) -> List<Measured> {
-  pattern = unfold.flatten(mesh, page, cuts)
-  rules.expect_all(mesh, page, cuts, pattern)
+  pattern = checked(mesh, page, cuts)
   pattern.pieces.flat_map(piece => piece.seams).filter_map(seam => {
     (tab, base) = (try seam.tab, length_of(seam.line))
     height = (tab[1] - tab[0]).cross(tab[3] - tab[0]) / base

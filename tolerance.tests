@@ -2,38 +2,11 @@
 
 import random { Rng }
 import vectors { vec3 }
-import ./rules
+import ./patterns { Counts, counts, face_lists, is_about, only_bend, seam_edges }
+import ./rules { checked }
 import ./test/shapes { saved, turned }
 import ./test/sheets { page, square }
-import ./unfold { Bend, Direction, Mesh, MeshError, Pattern, Sheet, SizeError }
-
-// Unfolds a mesh, and checks every rule on the result.
-fn checked(mesh: Mesh, tolerance: F64, cuts: [(Int, Int)] = [], sheet: Sheet = page) -> Pattern {
-  pattern = unfold.flatten(mesh, sheet, cuts, tolerance: tolerance)
-  rules.expect_all(mesh, sheet, cuts, pattern, tolerance)
-  pattern
-}
-
-data Counts { pieces: Int, folds: Int = 0, flat_joins: Int = 0, seams: Int = 0 }
-
-fn counts(pattern: Pattern) -> Counts {
-  Counts {
-    pieces: pattern.pieces.size,
-    folds: pattern.pieces.sum(piece => piece.folds.size),
-    flat_joins: pattern.pieces.sum(piece => piece.flat_joins.size),
-    seams: pattern.seam_count,
-  }
-}
-
-fn face_lists(pattern: Pattern) -> List<List<Int>> {
-  pattern.pieces.map(piece => piece.faces.map(face => face.index))
-}
-
-// Lists each seam's edge once, with its lower vertex first.
-fn seam_edges(pattern: Pattern) -> List<(Int, Int)> {
-  ends = pattern.pieces.flat_map(piece => piece.seams.map(seam => seam.line.ends))
-  ends.filter(((a, b)) => a < b).sorted()
-}
+import ./unfold { Direction, Mesh, MeshError, Sheet, SizeError }
 
 fn tube() -> Mesh { turned(shapes.open_tube(24, 9)) }
 
@@ -72,7 +45,7 @@ fn dented_plate() -> Mesh {
 }
 
 test "a tube from a file has the same seams as the exact one" {
-  pattern = checked(saved(tube(), each(:floats, :decimals(6), :decimals(4))), 0.01)
+  pattern = checked(saved(tube(), each(:floats, :decimals(6), :decimals(4))), page, tolerance: 0.01)
   expect pattern.pieces.size == 1 and pattern.seam_count == 8
   expect seam_edges(pattern) == seam_edges(unfold.flatten(tube(), page))
   expect pattern.pieces[0].seams.count(seam => seam.tab is not none) == 8
@@ -86,22 +59,23 @@ test "with no tolerance, a file's rounding is taken as the true shape" {
 }
 
 test "pleats from a file are one piece with no seams" {
-  pattern = checked(pleats(), 0.01)
+  pattern = checked(pleats(), page, tolerance: 0.01)
   expect pattern.pieces.size == 1 and pattern.seam_count == 0
 }
 
 test "a shallow saddle is one piece only if the tolerance covers its crossing" {
-  split = each(unfold.flatten(shallow_saddle(), page), checked(shallow_saddle(), 0.004))
+  split =
+    each(unfold.flatten(shallow_saddle(), page), checked(shallow_saddle(), page, tolerance: 0.004))
   expect face_lists(split) == [[0, 1, 3], [2]] and split.seam_count == 2
-  expect counts(checked(shallow_saddle(), 0.006)) == Counts { pieces: 1, folds: 4 }
+  expect counts(checked(shallow_saddle(), page, tolerance: 0.006)) == Counts { pieces: 1, folds: 4 }
 }
 
 test "a shallow cap's slit is a fold only if the tolerance covers it, and it needn't be cut" {
   (tolerance, folds, seams) = each((0.019, 3, 1), (0.021, 4, 0))
-  pattern = checked(shallow_cap(), tolerance)
+  pattern = checked(shallow_cap(), page, tolerance: tolerance)
   expect counts(pattern) == Counts { pieces: 1, folds, seams }
 
-  cut = checked(shallow_cap(), tolerance, [(0, 1)])
+  cut = checked(shallow_cap(), page, [(0, 1)], tolerance: tolerance)
   expect counts(cut) == Counts { pieces: 1, folds: 3, seams: 1 } and seam_edges(cut) == [(0, 1)]
   expect each(pattern, cut).pieces[0].folds.all(fold => fold.bend.direction is :ridge)
 }
@@ -109,13 +83,15 @@ test "a shallow cap's slit is a fold only if the tolerance covers it, and it nee
 test "a smaller tolerance leaves a slit its millionth, and doesn't add to it" {
   // The slit opens to 0.08 times the peak squared, and a millionth of its length is 5e-5.
   (slit, seams) = each((4.5e-5, 0), (5.5e-5, 1))
-  expect checked(fan((slit / 0.08).sqrt(), 0.0), each(0.0, 2e-5)).seam_count == seams
+  expect checked(fan((slit / 0.08).sqrt(), 0.0), page, tolerance: each(0.0, 2e-5)).seam_count
+    == seams
 }
 
 test "a dent that's within the tolerance keeps no neighbor off" {
   expect counts(unfold.flatten(dented_plate(), page))
     == Counts { pieces: 2, flat_joins: 1, seams: 2 }
-  expect counts(checked(dented_plate(), 0.01)) == Counts { pieces: 1, flat_joins: 3 }
+  expect counts(checked(dented_plate(), page, tolerance: 0.01))
+    == Counts { pieces: 1, flat_joins: 3 }
 }
 
 test "a side that meets two shorter ones is a border" {
@@ -126,7 +102,7 @@ test "a side that meets two shorter ones is a border" {
     faces: [[0, 2, 3, 4], [5, 6, 1, 0], [6, 7, 2, 1]],
   }
 
-  pattern = checked(mesh, 0.01)
+  pattern = checked(mesh, page, tolerance: 0.01)
   expect counts(pattern) == Counts { pieces: 2, flat_joins: 1 }
   expect pattern.pieces.sum(piece => piece.borders.size) == 10
 }
@@ -135,8 +111,7 @@ test "a tab that's thinner than the tolerance may lie on a face" {
   // The slit has no room at all, and the lowest tab is a quarter of the height that's asked for.
   mesh = shapes.terrain(4, (_, _) => 0.0)
   (tolerance, tabs) = each((0.009, 0), (0.011, 1))
-  pattern = unfold.flatten(mesh, page, [(5, 6)], tab_height: 0.04, tolerance: tolerance)
-  rules.expect_all(mesh, page, [(5, 6)], pattern, tolerance)
+  pattern = checked(mesh, page, [(5, 6)], tab_height: 0.04, tolerance: tolerance)
   expect pattern.pieces[0].seams.count(seam => seam.tab is not none) == tabs
 }
 
@@ -155,7 +130,8 @@ test "a seam's two lines agree on whether it's flat, even at just 0.00001 radian
 test "a tolerance gives no more room on the sheet" {
   oversize = Mesh { ..shapes.box(100.005, 100.005, 1.0), faces: [[0, 1, 3, 2]] }
   expect unfold.flatten(oversize, square, tolerance: 0.01) fails SizeError.face_too_large(0)
-  expect checked(shapes.strip(5), 0.01, sheet: Sheet { width: 1.0, height: 4.995 }).pieces.size == 2
+  expect checked(shapes.strip(5), Sheet { width: 1.0, height: 4.995 }, tolerance: 0.01).pieces.size
+    == 2
 }
 
 test "a tolerance lets in no face that isn't flat or convex" {
@@ -187,16 +163,21 @@ test "any terrain keeps the rules, with any tolerance and cuts" (
   var rng = random.new(seed)
   mesh = shapes.tilted(shapes.terrain(5, (_, _) => rng.float() * 10.0.powi(roughness)))
   cuts = picks.map(pick => rules.sides(mesh, Int(pick) % 32)[Int(pick) / 32 % 3])
-  _ = checked(mesh, 2.0.powi(forgiveness), cuts, Sheet { width: F64(width), height: F64(height) })
+  _ = checked(
+    mesh,
+    Sheet { width: F64(width), height: F64(height) },
+    cuts,
+    tolerance: 2.0.powi(forgiveness),
+  )
 }
 
 test "the smallest and largest tolerances keep the rules too" {
   mesh = each(shapes.torus(8, 5), shapes.saddle(), shapes.prism(40, 15.0, 20.0))
-  _ = checked(mesh, each(-0.0, 5e-324, 1e3, F64.max_value()), [(0, 1)])
+  _ = checked(mesh, page, [(0, 1)], tolerance: each(-0.0, 5e-324, 1e3, F64.max_value()))
 }
 
 test "a mesh with no edges to rank has no pieces" {
-  expect checked(Mesh { vertices: [], faces: [] }, 0.01).pieces.is_empty()
+  expect checked(Mesh { vertices: [], faces: [] }, page, tolerance: 0.01).pieces.is_empty()
 }
 
 // Two panels that meet at x = 10. The first reaches back to `left`, and the second rises by `h`.
@@ -209,41 +190,33 @@ fn panels(h: F64, left: F64 = 0.0) -> Mesh {
 
 const one_flat_join = Counts { pieces: 1, flat_joins: 1 }
 
-fn is_about(bend: Bend?, direction: Direction, angle: F64) -> Bool {
-  bend is some(given) and given.direction == direction and given.angle.is_near(angle, 1e-3 * angle)
-}
-
-fn only_bend(pattern: Pattern) -> Bend {
-  expect counts(pattern) == Counts { pieces: 1, folds: 1 }
-  pattern.pieces[0].folds[0].bend
-}
-
 test "a bend is a flat join if the tolerance covers it" {
-  expect counts(checked(panels(each(0.009, -0.009, 0.01, -0.01)), 0.01)) == one_flat_join
+  expect counts(checked(panels(each(0.009, -0.009, 0.01, -0.01)), page, tolerance: 0.01))
+    == one_flat_join
 }
 
 test "any other bend keeps its direction and its angle" {
-  expect is_about(only_bend(checked(panels(0.011), 0.01)), :valley, 0.0011)
-  expect is_about(only_bend(checked(panels(-0.011), 0.01)), :ridge, 0.0011)
-  expect is_about(only_bend(checked(panels(0.009), 0.0)), :valley, 0.0009)
+  expect is_about(only_bend(checked(panels(0.011), page, tolerance: 0.01)), :valley, 0.0011)
+  expect is_about(only_bend(checked(panels(-0.011), page, tolerance: 0.01)), :ridge, 0.0011)
+  expect is_about(only_bend(checked(panels(0.009), page)), :valley, 0.0009)
 }
 
 test "each face has to be near the other's plane, whichever comes first" {
   var mesh = panels(0.009, left: -40.0)
   if each(false, true) { mesh.faces[1] = [1, 4, 2] }
   if each(false, true) { mesh.faces.reverse() }
-  expect is_about(only_bend(checked(mesh, 0.01)), :valley, 0.0009)
-  expect counts(checked(mesh, 0.05)) == one_flat_join
+  expect is_about(only_bend(checked(mesh, page, tolerance: 0.01)), :valley, 0.0009)
+  expect counts(checked(mesh, page, tolerance: 0.05)) == one_flat_join
 }
 
 test "a required cut that's flat within the tolerance loses its bend, and nothing else" {
-  var expected = checked(panels(0.009), 0.0, [(1, 2)])
+  var expected = checked(panels(0.009), page, [(1, 2)])
   expect counts(expected) == Counts { pieces: 2, seams: 1 }
   expect expected.pieces[0].seams[0].tab is not none
   for edit piece in expected.pieces { piece.seams[0].bend = none }
-  expect checked(panels(0.009), 0.01, [(1, 2)]) == expected
+  expect checked(panels(0.009), page, [(1, 2)], tolerance: 0.01) == expected
 
-  bent = checked(panels(0.011), 0.01, [(1, 2)])
+  bent = checked(panels(0.011), page, [(1, 2)], tolerance: 0.01)
   expect counts(bent) == Counts { pieces: 2, seams: 1 }
   expect bent.pieces.all(piece => is_about(piece.seams[0].bend, :valley, 0.0011))
 }
@@ -251,20 +224,22 @@ test "a required cut that's flat within the tolerance loses its bend, and nothin
 test "a twisted seam is flat within the tolerance too" {
   (h, flat_lines) = each((0.009, 2), (0.011, 0))
   (mesh, cuts) = shapes.with_faces_reversed(panels(h), [1])
-  expect checked(mesh, 0.01, cuts).pieces.count(piece => piece.seams[0].bend is none) == flat_lines
+  expect checked(mesh, page, cuts, tolerance: 0.01).pieces
+      .count(piece => piece.seams[0].bend is none)
+    == flat_lines
 }
 
 test "a bend of under 0.00001 radians is flat, however small the tolerance" {
-  expect counts(checked(panels(0.00005), 0.00001)) == one_flat_join
+  expect counts(checked(panels(0.00005), page, tolerance: 0.00001)) == one_flat_join
 }
 
 test "a flat plate from a file has no folds" {
   plate = saved(turned(shapes.terrain(8, (_, _) => 0.0)), :decimals(3))
-  expect counts(checked(plate, 0.01)) == Counts { pieces: 1, flat_joins: 133 }
+  expect counts(checked(plate, page, tolerance: 0.01)) == Counts { pieces: 1, flat_joins: 133 }
 }
 
 test "a tube from a file has only its true ridges" {
-  pattern = checked(saved(tube(), :decimals(4)), 0.01)
+  pattern = checked(saved(tube(), :decimals(4)), page, tolerance: 0.01)
   expect counts(pattern) == Counts { pieces: 1, folds: 184, flat_joins: 360, seams: 8 }
   expect pattern.pieces[0].folds.all(fold => is_about(fold.bend, :ridge, 15.0.to_radians()))
   expect pattern.pieces[0].seams.all(seam => is_about(seam.bend, :ridge, 15.0.to_radians()))
@@ -275,15 +250,15 @@ test "a panel that's folded back onto its neighbor keeps its bend" {
     each((0.0, Direction.ridge), (0.009, Direction.valley), (-0.009, Direction.ridge))
   var mesh = panels(h)
   for vertex in [4, 5] { mesh.vertices[vertex].x = 0.0 }
-  expect is_about(only_bend(checked(mesh, 0.01)), direction, 3.141)
-  expect checked(mesh, 0.01, [(1, 2)]) == checked(mesh, 0.0, [(1, 2)])
+  expect is_about(only_bend(checked(mesh, page, tolerance: 0.01)), direction, 3.141)
+  expect checked(mesh, page, [(1, 2)], tolerance: 0.01) == checked(mesh, page, [(1, 2)])
   (twisted, cuts) = shapes.with_faces_reversed(mesh, [1])
-  expect checked(twisted, 0.01, cuts) == checked(twisted, 0.0, cuts)
+  expect checked(twisted, page, cuts, tolerance: 0.01) == checked(twisted, page, cuts)
 }
 
 test "an exactly flat Z fold is two ridges, and one that's slightly open has a valley" {
   (h, at_ten, degrees) = each((0.0, Direction.ridge, 180.0), (0.001, Direction.valley, 179.99))
-  pattern = checked(shapes.band([(0.0, 0.0), (10.0, 0.0), (5.0, h), (20.0, h)]), 0.0)
+  pattern = checked(shapes.band([(0.0, 0.0), (10.0, 0.0), (5.0, h), (20.0, h)]), page)
   expect counts(pattern) == Counts { pieces: 1, folds: 2 }
   folds = pattern.pieces[0].folds
   expect folds.map(fold => (fold.line.ends, fold.bend.direction))
@@ -295,7 +270,8 @@ test "a tolerance can forgive a right angle, and no more" {
   (x, folds) = each((10.0, 0), (9.999, 1))
   var mesh = panels(10.0)
   for vertex in [4, 5] { mesh.vertices[vertex].x = x }
-  expect counts(checked(each(mesh, turned(mesh), shapes.tilted(mesh)), 11.0)).folds == folds
+  expect counts(checked(each(mesh, turned(mesh), shapes.tilted(mesh)), page, tolerance: 11.0)).folds
+    == folds
 }
 
 test "a warped face's plane goes through the average of its corners" {
@@ -347,8 +323,8 @@ test "the far end of a long row of corners can keep a bend" {
     faces: [List.filled_by(256, i => i), [1, 0, 256]],
   }
 
-  expect is_about(only_bend(checked(mesh, 0.01)), :valley, 0.0001)
-  expect counts(checked(mesh, 0.013)) == one_flat_join
+  expect is_about(only_bend(checked(mesh, page, tolerance: 0.01)), :valley, 0.0001)
+  expect counts(checked(mesh, page, tolerance: 0.013)) == one_flat_join
 }
 
 test "a tube keeps its folds, however narrow its faces are" {
@@ -360,14 +336,14 @@ test "a tube keeps its folds, however narrow its faces are" {
 
 test "a bracket's rounded corner keeps all of its bend" {
   (degrees, steps) = each((90.0, 24), (10.0, 8))
-  folds = checked(shapes.bracket(degrees, steps), 0.01).pieces[0].folds
+  folds = checked(shapes.bracket(degrees, steps), page, tolerance: 0.01).pieces[0].folds
   expect folds.size == steps + 1 and folds.all(fold => fold.bend.direction is :valley)
   expect folds.sum(fold => fold.bend.angle).to_degrees().is_near(degrees, 1e-9)
 }
 
 test "a slight bend between narrow faces is kept if long ones lie beyond them" {
   mesh = shapes.band([(-100.0, 0.0), (-1.0, 0.0), (0.0, 0.0), (1.0, 0.009), (100.0, 0.9)])
-  folds = checked(mesh, 0.01).pieces[0].folds
+  folds = checked(mesh, page, tolerance: 0.01).pieces[0].folds
   expect folds.size == 1 and is_about(folds[0].bend, :valley, 0.009)
 }
 
@@ -377,25 +353,28 @@ fn kinked_band(slope: F64) -> Mesh {
 }
 
 test "a piece passes its trial at 5.5 tolerances off, and not at 6.5" {
-  expect counts(checked(kinked_band(0.0011), 0.01)) == Counts { pieces: 1, flat_joins: 3 }
-  strayed = checked(kinked_band(0.0013), 0.01)
+  expect counts(checked(kinked_band(0.0011), page, tolerance: 0.01))
+    == Counts { pieces: 1, flat_joins: 3 }
+  strayed = checked(kinked_band(0.0013), page, tolerance: 0.01)
   expect counts(strayed) == Counts { pieces: 1, folds: 1, flat_joins: 2 }
   expect is_about(strayed.pieces[0].folds[0].bend, :valley, 0.0013)
 }
 
 test "a piece gets its bends back if only the route across flat joins first strays" {
   mesh = shapes.terrain(8, (x, y) => F64(8 * x * x - 5 * y * y + x * y) / 1000.0)
-  expect counts(checked(mesh, 0.01)) == Counts { pieces: 1, folds: 119, flat_joins: 14 }
+  expect counts(checked(mesh, page, tolerance: 0.01))
+    == Counts { pieces: 1, folds: 119, flat_joins: 14 }
 }
 
 test "a piece gets its bends back if only the route across the fewest edges strays" {
   mesh = shapes.terrain(8, (x, y) => F64(10 * x * x + 5 * y * y - x * y) / 1000.0)
-  expect counts(checked(mesh, 0.01)) == Counts { pieces: 1, folds: 119, flat_joins: 14 }
+  expect counts(checked(mesh, page, tolerance: 0.01))
+    == Counts { pieces: 1, folds: 119, flat_joins: 14 }
 }
 
 test "a seam doesn't get its bend back with its piece" {
   can = shapes.prism(360, 25.0, 40.0)
-  pattern = checked(Mesh { ..can, faces: can.faces[2..] }, 0.01)
+  pattern = checked(Mesh { ..can, faces: can.faces[2..] }, page, tolerance: 0.01)
   expect counts(pattern) == Counts { pieces: 1, folds: 359, seams: 1 }
   expect pattern.pieces[0].folds.all(fold => is_about(fold.bend, :ridge, 1.0.to_radians()))
   expect pattern.pieces[0].seams.map(seam => seam.bend is none) == [true, true]
@@ -417,7 +396,7 @@ test "a finely divided plate from a file has no folds" {
 
 test "a bracket from a file has folds in its corner, and none within its arms" {
   mesh = saved(turned(shapes.triangulated(shapes.bracket(90.0, 24, 5))), :decimals(3))
-  [piece] = checked(mesh, 0.01).pieces else panic("expected one piece")
+  [piece] = checked(mesh, page, tolerance: 0.01).pieces else panic("expected one piece")
 
   // The corner has the vertices from 10 to 59, and each pair of them is a line across it.
   expect piece.folds.all(fold => 10 <= fold.line.ends.0 < 60 and 10 <= fold.line.ends.1 < 60)
@@ -436,19 +415,19 @@ test "a piece that strays keeps all but the gentlest bends that it can spare" {
   }
 
   path.push((100.0, z + 98.0 * slope))
-  pattern = checked(shapes.band(path), 0.01)
+  pattern = checked(shapes.band(path), page, tolerance: 0.01)
   expect counts(pattern).folds == folds
   expect pattern.pieces[0].folds.all(fold => fold.bend.angle > 0.00045)
 }
 
 test "a piece that's within the tolerance keeps its marks, though its first face is tilted" {
   mesh = shapes.band([(0.0, 0.009), (0.1, 0.0), (0.2, 0.0), (200.0, 0.0)])
-  expect counts(checked(turned(mesh), 0.01)) == Counts { pieces: 1, flat_joins: 2 }
+  expect counts(checked(turned(mesh), page, tolerance: 0.01)) == Counts { pieces: 1, flat_joins: 2 }
 }
 
 test "only the piece that strays gets its bends back" {
   // The cut leaves the first arm with the corner's first two faces.
-  pattern = checked(shapes.bracket(90.0, 24), 0.01, [(6, 7)])
+  pattern = checked(shapes.bracket(90.0, 24), page, [(6, 7)], tolerance: 0.01)
   expect pattern.pieces.map(piece => piece.folds.size) == [1, 22]
 }
 
@@ -456,7 +435,7 @@ test "what bends of under 0.00001 radians cost brings back no other bend" {
   // Those leave the band about 0.005 off, and its last face rises by another 0.0001 radians.
   var path = List.filled_by(101, i => (F64(i), 4.5e-6 * F64(i * i)))
   path[100].1 += 1e-4
-  expect counts(checked(shapes.band(path), 2e-4)).folds == 0
+  expect counts(checked(shapes.band(path), page, tolerance: 2e-4)).folds == 0
 }
 
 // Returns a number between two powers of ten, which is as likely to be near one as the other.
@@ -478,7 +457,7 @@ test "any band of arcs and arms folds to its shape" (seed: u32, is_from_file: Bo
 
   exact = turned(shapes.band(path))
   mesh = if is_from_file { saved(shapes.triangulated(exact), :decimals(4)) } else { exact }
-  _ = checked(mesh, magnitude(edit rng, -3.0, -1.0))
+  _ = checked(mesh, page, tolerance: magnitude(edit rng, -3.0, -1.0))
 }
 
 test "any gentle bowl, saddle or trough folds to its shape" (seed: u32) {

@@ -1,24 +1,9 @@
 import vectors { vec2, vec3 }
 import ./measure
-import ./rules
+import ./patterns { attached_lines, face_lists, only_piece }
+import ./rules { checked }
 import ./test/shapes { cube }
 import ./test/sheets { vast }
-
-// Unfolds a mesh, and checks every rule on the result.
-fn checked(
-  mesh: Mesh,
-  sheet: Sheet = vast,
-  cuts: [(Int, Int)] = [],
-  tab_height: F64? = none,
-) -> Pattern {
-  result = flatten(mesh, sheet, cuts, tab_height)
-  rules.expect_all(mesh, sheet, cuts, result)
-  result
-}
-
-fn face_lists(result: Pattern) -> List<List<Int>> {
-  result.pieces.map(piece => piece.faces.map(face => face.index))
-}
 
 test "a cube unfolds into a cross, however it's turned" {
   [piece] = checked(each(cube(), shapes.tilted(cube())), Sheet { width: 30.0, height: 40.0 }).pieces
@@ -28,11 +13,11 @@ test "a cube unfolds into a cross, however it's turned" {
 }
 
 test "a mesh with no faces has no pieces" {
-  expect checked(Mesh { vertices: [], faces: [] }).pieces.is_empty()
+  expect checked(Mesh { vertices: [], faces: [] }, vast).pieces.is_empty()
 }
 
 test "a face that would overlap another starts a new piece" {
-  expect checked(shapes.saddle()).pieces.map(piece => piece.faces.size) == [6, 2]
+  expect checked(shapes.saddle(), vast).pieces.map(piece => piece.faces.size) == [6, 2]
 }
 
 test "a face that would overflow the sheet starts a new piece" {
@@ -42,19 +27,14 @@ test "a face that would overflow the sheet starts a new piece" {
 }
 
 test "cuts all around a face give it a piece of its own" {
-  expect face_lists(checked(cube(), cuts: [(4, 5), (7, 5), (7, 6), (4, 6)]))
+  expect face_lists(checked(cube(), vast, cuts: [(4, 5), (7, 5), (7, 6), (4, 6)]))
     == [[0, 2, 3, 4, 5], [1]]
-}
-
-fn only_piece(take result: Pattern) -> Piece {
-  expect result.pieces.size == 1
-  result.pieces[0]
 }
 
 test "a cube has five square ridges and seven seams, and has valleys when it's inside out" {
   inside_out = Mesh { ..cube(), faces: cube().faces.map(face => face.reversed()) }
   (mesh, direction) = each((cube(), Direction.ridge), (inside_out, Direction.valley))
-  piece = only_piece(checked(mesh))
+  piece = only_piece(checked(mesh, vast))
   expect piece.folds.size == 5 and piece.seams.size == 14
   for fold in piece.folds {
     expect fold.bend.direction == direction and fold.bend.angle.to_degrees().is_near(90.0, 1e-9)
@@ -62,29 +42,29 @@ test "a cube has five square ridges and seven seams, and has valleys when it's i
 }
 
 test "long edges are hinged first" {
-  piece = only_piece(checked(shapes.tilted(shapes.box(10.0, 20.0, 50.0))))
+  piece = only_piece(checked(shapes.tilted(shapes.box(10.0, 20.0, 50.0)), vast))
   lengths = piece.folds.map(fold => (fold.line.end - fold.line.start).length().round())
   expect lengths.sorted() == [20.0, 20.0, 50.0, 50.0, 50.0]
 }
 
 test "a required cut is a seam, even where it would have been a fold" {
-  for fold in only_piece(checked(cube())).folds {
+  for fold in only_piece(checked(cube(), vast)).folds {
     (a, b) = fold.line.ends
-    piece = only_piece(checked(cube(), cuts: [each((a, b), (b, a))]))
+    piece = only_piece(checked(cube(), vast, cuts: [each((a, b), (b, a))]))
     expect piece.seams.any(seam => seam.line.ends == (a, b))
   }
 }
 
 test "a flat region has no folds and no slits, apart from required cuts" {
   mesh = shapes.tilted(shapes.terrain(4, (_, _) => 0.0))
-  piece = only_piece(checked(mesh))
+  piece = only_piece(checked(mesh, vast))
   expect piece.folds.is_empty() and piece.seams.is_empty()
   expect piece.flat_joins.size == 21 and piece.borders.size == 12
-  expect only_piece(checked(mesh, cuts: [(5, 6), (0, 1)])).seams.size == 2
+  expect only_piece(checked(mesh, vast, cuts: [(5, 6), (0, 1)])).seams.size == 2
 }
 
 test "a pleated sheet has ridges and valleys, and no seams" {
-  piece = only_piece(checked(shapes.tilted(shapes.terrain(4, (x, _) => F64(x % 2) * 5.0))))
+  piece = only_piece(checked(shapes.tilted(shapes.terrain(4, (x, _) => F64(x % 2) * 5.0)), vast))
   expect piece.seams.is_empty()
   expect piece.folds.count(fold => fold.bend.direction is :ridge) == 3
   expect piece.folds.count(fold => fold.bend.direction is :valley) == 3
@@ -93,11 +73,11 @@ test "a pleated sheet has ridges and valleys, and no seams" {
 test "a Möbius strip unfolds once its twist is cut" {
   mesh = shapes.mobius_strip(9)
   expect flatten(mesh, vast) fails MeshError.opposite_windings(0, 17)
-  expect checked(mesh, cuts: [(0, 1)]).seam_count == 1
+  expect checked(mesh, vast, cuts: [(0, 1)]).seam_count == 1
 }
 
 test "two faces back to back are folded shut" {
-  piece = only_piece(checked(Mesh { ..cube(), faces: [[0, 1, 2], [2, 1, 0]] }))
+  piece = only_piece(checked(Mesh { ..cube(), faces: [[0, 1, 2], [2, 1, 0]] }, vast))
   expect piece.folds.map(fold => fold.bend.direction) == [Direction.ridge] and piece.seams.size == 4
 }
 
@@ -109,27 +89,27 @@ fn tab_heights(result: Pattern) -> List<F64> {
 
 test "every seam of a cube gets a tab of the height that was asked for" {
   mesh = each(cube(), shapes.tilted(cube()))
-  expect tab_heights(checked(mesh, tab_height: 1.5)) == List.filled(7, 1.5)
+  expect tab_heights(checked(mesh, vast, tab_height: 1.5)) == List.filled(7, 1.5)
   expect tab_heights(checked(mesh, Sheet { width: 90.0, height: 60.0 })) == List.filled(7, 2.0)
   expect tab_heights(checked(mesh, Sheet { width: 45.0, height: 90.0 })) == List.filled(7, 1.5)
-  expect tab_heights(checked(mesh, tab_height: 0.0)).is_empty()
+  expect tab_heights(checked(mesh, vast, tab_height: 0.0)).is_empty()
 }
 
 test "a tab is lower where the sheet is tight, and is left off where there's no room" {
   expect tab_heights(checked(cube(), Sheet { width: 10.0, height: 10.0 })).is_empty()
   heights = tab_heights(checked(cube(), Sheet { width: 10.0, height: 11.0 }, tab_height: 2.0))
   expect heights == List.filled(6, 1.0)
-  expect tab_heights(checked(shapes.terrain(4, (_, _) => 0.0), cuts: [(5, 6)])).is_empty()
+  expect tab_heights(checked(shapes.terrain(4, (_, _) => 0.0), vast, cuts: [(5, 6)])).is_empty()
 }
 
 test "a tab is no higher than the thin face that it's glued to" {
-  heights = tab_heights(checked(shapes.box(50.0, 1.0, 1.0), tab_height: 5.0))
+  heights = tab_heights(checked(shapes.box(50.0, 1.0, 1.0), vast, tab_height: 5.0))
   expect heights.size == 7 and heights.has(1.0)
 }
 
 test "a tab under 0.00001 of its edge's length in height is left off" {
-  expect tab_heights(checked(cube(), tab_height: 1.1e-4)).size == 7
-  expect tab_heights(checked(cube(), tab_height: 0.9e-4)).is_empty()
+  expect tab_heights(checked(cube(), vast, tab_height: 1.1e-4)).size == 7
+  expect tab_heights(checked(cube(), vast, tab_height: 0.9e-4)).is_empty()
 }
 
 test "a face that's too thin to hide a tab carries it instead" {
@@ -143,7 +123,7 @@ test "a face that's too thin to hide a tab carries it instead" {
     faces: [[0, 1, 2], [1, 0, 3]],
   }
 
-  pieces = checked(mesh, cuts: [(0, 1)], tab_height: 1.0).pieces
+  pieces = checked(mesh, vast, cuts: [(0, 1)], tab_height: 1.0).pieces
   expect pieces.map(piece => piece.seams[0].tab is not none) == [false, true]
 }
 
@@ -154,7 +134,7 @@ test "a tab leans to fit in a narrow wedge" {
     faces: [[0, 1, 4], [1, 3, 4], [3, 2, 4], [2, 0, 4]],
   }
 
-  expect tab_heights(checked(mesh, tab_height: 1.0)) == [1.0]
+  expect tab_heights(checked(mesh, vast, tab_height: 1.0)) == [1.0]
 }
 
 test "a tab's height has to be a length" {
@@ -236,7 +216,7 @@ test "the unit of length makes no difference" {
 test "a mesh that was saved with 32-bit floats still unfolds" {
   exact = shapes.tilted(each(shapes.terrain(8, (_, _) => 0.0), shapes.prism(12, 15.0, 20.0)))
   mesh = Mesh { ..exact, vertices: exact.vertices.map(vertex => vertex.to_f32().to_f64()) }
-  result = checked(mesh)
+  result = checked(mesh, vast)
   expect result.pieces.size == 1 and result.seam_count == flatten(exact, vast).seam_count
 }
 
@@ -324,9 +304,7 @@ test "a spike whose faces shrink by thirty orders of magnitude keeps them all" {
   expect face_lists(result).flat_map(faces => faces).size == mesh.faces.size
 
   // Rounding leaves a gap at the smallest faces' hinges, which mustn't turn them into seams.
-  for piece in result.pieces {
-    expect rules.attached_lines(piece).size == piece.faces.size - 1
-  }
+  for piece in result.pieces { expect attached_lines(piece).size == piece.faces.size - 1 }
 }
 
 test "a refusal says what's wrong, and where" {
