@@ -1,30 +1,10 @@
 // Grows the pieces, by hinging faces outward across the longest edges first.
 
+import ./errors { SizeError }
 import ./fit { Sheet }
 import ./plane { Motion, Point }
 import ./room { Room }
 import ./surface { Edge, Side, Surface }
-
-pub type SizeError =
-  | bad_sheet
-  | bad_tab_height
-  | face_too_large(Int)
-  | bad_tolerance
-  | bad_gap
-  | piece_too_large(Int)
-
-SizeError is Shown {
-  fn text(self) -> Text {
-    match self {
-      :bad_sheet => "the sheet's width and height have to be finite and over 0"
-      :bad_tab_height => "a tab's height has to be finite, and can't be negative"
-      :face_too_large(face) => "face {face} doesn't fit on the sheet at any angle"
-      :bad_tolerance => "the tolerance has to be finite, and can't be negative"
-      :bad_gap => "the gap has to be finite, and can't be negative"
-      :piece_too_large(piece) => "piece {piece} doesn't fit on the sheet at any quarter turn"
-    }
-  }
-}
 
 // `motion` takes a face's outline to where it lies in its piece.
 pub data Placement { piece: Size, motion: Motion }

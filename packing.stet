@@ -1,8 +1,8 @@
 // Packs a pattern's pieces onto sheets, largest first, each at the first spot that has room.
 
+import ./errors { SizeError }
 import ./fit { Sheet }
 import ./grid { Grid }
-import ./layout { SizeError }
 import ./packing_promises { has_each_piece_once, is_well_placed, keep_their_distance, rounding }
 import ./pattern { Piece }
 import ./placed { PlacedPiece, Pose, Turns }

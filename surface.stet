@@ -2,36 +2,11 @@
 
 import math { pi, tau }
 import vectors { Vec3, vec2 }
+import ./errors { MeshError }
 import ./plane { Point }
 
 // A face lists positions in `vertices`, counterclockwise as seen from its front.
 pub data Mesh { vertices: List<Vec3<F64>>, faces: List<List<Int>> }
-
-pub type MeshError =
-  | bad_vertex(Int)
-  | unknown_vertex(Int)
-  | degenerate_face(Int)
-  | not_flat(Int)
-  | not_convex(Int)
-  | crowded_edge(Int, Int)
-  | opposite_windings(Int, Int)
-  | unknown_cut(Int, Int)
-
-MeshError is Shown {
-  fn text(self) -> Text {
-    match self {
-      :bad_vertex(vertex) => "vertex {vertex} has a coordinate that isn't between -1e50 and 1e50"
-      :unknown_vertex(face) => "face {face} uses a vertex that the mesh doesn't have"
-      :degenerate_face(face) => "face {face} has no area, or has two corners in one place"
-      :not_flat(face) => "face {face} isn't flat, so split it into triangles"
-      :not_convex(face) => "face {face} isn't convex, so split it into triangles"
-      :crowded_edge(a, b) => "more than two faces meet at the edge from vertex {a} to vertex {b}"
-      :opposite_windings(first, second) =>
-        "faces {first} and {second} face opposite ways, so reverse one or cut the edge between them"
-      :unknown_cut(a, b) => "can't cut from vertex {a} to vertex {b}, since no face has that edge"
-    }
-  }
-}
 
 // Measuring a face takes the fourth power of its size, which has to stay within a float's range.
 const largest_coordinate = 1e50

@@ -3,6 +3,7 @@
 
 pub module
 
+import ./errors
 import ./fit
 import ./layout { Layout }
 import ./marks { mark_all }
@@ -32,8 +33,8 @@ pub type PackedSheet = packing.PackedSheet
 pub type PlacedPiece = placed.PlacedPiece
 pub type Turns = placed.Turns
 
-pub type MeshError = surface.MeshError
-pub type SizeError = layout.SizeError
+pub type MeshError = errors.MeshError
+pub type SizeError = errors.SizeError
 
 // Returns the pieces that fold up into the mesh. Each fits on the sheet, and no faces or tabs in it
 // cross by more than the tolerance, or by rounding.
