@@ -4,8 +4,9 @@
 // in space without them. If it strays from the mesh, it gets back all but the gentlest.
 
 import ./axes { Axes, Pair, is_near }
+import ./bends { angle_noise }
 import ./layout { Layout }
-import ./surface { Surface, angle_noise }
+import ./surface { Surface }
 
 // A folded piece's corners may be this many tolerances from their places.
 const most_drift = 10.0

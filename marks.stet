@@ -1,5 +1,6 @@
 // Decides what each edge becomes, once the faces are placed. The tabs and the pattern follow this.
 
+import ./bends { Gauge, bend_angle }
 import ./folding { Joint }
 import ./layout { Layout }
 import ./plane
@@ -15,7 +16,9 @@ pub fn Mark.is_seam(self) -> Bool { self is :bent_seam | :flat_seam }
 pub fn mark_all(surface: Surface, layout: Layout) -> List<Mark> {
   claim all_suit(result, surface, layout)
 
-  var marks = List.filled_by(surface.edges.size, position => mark_alone(surface, layout, position))
+  gauge = Gauge.of(surface, layout.tolerance)
+  var marks =
+    List.filled_by(surface.edges.size, position => mark_alone(surface, layout, gauge, position))
   joints =
     List.filled_by(marks.size, position => joint_at(surface, layout, position, marks[position]))
   for position in folding.bends_to_restore(surface, layout, joints) {
@@ -28,12 +31,12 @@ pub fn mark_all(surface: Surface, layout: Layout) -> List<Mark> {
   marks
 }
 
-fn mark_alone(surface: Surface, layout: Layout, position: Size) -> Mark {
+fn mark_alone(surface: Surface, layout: Layout, gauge: Gauge, position: Size) -> Mark {
   claim position < surface.edges.size and result.suits(surface.edges[position], layout)
 
   edge = surface.edges[position]
   second = edge.second else return :border
-  is_flat = surface.is_flat(edge.first, second, layout.tolerance)
+  is_flat = gauge.is_flat(edge.first, second)
   if stays_attached(surface, layout, position, second) {
     if is_flat { :flat_join } else { :fold }
   } else {
@@ -63,7 +66,7 @@ fn joint_at(surface: Surface, layout: Layout, position: Size, mark: Mark) -> Joi
   if mark is not :fold | :flat_join { return none }
 
   edge = surface.edges[position]
-  angle = surface.bend(edge.first, edge.second else panic("a joint has two sides"))
+  angle = bend_angle(surface, edge.first, edge.second else panic("a joint has two sides"))
   Joint { angle, is_fold: mark is :fold, is_hinge: layout.is_hinge[position] }
 }
 

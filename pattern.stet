@@ -2,6 +2,7 @@
 
 part proofs/pattern
 
+import ./bends { bend_angle }
 import ./fit { Frame }
 import ./layout { Layout }
 import ./marks { Mark, all_suit }
@@ -245,7 +246,7 @@ fn Plan.line(self, side: Side) -> Line {
 }
 
 fn Plan.bend(self, side: Side, mate: Side) -> Bend {
-  angle = @surface.bend(side, mate)
+  angle = bend_angle(@surface, side, mate)
   Bend { direction: if angle > 0.0 { :ridge } else { :valley }, angle: angle.abs() }
 }
 

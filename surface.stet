@@ -1,6 +1,6 @@
 // Checks a mesh, and works out what unfolding needs to know about it.
 
-import math { pi, tau }
+import math { tau }
 import vectors { Vec3, vec2 }
 import ./errors { MeshError }
 import ./plane { Point }
@@ -20,23 +20,15 @@ const thinnest_face = 1e-9
 const largest_stretch = 1e-6
 const largest_dent = 1e-3
 
-// A bend of fewer radians than this is put down to rounding.
-pub const angle_noise = 1e-5
-
-// A face may have thousands of corners, and as many neighbors to measure them from. So they're
-// taken in runs of this many, most of which can be judged by their ends.
-const run_size = 128
-
 // `outline` is the face's true shape as seen from its front, with a corner for each of `vertices`.
 // `directions` has a unit vector along each side. The face's plane is `lift` in front of its first
-// corner, which is 0 unless it's warped. `bulges` has one for each full run of corners.
+// corner, which is 0 unless it's warped.
 pub data Face {
   vertices: List<Int>,
   normal: Vec3<F64>,
   lift: F64,
   directions: List<Vec3<F64>>,
   outline: List<Point>,
-  bulges: List<F64>,
 }
 
 // The side of a face that runs from this corner to the next, where it has the vertices `ends`.
@@ -57,7 +49,7 @@ pub fn Edge.sides_from(self, face: Size) -> (Side, Side)? {
 // `edge_at[face][corner]` is the position of that side's edge in `edges`. `mesh` and `cuts` are
 // what the surface was made from.
 pub type Surface {
-  vertices: List<Vec3<F64>>,
+  pub readonly vertices: List<Vec3<F64>>,
   pub readonly faces: List<Face>,
   pub readonly edges: List<Edge>,
   pub readonly edge_at: List<List<Size>>,
@@ -113,51 +105,6 @@ pub fn Surface.flat_ends(self, side: Side) -> (Point, Point) {
 // Returns where a face's corner is in the mesh.
 pub fn Surface.place_of(self, face: Size, corner: Size) -> Vec3<F64> {
   @vertices[@faces[face].vertices[corner]]
-}
-
-// Returns how far the surface bends from one side of an edge to the other, in radians, as seen from
-// the front of `side`. That's positive for a ridge and negative for a valley.
-pub fn Surface.bend(self, side: Side, mate: Side) -> F64 {
-  face = @faces[side.face]
-  beyond = @faces[mate.face].normal * if side.is_twisted(mate) { -1.0 } else { 1.0 }
-  angle = face.normal.cross(beyond).dot(face.directions[side.corner]).atan2(face.normal.dot(beyond))
-
-  // Noise picks the sign for faces that lie against each other, and only a ridge shows both fronts.
-  if angle.abs() > pi - angle_noise { pi } else { angle }
-}
-
-// Whether the two faces of an edge count as lying in one plane. Rounding can give the other answer
-// if the sides are swapped, so ask just once for each edge.
-pub fn Surface.is_flat(self, first: Side, second: Side, tolerance: F64) -> Bool {
-  angle = @bend(first, second).abs()
-  if angle < angle_noise { return true }
-
-  // Faces that double back can be near one plane too, but leaving them flat would spread them out.
-  if tolerance == 0.0 or angle > pi / 2.0 + angle_noise { return false }
-
-  @is_near_plane(first.face, second.face, tolerance)
-    and @is_near_plane(second.face, first.face, tolerance)
-}
-
-// Whether every corner of a face is within the tolerance of another face's plane.
-fn Surface.is_near_plane(self, face: Size, other: Size, tolerance: F64) -> Bool {
-  for i, run in @faces[face].vertices.chunks(run_size) {
-    // No corner of a run is further away than one of its ends, plus its bulge.
-    if @faces[face].bulges.get(i) is some(bulge) {
-      at_ends = max(@distance(run[0], other), @distance(run[run_size - 1], other))
-      if at_ends + bulge < tolerance { continue }
-    }
-
-    if run.any(vertex => @distance(vertex, other) > tolerance) { return false }
-  }
-
-  true
-}
-
-// Returns how far a vertex is from a face's plane.
-fn Surface.distance(self, vertex: Int, face: Size) -> F64 {
-  base = @faces[face]
-  ((@vertices[vertex] - @vertices[base.vertices[0]]).dot(base.normal) - base.lift).abs()
 }
 
 fn find_edges(mesh: Mesh, cuts: [(Int, Int)]) -> (List<Edge>, List<List<Size>>) fails MeshError {
@@ -250,22 +197,7 @@ fn read_face(mesh: Mesh, index: Size) -> Face fails MeshError {
 
   if not is_convex(outline) { fail :not_convex(index) }
   lift = corners.sum(corner => corner.dot(normal)) / F64(corners.size)
-  bulges =
-    List.filled_by(corners.size / run_size, i => bulge_of(corners[i * run_size..][..run_size]))
-  Face { vertices, normal, lift, directions: sides.map(side => unit(side)), outline, bulges }
-}
-
-// Returns how far a run of corners strays from the straight path between its ends.
-fn bulge_of(run: [Vec3<F64>]) -> F64 {
-  chord = run[run.size - 1] - run[0]
-  (direction, length) = (unit(chord), chord.length())
-  var bulge = 0.0
-  for corner in run {
-    away = corner - run[0]
-    bulge = max(bulge, (away - direction * away.dot(direction).clamp(0.0, length)).length())
-  }
-
-  bulge
+  Face { vertices, normal, lift, directions: sides.map(side => unit(side)), outline }
 }
 
 // A vector with no length stays so. It then gives an outline that fails the test for flatness.

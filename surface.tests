@@ -1,5 +1,5 @@
 import vectors { vec3 }
-import ./test/shapes
+import ./test/shapes { wings }
 
 fn one_face(corners: [(F64, F64, F64)]) -> Mesh {
   Mesh {
@@ -69,23 +69,12 @@ test "a face has to be convex, though a corner may be straight" {
   expect Surface.of(one_face(star)) fails :not_convex(0)
 }
 
-// Two triangles that share the edge from vertex 0 to vertex 1, along the x axis. The first lies in
-// the plane z = 0 and faces up, and the second has its tip at (0, y, z).
-fn wings(y: F64, z: F64) -> Mesh {
-  Mesh {
-    vertices: [vec3(0.0, 0.0, 0.0), vec3(2.0, 0.0, 0.0), vec3(0.0, 1.0, 0.0), vec3(0.0, y, z)],
-    faces: [[0, 1, 2], [1, 0, 3]],
-  }
-}
-
-const first_wing = Side { face: 0, corner: 0, ends: (0, 1) }
-const second_wing = Side { face: 1, corner: 0, ends: (1, 0) }
-
 test "faces that share two vertices share an edge" {
   surface = Surface.of(wings(-1.0, 0.0))
   expect surface.edge_at == [[0, 1, 2], [0, 3, 4]]
-  expect surface.edges[0]
-    == Edge { length: 2.0, must_cut: false, first: first_wing, second: second_wing }
+  first = Side { face: 0, corner: 0, ends: (0, 1) }
+  second = Side { face: 1, corner: 0, ends: (1, 0) }
+  expect surface.edges[0] == Edge { length: 2.0, must_cut: false, first, second }
   expect surface.edges[1..].all(edge => edge.second is none)
 }
 
@@ -105,29 +94,6 @@ test "no more than two faces may share an edge" {
   expect Surface.of(mesh) fails :crowded_edge(0, 1)
 }
 
-test "a ridge is positive and a valley is negative, from either face" {
-  (y, z, degrees) = each(
-    (-1.0, -1.0, 45.0),
-    (0.0, 1.0, -90.0),
-    (1.0, -1.0, 135.0),
-    (-1.0, 1e-9, (-1e-9).to_degrees()),
-    (1.0, 1e-9, 180.0),
-  )
-
-  surface = Surface.of(wings(y, z))
-  expect surface.bend(first_wing, second_wing).to_degrees().is_near(degrees, 1e-12)
-  expect surface.bend(second_wing, first_wing).to_degrees().is_near(degrees, 1e-12)
-}
-
-test "faces that face opposite ways need a cut, and each sees the bend from its own front" {
-  mesh = Mesh { ..wings(-1.0, -1.0), faces: [[0, 1, 2], [0, 1, 3]] }
-  expect Surface.of(mesh) fails :opposite_windings(0, 1)
-  surface = Surface.of(mesh, [(0, 1)])
-  reversed_wing = Side { ..second_wing, ends: (0, 1) }
-  expect surface.bend(first_wing, reversed_wing).to_degrees().is_near(45.0, 1e-12)
-  expect surface.bend(reversed_wing, first_wing).to_degrees().is_near(-45.0, 1e-12)
-}
-
 test "a face may be as small, as thin or as dented as the limits allow, and no more" {
   expect Surface.of(triangle(3.1e-51)).faces.size == 1
   expect Surface.of(triangle(2.8e-51)) fails :degenerate_face(0)
@@ -139,15 +105,6 @@ test "a face may be as small, as thin or as dented as the limits allow, and no m
 
 fn sliver(width: F64) -> Mesh {
   one_face([(0.0, 0.0, 0.0), (1.0, 0.0, 0.0), (0.5, width, 0.0)])
-}
-
-test "a bend counts as flat only under 0.00001 radians" {
-  sign = each(1.0, -1.0)
-  expect Surface.of(wings(-1.0, sign * each(1e-9, 0.9e-5))).is_flat(first_wing, second_wing, 0.0)
-  expect not Surface.of(wings(-1.0, sign * 1.1e-5)).is_flat(first_wing, second_wing, 0.0)
-  expect Surface.of(wings(-1.0, sign * 1.1e-5))
-    .bend(first_wing, second_wing)
-    .is_near(-sign * 1.1e-5, 1e-12)
 }
 
 test "a long, thin face is refused if it crosses itself or doubles back" {

@@ -212,6 +212,15 @@ pub fn two_panels(x: F64, y: F64) -> Mesh {
   Mesh { vertices: corners.map(at => vec3(at.0, at.1, 0.0)), faces: [[0, 1, 2, 3], [1, 4, 5, 2]] }
 }
 
+// Two triangles that share the edge from vertex 0 to vertex 1, along the x axis. The first lies in
+// the plane z = 0 and faces up, and the second has its tip at (0, y, z).
+pub fn wings(y: F64, z: F64) -> Mesh {
+  Mesh {
+    vertices: [vec3(0.0, 0.0, 0.0), vec3(2.0, 0.0, 0.0), vec3(0.0, 1.0, 0.0), vec3(0.0, y, z)],
+    faces: [[0, 1, 2], [1, 0, 3]],
+  }
+}
+
 // A band that's 40 wide, along a path of points (x, z).
 pub fn band(path: [(F64, F64)]) -> Mesh {
   var mesh = Mesh { vertices: [], faces: [] }
