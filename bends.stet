@@ -1,8 +1,9 @@
 // Measures the bend at an edge, and judges whether that edge by itself counts as flat.
 
 import math { pi }
+import ./edges { Side }
 import ./runs { Runs }
-import ./surface { Side, Surface }
+import ./surface { Surface }
 
 // A bend of fewer radians than this is put down to rounding.
 pub const angle_noise = 1e-5

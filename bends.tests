@@ -1,5 +1,5 @@
+import ./mesh { Mesh }
 import ./test/shapes { wings }
-import ./unfold { Mesh }
 
 const first_wing = Side { face: 0, corner: 0, ends: (0, 1) }
 const second_wing = Side { face: 1, corner: 0, ends: (1, 0) }

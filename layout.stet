@@ -1,10 +1,11 @@
 // Grows the pieces, by hinging faces outward across the longest edges first.
 
+import ./edges { Edge, Side }
 import ./errors { SizeError }
 import ./fit { Sheet }
 import ./plane { Motion, Point }
 import ./room { Room }
-import ./surface { Edge, Side, Surface }
+import ./surface { Surface }
 
 // `motion` takes a face's outline to where it lies in its piece.
 pub data Placement { piece: Size, motion: Motion }

@@ -1,10 +1,11 @@
 // Decides what each edge becomes, once the faces are placed. The tabs and the pattern follow this.
 
 import ./bends { Gauge, bend_angle }
+import ./edges { Edge, Side }
 import ./folding { Joint }
 import ./layout { Layout }
 import ./plane
-import ./surface { Edge, Side, Surface }
+import ./surface { Surface }
 
 pub type Mark = border | fold | flat_join | bent_seam | flat_seam
 

@@ -3,9 +3,11 @@
 part proofs/pattern
 
 import ./bends { bend_angle }
+import ./edges { Edge, Side, are_mates, has_side, is_among, unordered }
 import ./fit { Frame }
 import ./layout { Layout }
 import ./marks { Mark, all_suit }
+import ./mesh { Mesh }
 import ./plane { Point }
 import ./promises {
   are_drawn_apart, halves_on, has_each_edge_once, has_each_face_once, has_matching_seams,
@@ -14,7 +16,7 @@ import ./promises {
   keeps_cuts, seams_on,
 }
 import ./room { Owner, Room }
-import ./surface { Edge, Mesh, Side, Surface, are_mates, has_side, is_among, unordered }
+import ./surface { Surface }
 import ./tabs { Tab }
 
 // `index` is the face's position in the mesh, and `corners` are in the same order as its vertices.

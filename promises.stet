@@ -1,11 +1,11 @@
 // Defines what `flatten` claims of a pattern. None of this runs.
 
+import ./edges { Side, are_mates, has_side, is_among, unordered }
+import ./faces { has_true_sides }
 import ./fit { Frame, Sheet }
+import ./mesh { Mesh, next_corner }
 import ./pattern { Face, Line, Pattern, Piece, Seam }
 import ./plane { Motion, Point, are_apart }
-import ./surface {
-  Mesh, Side, are_mates, has_side, has_true_sides, is_among, next_corner, unordered,
-}
 
 pub spec fn has_each_face_once(pieces: [Piece], face_count: Int) -> Bool {
   every index: Int {

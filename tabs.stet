@@ -1,9 +1,10 @@
 // Finds room for glue tabs. This comes after all faces are placed, so a tab never costs a piece.
 
+import ./edges { Side, unordered }
 import ./layout { Layout }
 import ./marks { Mark }
 import ./plane { Point }
-import ./surface { Side, Surface, unordered }
+import ./surface { Surface }
 
 // A trapezoid on one side of a seam. Its corners run counterclockwise, from that side's start,
 // around the outside, to its end.

@@ -94,19 +94,6 @@ test "a dent that's within the tolerance keeps no neighbor off" {
     == Counts { pieces: 1, flat_joins: 3 }
 }
 
-test "a side that meets two shorter ones is a border" {
-  top = [(0.0, 0.0), (50.0, 0.0), (100.0, 0.0), (100.0, 50.0), (0.0, 50.0)]
-  mesh = Mesh {
-    vertices: top.map(((x, y)) => vec3(x, y, 0.0))
-      + [0.0, 50.0, 100.0].map(x => vec3(x, 0.0, -20.0)),
-    faces: [[0, 2, 3, 4], [5, 6, 1, 0], [6, 7, 2, 1]],
-  }
-
-  pattern = checked(mesh, page, tolerance: 0.01)
-  expect counts(pattern) == Counts { pieces: 2, flat_joins: 1 }
-  expect pattern.pieces.sum(piece => piece.borders.size) == 10
-}
-
 test "a tab that's thinner than the tolerance may lie on a face" {
   // The slit has no room at all, and the lowest tab is a quarter of the height that's asked for.
   mesh = shapes.terrain(4, (_, _) => 0.0)

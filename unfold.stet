@@ -7,6 +7,7 @@ import ./errors
 import ./fit
 import ./layout { Layout }
 import ./marks { mark_all }
+import ./mesh
 import ./packing
 import ./packing_promises { has_each_piece_once, is_well_placed, keep_their_distance, rounding }
 import ./pattern
@@ -16,7 +17,7 @@ import ./promises
 import ./surface { Surface }
 import ./tabs
 
-pub type Mesh = surface.Mesh
+pub type Mesh = mesh.Mesh
 pub type Sheet = fit.Sheet
 
 pub type Pattern = pattern.Pattern

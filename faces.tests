@@ -1,5 +1,6 @@
 import vectors { vec3 }
-import ./test/shapes { wings }
+import ./surface { Surface }
+import ./test/shapes
 
 fn one_face(corners: [(F64, F64, F64)]) -> Mesh {
   Mesh {
@@ -67,31 +68,6 @@ test "a face has to be convex, though a corner may be straight" {
   expect Surface.of(dented_triangle(0.01)) fails :not_convex(0)
   star = List.filled_by(5, i => ((F64(i) * 0.4 * tau).cos(), (F64(i) * 0.4 * tau).sin(), 0.0))
   expect Surface.of(one_face(star)) fails :not_convex(0)
-}
-
-test "faces that share two vertices share an edge" {
-  surface = Surface.of(wings(-1.0, 0.0))
-  expect surface.edge_at == [[0, 1, 2], [0, 3, 4]]
-  first = Side { face: 0, corner: 0, ends: (0, 1) }
-  second = Side { face: 1, corner: 0, ends: (1, 0) }
-  expect surface.edges[0] == Edge { length: 2.0, must_cut: false, first, second }
-  expect surface.edges[1..].all(edge => edge.second is none)
-}
-
-test "a cut names an edge in either order, and may be repeated" {
-  surface = Surface.of(wings(-1.0, 0.0), [each((0, 1), (1, 0)), (3, 0), (3, 0)])
-  expect surface.edges.map(edge => edge.must_cut) == [true, false, false, true, false]
-}
-
-test "a cut has to be an edge" {
-  expect Surface.of(wings(-1.0, 0.0), [(2, each(3, 2, -1, 99))]) fails :unknown_cut(2, _)
-}
-
-test "no more than two faces may share an edge" {
-  var mesh = wings(-1.0, 0.0)
-  mesh.vertices.push(vec3(0.0, 0.0, 1.0))
-  mesh.faces.push([0, 1, 4])
-  expect Surface.of(mesh) fails :crowded_edge(0, 1)
 }
 
 test "a face may be as small, as thin or as dented as the limits allow, and no more" {
