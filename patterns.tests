@@ -4,6 +4,8 @@ import ./unfold { Bend, Direction, Face, Line, Pattern, Piece, Point, Seam }
 
 pub data Counts { pieces: Int, folds: Int = 0, flat_joins: Int = 0, seams: Int = 0 }
 
+pub const one_flat_join = Counts { pieces: 1, flat_joins: 1 }
+
 pub fn counts(pattern: Pattern) -> Counts {
   Counts {
     pieces: pattern.pieces.size,

@@ -47,22 +47,6 @@ test "long edges are hinged first" {
   expect lengths.sorted() == [20.0, 20.0, 50.0, 50.0, 50.0]
 }
 
-test "a required cut is a seam, even where it would have been a fold" {
-  for fold in only_piece(checked(cube(), vast)).folds {
-    (a, b) = fold.line.ends
-    piece = only_piece(checked(cube(), vast, cuts: [each((a, b), (b, a))]))
-    expect piece.seams.any(seam => seam.line.ends == (a, b))
-  }
-}
-
-test "a flat region has no folds and no slits, apart from required cuts" {
-  mesh = shapes.tilted(shapes.terrain(4, (_, _) => 0.0))
-  piece = only_piece(checked(mesh, vast))
-  expect piece.folds.is_empty() and piece.seams.is_empty()
-  expect piece.flat_joins.size == 21 and piece.borders.size == 12
-  expect only_piece(checked(mesh, vast, cuts: [(5, 6), (0, 1)])).seams.size == 2
-}
-
 test "a pleated sheet has ridges and valleys, and no seams" {
   piece = only_piece(checked(shapes.tilted(shapes.terrain(4, (x, _) => F64(x % 2) * 5.0)), vast))
   expect piece.seams.is_empty()

@@ -108,6 +108,26 @@ pub fn saddle() -> Mesh {
   Mesh { vertices: rim + [vec3(0.0, 0.0, 0.0)], faces: List.filled_by(8, i => [8, i, (i + 1) % 8]) }
 }
 
+// Four triangles around a vertex at the height `peak`. Their rim goes up and down by `wave`.
+pub fn fan(peak: F64, wave: F64) -> Mesh {
+  Mesh {
+    vertices: [
+      vec3(0.0, 0.0, peak),
+      vec3(50.0, 0.0, wave),
+      vec3(0.0, 50.0, -wave),
+      vec3(-50.0, 0.0, wave),
+      vec3(0.0, -50.0, -wave),
+    ],
+    faces: [[0, 1, 2], [0, 2, 3], [0, 3, 4], [0, 4, 1]],
+  }
+}
+
+// Laid flat, two of its faces cross by about 0.005.
+pub fn shallow_saddle() -> Mesh { fan(0.0, 0.25) }
+
+// Laid flat, it has a slit that opens to about 0.02.
+pub fn shallow_cap() -> Mesh { fan(0.5, 0.0) }
+
 // The strip closes, back to front, at the edge between vertices 0 and 1.
 pub fn mobius_strip(steps: Size) -> Mesh {
   var mesh = Mesh { vertices: [], faces: [] }
@@ -210,6 +230,14 @@ pub fn with_frame(take mesh: Mesh, size: F64, rim: F64) -> Mesh {
 pub fn two_panels(x: F64, y: F64) -> Mesh {
   corners = [(0.0, 0.0), (x, 0.0), (x, y), (0.0, y), (2.0 * x, 0.0), (2.0 * x, y)]
   Mesh { vertices: corners.map(at => vec3(at.0, at.1, 0.0)), faces: [[0, 1, 2, 3], [1, 4, 5, 2]] }
+}
+
+// Two panels that meet at x = 10. The first reaches back to `left`, and the second rises by `h`.
+pub fn bent_panels(h: F64, left: F64 = 0.0) -> Mesh {
+  var mesh = two_panels(10.0, 10.0)
+  for vertex in [0, 3] { mesh.vertices[vertex].x = left }
+  for vertex in [4, 5] { mesh.vertices[vertex].z = h }
+  mesh
 }
 
 // Two triangles that share the edge from vertex 0 to vertex 1, along the x axis. The first lies in
