@@ -1,3 +1,7 @@
+import ./test/shapes
+import ./test/sheets { vast }
+import ./unfold
+
 test "each refusal names the vertex, face or edge at fault" {
   (message, start) = each(
     ("{MeshError.bad_vertex(7)}", "vertex 7 has a coordinate"),
@@ -19,4 +23,15 @@ test "each refusal names the vertex, face or edge at fault" {
   )
 
   expect message.starts_with(start)
+}
+
+test "a refusal says what's wrong, and where" {
+  message = {
+    _ = unfold.flatten(shapes.cube(), vast, [(0, 7)])
+    ""
+  } catch e {
+    "{e}"
+  }
+
+  expect message == "can't cut from vertex 0 to vertex 7, since no face has that edge"
 }

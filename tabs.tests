@@ -5,11 +5,72 @@ import vectors { vec2, vec3 }
 import ./measure
 import ./patterns { corners_of }
 import ./rules { checked }
-import ./test/shapes
+import ./test/shapes { cube }
 import ./test/sheets { page, vast }
-import ./unfold { Line, Mesh, Pattern, Seam, Sheet }
+import ./unfold { Line, Mesh, Pattern, Seam, Sheet, SizeError }
 
 const default_height = page.width / 30.0
+
+fn tab_heights(pattern: Pattern) -> List<F64> {
+  pattern.pieces.flat_map(piece => piece.seams.filter_map(seam => seam.tab)).map(tab => {
+    ((tab[1] - tab[0]).cross(tab[3] - tab[0]) / (tab[3] - tab[0]).length()).round_to(6)
+  })
+}
+
+test "every seam of a cube gets a tab of the height that was asked for" {
+  mesh = each(cube(), shapes.tilted(cube()))
+  expect tab_heights(checked(mesh, vast, tab_height: 1.5)) == List.filled(7, 1.5)
+  expect tab_heights(checked(mesh, Sheet { width: 90.0, height: 60.0 })) == List.filled(7, 2.0)
+  expect tab_heights(checked(mesh, Sheet { width: 45.0, height: 90.0 })) == List.filled(7, 1.5)
+  expect tab_heights(checked(mesh, vast, tab_height: 0.0)).is_empty()
+}
+
+test "a tab is lower where the sheet is tight, and is left off where there's no room" {
+  expect tab_heights(checked(cube(), Sheet { width: 10.0, height: 10.0 })).is_empty()
+  heights = tab_heights(checked(cube(), Sheet { width: 10.0, height: 11.0 }, tab_height: 2.0))
+  expect heights == List.filled(6, 1.0)
+  expect tab_heights(checked(shapes.terrain(4, (_, _) => 0.0), vast, cuts: [(5, 6)])).is_empty()
+}
+
+test "a tab is no higher than the thin face that it's glued to" {
+  heights = tab_heights(checked(shapes.box(50.0, 1.0, 1.0), vast, tab_height: 5.0))
+  expect heights.size == 7 and heights.has(1.0)
+}
+
+test "a tab under 0.00001 of its edge's length in height is left off" {
+  expect tab_heights(checked(cube(), vast, tab_height: 1.1e-4)).size == 7
+  expect tab_heights(checked(cube(), vast, tab_height: 0.9e-4)).is_empty()
+}
+
+test "a face that's too thin to hide a tab carries it instead" {
+  mesh = Mesh {
+    vertices: [
+      vec3(0.0, 0.0, 0.0),
+      vec3(10.0, 0.0, 0.0),
+      vec3(5.0, 8.0, 0.0),
+      vec3(5.0, 0.0, 1e-5),
+    ],
+    faces: [[0, 1, 2], [1, 0, 3]],
+  }
+
+  pieces = checked(mesh, vast, cuts: [(0, 1)], tab_height: 1.0).pieces
+  expect pieces.map(piece => piece.seams[0].tab is not none) == [false, true]
+}
+
+test "a tab leans to fit in a narrow wedge" {
+  // A low pyramid's sides leave a gap of about 19 degrees.
+  mesh = Mesh {
+    vertices: cube().vertices[..4] + [vec3(5.0, 5.0, 2.1)],
+    faces: [[0, 1, 4], [1, 3, 4], [3, 2, 4], [2, 0, 4]],
+  }
+
+  expect tab_heights(checked(mesh, vast, tab_height: 1.0)) == [1.0]
+}
+
+test "a tab's height has to be a length" {
+  height = each(-1.0, F64.nan(), F64.infinity())
+  expect unfold.flatten(cube(), vast, tab_height: height) fails SizeError.bad_tab_height
+}
 
 test "a twisted seam's tab leans away from the sharp corner that it's glued under" {
   // The second face has a sharp corner at vertex 0, and a blunt one at vertex 1. The first is too
@@ -197,7 +258,7 @@ test "each choice of tab is the best one somewhere, and some seam has room for n
   }
 
   // Two squares that each nearly fill the sheet need the low tabs, which a terrain seldom does.
-  squares = Mesh { ..shapes.cube(), faces: [[0, 2, 3, 1], [0, 1, 5, 4]] }
+  squares = Mesh { ..cube(), faces: [[0, 2, 3, 1], [0, 1, 5, 4]] }
   for spare in [1.1, 0.7, 0.55, 0.3] {
     chosen.append(expect_best_tabs(squares, Sheet { width: 10.0, height: 10.0 + spare }, [], 2.0))
   }

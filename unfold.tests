@@ -65,67 +65,6 @@ test "two faces back to back are folded shut" {
   expect piece.folds.map(fold => fold.bend.direction) == [Direction.ridge] and piece.seams.size == 4
 }
 
-fn tab_heights(result: Pattern) -> List<F64> {
-  result.pieces.flat_map(piece => piece.seams.filter_map(seam => seam.tab)).map(tab => {
-    ((tab[1] - tab[0]).cross(tab[3] - tab[0]) / (tab[3] - tab[0]).length()).round_to(6)
-  })
-}
-
-test "every seam of a cube gets a tab of the height that was asked for" {
-  mesh = each(cube(), shapes.tilted(cube()))
-  expect tab_heights(checked(mesh, vast, tab_height: 1.5)) == List.filled(7, 1.5)
-  expect tab_heights(checked(mesh, Sheet { width: 90.0, height: 60.0 })) == List.filled(7, 2.0)
-  expect tab_heights(checked(mesh, Sheet { width: 45.0, height: 90.0 })) == List.filled(7, 1.5)
-  expect tab_heights(checked(mesh, vast, tab_height: 0.0)).is_empty()
-}
-
-test "a tab is lower where the sheet is tight, and is left off where there's no room" {
-  expect tab_heights(checked(cube(), Sheet { width: 10.0, height: 10.0 })).is_empty()
-  heights = tab_heights(checked(cube(), Sheet { width: 10.0, height: 11.0 }, tab_height: 2.0))
-  expect heights == List.filled(6, 1.0)
-  expect tab_heights(checked(shapes.terrain(4, (_, _) => 0.0), vast, cuts: [(5, 6)])).is_empty()
-}
-
-test "a tab is no higher than the thin face that it's glued to" {
-  heights = tab_heights(checked(shapes.box(50.0, 1.0, 1.0), vast, tab_height: 5.0))
-  expect heights.size == 7 and heights.has(1.0)
-}
-
-test "a tab under 0.00001 of its edge's length in height is left off" {
-  expect tab_heights(checked(cube(), vast, tab_height: 1.1e-4)).size == 7
-  expect tab_heights(checked(cube(), vast, tab_height: 0.9e-4)).is_empty()
-}
-
-test "a face that's too thin to hide a tab carries it instead" {
-  mesh = Mesh {
-    vertices: [
-      vec3(0.0, 0.0, 0.0),
-      vec3(10.0, 0.0, 0.0),
-      vec3(5.0, 8.0, 0.0),
-      vec3(5.0, 0.0, 1e-5),
-    ],
-    faces: [[0, 1, 2], [1, 0, 3]],
-  }
-
-  pieces = checked(mesh, vast, cuts: [(0, 1)], tab_height: 1.0).pieces
-  expect pieces.map(piece => piece.seams[0].tab is not none) == [false, true]
-}
-
-test "a tab leans to fit in a narrow wedge" {
-  // A low pyramid's sides leave a gap of about 19 degrees.
-  mesh = Mesh {
-    vertices: cube().vertices[..4] + [vec3(5.0, 5.0, 2.1)],
-    faces: [[0, 1, 4], [1, 3, 4], [3, 2, 4], [2, 0, 4]],
-  }
-
-  expect tab_heights(checked(mesh, vast, tab_height: 1.0)) == [1.0]
-}
-
-test "a tab's height has to be a length" {
-  height = each(-1.0, F64.nan(), F64.infinity())
-  expect flatten(cube(), vast, tab_height: height) fails SizeError.bad_tab_height
-}
-
 test "a face that's larger than the sheet is refused" {
   sheet = Sheet { width: 20.0, height: 20.0 }
   expect flatten(shapes.box(10.0, 10.0, 30.0), sheet) fails SizeError.face_too_large(2)
@@ -289,17 +228,6 @@ test "a spike whose faces shrink by thirty orders of magnitude keeps them all" {
 
   // Rounding leaves a gap at the smallest faces' hinges, which mustn't turn them into seams.
   for piece in result.pieces { expect attached_lines(piece).size == piece.faces.size - 1 }
-}
-
-test "a refusal says what's wrong, and where" {
-  message = {
-    _ = flatten(cube(), vast, [(0, 7)])
-    ""
-  } catch e {
-    "{e}"
-  }
-
-  expect message == "can't cut from vertex 0 to vertex 7, since no face has that edge"
 }
 
 test "faces that are barely flat still meet at their fold" {
