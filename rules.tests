@@ -35,12 +35,9 @@ pub fn expect_all(
     expect_marked_sides(mesh, piece, tolerance)
     expect_whole(mesh, piece)
     expect folds_up(mesh, piece, tolerance)
-    expect_no_needless_folds(mesh, piece, tolerance)
     for line in attached_lines(piece) { expect not cuts.any(cut => is_same_edge(cut, line.ends)) }
-    for fold in piece.folds { expect_bend(mesh, fold.line, fold.bend, 0.0) }
-    for line in piece.flat_joins { expect_bend(mesh, line, none, tolerance) }
-    for seam in piece.seams { expect_bend(mesh, seam.line, seam.bend, tolerance) }
     for line in piece.borders { expect face_beyond(mesh, line) is none }
+    expect_bends(mesh, piece, tolerance)
   }
 
   expect_matching_seams(pattern)
@@ -165,14 +162,28 @@ fn is_forgiven(mesh: Mesh, line: Line, tolerance: F64) -> Bool {
     and distance_from_plane(mesh, beyond, line.face) <= tolerance
 }
 
-// Folds the face beyond a line as it's marked, and expects it to land where the mesh has it. But a
-// bend that the tolerance forgives mustn't be marked.
-fn expect_bend(mesh: Mesh, line: Line, bend: Bend?, tolerance: F64) {
-  if is_forgiven(mesh, line, tolerance) {
-    expect bend is none
-    return
+fn expect_bends(mesh: Mesh, piece: Piece, tolerance: F64) {
+  // A piece that strays gets forgiven bends back, so whether one may be a fold depends on the whole
+  // piece. Either way, a fold has its true bend.
+  for fold in piece.folds { expect_true_bend(mesh, fold.line, fold.bend) }
+  expect_no_needless_folds(mesh, piece, tolerance)
+
+  for line in piece.flat_joins {
+    if not is_forgiven(mesh, line, tolerance) { expect_true_bend(mesh, line, none) }
   }
 
+  // A seam never gets its bend back.
+  for seam in piece.seams {
+    if is_forgiven(mesh, seam.line, tolerance) {
+      expect seam.bend is none
+    } else {
+      expect_true_bend(mesh, seam.line, seam.bend)
+    }
+  }
+}
+
+// Folds the face beyond a line as it's marked, and expects it to land where the mesh has it.
+fn expect_true_bend(mesh: Mesh, line: Line, bend: Bend?) {
   beyond = face_beyond(mesh, line) else panic("a bend needs two faces")
   near = inward(mesh, line, line.face)
   far = inward(mesh, line, beyond)
