@@ -50,7 +50,11 @@ fn candidates(surface: Surface, layout: Layout, joints: [Joint?]) -> List<Candid
     }
   }
 
-  for face, placement in layout.placements { pieces[placement.piece].faces.push(face) }
+  for face, placement in layout.placements {
+    edit piece = pieces[placement.piece]
+    if not piece.forgiven.is_empty() { piece.faces.push(face) }
+  }
+
   pieces.retain(piece => not piece.forgiven.is_empty())
   pieces
 }
