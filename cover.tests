@@ -1,7 +1,9 @@
 import random { Rng }
 import vectors { vec2 }
 import ./fit { Sheet }
+import ./grid { Grid }
 import ./measure
+import ./plane { Point }
 import ./test/sheets { square }
 
 fn rectangle(x: F64, width: F64, height: F64) -> List<Point> {
@@ -25,14 +27,15 @@ test "a cover never rules out a position that has room, however many lines it ha
     random_shape(edit rng, size).map(corner => corner + position)
   })
 
-  var cover = Cover(size / 4.0, gap, grid)
-  for shape in taken { cover.keep_clear([Outline.of(shape)], grid) }
+  ruling = Ruling.for_width(size / 4.0, grid)
+  var cover = Cover(ruling, gap)
+  for shape in taken { cover.keep_clear([Outline.of(shape)]) }
 
   own = random_shape(edit rng, size)
-  stretches = stretches_of([Outline.of(own)], size, grid)
+  profile = profile_of([Outline.of(own)], size, ruling)
   for lane in 0..8 {
     for start in 0..8 {
-      until = cover.blocked_until(stretches, lane, F64(start)) else continue
+      until = cover.blocked_until(profile, lane, F64(start)) else continue
       for steps in start..until.to_int_clamped() {
         moved = own.map(corner => corner + grid.position(lane, F64(steps)))
         expect taken.any(other => measure.distance(moved, other) < gap - 1e-7)
@@ -42,10 +45,10 @@ test "a cover never rules out a position that has room, however many lines it ha
 }
 
 test "a hair has room in a crack that the cover has closed" {
-  grid = Grid.of(square)
-  var cover = Cover(10.0, 0.0, grid)
-  cover.keep_clear([0.0, 10.000005].map(x => Outline.of(rectangle(x, 10.0, 10.0))), grid)
+  ruling = Ruling.for_width(10.0, Grid.of(square))
+  var cover = Cover(ruling, 0.0)
+  cover.keep_clear([0.0, 10.000005].map(x => Outline.of(rectangle(x, 10.0, 10.0))))
   (width, has_room) = each((5e-6, true), (5e-5, false))
-  stretches = stretches_of([Outline.of(rectangle(0.0, width, 10.0))], 10.0, grid)
-  expect (cover.blocked_until(stretches, 0, 10.0) is none) == has_room
+  profile = profile_of([Outline.of(rectangle(0.0, width, 10.0))], 10.0, ruling)
+  expect (cover.blocked_until(profile, 0, 10.0) is none) == has_room
 }

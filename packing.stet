@@ -7,15 +7,13 @@ import ./packing_promises { has_each_piece_once, is_well_placed, keep_their_dist
 import ./pattern { Piece }
 import ./placed { PlacedPiece, Pose, Turns }
 import ./plane { Point }
+import ./ruling { Ruling }
 import ./search { Choice, OpenSheet }
 
 // The pieces are in the order that they were placed.
 pub data PackedSheet { pieces: List<PlacedPiece> }
 
 const all_turns: [Turns; 4] = [0, 1, 2, 3]
-
-// Up to this many narrow pieces cost less to place than a finer cover for every sheet does.
-const few_pieces = 50
 
 pub fn pack(pieces: [Piece], sheet: Sheet, gap: F64) -> List<PackedSheet> fails SizeError {
   claim if succeeds { has_each_piece_once(result, pieces.size) }
@@ -41,10 +39,7 @@ pub fn pack(pieces: [Piece], sheet: Sheet, gap: F64) -> List<PackedSheet> fails 
     fail :piece_too_large(index)
   }
 
-  // The sheets' covers are made for this width, which all but a few pieces have.
-  widths = pieces.map(piece => min(piece.width, piece.height)).sorted_by(width => width)
-  narrow = widths.get(few_pieces) else F64.infinity()
-
+  ruling = Ruling.for_pieces(pieces, grid)
   var sheets = List<OpenSheet>()
   order = largest_first(pieces)
   for done, index in order {
@@ -52,7 +47,7 @@ pub fn pack(pieces: [Piece], sheet: Sheet, gap: F64) -> List<PackedSheet> fails 
       times_placed(sheets, other) == order[..done].count(each => each == other)
     }
 
-    place(edit sheets, pieces, index, gap, grid, narrow)
+    place(edit sheets, pieces, index, gap, ruling)
   }
 
   sheets.map(each => PackedSheet { pieces: each.board.pieces })
@@ -82,26 +77,19 @@ fn largest_first(pieces: [Piece]) -> List<Int> {
 }
 
 // Adds a piece to the first sheet that has room for it, or else to a new one.
-fn place(
-  edit sheets: List<OpenSheet>,
-  pieces: [Piece],
-  index: Int,
-  gap: F64,
-  grid: Grid,
-  narrow: F64,
-) {
-  proved require every each in sheets { is_sound(each, pieces, gap, grid) }
-  claim every each in sheets { is_sound(each, pieces, gap, grid) }
+fn place(edit sheets: List<OpenSheet>, pieces: [Piece], index: Int, gap: F64, ruling: Ruling) {
+  proved require every each in sheets { is_sound(each, pieces, gap, ruling.grid) }
+  claim every each in sheets { is_sound(each, pieces, gap, ruling.grid) }
   claim every other: Int {
     times_placed(sheets, other) == times_placed(old sheets, other) + Int(other == index)
   }
 
-  choices = all_turns.map(turns => Choice.of(pieces[index], turns, grid, narrow))
+  choices = all_turns.map(turns => Choice.of(pieces[index], turns, ruling))
   for edit sheet in sheets {
     if sheet.try_add(index, choices) { return }
   }
 
-  var fresh = OpenSheet(grid, gap, narrow)
+  var fresh = OpenSheet(ruling, gap)
   if not fresh.try_add(index, choices) { panic("each piece fits an empty sheet") }
   sheets.push(fresh)
 }

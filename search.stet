@@ -1,30 +1,31 @@
 // Finds a piece's spot on a sheet: the lowest with room, then the leftmost, then the least turned.
 
 import ./board { Board, Turned }
-import ./cover { Cover, Stretch }
+import ./cover { Cover, profile_of }
 import ./grid { Grid, Lane, last_lane }
 import ./packing_promises { image, is_moved_from, is_on_sheet, stays_on_sheet }
 import ./pattern { Piece }
 import ./placed { PlacedPiece, Pose, Turns }
 import ./plane { Point }
+import ./ruling { Crossing, Ruling }
 
 // A piece at one of its turns.
-pub type Choice { pub readonly turned: Turned, stretches: List<Stretch> }
+pub type Choice { pub readonly turned: Turned, profile: List<Crossing> }
 
-// `narrow` is the width of piece that the sheets' covers are made for.
-pub fn Choice.of(piece: Piece, turns: Turns, grid: Grid, narrow: F64) -> Choice {
+pub fn Choice.of(piece: Piece, turns: Turns, ruling: Ruling) -> Choice {
   claim identical(result.turned.piece, piece) and result.turned.turns == turns
 
   turned = Turned.of(piece, turns)
-  width = max(grid.across.dot(turned.extent), narrow)
-  Choice { stretches: cover.stretches_of(turned.outlines, width, grid), turned }
+  width = ruling.grid.across.dot(turned.extent)
+  Choice { profile: profile_of(turned.outlines, width, ruling), turned }
 }
 
 // A sheet that's being filled.
 pub type OpenSheet { pub readonly grid: Grid, pub readonly board: Board, cover: Cover }
 
-pub fn OpenSheet.new(grid: Grid, gap: F64, narrow: F64) -> OpenSheet {
-  OpenSheet { grid, board: Board(gap - grid.slack), cover: Cover(narrow, gap, grid) }
+pub fn OpenSheet.new(ruling: Ruling, gap: F64) -> OpenSheet {
+  grid = ruling.grid
+  OpenSheet { grid, board: Board(gap - grid.slack), cover: Cover(ruling, gap) }
 }
 
 // Adds a piece at its best spot, or returns false if it has none. There's a choice for each turn.
@@ -49,7 +50,7 @@ pub fn OpenSheet.try_add(edit self, index: Int, choices: [Choice]) -> Bool {
     choices[0].turned.piece,
     @grid,
   )
-  @cover.keep_clear(@board.outlines[known..], @grid)
+  @cover.keep_clear(@board.outlines[known..])
   true
 }
 
@@ -98,7 +99,7 @@ fn OpenSheet.next_spot(self, choice: Choice, lane: Lane, start: F64) -> Spot? {
   var steps = start
   loop {
     spot = try @spot_at(choice, lane, steps)
-    steps = @cover.blocked_until(choice.stretches, lane, steps) else return spot
+    steps = @cover.blocked_until(choice.profile, lane, steps) else return spot
   }
 }
 
