@@ -16,11 +16,11 @@ pub fn Sheet.has_size(self) -> Bool {
 }
 
 // A piece that's exactly as large as the sheet has to fit, though rounding may add this share.
-const fit_tolerance = 1e-10
+const oversize_share = 1e-10
 
 // Such a piece is shrunk as a whole, by no more than this factor. Cutting off what sticks out would
 // take all of it from the faces at the edge, however small they are.
-const least_scale = 1.0 - 2.0 * fit_tolerance
+const least_scale = 1.0 - 2.0 * oversize_share
 
 // Turning a piece may still put a point outside, by this share of the piece's longer side.
 const frame_noise = 1e-13
@@ -127,7 +127,7 @@ fn rule_out_long(edit angles: List<Arc>, span: Point, sheet: Sheet) {
   length = span.length()
   heading = span.y.atan2(span.x)
   for (axis, size) in [(0.0, sheet.width), (pi / 2.0, sheet.height)] {
-    room = size * (1.0 + fit_tolerance)
+    room = size * (1.0 + oversize_share)
     if length <= room { continue }
 
     worst = (axis - heading).floor_mod(pi)

@@ -59,7 +59,7 @@ fn stays_attached(surface: Surface, layout: Layout, position: Size, second: Side
   (start, end) = layout.side_ends(surface, edge.first)
   (mate_start, mate_end) = layout.side_ends(surface, second)
   gap = max((start - mate_end).length(), (end - mate_start).length())
-  gap <= max(layout.tolerance, plane.touch_tolerance * edge.length)
+  gap <= max(layout.tolerance, plane.touch_share * edge.length)
 }
 
 // Returns what the trial fold needs to know of an edge, or none if the edge is cut.

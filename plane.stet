@@ -6,10 +6,10 @@ pub type Point = Vec2<F64>
 
 // Shapes that share an edge cross a little once their corners are rounded. They count as touching
 // if they cross by no more than this share of the smaller one's size.
-pub const touch_tolerance = 1e-6
+pub const touch_share = 1e-6
 
 // That could be all of a sliver, so it's limited to this share of the thinner one's width.
-const sliver_tolerance = 1e-3
+const sliver_share = 1e-3
 
 // Returns the two ends of the side that starts at this corner.
 pub fn side_ends(polygon: [Point], corner: Size) -> (Point, Point) {
@@ -175,7 +175,7 @@ pub fn Footprint.overlaps(self, other: Footprint, tolerance: F64) -> Bool {
   if not @bounds.meets(other.bounds) { return false }
 
   size = min(@bounds.extent().max_abs_component(), other.bounds.extent().max_abs_component())
-  allowance = min(touch_tolerance * size, sliver_tolerance * min(@width, other.width))
+  allowance = min(touch_share * size, sliver_share * min(@width, other.width))
   slack = max(tolerance, allowance)
   not (@shuts_out(other, slack) or other.shuts_out(self, slack))
 }

@@ -7,14 +7,14 @@ import ./plane { Footprint, Point, are_apart }
 // What a shape is there for: a face, or the tab of the edge that has these vertices.
 pub type Owner = face(Int) | tab((Int, Int))
 
-pub data Shape { owner: Owner, corners: List<Point> }
+pub data Occupant { owner: Owner, corners: List<Point> }
 
 // `shapes` lists all that have got a place. Two of them may cross by `tolerance`.
 pub type Room {
   pub readonly fit: Fit,
   pub readonly tolerance: F64,
   taken: Crowd,
-  pub readonly shapes: ProofOnly<List<Shape>>,
+  pub readonly shapes: ProofOnly<List<Occupant>>,
 }
   claim @taken.footprints.size == @shapes.size
   claim every i, shape in @shapes {
@@ -46,7 +46,7 @@ pub fn Room.try_add(edit self, corners: [Point], owner: ProofOnly<Owner>) -> Boo
   if @taken.overlaps(footprint, @tolerance) or not @fit.try_add(corners) { return false }
 
   @taken.add(footprint)
-  @shapes = proof_only(@shapes + [Shape { owner, corners }])
+  @shapes = proof_only(@shapes + [Occupant { owner, corners }])
   true
 }
 

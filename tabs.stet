@@ -74,7 +74,7 @@ fn add_one(edit layout: Layout, surface: Surface, position: Size, height: F64) -
   while not offers.is_empty() {
     offer = offers.remove(first_largest(offers))
     (start, end) = layout.side_ends(surface, offer.side)
-    corners = offer.shape.corners_along(start, end, first.is_twisted(second))
+    corners = offer.trapezoid.corners_along(start, end, first.is_twisted(second))
     if layout.rooms[layout.placements[offer.side.face].piece].try_add(
       corners,
       proof_only(:tab(unordered(offer.side.ends))),
@@ -87,7 +87,7 @@ fn add_one(edit layout: Layout, surface: Surface, position: Size, height: F64) -
 }
 
 // A tab that a side can have, if there's room for it.
-data Offer { side: Side, shape: Shape, area: F64 }
+data Offer { side: Side, trapezoid: Trapezoid, area: F64 }
 
 fn offers_on(surface: Surface, side: Side, mate: Side, height: F64) -> List<Offer> {
   claim every offer in result { offer.side == side }
@@ -96,8 +96,8 @@ fn offers_on(surface: Surface, side: Side, mate: Side, height: F64) -> List<Offe
   base = (end - start).length()
   shelter = Shelter.of(surface.faces[mate.face].outline, mate.corner)
   styles.filter_map(style => {
-    shape = try shelter.shape(style, height / base)
-    Offer { side, shape, area: shape.area() * base * base }
+    trapezoid = try shelter.trapezoid(style, height / base)
+    Offer { side, trapezoid, area: trapezoid.area() * base * base }
   })
 }
 
@@ -112,9 +112,9 @@ fn first_largest(offers: [Offer]) -> Size {
 
 // A tab's measurements, as shares of its base. The insets are from the ends of the side that it's
 // glued to.
-data Shape { height: F64, start_inset: F64, end_inset: F64 }
+data Trapezoid { height: F64, start_inset: F64, end_inset: F64 }
 
-fn Shape.area(self) -> F64 { @height * (1.0 - (@start_inset + @end_inset) / 2.0) }
+fn Trapezoid.area(self) -> F64 { @height * (1.0 - (@start_inset + @end_inset) / 2.0) }
 
 // A limit on one end of a tab, which has to be inset by `offset`, and by `run` more for each unit
 // of its height.
@@ -148,13 +148,13 @@ fn Shelter.of(outline: [Point], corner: Size) -> Shelter {
 
 // Returns a tab of this style that's hidden under the face. The face is convex, so it only has to
 // hide the tab's top.
-fn Shelter.shape(self, style: Style, allowed: F64) -> Shape? {
+fn Shelter.trapezoid(self, style: Style, allowed: F64) -> Trapezoid? {
   full = @best_height(style, min(allowed, @height))
   height = style.share * full
   if not (height >= least_height) { return none }
 
   (start, end) = @leans(style, full)
-  Shape {
+  Trapezoid {
     height,
     start_inset: style.share * start.inset(full),
     end_inset: style.share * end.inset(full),
@@ -200,7 +200,7 @@ fn tightest(leans: [Lean], least_run: F64, height: F64) -> Lean {
 }
 
 // The side that's glued to runs the other way from this one, unless the seam is twisted.
-fn Shape.corners_along(self, start: Point, end: Point, is_twisted: Bool) -> List<Point> {
+fn Trapezoid.corners_along(self, start: Point, end: Point, is_twisted: Bool) -> List<Point> {
   (near, far) = if is_twisted { (@start_inset, @end_inset) } else { (@end_inset, @start_inset) }
   base = end - start
   out = base.perpendicular() * -@height

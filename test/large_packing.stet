@@ -38,7 +38,7 @@ fn run_packing(
 // It's 250 across, and its tube is 70 across.
 fn ring(around: Size, across: Size) -> Mesh { shapes.torus(around, across, 90.0, 35.0) }
 
-fn pack_all(scale: Int) {
+fn pack_curved_shapes(scale: Int) {
   card = Sheet { width: 21.0, height: 30.0 }
   run_packing("ring", ring(24, 12), page, 2.0, 1s)
 
@@ -77,7 +77,7 @@ fn pack_with_no_gap() {
 }
 
 fn main() {
-  pack_all(meshes.scale())
+  pack_curved_shapes(meshes.scale())
   pack_every_size()
   pack_with_no_gap()
 }
