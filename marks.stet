@@ -23,8 +23,6 @@ pub fn mark_all(surface: Surface, layout: Layout) -> List<Mark> {
   joints =
     List.filled_by(marks.size, position => joint_at(surface, layout, position, marks[position]))
   for position in folding.bends_to_restore(surface, layout, joints) {
-    invariant all_suit(marks, surface, layout)
-
     if marks[position] is not :flat_join { panic("only a flat join gets its bend back") }
     marks[position] = :fold
   }

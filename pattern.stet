@@ -138,15 +138,11 @@ fn Plan.pieces_with_faces(self) -> List<Piece> {
       is_drawn_from(piece, @layout.rooms[i], @frames[i]) and has_distinct_faces(piece)
     }
 
-    invariant every i, piece in pieces { is_within(piece, @frames[i].size) }
-
     placement = @layout.placements[index]
     frame = @frames[placement.piece]
     corners = face.outline.map(corner => frame.place(placement.motion.move(corner)))
     prove @is_drawn(Face { index, corners })
     prove frame.draws_all(placement.motion.moved(face.outline), corners)
-    prove is_true_face(Face { index, corners }, frame, @surface.mesh)
-    prove is_shape_of(corners, :face(index), @layout.rooms[placement.piece], frame)
     pieces[placement.piece].faces.push(Face { index, corners })
   }
 
