@@ -7,8 +7,8 @@ import ./grid { Lane }
 import ./ruling { Crossing, Ruling, Stretch }
 import ./spacing { Outline }
 
-// With no gap, that shortfall leaves a crack wherever two faces meet, and a search would have to
-// step over them all. Those that are under this many steps wide are closed.
+// With no gap, a cover stops just inside each face. That leaves a crack wherever two meet, and a
+// search would have to step over them all. Those that are under this many steps wide are closed.
 const widest_crack = 1e-5
 
 // `taken` has each line's stretches, which are in order and don't meet. They may span cracks that

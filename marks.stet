@@ -12,8 +12,7 @@ pub type Mark = border | fold | flat_join | bent_seam | flat_seam
 pub fn Mark.is_seam(self) -> Bool { self is :bent_seam | :flat_seam }
 
 // Returns each edge's mark. Each is judged alone, and then a piece that wouldn't fold to its shape
-// has some of its flat joins turned into folds. Seams don't shape a piece, so they stay as they
-// are.
+// has some of its flat joins turned into folds. Seams don't shape a piece, so they don't change.
 pub fn mark_all(surface: Surface, layout: Layout) -> List<Mark> {
   claim all_suit(result, surface, layout)
 
