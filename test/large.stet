@@ -4,7 +4,7 @@ import tasks
 import unfold { Mesh, Sheet }
 import ./meshes { cone, terrain, zipper }
 import ./shapes
-import ./sheets { a4, vast }
+import ./sheets { a4, card, vast }
 
 // Each mesh gets this much CPU time for every 100,000 faces, about ten times what it needs.
 const time_limit = 30s
@@ -28,7 +28,7 @@ fn from_file(mesh: Mesh) -> Mesh { shapes.saved(shapes.turned(mesh), :decimals(4
 
 fn main() {
   scale = meshes.scale()
-  _ = run("rough terrain", terrain(250 * scale, 200, 1.0), Sheet { width: 21.0, height: 30.0 })
+  _ = run("rough terrain", terrain(250 * scale, 200, 1.0), card)
   _ = run("gentle terrain", terrain(250 * scale, 200, 0.02), a4)
   _ = run("can on a tight sheet", can(5_000), Sheet { width: 190.0, height: 130.0 })
   _ = run("can that nearly fits", can(5_000), Sheet { width: 60.0, height: 219.99 })

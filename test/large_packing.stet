@@ -1,45 +1,16 @@
 // Packs large patterns, to show that time and memory stay reasonable.
 
-import tasks
-import unfold { Mesh, Point, Sheet }
+import unfold { Mesh, Sheet }
 import vectors { vec2 }
 import ./meshes { hoops, panels, scraps, terrain }
 import ./shapes
-import ./sheets { page, square }
-
-// How many sheets a pattern takes, and where its last piece goes.
-data Ending { sheets: Int, position: Point }
-
-// `limit` is on the CPU time that packing takes.
-fn run_packing(
-  name: Str,
-  mesh: Mesh,
-  sheet: Sheet,
-  gap: F64,
-  limit: Duration,
-  ending: Ending? = none,
-) {
-  pattern = unfold.flatten(mesh, sheet)
-  began = Clock.monotonic()
-  limits = tasks.Limits { cpu: :total(limit) }
-  sheets = tasks.isolated(limits: limits, () => unfold.pack(pattern, sheet, gap))
-  took = Clock.monotonic() - began
-  counts = "{mesh.faces.size} faces, {pattern.pieces.size} pieces, {sheets.size} sheets"
-  Console.print("packing {name}: {counts}, {took.ms()} ms")
-  if sheets.sum(each => each.pieces.size) != pattern.pieces.size { panic("a piece is missing") }
-
-  wanted = ending else return
-  last = sheets[sheets.size - 1].pieces.last() else panic("no sheet is empty")
-  if sheets.size != wanted.sheets or (last.position - wanted.position).length() > 1e-9 {
-    panic("the last piece is in the wrong place")
-  }
-}
+import ./sheets { card, page, square }
+import ./timed { Outcome, run_packing }
 
 // It's 250 across, and its tube is 70 across.
 fn ring(around: Size, across: Size) -> Mesh { shapes.torus(around, across, 90.0, 35.0) }
 
 fn pack_curved_shapes(scale: Int) {
-  card = Sheet { width: 21.0, height: 30.0 }
   run_packing("ring", ring(24, 12), page, 2.0, 1s)
 
   // Each of these has about 5,000 faces.
@@ -67,10 +38,16 @@ fn pack_every_size() {
 }
 
 fn pack_with_no_gap() {
-  stacked = Ending { sheets: 50, position: vec2(0.0, 80.0) }
+  stacked = Outcome { pieces: 300, sheets: 50, on_first_sheet: 6, last: vec2(0.0, 80.0) }
   run_packing("panels", panels(300, 85.0, 16.0, 16), square, 0.0, 10s, stacked)
 
-  half_full = Ending { sheets: 1, position: vec2(1207.8, 1207.8) }
+  half_full = Outcome {
+    pieces: 10_000,
+    sheets: 1,
+    on_first_sheet: 10_000,
+    last: vec2(1207.8, 1207.8),
+  }
+
   run_packing("squares", panels(10_000, 10.0, 10.0, 1), plywood, 0.0, 10s, half_full)
 
   run_packing("terrain on large sheets", terrain(250, 200, 1.0), page, 0.0, 20s)

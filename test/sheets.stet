@@ -9,5 +9,7 @@ pub const page = Sheet { width: 190.0, height: 277.0 }
 
 pub const square = Sheet { width: 100.0, height: 100.0 }
 
+pub const card = Sheet { width: 21.0, height: 30.0 }
+
 // No piece overflows this one.
 pub const vast = Sheet { width: 1e9, height: 1e9 }
