@@ -1,4 +1,5 @@
 import random { Rng }
+import sim
 import vectors { vec2 }
 import ./fit { Sheet }
 import ./grid { Grid }
@@ -51,4 +52,21 @@ test "a hair has room in a crack that the cover has closed" {
   (width, has_room) = each((5e-6, true), (5e-5, false))
   profile = profile_of([Outline.of(rectangle(0.0, width, 10.0))], 10.0, ruling)
   expect (cover.blocked_until(profile, 0, 10.0) is none) == has_room
+}
+
+// A list doesn't tell its capacity, but it only allocates when that's too small.
+fn has_room_for(edit stretches: List<Stretch>, more: Size) -> Bool {
+  sim.bytes_allocated(() => stretches.reserve(more)) == 0
+}
+
+test "a line's memory goes by its stretches, and not by the faces that crossed it" (seed: u32) {
+  var rng = random.new(seed)
+  ruling = Ruling.for_width([1.0, 10.0][rng.below(2)], Grid.of(square))
+  var cover = Cover(ruling, [0.0, rng.float()][rng.below(2)])
+  for _ in 0..=rng.below(3) {
+    cover.keep_clear(List.filled_by(rng.below(50), _ => Outline.of(random_shape(edit rng, 8.0))))
+  }
+
+  // A list may have room to double, and a short one for a few more.
+  for edit line in cover.taken { expect not has_room_for(edit line, line.size + 5) }
 }
