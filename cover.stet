@@ -42,7 +42,12 @@ pub fn profile_of(outlines: [Outline], width: F64, ruling: Ruling) -> List<Cross
 pub fn Cover.keep_clear(edit self, outlines: [Outline]) {
   found = @ruling.crossings(outlines, @reach)
   for run in found.chunks_by(each => each.line) {
-    merge(edit @taken[run[0].line.position], run, @crack_width)
+    edit taken = @taken[run[0].line.position]
+    merge(edit taken, run, @crack_width)
+
+    // Many crossings merge into a few stretches. Keeping room for them all would spread the lines
+    // out in memory, which makes a search of dozens of sheets about 10% slower.
+    taken.shrink_to_fit()
   }
 }
 
