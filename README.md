@@ -207,4 +207,6 @@ The time grows with the number of pieces times the number of sheets. It's far lo
 ## Working on the package
 unfold.stet has all that callers use. `flatten` goes through surface.stet, layout.stet, marks.stet, tabs.stet and pattern.stet, in that order, and `pack` starts in packing.stet. Each module begins by saying what it's for.
 
-A module's tests are beside it, as tabs.tests is for tabs.stet, and those of a whole mesh are in unfold.tests and tolerance.tests. They share the slow checks in rules.tests, measure.tests and paper.tests, the helpers in patterns.tests, and the meshes and sheets in test/. The scripts in test/ time large meshes. A change has to pass `stet prove --thorough` and `stet test --thorough --scripts`.
+A module's tests are beside it, as tabs.tests is for tabs.stet, and those of a whole mesh are in unfold.tests and tolerance.tests. They share the slow checks in rules.tests, measure.tests and paper.tests, the helpers in patterns.tests, and the meshes and sheets in test/. A change has to pass `stet prove --thorough` and `stet test --thorough --scripts`.
+
+The scripts in test/ time large meshes, but only catch a large slowdown. To find a small one, time two builds side by side. Counting instructions isn't enough, since packing onto many sheets often waits for memory.
