@@ -11,6 +11,9 @@ import ./spacing { Outline }
 // search would have to step over them all. Those that are under this many steps wide are closed.
 const widest_crack = 1e-5
 
+// A line with up to this many stretches is quicker to read from its start than by a binary search.
+const few_stretches = 4
+
 // `taken` has each line's stretches, which are in order and don't meet. They may span cracks that
 // are up to `crack_width` wide.
 pub type Cover { ruling: Ruling, reach: F64, crack_width: F64, taken: List<List<Stretch>> }
@@ -57,11 +60,15 @@ pub fn Cover.blocked_until(self, profile: [Crossing], lane: Lane, steps: F64) ->
   for crossing in profile {
     own = crossing.stretch
     taken = @taken[crossing.line.shifted(lane).position]
+    var next = 0, clear = steps
+    if taken.size > few_stretches {
+      next = taken.partition_point(each => each.to - own.from <= steps)
+    }
 
-    // This usually ends at once. A `for` over a slice gets vectorized, which is slower here.
-    var next = taken.partition_point(each => each.to - own.from <= steps), clear = steps
+    // This usually ends soon. A `for` over a slice gets vectorized, which is slower here.
     while next < taken.size and taken[next].from - own.to < clear {
-      clear = (taken[next].to - own.from).ceil()
+      past = taken[next].to - own.from
+      if past > clear { clear = past.ceil() }
       next += 1
     }
 

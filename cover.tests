@@ -45,6 +45,22 @@ test "a cover never rules out a position that has room, however many lines it ha
   }
 }
 
+test "a cover skips to the next room in a row of posts, however many there are" (seed: u32) {
+  var rng = random.new(seed)
+  posts = List.filled_by(rng.below(4 * few_stretches), _ => rng.below(80))
+  ruling = Ruling.for_width(10.0, Grid.of(square))
+  var cover = Cover(ruling, 0.25)
+  cover.keep_clear(posts.map(x => Outline.of(rectangle(F64(x), 1.0, 2.0))))
+
+  profile = profile_of([Outline.of(rectangle(0.0, 2.0, 2.0))], 2.0, ruling)
+  for start in 0..90 {
+    var free = start
+    while posts.any(x => x - 2 <= free <= x + 1) { free += 1 }
+    wanted: F64? = if free == start { none } else { F64(free) }
+    expect cover.blocked_until(profile, 0, F64(start)) == wanted
+  }
+}
+
 test "a hair has room in a crack that the cover has closed" {
   ruling = Ruling.for_width(10.0, Grid.of(square))
   var cover = Cover(ruling, 0.0)

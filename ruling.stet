@@ -75,7 +75,7 @@ fn LineId.new(offset: Size, lane: Lane) -> LineId {
 }
 
 // Returns the line at the same offset, this many lanes further across the sheet.
-pub fn LineId.shifted(self, lanes: Lane) -> LineId { LineId { position: @position + lanes } }
+pub inline fn LineId.shifted(self, lanes: Lane) -> LineId { LineId { position: @position + lanes } }
 
 // A part of a line. Its ends are measured in steps.
 pub data Stretch { from: F64, to: F64 }
