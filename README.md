@@ -209,4 +209,4 @@ unfold.stet has all that callers use. `flatten` goes through surface.stet, layou
 
 A module's tests are beside it, as tabs.tests is for tabs.stet, and those of a whole mesh are in unfold.tests and tolerance.tests. They share the slow checks in rules.tests, measure.tests and paper.tests, the helpers in patterns.tests, and the meshes and sheets in test/. A change has to pass `stet prove --thorough` and `stet test --thorough --scripts`.
 
-The scripts in test/ time large meshes, but only catch a large slowdown. To find a small one, time two builds side by side. Counting instructions isn't enough, since packing onto many sheets often waits for memory.
+The scripts in test/ time large meshes, but they run unoptimized, and only catch a large slowdown. To find a small one, make both versions with `stet build` and time them side by side. Counting instructions isn't enough, since packing onto many sheets often waits for memory.
